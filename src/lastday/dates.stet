@@ -1,0 +1,32 @@
+// Date arithmetic that fails, rather than returns none, when it runs off the calendar.
+
+pub module
+
+import time { Date }
+
+pub data BeyondCalendar {}
+
+pub BeyondCalendar is Shown {
+  fn text(self) -> Text { "the answer needs a date outside the years 0 to 9999" }
+}
+
+// The date that is `number` days after 1970-01-01.
+internal fn numbered(number: Int) -> Date {
+  claim succeeds == (-719_528 <= number <= 2_932_896)
+  claim if succeeds { result.day_number() == number }
+
+  proof time.date_round_trip_from_day(number)
+  Date.from_day_number(time.DayNumber.of(number) else fail BeyondCalendar {})
+}
+
+internal fn plus_days(date: Date, days: Int) -> Date { numbered(date.day_number() + days) }
+
+// Moves by whole months, and lands on `day` of that month, or on its last day if it's too short.
+internal fn plus_months(date: Date, months: Int, day: Int) -> Date {
+  moved = date.plus_months(months) else fail BeyondCalendar {}
+  moved.with_day(day)
+}
+
+internal fn is_month_end(date: Date) -> Bool {
+  date.day == time.days_in_month(date.year, date.month)
+}

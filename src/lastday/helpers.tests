@@ -1,0 +1,10 @@
+// Short ways to write the tests' values.
+import time { Date }
+import ./spans { Span }
+
+pub fn date(text: Str) -> Date { Date.read(text) else panic("not a date") }
+pub fn span(text: Str) -> Span { Span.read(text) else panic("not a span") }
+
+pub fn days_after(start: Date, days: Int) -> Date {
+  start.plus_days(days) else panic("off the calendar")
+}

@@ -1,0 +1,11 @@
+expect Span.read("90 days") == Span { count: 90, unit: :days }
+expect Span.read("1 business day") == Span { count: 1, unit: :business_days }
+expect Span.read("6 weeks") == Span { count: 42, unit: :days }
+expect Span.read("2 years") == Span { count: 24, unit: :months }
+
+test "anything else is refused" {
+  text = each("", "3", "days", "-1 days", "1.5 years", "3 fortnights", "9223372036854775807 years")
+  expect Span.read(text) is none
+}
+
+test "a span reads back from its text" (span: Span) { expect Span.read("{span}") == span }
