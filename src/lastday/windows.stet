@@ -1,0 +1,84 @@
+// Notice windows: the days on which a notice has to be received to achieve an exit.
+
+pub module
+
+import time { Date }
+import ./calendars { Calendar }
+import ./dates
+import ./spans { Span }
+
+pub type Lead = Span where it.unit is not :hours
+
+// One end of a window, as the contract words it.
+pub type Bound = before(Lead) | on(Date)
+
+pub Bound is Shown {
+  fn text(self) -> Text {
+    match self {
+      :before(lead) => "{lead}"
+      :on(date) => "{date}"
+    }
+  }
+}
+
+pub Bound is FromText {
+  misfit = "must be a date, or a number of days, business days, weeks, months or years"
+
+  fn read(text: Str) -> Bound? {
+    if Date.read(text) is some(date) { return :on(date) }
+    :before(try Lead.of(try Span.read(text)))
+  }
+}
+
+// What a lead is counted back from: the contract's last day, or the day after, when it would renew.
+pub type Reference = end | renewal
+
+// "No more than `opens` and no less than `closes` before the end."
+pub data Clause { opens: Bound? = none, closes: Bound, before: Reference = :end }
+
+// Both days are inside the window. Without `opens`, no notice is too early.
+pub data Window { opens: Date?, closes: Date }
+
+pub type Timing = too_early | in_time | too_late
+
+pub fn Clause.window(self, last_day: Date, calendar: Calendar) -> Window {
+  reference = match @before {
+    :end => last_day
+    :renewal => dates.plus_days(last_day, 1)
+  }
+
+  Window {
+    opens: if @opens is some(bound) { bound.date(reference, calendar) } else { none },
+    closes: @closes.date(reference, calendar),
+  }
+}
+
+fn Bound.date(self, reference: Date, calendar: Calendar) -> Date {
+  match self {
+    :on(date) => date
+    :before(lead) => match lead.unit {
+      :days => dates.plus_days(reference, -lead.count)
+      :business_days => dates.numbered(calendar.count_back(reference.day_number(), lead.count))
+      :months => months_before(reference, lead.count)
+      :hours => panic("a Lead is never in hours")
+    }
+  }
+}
+
+// Three months before 30 June is 31 March, which leaves all of April, May and June.
+fn months_before(date: Date, months: spans.Count) -> Date {
+  claim if succeeds and dates.is_month_end(date) { dates.is_month_end(result) }
+
+  dates.plus_months(date, -months, if dates.is_month_end(date) { 31 } else { date.day })
+}
+
+// Judges a notice by the number of the day on which it counts as received.
+pub fn Window.timing(self, received: Int) -> Timing {
+  spec is_early = @opens is some(first) and received < first.day_number()
+
+  claim (result is :too_early) == is_early
+  claim (result is :in_time) == (not is_early and received <= @closes.day_number())
+
+  if @opens is some(opens) and received < opens.day_number() { return :too_early }
+  if received > @closes.day_number() { :too_late } else { :in_time }
+}
