@@ -1,5 +1,9 @@
 // Short ways to write the tests' values.
 import time { Date }
+import tzdata
+import zone
+import ./calendars { Calendar }
+import ./delivery { Recipient }
 import ./spans { Span }
 import ./windows { Bound }
 
@@ -11,3 +15,16 @@ pub fn days_after(start: Date, days: Int) -> Date {
 }
 
 pub fn bound(text: Str) -> Bound { Bound.read(text) else panic("not a bound") }
+
+// Takes a time such as "2027-07-01 16:59-04:00".
+pub fn moment(text: Str) -> Moment {
+  zone.parse_iso8601(text)?.moment() else panic("not a time with an offset")
+}
+
+// Closed at weekends and on Monday 2027-07-05.
+pub fn office_in(zone_name: Str) -> Recipient {
+  Recipient {
+    zone: tzdata.load(zone_name) else panic("not a zone"),
+    calendar: Calendar([:saturday, :sunday], [date("2027-07-05")]),
+  }
+}
