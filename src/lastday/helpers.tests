@@ -1,8 +1,10 @@
 // Short ways to write the tests' values.
+import json
 import time { Date }
 import tzdata
 import zone
 import ./calendars { Calendar }
+import ./contracts { Contract }
 import ./delivery { Recipient }
 import ./spans { Span }
 import ./windows { Bound }
@@ -27,4 +29,28 @@ pub fn office_in(zone_name: Str) -> Recipient {
     zone: tzdata.load(zone_name) else panic("not a zone"),
     calendar: Calendar([:saturday, :sunday], [date("2027-07-05")]),
   }
+}
+
+const usual_fields: List<(Text, Text)> = [
+  ("name", `"Copier"`),
+  ("zone", `"America/New_York"`),
+  ("starts", `"2027-01-01"`),
+  ("first_term", `"1 year"`),
+  ("notice", `{"opens": "120 days", "closes": "90 days"}`),
+  ("renewals", `[{"length": "1 year"}]`),
+  (
+    "methods",
+    `[{"name": "email", "received_after": "0 days"}, {"name": "mail", "received_after": "3 business days"}]`,
+  ),
+]
+
+// A contract for 2027 that renews every year, but for the JSON fields that are given.
+pub fn contract_with(fields: [Str]) -> Contract {
+  var all: List<Text> = fields.map(field => "{field}")
+  for (name, value) in usual_fields {
+    key = json.quote(name)
+    if not fields.any(field => field.starts_with(key)) { all.push("{key}: {value}") }
+  }
+
+  Contract.from_json("\{" + all.join(", ") + "}")
 }

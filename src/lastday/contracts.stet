@@ -1,0 +1,72 @@
+// A contract whose entry has been checked, and the days on which it can end.
+
+pub module
+
+import json
+import time { Date }
+import tzdata
+import ./calendars { Calendar }
+import ./dates
+import ./delivery { Recipient }
+import ./entries { Entry, Methods, Mistake }
+import ./terms { Run }
+import ./windows { Window }
+
+pub type Contract {
+  pub readonly name: Text,
+  pub readonly recipient: Recipient,
+  pub readonly methods: Methods,
+  // The day on which it ends with no notice, if it only renews so many times.
+  pub readonly expires: Date?,
+  runs: List<Run>,
+}
+
+// A chance to end the contract by notice. `last_day` is the last on which it's still in force.
+pub data Exit { last_day: Date, window: Window }
+
+pub fn Contract.new(entry: Entry) -> Contract {
+  zone = tzdata.load(entry.zone) else fail Mistake.unknown_zone(entry.zone)
+  var names = Set<Text>()
+  for method in entry.methods {
+    if names.has(method.name) { fail Mistake.repeated_method(method.name) }
+    names.add(method.name)
+  }
+
+  runs = terms.lay_out(entry)
+  contract = Contract {
+    name: entry.name,
+    recipient: Recipient { zone, calendar: Calendar(entry.weekend, entry.holidays) },
+    methods: entry.methods,
+    expires: runs[runs.size - 1].last_day,
+    runs,
+  }
+
+  for run in contract.runs { check_window(contract.term_exit(run, run.cycle.start.date)) }
+  contract
+}
+
+// Reads an Entry. An unknown field is refused, since a misspelled "opens" would hide a window.
+pub fn Contract.from_json(source: [u8]) -> Contract { Contract(json.decode_strict<Entry>(source)) }
+
+fn check_window(exit: Exit) {
+  if exit.window.closes > exit.last_day { fail Mistake.closes_after_exit(exit.last_day) }
+  if exit.window.opens is some(opens) and opens > exit.window.closes {
+    fail Mistake.opens_after_closing(exit.last_day)
+  }
+}
+
+// The first exit on or after `day`, whether or not its window has closed.
+pub fn Contract.exit_from(self, day: Date) -> Exit? {
+  run = try @runs.get(@runs.partition_point(each => each.last_day is some(last) and last < day))
+  exit = @term_exit(run, day)
+  if exit.last_day == @expires { none } else { exit }
+}
+
+pub fn Contract.exit_after(self, exit: Exit) -> Exit? {
+  @exit_from(dates.plus_days(exit.last_day, 1))
+}
+
+fn Contract.term_exit(self, run: Run, day: Date) -> Exit {
+  last_day = run.term_end(day)
+  Exit { last_day, window: run.notice.window(last_day, @recipient.calendar) }
+}
