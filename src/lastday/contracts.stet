@@ -9,6 +9,7 @@ import ./calendars { Calendar }
 import ./dates
 import ./delivery { Recipient }
 import ./entries { Entry, Methods, Mistake }
+import ./fees { Payment }
 import ./terms { Run }
 import ./windows { Window }
 
@@ -69,4 +70,21 @@ pub fn Contract.exit_after(self, exit: Exit) -> Exit? {
 fn Contract.term_exit(self, run: Run, day: Date) -> Exit {
   last_day = run.term_end(day)
   Exit { last_day, window: run.notice.window(last_day, @recipient.calendar) }
+}
+
+// The regular payments that fall due on or after `from`, in order, if it ends on `last_day`.
+pub fn Contract.payments(self, from: Date, last_day: Date) -> List<Payment> {
+  var payments = List<Payment>()
+  for at, run in @runs {
+    fee = run.new_fee else continue
+    var until = last_day
+    if @runs[at + 1..].first_where(later => later.new_fee is not none) is some(next) {
+      replaced = next.cycle.start.date
+      if replaced <= last_day { until = dates.plus_days(replaced, -1) }
+    }
+
+    payments.append(fee.payments(run.cycle.start, until, from))
+  }
+
+  payments
 }

@@ -52,6 +52,14 @@ pub fn Cycle.start_of(self, period: Int) -> Anchor {
 
 // The period that `date` falls in, which is negative before the cycle starts.
 pub fn Cycle.period_on(self, date: Date) -> Int {
+  claim every period: Int {
+    if @start_of(period) returns begins {
+      (begins.date.day_number() <= date.day_number()) == (period <= result)
+    }
+  } by {
+    if @start_of(period) returns begins { time.epoch_day_is_monotonic(date, begins.date) }
+  }
+
   if @length.unit is :days {
     return time.days_between(@start.date, date).floor_div(@length.count)
   }

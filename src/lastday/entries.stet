@@ -7,6 +7,7 @@ import time { Date }
 import ./calendars { Weekend }
 import ./cycles { Length }
 import ./delivery { Method }
+import ./fees { Fee }
 import ./spans { Span }
 import ./windows { Clause }
 
@@ -16,6 +17,7 @@ pub data Entry {
   starts: Date,
   first_term: FirstTerm,
   notice: Clause,
+  fee: Fee? = none,
   renewals: List<Renewal>,
   // Whether a renewal on a date such as 30 April stands for the last day of every month.
   renews_at_month_end: Bool = false,
@@ -33,6 +35,7 @@ pub data Renewal {
   length: Length,
   times: Times? = none,    // Without this, it repeats forever.
   notice: Clause? = none,  // Without this, the term before's carries on.
+  fee: Fee? = none,        // Likewise, and on the same billing dates.
 }
 
 pub type FirstTerm = lasts(Length) | ends(Date)

@@ -4,6 +4,7 @@ import time { Date }
 import ./cycles { Anchor, Cycle, Length }
 import ./dates
 import ./entries { Entry, Mistake }
+import ./fees { Fee }
 import ./spans { Span }
 import ./windows { Clause }
 
@@ -12,6 +13,7 @@ pub data Run {
   cycle: Cycle,
   last_day: Date?,  // This is none if the run goes on forever.
   notice: Clause,
+  new_fee: Fee?,  // This is in force until a later run has one.
 }
 
 // The last day of the run's first term that ends on or after `day`.
@@ -25,7 +27,9 @@ pub fn lay_out(entry: Entry) -> List<Run> {
   start = anchored(entry, Anchor.on(entry.starts))
   first = Cycle { start, length: first_length(entry.first_term, start) }
   var next: Anchor? = first.start_of(1), notice = entry.notice
-  var runs: List<Run> = [Run { cycle: first, last_day: day_before(next), notice }]
+  var runs: List<Run> = [
+    Run { cycle: first, last_day: day_before(next), notice, new_fee: entry.fee },
+  ]
 
   for renewal in entry.renewals {
     renews = anchored(entry, next else fail Mistake.renewal_never_reached)
@@ -40,7 +44,7 @@ pub fn lay_out(entry: Entry) -> List<Run> {
 
     cycle = Cycle { start: renews, length: renewal.length }
     next = if renewal.times is some(times) { cycle.start_of(times) } else { none }
-    runs.push(Run { cycle, last_day: day_before(next), notice })
+    runs.push(Run { cycle, last_day: day_before(next), notice, new_fee: renewal.fee })
   }
 
   runs
