@@ -20,10 +20,13 @@ pub type Contract {
   // The day on which it ends with no notice, if it only renews so many times.
   pub readonly expires: Date?,
   runs: List<Run>,
+  early_exits: List<Exit>,  // These are in order.
 }
 
 // A chance to end the contract by notice. `last_day` is the last on which it's still in force.
-pub data Exit { last_day: Date, window: Window }
+pub data Exit { last_day: Date, kind: ExitKind, window: Window, fee: fees.Price = 0 }
+
+pub type ExitKind = term_end | early
 
 pub fn Contract.new(entry: Entry) -> Contract {
   zone = tzdata.load(entry.zone) else fail Mistake.unknown_zone(entry.zone)
@@ -34,16 +37,34 @@ pub fn Contract.new(entry: Entry) -> Contract {
   }
 
   runs = terms.lay_out(entry)
-  contract = Contract {
+  var contract = Contract {
     name: entry.name,
     recipient: Recipient { zone, calendar: Calendar(entry.weekend, entry.holidays) },
     methods: entry.methods,
     expires: runs[runs.size - 1].last_day,
     runs,
+    early_exits: [],
   }
 
   for run in contract.runs { check_window(contract.term_exit(run, run.cycle.start.date)) }
+  for early in entry.early_exits.sorted_by(each => each.last_day) {
+    if early.last_day < entry.starts { fail Mistake.exit_outside_contract(early.last_day) }
+    contract.add_early_exit(early)
+  }
+
   contract
+}
+
+// A notice names its exit by the date, so no two exits may share one.
+fn Contract.add_early_exit(edit self, early: entries.EarlyExit) {
+  last_day = early.last_day
+  if @expires is some(end) and last_day >= end { fail Mistake.exit_outside_contract(last_day) }
+  if @exit_from(last_day)?.last_day == last_day { fail Mistake.repeated_exit(last_day) }
+
+  window = early.notice.window(last_day, @recipient.calendar)
+  exit = Exit { last_day, kind: :early, window, fee: early.fee }
+  check_window(exit)
+  @early_exits.push(exit)
 }
 
 // Reads an Entry. An unknown field is refused, since a misspelled "opens" would hide a window.
@@ -58,6 +79,14 @@ fn check_window(exit: Exit) {
 
 // The first exit on or after `day`, whether or not its window has closed.
 pub fn Contract.exit_from(self, day: Date) -> Exit? {
+  claim if succeeds and result is some(exit) { not exit.last_day.is_before(day) }
+
+  term_end = @term_end_from(day)
+  early = @early_exits.first_where(each => not each.last_day.is_before(day)) else return term_end
+  if term_end is some(first) and first.last_day < early.last_day { first } else { early }
+}
+
+fn Contract.term_end_from(self, day: Date) -> Exit? {
   run = try @runs.get(@runs.partition_point(each => each.last_day is some(last) and last < day))
   exit = @term_exit(run, day)
   if exit.last_day == @expires { none } else { exit }
@@ -69,7 +98,7 @@ pub fn Contract.exit_after(self, exit: Exit) -> Exit? {
 
 fn Contract.term_exit(self, run: Run, day: Date) -> Exit {
   last_day = run.term_end(day)
-  Exit { last_day, window: run.notice.window(last_day, @recipient.calendar) }
+  Exit { last_day, kind: :term_end, window: run.notice.window(last_day, @recipient.calendar) }
 }
 
 // The regular payments that fall due on or after `from`, in order, if it ends on `last_day`.

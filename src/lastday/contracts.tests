@@ -78,3 +78,23 @@ test "a field that's misspelled or out of range is refused" {
   )
   expect last_days([field]) fails json.Error { .. }
 }
+
+fn early_exits(days: [Str]) -> Text {
+  exits = days.map(day => `{"notice": {"closes": "30 days"}, "last_day": ` + json.quote(day) + "}")
+  "\"early_exits\": [{exits.join(", ")}]"
+}
+
+test "early exits are listed in order among the ends of terms" {
+  expect last_days([early_exits(["2028-03-31", "2027-06-30"])])
+    == "2027-06-30 2027-12-31 2028-03-31 2028-12-31"
+  expect last_days([early_exits(["2027-06-30"]), `"renewals": []`]) == "2027-06-30"
+}
+
+test "an early exit needs a day of its own inside the contract" {
+  expect last_days([early_exits(["2027-12-31"])]) fails Mistake.repeated_exit(_)
+  expect last_days([early_exits(["2027-06-30", "2027-06-30"])]) fails Mistake.repeated_exit(_)
+  expect last_days([
+    early_exits([each("2026-12-31", "2028-01-01")]),
+    `"renewals": []`,
+  ]) fails Mistake.exit_outside_contract(_)
+}

@@ -21,6 +21,7 @@ pub data Entry {
   renewals: List<Renewal>,
   // Whether a renewal on a date such as 30 April stands for the last day of every month.
   renews_at_month_end: Bool = false,
+  early_exits: List<EarlyExit> = [],
   methods: Methods,
   weekend: Weekend = [:saturday, :sunday],
   holidays: List<Date> = [],
@@ -37,6 +38,9 @@ pub data Renewal {
   notice: Clause? = none,  // Without this, the term before's carries on.
   fee: Fee? = none,        // Likewise, and on the same billing dates.
 }
+
+// A break clause. Its fee falls due on `last_day`.
+pub data EarlyExit { last_day: Date, notice: Clause, fee: fees.Price = 0 }
 
 pub type FirstTerm = lasts(Length) | ends(Date)
 
@@ -68,6 +72,8 @@ pub type Mistake =
   | dated_notice_reused
   | opens_after_closing(last_day: Date)
   | closes_after_exit(last_day: Date)
+  | exit_outside_contract(last_day: Date)
+  | repeated_exit(last_day: Date)
 
 pub Mistake is Shown {
   fn text(self) -> Text {
@@ -80,6 +86,8 @@ pub Mistake is Shown {
       :dated_notice_reused => "a notice window with a fixed date can only be for one term"
       :opens_after_closing(last_day) => "the window for {last_day} opens after it closes"
       :closes_after_exit(last_day) => "the window for {last_day} closes after that day"
+      :exit_outside_contract(last_day) => "the early exit on {last_day} is outside the contract"
+      :repeated_exit(last_day) => "the early exit on {last_day} falls on another exit"
     }
   }
 }

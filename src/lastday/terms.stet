@@ -18,6 +18,8 @@ pub data Run {
 
 // The last day of the run's first term that ends on or after `day`.
 pub fn Run.term_end(self, day: Date) -> Date {
+  claim if succeeds { not result.is_before(day) }
+
   term = max(@cycle.period_on(day), 0)
   dates.plus_days(@cycle.start_of(term + 1).date, -1)
 }
