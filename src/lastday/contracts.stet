@@ -77,6 +77,16 @@ fn check_window(exit: Exit) {
   }
 }
 
+pub fn Contract.method(self, name: Str) -> delivery.Method? {
+  @methods.first_where(method => method.name == name)
+}
+
+// The date in the contract's own zone.
+pub fn Contract.date_at(self, moment: Moment) -> Date {
+  wall_seconds = moment.seconds() + @recipient.zone.offset_at(moment).seconds
+  dates.numbered(wall_seconds.floor_div(86_400))
+}
+
 // The first exit on or after `day`, whether or not its window has closed.
 pub fn Contract.exit_from(self, day: Date) -> Exit? {
   claim if succeeds and result is some(exit) { not exit.last_day.is_before(day) }
@@ -94,6 +104,13 @@ fn Contract.term_end_from(self, day: Date) -> Exit? {
 
 pub fn Contract.exit_after(self, exit: Exit) -> Exit? {
   @exit_from(dates.plus_days(exit.last_day, 1))
+}
+
+// Whether this exit and all that follow it are ends of the term that repeats forever.
+internal fn Contract.only_repeats_from(self, exit: Exit) -> Bool {
+  @expires is none
+    and exit.last_day >= @runs[@runs.size - 1].cycle.start.date
+    and not (@early_exits.last() is some(early) and early.last_day >= exit.last_day)
 }
 
 fn Contract.term_exit(self, run: Run, day: Date) -> Exit {

@@ -1,0 +1,99 @@
+// What a notice that's been sent really does: when the contract ends, and what's still to pay.
+
+pub module
+
+import time { Date }
+import ./contracts { Contract, Exit }
+import ./dates
+import ./delivery { Method }
+import ./fees { Payment }
+
+pub data Notice {
+  method: Method,
+  sent: Moment,
+  // The last day that it asks for. Without one, it asks for the earliest that's possible.
+  wanted: Date? = none,
+}
+
+pub type Ending =
+  | achieved(Exit)
+  | expires(Date)      // The notice has no effect, but the contract runs out.
+  | must_resend(Exit)  // The notice has no effect, and this is the next chance.
+
+pub data Outcome {
+  received: Date,
+  ending: Ending,
+  too_late_for: List<Exit>,
+  too_early_for: Exit?,  // The first exit that it misses by being early.
+}
+
+pub data NoSuchExit { last_day: Date, next: Date? }
+
+pub NoSuchExit is Shown {
+  fn text(self) -> Text {
+    hint = if @next is some(next) { "; the next is on {next}" } else { "" }
+    "there's no exit on {@last_day}{hint}"
+  }
+}
+
+// A notice achieves the first exit, from the one it asks for on, whose window it's received in.
+pub fn assess(contract: Contract, notice: Notice) -> Outcome {
+  // Nobody is told that they're out by a notice that missed the window.
+  claim if succeeds and result.ending is :achieved(exit) {
+    not exit.window.closes.is_before(result.received)
+      and not (exit.window.opens is some(opens) and result.received.is_before(opens))
+  }
+
+  received = contract.recipient.receipt_day(notice.method, delivery.minute_of(notice.sent))
+  try_exits(contract, first_candidate(contract, notice), dates.numbered(received))
+}
+
+fn first_candidate(contract: Contract, notice: Notice) -> Exit? {
+  wanted = notice.wanted else return contract.exit_from(contract.date_at(notice.sent))
+  exit = contract.exit_from(wanted)
+  if exit?.last_day != wanted and contract.expires != wanted {
+    fail NoSuchExit { last_day: wanted, next: exit?.last_day }
+  }
+
+  exit
+}
+
+fn try_exits(contract: Contract, first: Exit?, received: Date) -> Outcome {
+  var next = first, too_late_for = List<Exit>(), too_early_for: Exit? = none
+  while next is some(exit) {
+    match exit.window.timing(received.day_number()) {
+      :in_time => return Outcome { received, ending: :achieved(exit), too_late_for, too_early_for }
+      :too_late => too_late_for.push(exit)
+      :too_early => {
+        chance = too_early_for else exit
+        too_early_for = chance
+
+        // From here on each window opens later than the last, so the notice is too early for all.
+        if contract.only_repeats_from(exit) {
+          return Outcome { received, ending: :must_resend(chance), too_late_for, too_early_for }
+        }
+      }
+    }
+
+    next = contract.exit_after(exit)
+  }
+
+  last_day = contract.expires else panic("a contract that renews forever always has another exit")
+  Outcome { received, ending: :expires(last_day), too_late_for, too_early_for }
+}
+
+// The payments that fall due on or after `from`, with any exit fee last. If the notice has to be
+// sent again, these are what's owed if the new one achieves the next chance.
+pub fn committed(contract: Contract, ending: Ending, from: Date) -> List<Payment> {
+  exit = match ending {
+    :expires(last_day) => return contract.payments(from, last_day)
+    :achieved(taken) | :must_resend(taken) => taken
+  }
+
+  var payments = contract.payments(from, exit.last_day)
+  if exit.fee > 0 and exit.last_day >= from {
+    payments.push(Payment { due: exit.last_day, amount: exit.fee })
+  }
+
+  payments
+}

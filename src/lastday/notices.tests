@@ -1,0 +1,67 @@
+import ./helpers { contract_with, date, moment }
+
+const break_clause = `"early_exits": [{"last_day": "2027-11-30", "fee": 500, "notice": {"opens": "2 months", "closes": "1 month"}}]`
+
+fn email(contract: Contract, sent: Str, wanted: Str?) -> Outcome {
+  method = contract.method("email") else panic("the usual contract has email")
+  assess(contract, Notice { method, sent: moment(sent), wanted: wanted.map(date) })
+}
+
+fn verdict(fields: [Str], sent: Str, wanted: Str? = none) -> Text {
+  outcome = email(contract_with(fields), sent, wanted)
+  var words = outcome.too_late_for.map(exit => "late {exit.last_day}")
+  if outcome.too_early_for is some(exit) { words.push("early {exit.last_day}") }
+  words.push(match outcome.ending {
+    :achieved(exit) => "ends {exit.last_day}"
+    :expires(last_day) => "expires {last_day}"
+    :must_resend(exit) => "resend {exit.last_day}"
+  })
+
+  words.join(", ")
+}
+
+test "a minute decides, at each end of the window" {
+  expect verdict([], "2027-09-01 23:59-04:00") == "early 2027-12-31, resend 2027-12-31"
+  expect verdict([], "2027-09-02 00:00-04:00") == "ends 2027-12-31"
+  expect verdict([], "2027-10-02 23:59-04:00") == "ends 2027-12-31"
+  expect verdict([], "2027-10-03 00:00-04:00")
+    == "late 2027-12-31, early 2028-12-31, resend 2028-12-31"
+}
+
+test "a late notice ends the next term if that window is already open" {
+  expect verdict([`"notice": {"closes": "90 days"}`], "2027-10-03 00:00-04:00")
+    == "late 2027-12-31, ends 2028-12-31"
+}
+
+test "where two windows are open, a notice gets the exit that it asks for" {
+  expect verdict([break_clause], "2027-10-01 12:00Z") == "ends 2027-11-30"
+  expect verdict([break_clause], "2027-10-01 12:00Z", "2027-12-31") == "ends 2027-12-31"
+  expect verdict([], "2027-10-01 12:00Z", "2027-12-30") fails NoSuchExit { .. }
+}
+
+test "being too early for one exit doesn't hide a later one" {
+  far_off = `"early_exits": [{"last_day": "2031-06-30", "notice": {"closes": "1 year"}}]`
+  expect verdict([break_clause], "2027-09-10 12:00Z") == "early 2027-11-30, ends 2027-12-31"
+  expect verdict([far_off], "2027-02-01 12:00Z") == "early 2027-12-31, ends 2031-06-30"
+}
+
+test "a contract with only so many renewals runs out anyway" {
+  once = `"renewals": [{"length": "1 year", "times": 1}]`
+  expect verdict([once], "2027-02-01 12:00Z") == "early 2027-12-31, expires 2028-12-31"
+  expect verdict([once], "2027-11-01 12:00Z") == "late 2027-12-31, expires 2028-12-31"
+  expect verdict([once], "2027-10-01 12:00Z", "2028-12-31") == "expires 2028-12-31"
+  expect verdict([once], "2035-01-01 12:00Z") == "expires 2028-12-31"
+}
+
+test "the committed fees run to the true end, and include an exit's own" {
+  contract = contract_with([break_clause, `"fee": {"amount": 100, "per": "1 month"}`])
+  (sent, from, total) = each(
+    ("2027-09-10", "2027-09-10", "300.00"),
+    ("2027-10-10", "2027-10-10", "600.00"),
+    ("2027-10-10", "2027-11-30", "500.00"),
+    ("2027-10-10", "2027-12-01", "0.00"),
+    ("2027-11-10", "2027-11-10", "1300.00"),
+  )
+  ending = email(contract, "{sent} 12:00Z", none).ending
+  expect "{fees.total(committed(contract, ending, date(from)))}" == total
+}
