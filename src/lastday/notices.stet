@@ -59,8 +59,32 @@ fn first_candidate(contract: Contract, notice: Notice) -> Exit? {
 }
 
 fn try_exits(contract: Contract, first: Exit?, received: Date) -> Outcome {
+  spec day = received.day_number()
+
+  claim if succeeds { result.received == received }
+  claim if succeeds and result.ending is :achieved(exit) {
+    exit.window.timing(day) is :in_time and is_or_follows(exit, first)
+  }
+
+  claim if succeeds and first is some(exit) {
+    match exit.window.timing(day) {
+      :in_time => result.ending == :achieved(exit)
+      :too_early => result.too_early_for == exit
+      :too_late => result.too_late_for.has(exit)
+    }
+  }
+
   var next = first, too_late_for = List<Exit>(), too_early_for: Exit? = none
   while next is some(exit) {
+    invariant if next is some(candidate) { is_or_follows(candidate, first) }
+    invariant if first is some(asked) {
+      (next == first and too_early_for is none) or match asked.window.timing(day) {
+        :in_time => false
+        :too_early => too_early_for == asked
+        :too_late => too_late_for.has(asked)
+      }
+    }
+
     match exit.window.timing(received.day_number()) {
       :in_time => return Outcome { received, ending: :achieved(exit), too_late_for, too_early_for }
       :too_late => too_late_for.push(exit)
@@ -80,6 +104,10 @@ fn try_exits(contract: Contract, first: Exit?, received: Date) -> Outcome {
 
   last_day = contract.expires else panic("a contract that renews forever always has another exit")
   Outcome { received, ending: :expires(last_day), too_late_for, too_early_for }
+}
+
+spec fn is_or_follows(exit: Exit, first: Exit?) -> Bool {
+  first is some(asked) and (exit == asked or asked.last_day.is_before(exit.last_day))
 }
 
 // The payments that fall due on or after `from`, with any exit fee last. If the notice has to be

@@ -1,0 +1,63 @@
+// SPEC.md's promises about how the safe times and the verdict on a sent notice agree.
+
+import ./contracts { Contract, Exit }
+import ./delivery { Method }
+import ./notices { Notice, Outcome }
+import ./sending { SafeTimes }
+
+fn send(contract: Contract, exit: Exit, method: Method, sent: Moment) -> Outcome {
+  notices.assess(contract, Notice { method, sent, wanted: exit.last_day })
+}
+
+spec fn ends_on_day_of(outcome: Outcome, exit: Exit) -> Bool {
+  outcome.ending is :achieved(taken) and taken.last_day == exit.last_day
+}
+
+pub proof fn only_safe_times_achieve_the_exit(
+  contract: Contract,
+  exit: Exit,
+  method: Method,
+  sent: Moment,
+) {
+  require contract.exit_from(exit.last_day) returns found and found == exit
+
+  claim if sending.safe_times(contract.recipient, method, exit.window) returns safe
+      and send(contract, exit, method, sent) returns outcome {
+    ends_on_day_of(outcome, exit) == (safe is some(times) and times.includes(sent))
+  }
+
+  prove if send(contract, exit, method, sent) returns _ {
+    sending.timing(contract.recipient, method, exit.window, sent) returns _
+  }
+}
+
+pub proof fn a_minute_later_misses(
+  contract: Contract,
+  exit: Exit,
+  method: Method,
+  times: SafeTimes,
+) {
+  require contract.exit_from(exit.last_day) returns found and found == exit
+  require sending.safe_times(contract.recipient, method, exit.window) returns safe and safe == times
+
+  claim if send(contract, exit, method, times.last) returns outcome {
+    ends_on_day_of(outcome, exit)
+  }
+
+  claim if send(contract, exit, method, times.last + 1m) returns outcome {
+    not ends_on_day_of(outcome, exit)
+  }
+
+  only_safe_times_achieve_the_exit(contract, exit, method, times.last)
+  only_safe_times_achieve_the_exit(contract, exit, method, times.last + 1m)
+}
+
+pub proof fn early_notice_is_flagged(contract: Contract, exit: Exit, method: Method, sent: Moment) {
+  require contract.exit_from(exit.last_day) returns found and found == exit
+
+  claim if send(contract, exit, method, sent) returns outcome
+      and exit.window.opens is some(opens)
+      and outcome.received.is_before(opens) {
+    outcome.too_early_for == exit and not ends_on_day_of(outcome, exit)
+  }
+}
