@@ -63,3 +63,52 @@ test "a mistake in a file is named" with scenarios {
     )
   })
 }
+
+test "a letter at the last moment ends the contract" with scenarios {
+  expected = """
+    Copier lease (times in America/New_York)
+
+    Sent by mail on Tue 2027-09-28 15:59-04:00.
+    It counts as received on Fri 2027-10-01.
+
+    The last day is Fri 2027-12-31 (end of term).
+    Fees due from Tue 2027-09-28 until then: 1,350.00 in 3 payments.
+
+    """
+  with_tool(() => {
+    command = "notice copier --by mail --sent 2027-09-28T15:59"
+    expect run_command(command) == CommandResult { stdout: expected }
+    expect run_command("{command} --fees-from 2027-11-02").stdout.contains(": 450.00 in 1 payment.")
+  })
+}
+
+test "a letter a minute later costs another year" with scenarios {
+  expected = """
+    It counts as received on Mon 2027-10-04.
+    TOO LATE for Fri 2027-12-31, which needs it from Thu 2027-09-02 to Sat 2027-10-02.
+    TOO EARLY for Sun 2028-12-31, which needs it from Sat 2028-09-02 to Mon 2028-10-02.
+
+    The notice DOES NOT END the contract, which goes on renewing.
+    With a new notice, the last day could be Sun 2028-12-31 (end of term).
+    Fees due from Tue 2027-09-28 until then: 7,290.00 in 15 payments.
+
+    To end it on Sun 2028-12-31, send notice again:
+      Method  First safe time             Last safe time
+      email   Fri 2028-09-01 17:00-04:00  Mon 2028-10-02 16:59-04:00
+      mail    Tue 2028-08-29 16:00-04:00  Wed 2028-09-27 15:59-04:00
+    """
+  with_tool(() => {
+    expect run_command("notice copier --by mail --sent 2027-09-28T16:00").stdout.contains(expected)
+    expect run_command("notice once --by mail --sent 2027-09-28T16:00").stdout
+      .contains("runs out on Sun 2028-12-31")
+  })
+}
+
+test "a notice needs one of the contract's methods and exits" with scenarios {
+  with_tool(() => {
+    expect run_command("notice copier --by fax --sent 2027-09-28T12:00")
+      == refusal(`the contract has no method "fax", only email, mail`)
+    expect run_command("notice copier --by mail --sent 2027-09-28T12:00 --for 2027-12-01")
+      == refusal("there's no exit on 2027-12-01; the next is on 2027-12-31")
+  })
+}

@@ -6,6 +6,7 @@ import zone { Zone }
 import ./lastday/contracts { Contract, Exit }
 import ./lastday/fees { Money }
 import ./lastday/listings { ComingExit, Deadline }
+import ./lastday/notices { Ending, Notice }
 import ./lastday/windows { Timing, Window }
 import ./times
 
@@ -19,6 +20,46 @@ pub fn listing(contract: Contract, exits: [ComingExit]) -> Text {
   text
 }
 
+pub fn verdict(contract: Contract, notice: Notice, fees_from: Date) -> Text {
+  clock = contract.recipient.zone
+  outcome = notices.assess(contract, notice)
+  method = printf.replace_control_chars(notice.method.name)
+  var text = heading(contract)
+  text += "\nSent by {method} on {times.show(notice.sent, clock)}.\n"
+  text += "It counts as received on {day(outcome.received)}.\n"
+  for exit in outcome.too_late_for { text += miss("TOO LATE", exit) }
+  if outcome.too_early_for is some(exit) { text += miss("TOO EARLY", exit) }
+
+  text += "\n" + end_and_fees(contract, outcome.ending, fees_from)
+  if outcome.too_early_for is some(exit) {
+    text += "\nTo end it on {day(exit.last_day)}, send notice again:\n"
+    text += deadline_table(
+      listings.with_deadlines(contract, exit, notice.sent),
+      clock,
+      shows_now: false,
+    )
+  }
+
+  text
+}
+
+fn miss(flag: Str, exit: Exit) -> Text {
+  "{flag} for {day(exit.last_day)}, which needs it {window_days(exit.window)}.\n"
+}
+
+fn end_and_fees(contract: Contract, ending: Ending, from: Date) -> Text {
+  end = match ending {
+    :achieved(exit) => "The last day is {day(exit.last_day)} ({kind(exit)})."
+    :expires(last_day) => "The notice has no effect, but the contract runs out on {day(last_day)}."
+    :must_resend(exit) => "The notice DOES NOT END the contract, which goes on renewing.\n"
+      + "With a new notice, the last day could be {day(exit.last_day)} ({kind(exit)})."
+  }
+
+  payments = notices.committed(contract, ending, from)
+  owed = "{money(fees.total(payments))} in {payments.size.with_noun("payment", "payments")}"
+  "{end}\nFees due from {day(from)} until then: {owed}.\n"
+}
+
 fn heading(contract: Contract) -> Text {
   zone_name = contract.recipient.zone.name() else panic("a contract's zone is loaded by name")
   "{printf.replace_control_chars(contract.name)} (times in {zone_name})\n"
@@ -30,10 +71,17 @@ fn coming_exit(coming: ComingExit, clock: Zone) -> Text {
     "{day(exit.last_day)}: {kind(exit)}{if coming.is_missed() { " (missed)" } else { "" }}\n"
   text += "  Notice must be received {window_days(exit.window)}.\n"
 
+  text + deadline_table(coming, clock, shows_now: true)
+}
+
+fn deadline_table(coming: ComingExit, clock: Zone, shows_now: Bool) -> Text {
   var rows: List<List<Text>> = [["Method", "First safe time", "Last safe time", "If sent now"]]
   for deadline in coming.deadlines { rows.push(deadline_row(deadline, clock)) }
-  for line in unicode.format_table(rows, []).lines() { text += "  {line}\n" }
-  text
+  if not shows_now {
+    for edit row in rows { _ = row.pop() }
+  }
+
+  unicode.format_table(rows, []).lines().map(line => "  {line}\n").join("")
 }
 
 fn deadline_row(deadline: Deadline, clock: Zone) -> List<Text> {

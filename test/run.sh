@@ -35,6 +35,10 @@ expect_text out 'Fri 2027-02-26 23:59+00:00'
 expect_exit 0 "$PROGRAM" exits phones.json --now '9999-01-06 09:00'
 expect_text out '9999-03-31: end of term'
 
+# Nearly the most payments that the calendar has room for.
+expect_exit 0 "$PROGRAM" notice phones.json --by post --sent 9999-02-10T09:00 --fees-from 2026-02-01
+expect_text out '29,121,370.00 in'
+
 expect_exit 2 "$PROGRAM" exits missing
 expect_text err 'no such file or folder'
 

@@ -28,6 +28,14 @@ pub data Exit { last_day: Date, kind: ExitKind, window: Window, fee: fees.Price 
 
 pub type ExitKind = term_end | early
 
+pub data UnknownMethod { name: Text, known: List<Text> }
+
+pub UnknownMethod is Shown {
+  fn text(self) -> Text {
+    "the contract has no method \"{@name}\", only {@known.join(", ")}"
+  }
+}
+
 pub fn Contract.new(entry: Entry) -> Contract {
   zone = tzdata.load(entry.zone) else fail Mistake.unknown_zone(entry.zone)
   var names = Set<Text>()
@@ -77,8 +85,9 @@ fn check_window(exit: Exit) {
   }
 }
 
-pub fn Contract.method(self, name: Str) -> delivery.Method? {
+pub fn Contract.method(self, name: Str) -> delivery.Method {
   @methods.first_where(method => method.name == name)
+    else fail UnknownMethod { name, known: @methods.map(method => method.name) }
 }
 
 // The date in the contract's own zone.

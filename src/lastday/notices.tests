@@ -3,7 +3,7 @@ import ./helpers { contract_with, date, moment }
 const break_clause = `"early_exits": [{"last_day": "2027-11-30", "fee": 500, "notice": {"opens": "2 months", "closes": "1 month"}}]`
 
 fn email(contract: Contract, sent: Str, wanted: Str?) -> Outcome {
-  method = contract.method("email") else panic("the usual contract has email")
+  method = contract.method("email")
   assess(contract, Notice { method, sent: moment(sent), wanted: wanted.map(date) })
 }
 
