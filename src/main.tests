@@ -82,17 +82,22 @@ test "a letter at the last moment ends the contract" with scenarios {
   })
 }
 
-test "a letter a minute later costs another year" with scenarios {
+test "a letter a minute later costs another year, unless an email follows it" with scenarios {
   expected = """
     It counts as received on Mon 2027-10-04.
     TOO LATE for Fri 2027-12-31, which needs it from Thu 2027-09-02 to Sat 2027-10-02.
     TOO EARLY for Sun 2028-12-31, which needs it from Sat 2028-09-02 to Mon 2028-10-02.
 
     The notice DOES NOT END the contract, which goes on renewing.
-    With a new notice, the last day could be Sun 2028-12-31 (end of term).
+    With a new notice in the next window, it ends on Sun 2028-12-31 (end of term).
     Fees due from Tue 2027-09-28 until then: 7,290.00 in 15 payments.
 
-    To end it on Sun 2028-12-31, send notice again:
+    To end it on Fri 2027-12-31, send notice again within these times:
+      Method  First safe time             Last safe time
+      email   Wed 2027-09-01 17:00-04:00  Fri 2027-10-01 16:59-04:00
+      mail    Fri 2027-08-27 16:00-04:00  Tue 2027-09-28 15:59-04:00
+
+    To end it on Sun 2028-12-31, send notice again within these times:
       Method  First safe time             Last safe time
       email   Fri 2028-09-01 17:00-04:00  Mon 2028-10-02 16:59-04:00
       mail    Tue 2028-08-29 16:00-04:00  Wed 2028-09-27 15:59-04:00

@@ -31,13 +31,9 @@ pub fn verdict(contract: Contract, notice: Notice, fees_from: Date) -> Text {
   if outcome.too_early_for is some(exit) { text += miss("TOO EARLY", exit) }
 
   text += "\n" + end_and_fees(contract, outcome.ending, fees_from)
-  if outcome.too_early_for is some(exit) {
-    text += "\nTo end it on {day(exit.last_day)}, send notice again:\n"
-    text += deadline_table(
-      listings.with_deadlines(contract, exit, notice.sent),
-      clock,
-      shows_now: false,
-    )
+  for chance in notices.second_chances(contract, notice, outcome) {
+    text += "\nTo end it on {day(chance.exit.last_day)}, send notice again within these times:\n"
+    text += deadline_table(chance, clock, shows_now: false)
   }
 
   text
@@ -52,7 +48,7 @@ fn end_and_fees(contract: Contract, ending: Ending, from: Date) -> Text {
     :achieved(exit) => "The last day is {day(exit.last_day)} ({kind(exit)})."
     :expires(last_day) => "The notice has no effect, but the contract runs out on {day(last_day)}."
     :must_resend(exit) => "The notice DOES NOT END the contract, which goes on renewing.\n"
-      + "With a new notice, the last day could be {day(exit.last_day)} ({kind(exit)})."
+      + "With a new notice in the next window, it ends on {day(exit.last_day)} ({kind(exit)})."
   }
 
   payments = notices.committed(contract, ending, from)

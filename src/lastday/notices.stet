@@ -7,6 +7,7 @@ import ./contracts { Contract, Exit }
 import ./dates
 import ./delivery { Method }
 import ./fees { Payment }
+import ./listings { ComingExit }
 
 pub data Notice {
   method: Method,
@@ -17,8 +18,9 @@ pub data Notice {
 
 pub type Ending =
   | achieved(Exit)
-  | expires(Date)      // The notice has no effect, but the contract runs out.
-  | must_resend(Exit)  // The notice has no effect, and this is the next chance.
+  | expires(Date)  // The notice has no effect, but the contract runs out.
+  // The notice has no effect, and this is the first exit that it was too early for.
+  | must_resend(Exit)
 
 pub data Outcome {
   received: Date,
@@ -110,8 +112,18 @@ spec fn is_or_follows(exit: Exit, first: Exit?) -> Bool {
   first is some(asked) and (exit == asked or asked.last_day.is_before(exit.last_day))
 }
 
+// The exits that the notice missed, but that another could still reach when it was sent: by a
+// quicker method, or by waiting for the window.
+pub fn second_chances(contract: Contract, notice: Notice, outcome: Outcome) -> List<ComingExit> {
+  var missed = copy outcome.too_late_for
+  if outcome.too_early_for is some(exit) { missed.push(exit) }
+  missed
+    .map(exit => listings.with_deadlines(contract, exit, notice.sent))
+    .filter(coming => not coming.is_missed())
+}
+
 // The payments that fall due on or after `from`, with any exit fee last. If the notice has to be
-// sent again, these are what's owed if the new one achieves the next chance.
+// sent again, these are what's owed if the new one achieves that exit.
 pub fn committed(contract: Contract, ending: Ending, from: Date) -> List<Payment> {
   exit = match ending {
     :expires(last_day) => return contract.payments(from, last_day)
