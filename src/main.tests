@@ -117,3 +117,14 @@ test "a notice needs one of the contract's methods and exits" with scenarios {
       == refusal("there's no exit on 2027-12-01; the next is on 2027-12-31")
   })
 }
+
+test "both commands warn of a year with no holidays" with scenarios {
+  with_tool(() => {
+    for command in [
+      "exits copier --now 2027-07-01T09:00 -n 2",
+      "notice copier --by mail --sent 2028-09-20T12:00",
+    ] {
+      expect run_command(command).stdout.contains("no holidays are entered for 2028, and")
+    }
+  })
+}

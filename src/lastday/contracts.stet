@@ -19,6 +19,7 @@ pub type Contract {
   pub readonly methods: Methods,
   // The day on which it ends with no notice, if it only renews so many times.
   pub readonly expires: Date?,
+  holiday_years: Set<Int>?,  // This is none if no clause depends on holidays.
   runs: List<Run>,
   early_exits: List<Exit>,  // These are in order.
 }
@@ -45,11 +46,13 @@ pub fn Contract.new(entry: Entry) -> Contract {
   }
 
   runs = terms.lay_out(entry)
+  holiday_years = Set.of(entry.holidays.map(holiday => Int(holiday.year)))
   var contract = Contract {
     name: entry.name,
     recipient: Recipient { zone, calendar: Calendar(entry.weekend, entry.holidays) },
     methods: entry.methods,
     expires: runs[runs.size - 1].last_day,
+    holiday_years: if entry.counts_business_days() { holiday_years } else { none },
     runs,
     early_exits: [],
   }
@@ -88,6 +91,12 @@ fn check_window(exit: Exit) {
 pub fn Contract.method(self, name: Str) -> delivery.Method {
   @methods.first_where(method => method.name == name)
     else fail UnknownMethod { name, known: @methods.map(method => method.name) }
+}
+
+// Whether business days matter but no holidays were entered for this year. A deadline in it may
+// then really be earlier than the one that's worked out.
+pub fn Contract.lacks_holidays(self, year: Int) -> Bool {
+  @holiday_years is some(years) and not years.has(year)
 }
 
 // The date in the contract's own zone.

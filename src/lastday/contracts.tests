@@ -98,3 +98,11 @@ test "an early exit needs a day of its own inside the contract" {
     `"renewals": []`,
   ]) fails Mistake.exit_outside_contract(_)
 }
+
+test "holidays are only missed if a clause counts business days" {
+  by_hand = `"methods": [{"name": "hand", "received_after": "0 days"}]`
+  expect contract_with([]).lacks_holidays(2027)
+  expect contract_with([by_hand, `"notice": {"closes": "9 business days"}`]).lacks_holidays(2027)
+  expect not contract_with([by_hand]).lacks_holidays(2027)
+  expect not contract_with([`"holidays": ["2027-01-01"]`]).lacks_holidays(2027)
+}

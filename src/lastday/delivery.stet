@@ -35,6 +35,10 @@ pub data Method {
   received_on_business_days: Bool = false,
 }
 
+internal fn Method.counts_business_days(self) -> Bool {
+  @received_after.unit is :business_days or @sent_on_business_days or @received_on_business_days
+}
+
 // The clock and the calendar that a contract's clauses go by.
 pub data Recipient { zone: Zone, calendar: Calendar }
 

@@ -29,6 +29,13 @@ pub data Entry {
 
 pub Entry is Json
 
+internal fn Entry.counts_business_days(self) -> Bool {
+  @methods.any(method => method.counts_business_days())
+    or @notice.counts_business_days()
+    or @renewals.any(renewal => renewal.notice is some(own) and own.counts_business_days())
+    or @early_exits.any(early => early.notice.counts_business_days())
+}
+
 pub type Methods = List<Method> where it.size > 0, "must have a way to send notice"
 pub type Times = spans.Count where it > 0, "must be 1 or more"
 

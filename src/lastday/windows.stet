@@ -36,6 +36,10 @@ pub type Reference = end | renewal
 // "No more than `opens` and no less than `closes` before the end."
 pub data Clause { opens: Bound? = none, closes: Bound, before: Reference = :end }
 
+internal fn Clause.counts_business_days(self) -> Bool {
+  [@opens, some(@closes)].any(bound => bound is some(:before(lead)) and lead.unit is :business_days)
+}
+
 // Both days are inside the window. Without `opens`, no notice is too early.
 pub data Window { opens: Date?, closes: Date }
 
