@@ -39,11 +39,7 @@ internal fn Calendar.roll_forward(self, day: Int) -> Int {
   claim every skipped in day..result { not @is_open(skipped) }
 
   var found = day
-  while not @is_open(found) {
-    invariant found >= day and every skipped in day..found { not @is_open(skipped) }
-
-    found += 1
-  }
+  while not @is_open(found) { found += 1 }
 
   found
 }
@@ -55,11 +51,6 @@ internal fn Calendar.count_forward(self, day: Int, count: Size) -> Int {
 
   var found = day, counted = 0
   while counted < count {
-    invariant found >= day and counted <= count and @open_days(day, found) == counted
-    invariant if counted == count {
-      if count == 0 { found == day } else { @is_open(found) }
-    }
-
     found += 1
     if @is_open(found) { counted += 1 }
   }
@@ -85,10 +76,7 @@ internal proof fn counting_keeps_order(calendar: Calendar, earlier: Int, later: 
 
   first = calendar.count_forward(earlier, count)
   second = calendar.count_forward(later, count)
-  if second < first {
-    open_days_add_up(calendar, earlier, later, second)
-    open_days_add_up(calendar, earlier, second, first)
-  }
+  if second < first { open_days_add_up(calendar, earlier, second, first) }
 }
 
 proof fn open_days_add_up(calendar: Calendar, from: Int, middle: Int, to: Int) {

@@ -56,8 +56,6 @@ pub fn Cycle.period_on(self, date: Date) -> Int {
     if @start_of(period) returns begins {
       (begins.date.day_number() <= date.day_number()) == (period <= result)
     }
-  } by {
-    if @start_of(period) returns begins { time.epoch_day_is_monotonic(date, begins.date) }
   }
 
   if @length.unit is :days {

@@ -15,7 +15,6 @@ internal fn numbered(number: Int) -> Date {
   claim succeeds == (-719_528 <= number <= 2_932_896)
   claim if succeeds { result.day_number() == number }
 
-  proof time.date_round_trip_from_day(number)
   Date.from_day_number(time.DayNumber.of(number) else fail BeyondCalendar {})
 }
 

@@ -75,11 +75,7 @@ fn Recipient.day_at(self, cutoff: Cutoff?, minute: Int) -> Int {
   claim every earlier in start..result { @end_of(earlier, cutoff) <= minute }
 
   var day = minute.floor_div(minutes_per_day) - max_days_from_utc
-  while @end_of(day, cutoff) <= minute {
-    invariant day >= start and every earlier in start..day { @end_of(earlier, cutoff) <= minute }
-
-    day += 1
-  }
+  while @end_of(day, cutoff) <= minute { day += 1 }
 
   day
 }

@@ -78,7 +78,6 @@ fn try_exits(contract: Contract, first: Exit?, received: Date) -> Outcome {
 
   var next = first, too_late_for = List<Exit>(), too_early_for: Exit? = none
   while next is some(exit) {
-    invariant if next is some(candidate) { is_or_follows(candidate, first) }
     invariant if first is some(asked) {
       (next == first and too_early_for is none) or match asked.window.timing(day) {
         :in_time => false

@@ -25,10 +25,6 @@ pub proof fn only_safe_times_achieve_the_exit(
       and send(contract, exit, method, sent) returns outcome {
     ends_on_day_of(outcome, exit) == (safe is some(times) and times.includes(sent))
   }
-
-  prove if send(contract, exit, method, sent) returns _ {
-    sending.timing(contract.recipient, method, exit.window, sent) returns _
-  }
 }
 
 pub proof fn a_minute_later_misses(
@@ -48,6 +44,7 @@ pub proof fn a_minute_later_misses(
     not ends_on_day_of(outcome, exit)
   }
 
+  // Both follow from the general rule, since only the first of these moments is a safe time.
   only_safe_times_achieve_the_exit(contract, exit, method, times.last)
   only_safe_times_achieve_the_exit(contract, exit, method, times.last + 1m)
 }

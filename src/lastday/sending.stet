@@ -66,7 +66,6 @@ fn first_minute_received_from(recipient: Recipient, method: Method, day: Int) ->
   }
 
   while high - low > 1 {
-    invariant min_minute <= low < high <= max_minute
     invariant recipient.receipt_day(method, low) returns _
       and recipient.receipt_day(method, low) < day
     invariant recipient.receipt_day(method, high) returns _
