@@ -1,5 +1,6 @@
 // These tests run the real main on a simulated machine.
 import server/scenarios { CommandResult, run_command }
+import ./lastday/helpers { moment }
 
 const copier: Str = embed "../examples/copier.json"
 
@@ -127,4 +128,19 @@ test "both commands warn of a year with no holidays" with scenarios {
       expect run_command(command).stdout.contains("no holidays are entered for 2028, and")
     }
   })
+}
+
+test "a damaged contract is refused or answered, and never panics" (position: u16, digit: u8?) {
+  var source = copy copier.bytes
+  index = Int(position) % source.size
+  if digit is some(number) { source[index] = '0' + number % 10 } else { _ = source.remove(index) }
+
+  contract = Contract.from_json(source) catch _ { return }
+  sent = moment("2027-09-28 12:00Z")
+  _ = reports.listing(contract, listings.coming_exits(contract, sent, 1))
+  _ = reports.verdict(
+    contract,
+    Notice { method: contract.methods[1], sent },
+    contract.date_at(sent),
+  )
 }
