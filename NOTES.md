@@ -3,6 +3,7 @@
 ## Open questions
 - **Does a notice that's too early count once the window opens?** SPEC.md only says that it's flagged. Here it doesn't count for that exit, and has to be sent again, since assuming that it does is what traps people.
 - **Which exit does a notice achieve when two windows are open at once?** The one that it asks for. If it names none, the earliest, even if that exit has a fee.
+- **Does a notice that misses one exit count for a later one?** Here it does, if that exit's window is open on the day of receipt, even if it's an early exit with a fee. Some contracts would want a new notice.
 - **Is a contract that starts on 28 February or 30 April anchored to the end of the month?** Only if it says so. Otherwise it renews on the 28th or the 30th, which gives the earlier deadline.
 
 ## Rules that must always hold
@@ -12,3 +13,21 @@
 4. Renewals anchored to the end of a month never drift after February.
 5. Nobody is told that a contract ends on a day when it doesn't, and no exit is left off the list.
 6. The fees still committed count each payment up to the true end once, and none after it.
+
+## Other rules
+- A renewal falls on the day after a term's last day. So a monthly contract from 31 January renews on 28 February and 31 March, and its terms end on the 27th and the 30th.
+- A first term that's given by its last day counts as months, if it's a whole number of them. After a term in days, months are anchored to the day on which the next term starts.
+- Months count back from one month's end to another: three months before 30 June is 31 March.
+- A window that closes on a weekend or a holiday isn't extended.
+- A window with no opening takes notice at any earlier time, even before the contract starts.
+- A window with a fixed date serves one term or one early exit, and can't carry on to a renewal.
+- A window that opens after it closes is refused, for an early exit or the first term that uses it. If a method can't hit a window, its times are shown as "never".
+- An early exit can't share its day with another exit.
+- A cutoff passes the first time that the clock reaches it or jumps over it. A time that the clocks skip or show twice has to be typed with its offset.
+- A missed exit stays on the list through its last day, and doesn't count toward `-n`.
+- A notice that misses is shown with the exits that another could still have reached when it was sent. `exits` says what can be reached now.
+- Committed fees are those due on or after the day of sending. Earlier ones are taken as paid, and no refund is worked out.
+- Billing dates run on through renewals, and start again at a renewal that has its own fee. An early exit's fee is due on its last day.
+- Amounts have two decimal places and no currency. A prorated amount rounds half up.
+- If a clause counts business days, the command warns of years in its answer that have no holidays entered.
+- An answer that needs a date outside the years 0 to 9999 is refused. Time zone rules are those built into the program.
