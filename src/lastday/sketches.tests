@@ -1,0 +1,186 @@
+// Generated contracts. A Sketch has small numbers, so that its dates often meet, and always makes
+// an Entry that has to be accepted.
+import time { Date, TimeOfDay }
+import ./calendars { Weekend }
+import ./delivery { Method }
+import ./entries { EarlyExit, Entry, Renewal }
+import ./fees { Fee, Money }
+import ./helpers { date, days_after }
+import ./model
+import ./spans { Span }
+import ./windows { Bound, Clause }
+
+pub type Days = Int where 0 <= it <= 200
+type Few = Int where 1 <= it <= 6
+type Width = Int where 0 <= it <= 6
+type Times = Int where 1 <= it <= 3
+type Hour = Int where 4 <= it <= 23  // delivery.tests has the cutoffs that clock changes touch.
+type TermUnit = months | days | weeks
+type LeadUnit = days | business_days | months | dates
+type DelayUnit = hours | days | business_days
+
+table Place | zone: Str {
+  new_york  | "America/New_York"
+  kathmandu | "Asia/Kathmandu"
+  auckland  | "Pacific/Auckland"
+}
+
+table Start    | day: Str {
+  first        | "2027-01-01"
+  thirtieth    | "2026-11-30"
+  thirty_first | "2027-08-31"
+  leap_day     | "2028-02-29"
+  february_end | "2027-02-28"
+}
+
+type Week = usual | friday_saturday | never_closed | open_midweek
+
+table weekend(week: Week) -> Weekend {
+  :usual           => [:saturday, :sunday]
+  :friday_saturday => [:friday, :saturday]
+  :never_closed    => []
+  :open_midweek    => [:monday, :friday, :saturday, :sunday]
+}
+
+data Term { count: Few, unit: TermUnit }
+data Lead { unit: LeadUnit, closes: Few, open_for: Width?, before: windows.Reference }
+data Billing { cents: u16, per: Term, paid: fees.Paid, prorated: Bool }
+data Renewing { term: Term, times: Times, lead: Lead?, billing: Billing? }
+data Break { day: Days, lead: Lead, cents: u16 }
+data Post { delay: (Few, DelayUnit), cutoff: Hour?, rolls: (Bool, Bool) }
+type Renewings = List<Renewing> where it.size <= 3
+
+pub data Sketch {
+  place: Place,
+  start: Start,
+  first_term: Term,
+  by_last_day: Bool,
+  at_month_end: Bool,
+  lead: Lead,
+  billing: Billing?,
+  renewals: Renewings,
+  forever: Renewing?,
+  breaks: [Break?; 2],
+  post: Post,
+  other_post: Post?,
+  week: Week,
+  holidays: List<Days>,
+}
+
+fn Term.span(self) -> Span {
+  match @unit {
+    :months => Span { count: @count, unit: :months }
+    :days => Span { count: @count * 10, unit: :days }
+    :weeks => Span { count: @count * 7, unit: :days }
+  }
+}
+
+// A dated window needs the day that it's for, and is given in days without one.
+fn Lead.bound(self, count: Int, last_day: Date?) -> Bound {
+  if @unit is :dates and last_day is some(day) { return :on(days_after(day, -count * 9)) }
+  :before(match @unit {
+    :days | :dates => Span { count: count * 9, unit: :days }
+    :business_days => Span { count, unit: :business_days }
+    :months => Span { count, unit: :months }
+  })
+}
+
+fn Lead.clause(self, last_day: Date? = none) -> Clause {
+  Clause {
+    opens: @open_for.map(more => @bound(@closes + more, last_day)),
+    closes: @bound(@closes, last_day),
+    before: @before,
+  }
+}
+
+fn Billing.fee(self) -> Fee {
+  Fee { amount: Money.units(@cents), per: @per.span(), paid: @paid, prorated: @prorated }
+}
+
+fn Renewing.renewal(self) -> Renewal {
+  Renewal {
+    length: @term.span(),
+    times: @times,
+    notice: @lead.map(lead => lead.clause()),
+    fee: @billing.map(billing => billing.fee()),
+  }
+}
+
+fn Post.method(self, name: Str) -> Method {
+  Method {
+    name,
+    received_after: match @delay.1 {
+      :hours => Span { count: @delay.0 * 7, unit: :hours }
+      :days => Span { count: @delay.0 - 1, unit: :days }
+      :business_days => Span { count: @delay.0 - 1, unit: :business_days }
+    },
+    cutoff: if @cutoff is some(hour) { TimeOfDay.of(hour, 0, 0) } else { none },
+    sent_on_business_days: @rolls.0,
+    received_on_business_days: @rolls.1,
+  }
+}
+
+pub fn Sketch.day(self, days: Int) -> Date { days_after(date(@start.day), days) }
+
+pub fn Sketch.entry(self) -> Entry {
+  var entry = Entry {
+    name: "Generated",
+    zone: @place.zone,
+    starts: @day(0),
+    first_term: :lasts(@first_term.span()),
+    notice: @lead.clause(),
+    fee: @billing.map(billing => billing.fee()),
+    renewals: @renewals.map(renewing => renewing.renewal()),
+    renews_at_month_end: @at_month_end,
+    methods: [@post.method("post")],
+    weekend: weekend(@week),
+    holidays: @holidays.map(days => @day(days)),
+  }
+
+  if @forever is some(last) {
+    entry.renewals.push(Renewal { ..last.renewal(), times: none })
+  }
+
+  if @other_post is some(other) { entry.methods.push(other.method("other")) }
+  if not can_renew_at_month_end(entry) { entry.renews_at_month_end = false }
+
+  terms = model.terms(entry)
+  if @by_last_day { entry.first_term = :ends(terms[0].last_day) }
+  @date_windows(edit entry, terms)
+  for each in @breaks {
+    early = each else continue
+    last_day = @day(early.day)
+    is_taken = model.exits(entry).any(exit => exit.last_day == last_day)
+    if is_taken or (model.expiry(entry) is some(end) and last_day >= end) { continue }
+    notice = early.lead.clause(last_day)
+    entry.early_exits.push(EarlyExit { last_day, notice, fee: Money.units(early.cents) })
+  }
+
+  entry
+}
+
+pub fn can_renew_at_month_end(entry: Entry) -> Bool {
+  model.terms(entry).all(term => {
+    term.clause == 0 or entry.renewals[term.clause - 1].length.unit is :days or term.anchor == 31
+  })
+}
+
+// Gives dates to the windows that want them and serve one term. The next then needs its own.
+fn Sketch.date_windows(self, edit entry: Entry, terms: [model.Term]) {
+  for term in terms {
+    if term.clause > @renewals.size { break }
+    lead = if term.clause == 0 { @lead } else { @renewals[term.clause - 1].lead else continue }
+    if lead.unit is not :dates or terms.count(other => other.clause == term.clause) > 1 { continue }
+
+    dated = lead.clause(term.last_day)
+    if term.clause == 0 {
+      entry.notice = dated
+    } else {
+      entry.renewals[term.clause - 1].notice = dated
+    }
+
+    if edit entry.renewals.get(term.clause) is some(next) and next.notice is none {
+      next.notice = lead.clause()
+    }
+  }
+}
