@@ -25,6 +25,7 @@
 - An early exit can't share its day with another exit.
 - A cutoff passes the first time that the clock reaches it or jumps over it. A time that the clocks skip or show twice has to be typed with its offset.
 - A missed exit stays on the list through its last day, and doesn't count toward `-n`.
+- A notice that has to be sent again is given the first exit, from the one it was too early for on, that some method still has a safe time for. The search stops after 200 terms of the renewal that repeats forever, and then no end date or fees are given.
 - A notice that misses is shown with the exits that another could still have reached when it was sent. `exits` says what can be reached now.
 - Committed fees are those due on or after the day of sending. Earlier ones are taken as paid, and no refund is worked out.
 - Billing dates run on through renewals, and start again at a renewal that has its own fee. An early exit's fee is due on its last day.

@@ -4,13 +4,28 @@ import ./lastday/helpers { moment }
 
 const copier: Str = embed "../examples/copier.json"
 
+// Its first window is a Saturday, when no mail arrives.
+const saturday = """
+  \{"name": "Lease", "zone": "America/New_York", "starts": "2027-01-01", "first_term": "1 year",
+  "notice": \{"opens": "90 days", "closes": "90 days"}, "renewals": [\{"length": "1 year"}],
+  "fee": \{"amount": 100, "per": "1 month"}, "holidays": ["2027-01-01", "2028-01-03"],
+  "methods": [\{"name": "mail", "received_after": "2 business days"}]}
+  """
+
 fn with_tool(scene: fn()) {
   typo = copier.replace("90 days", "90 dys")
   once = copier.replace(`"length": "1 year"`, `"length": "1 year", "times": 1`)
+  weekly = saturday.replace(`"length": "1 year"`, `"length": "1 week"`)
   scenarios.run(
     main,
     autostart: false,
-    files: [("copier", copier), ("typo", typo), ("once", once)],
+    files: [
+      ("copier", copier),
+      ("typo", typo),
+      ("once", once),
+      ("saturday", saturday),
+      ("weekly", weekly),
+    ],
     scene,
   )
 }
@@ -107,6 +122,31 @@ test "a letter a minute later costs another year, unless an email follows it" wi
     expect run_command("notice copier --by mail --sent 2027-09-28T16:00").stdout.contains(expected)
     expect run_command("notice once --by mail --sent 2027-09-28T16:00").stdout
       .contains("runs out on Sun 2028-12-31")
+  })
+}
+
+test "nobody is told to send again for a window that can't be hit" with scenarios {
+  skips_a_year = """
+    TOO EARLY for Fri 2027-12-31, which needs it from Sat 2027-10-02 to Sat 2027-10-02.
+
+    The notice DOES NOT END the contract, which goes on renewing.
+    With a new notice in the next window that a method can hit, it ends on Sun 2028-12-31 (end of term).
+    Fees due from Mon 2027-08-02 until then: 1,600.00 in 16 payments.
+
+    To end it on Sun 2028-12-31, send notice again within these times:
+      Method  First safe time             Last safe time
+      mail    Thu 2028-09-28 00:00-04:00  Thu 2028-09-28 23:59-04:00
+
+    """
+  never_ends = """
+    The notice DOES NOT END the contract, which goes on renewing.
+    No method can hit a later window, for any exit up to Fri 2031-10-31.
+
+    """
+  with_tool(() => {
+    options = "--by mail --sent 2027-08-02T09:00"
+    expect run_command("notice saturday {options}").stdout.ends_with(skips_a_year)
+    expect run_command("notice weekly {options}").stdout.ends_with(never_ends)
   })
 }
 

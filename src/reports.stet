@@ -6,7 +6,7 @@ import zone { Zone }
 import ./lastday/contracts { Contract, Exit }
 import ./lastday/fees { Money }
 import ./lastday/listings { ComingExit, Deadline }
-import ./lastday/notices { Ending, Notice }
+import ./lastday/notices { Notice, Outcome }
 import ./lastday/windows { Timing, Window }
 import ./times
 
@@ -30,7 +30,7 @@ pub fn verdict(contract: Contract, notice: Notice, fees_from: Date) -> Text {
   for exit in outcome.too_late_for { text += miss("TOO LATE", exit) }
   if outcome.too_early_for is some(exit) { text += miss("TOO EARLY", exit) }
 
-  text += "\n" + end_and_fees(contract, outcome.ending, fees_from)
+  text += "\n" + end_and_fees(contract, outcome, fees_from)
   var years: List<Int> = [contract.date_at(notice.sent).year, outcome.received.year]
   if outcome.ending is :achieved(exit) { years.push(exit.window.closes.year) }
   for chance in notices.second_chances(contract, notice, outcome) {
@@ -65,15 +65,20 @@ fn miss(flag: Str, exit: Exit) -> Text {
   "{flag} for {day(exit.last_day)}, which needs it {window_days(exit.window)}.\n"
 }
 
-fn end_and_fees(contract: Contract, ending: Ending, from: Date) -> Text {
-  end = match ending {
+fn end_and_fees(contract: Contract, outcome: Outcome, from: Date) -> Text {
+  goes_on = "The notice DOES NOT END the contract, which goes on renewing."
+  end = match outcome.ending {
     :achieved(exit) => "The last day is {day(exit.last_day)} ({kind(exit)})."
     :expires(last_day) => "The notice has no effect, but the contract runs out on {day(last_day)}."
-    :must_resend(exit) => "The notice DOES NOT END the contract, which goes on renewing.\n"
-      + "With a new notice in the next window, it ends on {day(exit.last_day)} ({kind(exit)})."
+    :must_resend(exit) => {
+      window = if outcome.too_early_for == exit { "window" } else { "window that a method can hit" }
+      "{goes_on}\nWith a new notice in the next {window}, it ends on {day(exit.last_day)} ({kind(exit)})."
+    }
+    :no_way_out(last_day) =>
+      return "{goes_on}\nNo method can hit a later window, for any exit up to {day(last_day)}.\n"
   }
 
-  payments = notices.committed(contract, ending, from)
+  payments = notices.committed(contract, outcome.ending, from)
   owed = "{money(fees.total(payments))} in {payments.size.with_noun("payment", "payments")}"
   "{end}\nFees due from {day(from)} until then: {owed}.\n"
 }

@@ -16,6 +16,12 @@ pub fn ComingExit.is_missed(self) -> Bool {
   @deadlines.all(deadline => deadline.if_sent_now is :too_late)
 }
 
+// Whether some method still has a safe time. One that can never hit the window has none, though it
+// may not be too late yet.
+pub fn ComingExit.is_in_reach(self) -> Bool {
+  @deadlines.any(deadline => deadline.times is not none and deadline.if_sent_now is not :too_late)
+}
+
 // Lists the exits from today on, until there are `count` that it isn't too late for.
 pub fn coming_exits(contract: Contract, now: Moment, count: Count) -> List<ComingExit> {
   var listing = List<ComingExit>(), chances = 0

@@ -19,14 +19,29 @@ pub data Notice {
 pub type Ending =
   | achieved(Exit)
   | expires(Date)  // The notice has no effect, but the contract runs out.
-  // The notice has no effect, and this is the first exit that it was too early for.
+  // The notice has no effect, and a new one can reach this exit. It's the first such, from the one
+  // that the notice was too early for on.
   | must_resend(Exit)
+  // The notice has no effect, and nor would a new one in any later window up to this day's.
+  | no_way_out(searched_to: Date)
+
+// How many exits are tried for a new notice, once the last renewal clause repeats. A weekly term
+// whose window is a Saturday may never be in reach, and trying all up to 9999 would take minutes.
+const max_repeats_tried = 200
 
 pub data Outcome {
   received: Date,
   ending: Ending,
   too_late_for: List<Exit>,
   too_early_for: Exit?,  // The first exit that it misses by being early.
+}
+
+pub data NoEndInSight {}
+
+pub NoEndInSight is Shown {
+  fn text(self) -> Text {
+    "the fees have no total, since no way to end the contract was found"
+  }
 }
 
 pub data NoSuchExit { last_day: Date, next: Date? }
@@ -47,7 +62,7 @@ pub fn assess(contract: Contract, notice: Notice) -> Outcome {
   }
 
   received = contract.recipient.receipt_day(notice.method, delivery.minute_of(notice.sent))
-  try_exits(contract, first_candidate(contract, notice), dates.numbered(received))
+  try_exits(contract, first_candidate(contract, notice), notice.sent, dates.numbered(received))
 }
 
 fn first_candidate(contract: Contract, notice: Notice) -> Exit? {
@@ -60,7 +75,7 @@ fn first_candidate(contract: Contract, notice: Notice) -> Exit? {
   exit
 }
 
-fn try_exits(contract: Contract, first: Exit?, received: Date) -> Outcome {
+fn try_exits(contract: Contract, first: Exit?, sent: Moment, received: Date) -> Outcome {
   spec day = received.day_number()
 
   claim if succeeds { result.received == received }
@@ -95,7 +110,8 @@ fn try_exits(contract: Contract, first: Exit?, received: Date) -> Outcome {
 
         // From here on each window opens later than the last, so the notice is too early for all.
         if contract.only_repeats_from(exit) {
-          return Outcome { received, ending: :must_resend(chance), too_late_for, too_early_for }
+          ending = next_chance(contract, chance, sent)
+          return Outcome { received, ending, too_late_for, too_early_for }
         }
       }
     }
@@ -103,8 +119,24 @@ fn try_exits(contract: Contract, first: Exit?, received: Date) -> Outcome {
     next = contract.exit_after(exit)
   }
 
-  last_day = contract.expires else panic("a contract that renews forever always has another exit")
+  last_day = contract.expires else panic(always_another_exit)
   Outcome { received, ending: :expires(last_day), too_late_for, too_early_for }
+}
+
+const always_another_exit = "a contract that renews forever always has another exit"
+
+// Finds the first exit, from `first` on, that a new notice can reach at `now` or later.
+fn next_chance(contract: Contract, first: Exit, now: Moment) -> Ending {
+  claim if succeeds { result is :must_resend(_) | :no_way_out(_) }
+
+  var exit = first, repeats_tried = 0
+  while not listings.with_deadlines(contract, exit, now).is_in_reach() {
+    if contract.only_repeats_from(exit) { repeats_tried += 1 }
+    if repeats_tried == max_repeats_tried { return :no_way_out(exit.last_day) }
+    exit = contract.exit_after(exit) else panic(always_another_exit)
+  }
+
+  :must_resend(exit)
 }
 
 spec fn is_or_follows(exit: Exit, first: Exit?) -> Bool {
@@ -116,9 +148,10 @@ spec fn is_or_follows(exit: Exit, first: Exit?) -> Bool {
 pub fn second_chances(contract: Contract, notice: Notice, outcome: Outcome) -> List<ComingExit> {
   var missed = copy outcome.too_late_for
   if outcome.too_early_for is some(exit) { missed.push(exit) }
+  if outcome.ending is :must_resend(exit) { missed.push_unique(exit) }
   missed
     .map(exit => listings.with_deadlines(contract, exit, notice.sent))
-    .filter(coming => not coming.is_missed())
+    .filter(coming => coming.is_in_reach())
 }
 
 // The payments that fall due on or after `from`, with any exit fee last. If the notice has to be
@@ -127,6 +160,7 @@ pub fn committed(contract: Contract, ending: Ending, from: Date) -> List<Payment
   exit = match ending {
     :expires(last_day) => return contract.payments(from, last_day)
     :achieved(taken) | :must_resend(taken) => taken
+    :no_way_out(_) => fail NoEndInSight {}
   }
 
   var payments = contract.payments(from, exit.last_day)

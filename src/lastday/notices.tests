@@ -15,6 +15,7 @@ fn verdict(fields: [Str], sent: Str, wanted: Str? = none) -> Text {
     :achieved(exit) => "ends {exit.last_day}"
     :expires(last_day) => "expires {last_day}"
     :must_resend(exit) => "resend {exit.last_day}"
+    :no_way_out(last_day) => "no way out to {last_day}"
   })
 
   words.join(", ")
@@ -43,6 +44,46 @@ test "being too early for one exit doesn't hide a later one" {
   far_off = `"early_exits": [{"last_day": "2031-06-30", "notice": {"closes": "1 year"}}]`
   expect verdict([break_clause], "2027-09-10 12:00Z") == "early 2027-11-30, ends 2027-12-31"
   expect verdict([far_off], "2027-02-01 12:00Z") == "early 2027-12-31, ends 2031-06-30"
+}
+
+const one_day_window = `"notice": {"opens": "90 days", "closes": "90 days"}`
+const office_hours = `"methods": [{"name": "email", "received_after": "2 business days"}]`
+
+test "a new notice is only promised an exit that some method can hit" {
+  // The window is a Saturday in 2027, and a Monday in 2028.
+  expect verdict([one_day_window, office_hours], "2027-08-02 12:00Z")
+    == "early 2027-12-31, resend 2028-12-31"
+
+  with_courier = office_hours.replace("]", `, {"name": "courier", "received_after": "1 day"}]`)
+  expect verdict([one_day_window, with_courier], "2027-08-02 12:00Z")
+    == "early 2027-12-31, resend 2027-12-31"
+}
+
+test "nor one whose only safe times have passed" {
+  by_sea = office_hours.replace("]", `, {"name": "sea", "received_after": "70 days"}]`)
+  expect verdict([one_day_window, by_sea], "2027-07-24 23:59-04:00")
+    == "early 2027-12-31, resend 2027-12-31"
+  expect verdict([one_day_window, by_sea], "2027-07-25 00:00-04:00")
+    == "early 2027-12-31, resend 2028-12-31"
+}
+
+test "nor one whose window opens after it closes" {
+  fields = [
+    `"first_term": "2 months"`,
+    `"notice": {"closes": "40 days"}`,
+    `"renewals": [{"length": "1 month", "notice": {"opens": "1 month", "closes": "31 days"}}]`,
+  ]
+  expect verdict(fields, "2027-03-01 12:00Z")
+    == "late 2027-03-31, early 2027-04-30, resend 2027-05-31"
+}
+
+test "if no window can be hit, there's no end date and no total" {
+  fields = [one_day_window, office_hours, `"renewals": [{"length": "1 week"}]`]
+  expect verdict(fields, "2027-08-02 12:00Z") == "early 2027-12-31, no way out to 2031-10-31"
+
+  contract = contract_with(fields)
+  ending = email(contract, "2027-08-02 12:00Z", none).ending
+  expect committed(contract, ending, date("2027-08-02")) fails NoEndInSight {}
 }
 
 test "a contract with only so many renewals runs out anyway" {

@@ -1,5 +1,6 @@
 // Generated contracts, compared with a model that goes through the calendar a day at a time.
 import time { Date }
+import zone { Zone }
 import ./entries { Entry }
 import ./fees { Payment }
 import ./listings
@@ -91,16 +92,17 @@ test "a sent notice has the model's receipt, end and fees" (
   sent = from.start_of_day() + 1m * minutes
   exits = model.exits(entry)
   wanted = if asks_for is some(at) { exits.get(Int(at) % 6)?.last_day } else { none }
-  outcome = notices.assess(contract, Notice { method, sent, wanted })
+  notice = Notice { method, sent, wanted }
+  outcome = notices.assess(contract, notice)
   received = model.received(entry, clock, method, sent)
   expect outcome.received == received
 
   earliest = wanted else clock.to_local(sent).date
-  var late = List<Exit>(), early = List<Exit>(), taken: Exit? = none
+  var late = List<model.Exit>(), early = List<model.Exit>(), taken: Exit? = none
   for exit in exits.filter(each => each.last_day >= earliest) {
     match model.timing(entry, exit, received) {
-      :too_late => late.push(as_exit(entry, exit))
-      :too_early => early.push(as_exit(entry, exit))
+      :too_late => late.push(exit)
+      :too_early => early.push(exit)
       :in_time => {
         taken = as_exit(entry, exit)
         break
@@ -108,19 +110,37 @@ test "a sent notice has the model's receipt, end and fees" (
     }
   }
 
-  expect outcome.too_late_for == late
-  expect outcome.too_early_for == early.first()
+  expect outcome.too_late_for == late.map(exit => as_exit(entry, exit))
+  expect outcome.too_early_for == early.first().map(exit => as_exit(entry, exit))
 
-  owed = notices.committed(contract, outcome.ending, from)
+  var chances = (late + early.first_items(1)).filter(exit => is_in_reach(entry, clock, exit, sent))
+  owed = notices.committed(contract, outcome.ending, from) catch notices.NoEndInSight {} { [] }
   if taken is some(exit) {
     expect outcome.ending == :achieved(exit)
     expect owed == owed_from(entry, from, exit.last_day, exit.fee)
   } else if model.expiry(entry) is some(end) {
     expect outcome.ending == :expires(end)
     expect owed == owed_from(entry, from, end, 0)
+  } else if exits.first_where(each => {
+    each.last_day >= early[0].last_day and is_in_reach(entry, clock, each, sent)
+  }) is some(exit) {
+    expect outcome.ending == :must_resend(as_exit(entry, exit))
+    expect owed == owed_from(entry, from, exit.last_day, exit.fee)
+    chances.push_unique(exit)
   } else {
-    expect outcome.ending is :must_resend(_)
+    // Any end lies beyond the years that the model follows.
+    followed = exits[exits.size - 1].last_day
+    expect (outcome.ending is :no_way_out(day) and day > followed)
+      or (outcome.ending is :must_resend(far) and far.last_day > followed)
+    return
   }
+
+  expect notices.second_chances(contract, notice, outcome).map(chance => chance.exit)
+    == chances.map(exit => as_exit(entry, exit))
+}
+
+fn is_in_reach(entry: Entry, clock: Zone, exit: model.Exit, from: Moment) -> Bool {
+  entry.methods.any(method => model.can_reach(entry, clock, method, exit, from))
 }
 
 fn owed_from(entry: Entry, from: Date, end: Date, exit_fee: fees.Money) -> List<Payment> {
