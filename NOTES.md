@@ -13,6 +13,7 @@
 4. Renewals anchored to the end of a month never drift after February.
 5. Nobody is told that a contract ends on a day when it doesn't, and no exit is left off the list.
 6. The fees still committed count each payment up to the true end once, and none after it.
+7. If a holiday could change an answer, and its year has no holidays entered, the command warns of that year.
 
 ## Other rules
 - A renewal falls on the day after a term's last day. So a monthly contract from 31 January renews on 28 February and 31 March, and its terms end on the 27th and the 30th.
@@ -30,5 +31,5 @@
 - Committed fees are those due on or after the day of sending. Earlier ones are taken as paid, and no refund is worked out.
 - Billing dates run on through renewals, and start again at a renewal that has its own fee. An early exit's fee is due on its last day.
 - Amounts have two decimal places and no currency. A prorated amount rounds half up.
-- If a clause counts business days, the command warns of years in its answer that have no holidays entered.
+- The holiday warning errs toward naming a year: it covers all from an exit's first safe time to its last day. There's none unless a clause counts business days, and one holiday entered silences its whole year.
 - An answer that needs a date outside the years 0 to 9999 is refused. Time zone rules are those built into the program.

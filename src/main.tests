@@ -1,6 +1,8 @@
 // These tests run the real main on a simulated machine.
 import server/scenarios { CommandResult, run_command }
-import ./lastday/helpers { moment }
+import ./lastday/entries { Entry }
+import ./lastday/helpers { date, moment }
+import ./lastday/sketches { Days, LongNotice, Sketch }
 
 const copier: Str = embed "../examples/copier.json"
 
@@ -142,6 +144,8 @@ test "nobody is told to send again for a window that can't be hit" with scenario
     The notice DOES NOT END the contract, which goes on renewing.
     No method can hit a later window, for any exit up to Fri 2031-10-31.
 
+    Warning: no holidays are entered for 2029, 2030, 2031, and one could move these dates.
+
     """
   with_tool(() => {
     options = "--by mail --sent 2027-08-02T09:00"
@@ -168,6 +172,60 @@ test "both commands warn of a year with no holidays" with scenarios {
       expect run_command(command).stdout.contains("no holidays are entered for 2028, and")
     }
   })
+}
+
+test "the warning covers the years between a safe time and its exit" with scenarios {
+  lease = """
+    \{"name": "Lease", "zone": "America/New_York", "starts": "2027-02-01",
+    "first_term": "2029-01-31", "notice": \{"closes": "2028-01-04"},
+    "renewals": [\{"length": "1 year", "notice": \{"closes": "90 days"}}],
+    "methods": [\{"name": "mail", "received_after": "3 business days"}],
+    "holidays": ["2027-07-05", "2029-01-01"]}
+    """
+  with_tool(() => {
+    command = "exits lease --now 2027-06-01T09:00 -n 1"
+    scenarios.write_file("lease", lease)
+    unsure = run_command(command).stdout
+    expect unsure.contains("Thu 2027-12-30 23:59")
+    expect unsure.contains("no holidays are entered for 2028, and")
+
+    scenarios.write_file("lease", lease.replace(`"2029-01-01"`, `"2028-01-03", "2029-01-01"`))
+    sure = run_command(command).stdout
+    expect sure.contains("Wed 2027-12-29 23:59") and not sure.contains("Warning")
+  })
+}
+
+// Makes a holiday of every day in the years that have none, and that the report doesn't warn of.
+fn with_unwarned_years_closed(entry: Entry, report: Str) -> Contract {
+  warning = report.cut_text("Warning").1 else ""
+  var closed = copy entry
+  for year in 2025..=2033 {
+    if warning.contains("{year}") or entry.holidays.any(day => day.year == year) { continue }
+    closed.holidays += date("{year}-01-01").through(date("{year}-12-31"))
+  }
+
+  Contract(closed)
+}
+
+test "no holiday in a year that isn't warned of could change a listing" (
+  sketch: Sketch,
+  long: LongNotice?,
+  days: Days,
+) {
+  entry = sketch.entry_with(long)
+  now = sketch.day(days * 2).start_of_day()
+  contract = Contract(entry)
+  report = reports.listing(contract, listings.coming_exits(contract, now, 1))
+  closed = with_unwarned_years_closed(entry, report)
+  expect reports.listing(closed, listings.coming_exits(closed, now, 1)) == report
+}
+
+test "nor could one change a verdict" (sketch: Sketch, long: LongNotice?, days: Days) {
+  entry = sketch.entry_with(long)
+  from = sketch.day(days * 2)
+  notice = Notice { method: entry.methods[0], sent: from.start_of_day() }
+  report = reports.verdict(Contract(entry), notice, from)
+  expect reports.verdict(with_unwarned_years_closed(entry, report), notice, from) == report
 }
 
 test "a damaged contract is refused or answered, and never panics" (position: u16, digit: u8?) {

@@ -5,6 +5,7 @@ import unicode
 import zone { Zone }
 import ./lastday/contracts { Contract, Exit }
 import ./lastday/fees { Money }
+import ./lastday/holidays
 import ./lastday/listings { ComingExit, Deadline }
 import ./lastday/notices { Notice, Outcome }
 import ./lastday/windows { Timing, Window }
@@ -17,7 +18,7 @@ pub fn listing(contract: Contract, exits: [ComingExit]) -> Text {
     text += "\nWith no notice, its last day is {day(last_day)}.\n"
   }
 
-  text + holiday_warning(contract, exits.flat_map(coming => years_involved(contract, coming)))
+  text + holiday_warning(holidays.lacking_for_listing(contract, exits))
 }
 
 pub fn verdict(contract: Contract, notice: Notice, fees_from: Date) -> Text {
@@ -31,31 +32,15 @@ pub fn verdict(contract: Contract, notice: Notice, fees_from: Date) -> Text {
   if outcome.too_early_for is some(exit) { text += miss("TOO EARLY", exit) }
 
   text += "\n" + end_and_fees(contract, outcome, fees_from)
-  var years: List<Int> = [contract.date_at(notice.sent).year, outcome.received.year]
-  if outcome.ending is :achieved(exit) { years.push(exit.window.closes.year) }
   for chance in notices.second_chances(contract, notice, outcome) {
     text += "\nTo end it on {day(chance.exit.last_day)}, send notice again within these times:\n"
     text += deadline_table(chance, clock, shows_now: false)
-    years += years_involved(contract, chance)
   }
 
-  text + holiday_warning(contract, years)
+  text + holiday_warning(holidays.lacking_for_notice(contract, notice, outcome))
 }
 
-// The years of an exit, and of its safe times.
-fn years_involved(contract: Contract, coming: ComingExit) -> List<Int> {
-  var years: List<Int> = [coming.exit.last_day.year]
-  for deadline in coming.deadlines {
-    safe = deadline.times else continue
-    if safe.first is some(first) { years.push(contract.date_at(first).year) }
-    years.push(contract.date_at(safe.last).year)
-  }
-
-  years
-}
-
-fn holiday_warning(contract: Contract, years: [Int]) -> Text {
-  lacking = Set.of(years).keys().filter(year => contract.lacks_holidays(year)).sorted()
+fn holiday_warning(lacking: [Int]) -> Text {
   if lacking.is_empty() { return "" }
   listed = lacking.map(year => "{year}").join(", ")
   "\nWarning: no holidays are entered for {listed}, and one could move these dates.\n"

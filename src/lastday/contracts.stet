@@ -25,7 +25,13 @@ pub type Contract {
 }
 
 // A chance to end the contract by notice. `last_day` is the last on which it's still in force.
-pub data Exit { last_day: Date, kind: ExitKind, window: Window, fee: fees.Price = 0 }
+pub data Exit {
+  last_day: Date,
+  kind: ExitKind,
+  window: Window,
+  counts_business_days: Bool,  // Whether a holiday could move the window.
+  fee: fees.Price = 0,
+}
 
 pub type ExitKind = term_end | early
 
@@ -73,7 +79,8 @@ fn Contract.add_early_exit(edit self, early: entries.EarlyExit) {
   if @exit_from(last_day)?.last_day == last_day { fail Mistake.repeated_exit(last_day) }
 
   window = early.notice.window(last_day, @recipient.calendar)
-  exit = Exit { last_day, kind: :early, window, fee: early.fee }
+  counts_business_days = early.notice.counts_business_days()
+  exit = Exit { last_day, kind: :early, window, counts_business_days, fee: early.fee }
   check_window(exit)
   @early_exits.push(exit)
 }
@@ -133,7 +140,12 @@ internal fn Contract.only_repeats_from(self, exit: Exit) -> Bool {
 
 fn Contract.term_exit(self, run: Run, day: Date) -> Exit {
   last_day = run.term_end(day)
-  Exit { last_day, kind: :term_end, window: run.notice.window(last_day, @recipient.calendar) }
+  Exit {
+    last_day,
+    kind: :term_end,
+    window: run.notice.window(last_day, @recipient.calendar),
+    counts_business_days: run.notice.counts_business_days(),
+  }
 }
 
 // The regular payments that fall due on or after `from`, in order, if it ends on `last_day`.

@@ -34,6 +34,7 @@ pub data Outcome {
   ending: Ending,
   too_late_for: List<Exit>,
   too_early_for: Exit?,  // The first exit that it misses by being early.
+  weighed: List<Exit>,   // Every exit whose window the day of receipt was compared with.
 }
 
 pub data NoEndInSight {}
@@ -92,6 +93,7 @@ fn try_exits(contract: Contract, first: Exit?, sent: Moment, received: Date) -> 
   }
 
   var next = first, too_late_for = List<Exit>(), too_early_for: Exit? = none
+  var weighed = List<Exit>()
   while next is some(exit) {
     invariant if first is some(asked) {
       (next == first and too_early_for is none) or match asked.window.timing(day) {
@@ -101,8 +103,15 @@ fn try_exits(contract: Contract, first: Exit?, sent: Moment, received: Date) -> 
       }
     }
 
+    weighed.push(exit)
     match exit.window.timing(received.day_number()) {
-      :in_time => return Outcome { received, ending: :achieved(exit), too_late_for, too_early_for }
+      :in_time => return Outcome {
+        received,
+        ending: :achieved(exit),
+        too_late_for,
+        too_early_for,
+        weighed,
+      }
       :too_late => too_late_for.push(exit)
       :too_early => {
         chance = too_early_for else exit
@@ -111,7 +120,7 @@ fn try_exits(contract: Contract, first: Exit?, sent: Moment, received: Date) -> 
         // From here on each window opens later than the last, so the notice is too early for all.
         if contract.only_repeats_from(exit) {
           ending = next_chance(contract, chance, sent)
-          return Outcome { received, ending, too_late_for, too_early_for }
+          return Outcome { received, ending, too_late_for, too_early_for, weighed }
         }
       }
     }
@@ -120,7 +129,7 @@ fn try_exits(contract: Contract, first: Exit?, sent: Moment, received: Date) -> 
   }
 
   last_day = contract.expires else panic(always_another_exit)
-  Outcome { received, ending: :expires(last_day), too_late_for, too_early_for }
+  Outcome { received, ending: :expires(last_day), too_late_for, too_early_for, weighed }
 }
 
 const always_another_exit = "a contract that renews forever always has another exit"
@@ -146,12 +155,15 @@ spec fn is_or_follows(exit: Exit, first: Exit?) -> Bool {
 // The exits that the notice missed, but that another could still reach when it was sent: by a
 // quicker method, or by waiting for the window.
 pub fn second_chances(contract: Contract, notice: Notice, outcome: Outcome) -> List<ComingExit> {
+  missed_exits(contract, notice, outcome).filter(coming => coming.is_in_reach())
+}
+
+// The exits that an outcome names but doesn't achieve, as they stood when the notice was sent.
+internal fn missed_exits(contract: Contract, notice: Notice, outcome: Outcome) -> List<ComingExit> {
   var missed = copy outcome.too_late_for
   if outcome.too_early_for is some(exit) { missed.push(exit) }
   if outcome.ending is :must_resend(exit) { missed.push_unique(exit) }
-  missed
-    .map(exit => listings.with_deadlines(contract, exit, notice.sent))
-    .filter(coming => coming.is_in_reach())
+  missed.map(exit => listings.with_deadlines(contract, exit, notice.sent))
 }
 
 // The payments that fall due on or after `from`, with any exit fee last. If the notice has to be

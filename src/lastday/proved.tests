@@ -17,6 +17,7 @@ fn as_exit(entry: Entry, exit: model.Exit) -> Exit {
       opens: exit.notice.opens.map(bound => model.day_of(entry, exit, bound)),
       closes: model.day_of(entry, exit, exit.notice.closes),
     },
+    counts_business_days: exit.notice.closes is :before(lead) and lead.unit is :business_days,
     fee: exit.fee,
   }
 }

@@ -184,3 +184,23 @@ fn Sketch.date_windows(self, edit entry: Entry, terms: [model.Term]) {
     }
   }
 }
+
+// A window that may be years before its exit.
+pub data LongNotice { closes: Days, open_for: Days?, in_business_days: Bool }
+
+// With `long`, the terms are three years and then one, and have that window.
+pub fn Sketch.entry_with(self, long: LongNotice?) -> Entry {
+  lead = long else return @entry()
+  unit: spans.Unit = if lead.in_business_days { :business_days } else { :days }
+  Entry {
+    ..@entry(),
+    first_term: :lasts(Span { count: 36, unit: :months }),
+    notice: Clause {
+      opens: lead.open_for.map(more => Bound.before(Span { count: lead.closes * 4 + more, unit })),
+      closes: :before(Span { count: lead.closes * 4, unit }),
+    },
+    renewals: [Renewal { length: Span { count: 12, unit: :months } }],
+    renews_at_month_end: false,
+    early_exits: [],
+  }
+}

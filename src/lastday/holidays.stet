@@ -1,0 +1,72 @@
+// The years that have no holidays entered, and in which one could change an answer.
+//
+// A holiday can only make a notice arrive later, and a window come earlier. So it matters from the
+// day a notice leaves to the day it arrives, and on the days that a window is counted back over.
+
+pub module
+
+import time { Date }
+import ./contracts { Contract, Exit }
+import ./listings { ComingExit, Deadline }
+import ./notices { Notice, Outcome }
+import ./sending
+import ./windows { Window }
+
+// Returns the years in order.
+pub fn lacking_for_listing(contract: Contract, exits: [ComingExit]) -> List<Int> {
+  lacking(contract, exits.flat_map(coming => years_behind(contract, coming)))
+}
+
+// Covers the outcome and its second chances. Returns the years in order.
+pub fn lacking_for_notice(contract: Contract, notice: Notice, outcome: Outcome) -> List<Int> {
+  sent = contract.date_at(notice.sent)
+  var years = years_between(sent, outcome.received) + outcome.weighed.flat_map(years_counted_back)
+
+  // One that's out of reach counts too, since a holiday could delay a notice into its window.
+  for coming in notices.missed_exits(contract, notice, outcome) {
+    if not coming.is_missed() { years += years_behind(contract, coming) }
+  }
+
+  // So do those that the search for a new notice's exit passed over.
+  match outcome.ending {
+    :achieved(exit) => years.push(exit.window.closes.year)
+    :expires(_) => {}
+    :must_resend(exit) => if outcome.too_early_for != exit {
+      years += years_between(sent, exit.last_day)
+    }
+    :no_way_out(searched_to) => years += years_between(sent, searched_to)
+  }
+
+  lacking(contract, years)
+}
+
+fn lacking(contract: Contract, years: [Int]) -> List<Int> {
+  Set.of(years).keys().filter(year => contract.lacks_holidays(year)).sorted()
+}
+
+// From the first notice that an exit's times depend on, to its last day.
+fn years_behind(contract: Contract, coming: ComingExit) -> List<Int> {
+  coming.deadlines.flat_map(deadline => {
+    sent = first_deciding_moment(contract, coming.exit.window, deadline)
+    years_between(contract.date_at(sent), coming.exit.last_day)
+  })
+}
+
+// The last minute that's too early, which a holiday could make safe, or else the last safe one.
+fn first_deciding_moment(contract: Contract, window: Window, deadline: Deadline) -> Moment {
+  if deadline.times is some(times) { return times.first.map(first => first - 1m) else times.last }
+
+  always_open = Window { ..window, opens: none }
+  times = sending.safe_times(contract.recipient, contract.method(deadline.method), always_open)
+  times?.last else panic("any method can hit a window that has always been open")
+}
+
+fn years_counted_back(exit: Exit) -> List<Int> {
+  if not exit.counts_business_days { return [] }
+  closes = exit.window.closes
+  years_between(closes, exit.last_day) + years_between(exit.window.opens else closes, closes)
+}
+
+fn years_between(first: Date, last: Date) -> List<Int> {
+  List.filled_by(max(last.year - first.year + 1, 0), later => first.year + later)
+}

@@ -1,0 +1,52 @@
+import ./helpers { contract_with, date, moment }
+
+fn for_listing(fields: [Str], now: Str) -> List<Int> {
+  contract = contract_with(fields)
+  lacking_for_listing(contract, listings.coming_exits(contract, moment(now), 1))
+}
+
+fn for_email(fields: [Str], sent: Str, wanted: Str? = none) -> List<Int> {
+  contract = contract_with(fields)
+  notice = Notice { method: contract.method("email"), sent: moment(sent), wanted: wanted.map(date) }
+  lacking_for_notice(contract, notice, notices.assess(contract, notice))
+}
+
+const next_business_day =
+  `"methods": [{"name": "email", "received_after": "0 days", "received_on_business_days": true}]`
+
+test "years that an answer doesn't depend on aren't named" {
+  expect for_listing([], "2027-06-01 12:00Z") == [2027]
+  expect for_email([], "2027-06-01 12:00Z") == [2027]
+  expect for_email([], "2027-06-01 12:00Z", "2030-12-31") == [2027, 2030]
+  expect for_email([`"holidays": ["2027-07-05"]`], "2027-06-01 12:00Z").is_empty()
+}
+
+test "a holiday on New Year's Eve would move a first safe time that's on New Year's Day" {
+  fields = [next_business_day, `"notice": {"opens": "364 days", "closes": "90 days"}`]
+  expect for_listing(fields, "2027-06-01 12:00Z") == [2026, 2027]
+}
+
+test "a holiday could delay a notice into a window that it can never hit" {
+  // Thursday's notice arrives on Friday 2027-12-31, and Friday's on Monday.
+  fields = [
+    `"first_term": "2028-01-31"`,
+    `"notice": {"opens": "29 days", "closes": "29 days"}`,
+    `"methods": [{"name": "email", "received_after": "1 business day"}]`,
+  ]
+  expect for_listing(fields, "2027-06-01 12:00Z") == [2027, 2028]
+}
+
+test "a notice that was in time depends on the years that its window is counted back over" {
+  fields = [`"first_term": "2029-01-31"`, `"notice": {"closes": "300 business days"}`]
+  expect for_email(fields, "2027-06-01 12:00Z") == [2027, 2028, 2029]
+}
+
+test "a notice depends on a later window that a holiday could open for it" {
+  renewals = `"renewals": [{"length": "1 year", "notice": {"opens": "400 business days", "closes": "1 month"}}]`
+  expect for_email([renewals], "2027-06-18 12:00Z") == [2027, 2028]
+}
+
+test "a notice that was too late depends on the year of the window that it's shown" {
+  early = `"early_exits": [{"last_day": "2027-01-01", "notice": {"closes": "1 business day"}}]`
+  expect for_email([early], "2027-01-01 12:00Z") == [2026, 2027]
+}
