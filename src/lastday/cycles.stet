@@ -29,6 +29,21 @@ pub fn Anchor.at_month_end(date: Date) -> Anchor? {
 // Periods of one length, end to end.
 pub data Cycle { start: Anchor, length: Length }
 
+// Whether this date is the start of that period, counting from 0.
+pub spec fn Cycle.begins(self, period: Int, date: Date) -> Bool {
+  if @length.unit is :days {
+    return date.day_number() == @start.date.day_number() + period * @length.count
+  }
+
+  month_number(date) == month_number(@start.date) + period * @length.count
+    and falls_on(date, @start.day)
+}
+
+// Whether a date is on this day of its month, or on the last day of a month that's too short.
+pub spec fn falls_on(date: Date, day: Int) -> Bool {
+  date.day == min(day, time.month_length(date.year, date.month))
+}
+
 // Where a period begins, counting from 0. It's always measured from the cycle's start.
 pub fn Cycle.start_of(self, period: Int) -> Anchor {
   claim if succeeds and @length.unit is :months {
@@ -39,6 +54,8 @@ pub fn Cycle.start_of(self, period: Int) -> Anchor {
   claim if succeeds and @length.unit is :days {
     result.date.day_number() == @start.date.day_number() + period * @length.count
   }
+
+  claim if succeeds { @begins(period, result.date) }
 
   // What's anchored to the end of a month stays there, however many Februaries have passed.
   claim if succeeds and @length.unit is :months and @start.day == 31 {
@@ -55,6 +72,12 @@ pub fn Cycle.period_on(self, date: Date) -> Int {
   claim every period: Int {
     if @start_of(period) returns begins {
       (begins.date.day_number() <= date.day_number()) == (period <= result)
+    }
+  }
+
+  claim every period: Int {
+    every first: Date {
+      if @begins(period, first) { (not date.is_before(first)) == (period <= result) }
     }
   }
 

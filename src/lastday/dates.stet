@@ -26,6 +26,9 @@ internal fn plus_months(date: Date, months: Int, day: Int) -> Date {
   moved.with_day(day)
 }
 
+// This is the same date for 9999-12-31, which has none after it.
+internal spec fn day_after(date: Date) -> Date { time.date_of_epoch_day(date.day_number() + 1) }
+
 internal fn is_month_end(date: Date) -> Bool {
   date.day == time.days_in_month(date.year, date.month)
 }

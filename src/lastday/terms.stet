@@ -24,8 +24,67 @@ pub fn Run.term_end(self, day: Date) -> Date {
   dates.plus_days(@cycle.start_of(term + 1).date, -1)
 }
 
+// Whether the run stops after this many terms.
+spec fn Run.has_terms(self, count: Int) -> Bool {
+  @last_day is some(last)
+    and last.is_before(dates.day_after(last))
+    and @cycle.begins(count, dates.day_after(last))
+}
+
+// The runs are those that the entry describes, and each starts on the day after the one before.
+pub spec fn are_laid_out(runs: [Run], entry: Entry) -> Bool {
+  runs.size == entry.renewals.size + 1
+    and is_first_run(runs[0], entry)
+    and every at in 1..runs.size {
+      is_next_run(runs[at], runs[at - 1], entry, entry.renewals[at - 1])
+    }
+}
+
+spec fn is_first_run(run: Run, entry: Entry) -> Bool {
+  start = run.cycle.start
+  start.date == entry.starts
+    and start.day == anchor_day(entry, start.date, start.date.day)
+    and run.has_terms(1)
+    and run.notice == entry.notice
+    and run.new_fee == entry.fee
+    and match entry.first_term {
+      :lasts(length) => run.cycle.length == length
+      :ends(last_day) => run.last_day == last_day
+        and (run.cycle.length.unit is :months)
+          == cycles.falls_on(dates.day_after(last_day), start.day)
+    }
+}
+
+spec fn is_next_run(run: Run, before: Run, entry: Entry, renewal: entries.Renewal) -> Bool {
+  start = run.cycle.start
+  carried = if before.cycle.length.unit is :months {
+    before.cycle.start.day
+  } else {
+    start.date.day
+  }
+
+  before.last_day is some(last)
+    and start.date.day_number() == last.day_number() + 1
+    and start.day == anchor_day(entry, start.date, carried)
+    and run.cycle.length == renewal.length
+    and (if renewal.times is some(times) { run.has_terms(times) } else { run.last_day is none })
+    and run.notice == (renewal.notice else before.notice)
+    and run.new_fee == renewal.fee
+}
+
+spec fn anchor_day(entry: Entry, start: Date, otherwise: Int) -> Int {
+  if entry.renews_at_month_end and cycles.falls_on(start, 31) { 31 } else { otherwise }
+}
+
 // Returns the first term's run, and then one for each of the entry's renewals.
 pub fn lay_out(entry: Entry) -> List<Run> {
+  claim if succeeds { are_laid_out(result, entry) }
+
+  // If the entry says that it renews at month end, no renewal in months is anchored to another day.
+  claim if succeeds and entry.renews_at_month_end {
+    every run in result[1..] { run.cycle.length.unit is :days or run.cycle.start.day == 31 }
+  }
+
   start = anchored(entry, Anchor.on(entry.starts))
   first = Cycle { start, length: first_length(entry.first_term, start) }
   var next: Anchor? = first.start_of(1), notice = entry.notice
@@ -33,7 +92,21 @@ pub fn lay_out(entry: Entry) -> List<Run> {
     Run { cycle: first, last_day: day_before(next), notice, new_fee: entry.fee },
   ]
 
-  for renewal in entry.renewals {
+  for done, renewal in entry.renewals {
+    invariant runs.size == done + 1 and is_first_run(runs[0], entry)
+    invariant every at in 1..runs.size {
+      is_next_run(runs[at], runs[at - 1], entry, entry.renewals[at - 1])
+    }
+
+    invariant every at in 1..runs.size {
+      not entry.renews_at_month_end
+        or runs[at].cycle.length.unit is :days
+        or runs[at].cycle.start.day == 31
+    }
+
+    invariant notice == runs[done].notice
+    invariant if next is some(anchor) { runs[done].leads_to(anchor) }
+
     renews = anchored(entry, next else fail Mistake.renewal_never_reached)
     if entry.renews_at_month_end and renewal.length.unit is :months and renews.day != 31 {
       fail Mistake.not_a_month_end(renews.date)
@@ -50,6 +123,13 @@ pub fn lay_out(entry: Entry) -> List<Run> {
   }
 
   runs
+}
+
+// Whether a renewal on this anchor comes straight after the run, and keeps its day of the month.
+spec fn Run.leads_to(self, next: Anchor) -> Bool {
+  @last_day is some(last)
+    and next.date.day_number() == last.day_number() + 1
+    and next.day == if @cycle.length.unit is :months { @cycle.start.day } else { next.date.day }
 }
 
 fn anchored(entry: Entry, anchor: Anchor) -> Anchor {
@@ -75,3 +155,29 @@ fn first_length(term: entries.FirstTerm, start: Anchor) -> Length {
 fn day_before(anchor: Anchor?) -> Date? { dates.plus_days((try anchor).date, -1) }
 
 fn has_date(notice: Clause) -> Bool { notice.closes is :on(_) or notice.opens is some(:on(_)) }
+
+// Whether the entry starts on this day of the month, or stands for it, and has only whole months.
+pub spec fn is_monthly_from(entry: Entry, day: Int) -> Bool {
+  starts_right = if entry.renews_at_month_end {
+    day == 31 and cycles.falls_on(entry.starts, 31)
+  } else {
+    day == entry.starts.day
+  }
+
+  starts_right
+    and entry.renewals.all(renewal => renewal.length.unit is :months)
+    and match entry.first_term {
+      :lasts(length) => length.unit is :months
+      :ends(last_day) => cycles.falls_on(dates.day_after(last_day), day)
+    }
+}
+
+// No February loses that day, though a renewal clause may begin in one.
+pub proof fn anchor_survives(runs: [Run], entry: Entry, day: Int, at: Int) {
+  require are_laid_out(runs, entry) and is_monthly_from(entry, day) and 0 <= at < runs.size
+
+  claim runs[at].cycle.length.unit is :months and runs[at].cycle.start.day == day
+  decreases at
+
+  if at > 0 { anchor_survives(runs, entry, day, at - 1) }
+}
