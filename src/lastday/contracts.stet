@@ -6,6 +6,7 @@ import json
 import time { Date }
 import tzdata
 import ./calendars { Calendar }
+import ./cycles
 import ./dates
 import ./delivery { Recipient }
 import ./entries { Entry, Methods, Mistake }
@@ -21,7 +22,40 @@ pub type Contract {
   pub readonly expires: Date?,
   holiday_years: Set<Int>?,  // This is none if no clause depends on holidays.
   runs: List<Run>,
-  early_exits: List<Exit>,  // These are in order.
+  early_exits: List<Exit>,
+}
+  claim terms.are_end_to_end(@runs) and @expires == @runs[@runs.size - 1].last_day
+  claim every exit in @early_exits { exit.kind is :early }
+  claim every later in 0..@early_exits.size {
+    every earlier in 0..later {
+      @early_exits[earlier].last_day.is_before(@early_exits[later].last_day)
+    }
+  }
+
+// Whether a term ends on this day, and the contract would renew.
+internal spec fn Contract.renews_after(self, day: Date) -> Bool {
+  @expires != day and any run in @runs { run.ends_term_on(day) }
+}
+
+// Whether the contract can be ended by notice with this as its last day.
+internal spec fn Contract.has_exit_on(self, day: Date) -> Bool {
+  @renews_after(day) or any exit in @early_exits { exit.last_day == day }
+}
+
+// Whether its terms are those of this entry, and it has an early exit for each of the entry's and
+// no more.
+internal spec fn Contract.is_made_from(self, entry: Entry) -> Bool {
+  terms.are_laid_out(@runs, entry)
+    and (every early in entry.early_exits {
+      any exit in @early_exits { exit.is_made_from(early) }
+    })
+    and (every exit in @early_exits {
+      any early in entry.early_exits { exit.is_made_from(early) }
+    })
+}
+
+spec fn Exit.is_made_from(self, early: entries.EarlyExit) -> Bool {
+  @last_day == early.last_day and @fee == early.fee
 }
 
 // A chance to end the contract by notice. `last_day` is the last on which it's still in force.
@@ -44,6 +78,8 @@ pub UnknownMethod is Shown {
 }
 
 pub fn Contract.new(entry: Entry) -> Contract {
+  claim if succeeds { result.is_made_from(entry) }
+
   zone = tzdata.load(entry.zone) else fail Mistake.unknown_zone(entry.zone)
   var names = Set<Text>()
   for method in entry.methods {
@@ -52,6 +88,7 @@ pub fn Contract.new(entry: Entry) -> Contract {
   }
 
   runs = terms.lay_out(entry)
+  proof terms.laid_out_end_to_end(runs, entry)
   holiday_years = Set.of(entry.holidays.map(holiday => Int(holiday.year)))
   var contract = Contract {
     name: entry.name,
@@ -64,7 +101,11 @@ pub fn Contract.new(entry: Entry) -> Contract {
   }
 
   for run in contract.runs { check_window(contract.term_exit(run, run.cycle.start.date)) }
-  for early in entry.early_exits.sorted_by(each => each.last_day) {
+  in_order = entry.early_exits.sorted_by(each => each.last_day.day_number())
+  for done, early in in_order {
+    invariant terms.are_laid_out(contract.runs, entry) and contract.early_exits.size == done
+    invariant every at in 0..done { contract.early_exits[at].is_made_from(in_order[at]) }
+
     if early.last_day < entry.starts { fail Mistake.exit_outside_contract(early.last_day) }
     contract.add_early_exit(early)
   }
@@ -74,6 +115,8 @@ pub fn Contract.new(entry: Entry) -> Contract {
 
 // A notice names its exit by the date, so no two exits may share one.
 fn Contract.add_early_exit(edit self, early: entries.EarlyExit) {
+  proved require every exit in @early_exits { not early.last_day.is_before(exit.last_day) }
+
   last_day = early.last_day
   if @expires is some(end) and last_day >= end { fail Mistake.exit_outside_contract(last_day) }
   if @exit_from(last_day)?.last_day == last_day { fail Mistake.repeated_exit(last_day) }
@@ -115,6 +158,16 @@ pub fn Contract.date_at(self, moment: Moment) -> Date {
 // The first exit on or after `day`, whether or not its window has closed.
 pub fn Contract.exit_from(self, day: Date) -> Exit? {
   claim if succeeds and result is some(exit) { not exit.last_day.is_before(day) }
+  claim if succeeds and result is some(exit) {
+    @has_exit_on(exit.last_day) and (exit.kind is :early or @renews_after(exit.last_day))
+  }
+
+  // It passes over none.
+  claim every other: Date {
+    if succeeds and @has_exit_on(other) and not other.is_before(day) {
+      result is some(exit) and not other.is_before(exit.last_day)
+    }
+  }
 
   term_end = @term_end_from(day)
   early = @early_exits.first_where(each => not each.last_day.is_before(day)) else return term_end
@@ -122,6 +175,17 @@ pub fn Contract.exit_from(self, day: Date) -> Exit? {
 }
 
 fn Contract.term_end_from(self, day: Date) -> Exit? {
+  claim if succeeds and result is some(exit) {
+    @renews_after(exit.last_day) and not exit.last_day.is_before(day)
+  }
+
+  claim every other: Date {
+    if succeeds and @renews_after(other) and not other.is_before(day) {
+      result is some(exit) and not other.is_before(exit.last_day)
+    }
+  }
+
+  proof terms.runs_keep_order(@runs)
   run = try @runs.get(@runs.partition_point(each => each.last_day is some(last) and last < day))
   exit = @term_exit(run, day)
   if exit.last_day == @expires { none } else { exit }
@@ -163,4 +227,15 @@ pub fn Contract.payments(self, from: Date, last_day: Date) -> List<Payment> {
   }
 
   payments
+}
+
+internal proof fn renewals_keep_their_day(contract: Contract, entry: Entry, day: Int, end: Date) {
+  require contract.is_made_from(entry) and terms.is_monthly_from(entry, day)
+  require contract.renews_after(end)
+
+  claim cycles.falls_on(dates.day_after(end), day)
+
+  if contract.runs.find_where(run => run.ends_term_on(end)) is some(at) {
+    terms.anchor_survives(contract.runs, entry, day, at)
+  }
 }

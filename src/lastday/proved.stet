@@ -1,9 +1,14 @@
-// SPEC.md's promises about how the safe times and the verdict on a sent notice agree.
+// SPEC.md's promises, which each span several modules.
 
+import time { Date }
 import ./contracts { Contract, Exit }
+import ./cycles
+import ./dates
 import ./delivery { Method }
+import ./entries { Entry }
 import ./notices { Notice, Outcome }
 import ./sending { SafeTimes }
+import ./terms
 
 fn send(contract: Contract, exit: Exit, method: Method, sent: Moment) -> Outcome {
   notices.assess(contract, Notice { method, sent, wanted: exit.last_day })
@@ -57,4 +62,27 @@ pub proof fn early_notice_is_flagged(contract: Contract, exit: Exit, method: Met
       and outcome.received.is_before(opens) {
     outcome.too_early_for == exit and not ends_on_day_of(outcome, exit)
   }
+}
+
+// If every term is whole months, each renewal is on the day of the month that the contract started
+// on, or on the last of a shorter month. For the 31st, that's the last day of every month.
+pub proof fn renewals_never_drift(
+  entry: Entry,
+  day: Int,
+  contract: Contract,
+  from: Date,
+  exit: Exit,
+) {
+  require terms.is_monthly_from(entry, day)
+  require Contract.new(entry) returns made and identical(made, contract)
+  require contract.exit_from(from) returns found and found == exit and exit.kind is :term_end
+
+  spec renewal = dates.day_after(exit.last_day)
+
+  claim cycles.falls_on(renewal, day)
+  claim if day == 31 {
+    Date.of(renewal.year, renewal.month, renewal.day + 1) is none
+  }
+
+  contracts.renewals_keep_their_day(contract, entry, day, exit.last_day)
 }

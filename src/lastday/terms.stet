@@ -16,12 +16,82 @@ pub data Run {
   new_fee: Fee?,  // This is in force until a later run has one.
 }
 
+// Whether one of the run's terms ends on this day.
+pub spec fn Run.ends_term_on(self, day: Date) -> Bool {
+  not (@last_day is some(last) and last.is_before(day)) and @would_end_term_on(day)
+}
+
+// The same, if the run went on forever.
+spec fn Run.would_end_term_on(self, day: Date) -> Bool {
+  day.is_before(dates.day_after(day))
+    and any period: Int { period >= 1 and @cycle.begins(period, dates.day_after(day)) }
+}
+
 // The last day of the run's first term that ends on or after `day`.
 pub fn Run.term_end(self, day: Date) -> Date {
-  claim if succeeds { not result.is_before(day) }
+  claim if succeeds { not result.is_before(day) and @would_end_term_on(result) }
+  claim if succeeds {
+    every other: Date {
+      if @would_end_term_on(other) and not other.is_before(day) { not other.is_before(result) }
+    }
+  }
 
   term = max(@cycle.period_on(day), 0)
   dates.plus_days(@cycle.start_of(term + 1).date, -1)
+}
+
+// Each run stops at the end of a term, and the next starts on the day after.
+pub spec fn are_end_to_end(runs: [Run]) -> Bool {
+  runs.size > 0
+    and (every run in runs {
+      if run.last_day is some(last) { run.would_end_term_on(last) }
+    })
+    and (every at in 1..runs.size {
+      runs[at - 1].last_day is some(last)
+        and runs[at].cycle.start.date.day_number() == last.day_number() + 1
+    })
+}
+
+pub proof fn laid_out_end_to_end(runs: [Run], entry: Entry) {
+  require are_laid_out(runs, entry)
+
+  claim are_end_to_end(runs)
+}
+
+// A term ends inside its own run, and before every later run starts.
+pub proof fn runs_keep_order(runs: [Run]) {
+  require are_end_to_end(runs)
+
+  claim every run in runs {
+    every day: Date {
+      if run.ends_term_on(day) { not day.is_before(run.cycle.start.date) }
+    }
+  }
+
+  claim every run in runs {
+    if run.last_day is some(last) {
+      run.ends_term_on(last) and not last.is_before(run.cycle.start.date)
+    }
+  }
+
+  claim every later in 0..runs.size {
+    every earlier in 0..later { runs[earlier].stops_before(runs[later]) }
+  } by {
+    one_stops_before_another(runs, earlier, later)
+  }
+}
+
+spec fn Run.stops_before(self, later: Run) -> Bool {
+  @last_day is some(last) and last.is_before(later.cycle.start.date)
+}
+
+proof fn one_stops_before_another(runs: [Run], earlier: Int, later: Int) {
+  require are_end_to_end(runs) and 0 <= earlier < later < runs.size
+
+  claim runs[earlier].stops_before(runs[later])
+  decreases later
+
+  if earlier < later - 1 { one_stops_before_another(runs, earlier, later - 1) }
 }
 
 // Whether the run stops after this many terms.
