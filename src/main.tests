@@ -195,6 +195,31 @@ test "the warning covers the years between a safe time and its exit" with scenar
   })
 }
 
+test "the times that are printed hold when they're typed back in" (sketch: Sketch, days: Days) {
+  contract = Contract(sketch.entry())
+  from = sketch.day(days)
+  report = reports.listing(contract, listings.coming_exits(contract, from.start_of_day(), 2))
+  for block in report.split_text("\n\n").filter(each => each.contains("First safe time")) {
+    lines = block.lines()
+    (heading, _) = lines[0].cut(':')
+    expect lines.size == 3 + contract.methods.size
+    for line in lines[3..] {
+      cells = line.split_text("  ").map(cell => cell.trim()).filter(cell => not cell.is_empty())
+      for (cell, outward) in [(cells[1], -1m), (cells[2], 1m)] {
+        if cell is "never" | "any time" { continue }
+        printed = times.read(cell[4..], contract.recipient.zone)
+        for sent in [printed, printed + outward] {
+          notice = Notice { method: contract.method(cells[0]), sent, wanted: date(heading[4..]) }
+          verdict = reports.verdict(contract, notice, from)
+          expect verdict.contains("The last day is {heading}") == (sent == printed)
+          expect verdict.contains("TOO EARLY for {heading}") == (sent < printed)
+          expect verdict.contains("TOO LATE for {heading}") == (sent > printed)
+        }
+      }
+    }
+  }
+}
+
 // Makes a holiday of every day in the years that have none, and that the report doesn't warn of.
 fn with_unwarned_years_closed(entry: Entry, report: Str) -> Contract {
   warning = report.cut_text("Warning").1 else ""

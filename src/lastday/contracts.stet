@@ -25,7 +25,7 @@ pub type Contract {
   early_exits: List<Exit>,
 }
   claim terms.are_end_to_end(@runs) and @expires == @runs[@runs.size - 1].last_day
-  claim every exit in @early_exits { exit.kind is :early }
+  claim every exit in @early_exits { exit.kind is :early and not @renews_after(exit.last_day) }
   claim every later in 0..@early_exits.size {
     every earlier in 0..later {
       @early_exits[earlier].last_day.is_before(@early_exits[later].last_day)
@@ -40,6 +40,25 @@ internal spec fn Contract.renews_after(self, day: Date) -> Bool {
 // Whether the contract can be ended by notice with this as its last day.
 internal spec fn Contract.has_exit_on(self, day: Date) -> Bool {
   @renews_after(day) or any exit in @early_exits { exit.last_day == day }
+}
+
+// Whether this is one of the contract's exits, with its own window and fee.
+internal spec fn Contract.offers(self, exit: Exit) -> Bool {
+  @early_exits.has(exit) or @offers_at_term_end(exit)
+}
+
+spec fn Contract.offers_at_term_end(self, exit: Exit) -> Bool {
+  @expires != exit.last_day and any run in @runs { exit.ends_term_of(run, @recipient.calendar) }
+}
+
+spec fn Exit.ends_term_of(self, run: Run, calendar: Calendar) -> Bool {
+  run.ends_term_on(@last_day)
+    and @kind is :term_end
+    and @fee == 0
+    and run.notice.window(@last_day, calendar) returns _
+    and (run.notice.window(@last_day, calendar) returns window and window == @window)
+    and run.notice.counts_business_days() returns _
+    and @counts_business_days == run.notice.counts_business_days()
 }
 
 // Whether its terms are those of this entry, and it has an early exit for each of the entry's and
@@ -158,9 +177,7 @@ pub fn Contract.date_at(self, moment: Moment) -> Date {
 // The first exit on or after `day`, whether or not its window has closed.
 pub fn Contract.exit_from(self, day: Date) -> Exit? {
   claim if succeeds and result is some(exit) { not exit.last_day.is_before(day) }
-  claim if succeeds and result is some(exit) {
-    @has_exit_on(exit.last_day) and (exit.kind is :early or @renews_after(exit.last_day))
-  }
+  claim if succeeds and result is some(exit) { @has_exit_on(exit.last_day) and @offers(exit) }
 
   // It passes over none.
   claim every other: Date {
@@ -176,7 +193,7 @@ pub fn Contract.exit_from(self, day: Date) -> Exit? {
 
 fn Contract.term_end_from(self, day: Date) -> Exit? {
   claim if succeeds and result is some(exit) {
-    @renews_after(exit.last_day) and not exit.last_day.is_before(day)
+    @offers_at_term_end(exit) and not exit.last_day.is_before(day)
   }
 
   claim every other: Date {
@@ -227,6 +244,25 @@ pub fn Contract.payments(self, from: Date, last_day: Date) -> List<Payment> {
   }
 
   payments
+}
+
+// A notice that names an exit by its date is judged by that exit's window, and no other.
+internal proof fn date_names_the_exit(contract: Contract, exit: Exit) {
+  require contract.offers(exit)
+
+  claim if contract.exit_from(exit.last_day) returns found { found == exit }
+
+  if contract.exit_from(exit.last_day) returns found and found is some(other) {
+    one_exit_a_day(contract, exit, other)
+  }
+}
+
+proof fn one_exit_a_day(contract: Contract, one: Exit, other: Exit) {
+  require contract.offers(one) and contract.offers(other) and one.last_day == other.last_day
+
+  claim one == other
+
+  terms.runs_keep_order(contract.runs)
 }
 
 internal proof fn renewals_keep_their_day(contract: Contract, entry: Entry, day: Int, end: Date) {

@@ -2,7 +2,9 @@
 
 pub module
 
+import time { Date }
 import ./contracts { Contract, Exit }
+import ./delivery { Method }
 import ./sending { SafeTimes }
 import ./windows { Timing }
 
@@ -22,11 +24,78 @@ pub fn ComingExit.is_in_reach(self) -> Bool {
   @deadlines.any(deadline => deadline.times is not none and deadline.if_sent_now is not :too_late)
 }
 
+// Whether it has each of the contract's methods in turn, with that method's times for its window.
+internal spec fn ComingExit.has_true_times(self, contract: Contract, now: Moment) -> Bool {
+  @deadlines.size == contract.methods.size and every at in 0..@deadlines.size {
+    @deadlines[at].is_for(contract, contract.methods[at], @exit, now)
+  }
+}
+
+internal spec fn Deadline.is_for(
+  self,
+  contract: Contract,
+  method: Method,
+  exit: Exit,
+  now: Moment,
+) -> Bool {
+  @method == method.name
+    and sending.safe_times(contract.recipient, method, exit.window) returns _
+    and (sending.safe_times(contract.recipient, method, exit.window) returns safe
+      and safe == @times)
+    and sending.timing(contract.recipient, method, exit.window, now) returns _
+    and sending.timing(contract.recipient, method, exit.window, now) == @if_sent_now
+}
+
 // Lists the exits from today on, until there are `count` that it isn't too late for.
 pub fn coming_exits(contract: Contract, now: Moment, count: Count) -> List<ComingExit> {
+  // Each is a real exit that hasn't passed, and has its true times.
+  claim if succeeds {
+    every coming in result {
+      contract.has_exit_on(coming.exit.last_day)
+        and contract.offers(coming.exit)
+        and not coming.exit.last_day.is_before(contract.date_at(now))
+        and coming.has_true_times(contract, now)
+    }
+  }
+
+  // They're in order, and none is there twice.
+  claim if succeeds { are_in_order(result) }
+
+  // An exit from today on is only left off if it comes after `count` that aren't missed.
+  claim if succeeds {
+    every day: Date {
+      if contract.has_exit_on(day) and not day.is_before(contract.date_at(now)) {
+        lists(result, day)
+          or (result.count(coming => not coming.is_missed()) == count and all_before(result, day))
+      }
+    }
+  }
+
   var listing = List<ComingExit>(), chances = 0
-  var next = contract.exit_from(contract.date_at(now))
+  today = contract.date_at(now)
+  var next = contract.exit_from(today)
   while next is some(exit) {
+    invariant chances == listing.count(coming => not coming.is_missed()) and are_in_order(listing)
+    invariant every coming in listing {
+      contract.has_exit_on(coming.exit.last_day)
+        and contract.offers(coming.exit)
+        and not coming.exit.last_day.is_before(today)
+        and coming.has_true_times(contract, now)
+    }
+
+    invariant if next is some(ahead) {
+      contract.has_exit_on(ahead.last_day)
+        and contract.offers(ahead)
+        and not ahead.last_day.is_before(today)
+        and all_before(listing, ahead.last_day)
+    }
+
+    invariant every day: Date {
+      if contract.has_exit_on(day) and not day.is_before(today) {
+        lists(listing, day) or (next is some(ahead) and not day.is_before(ahead.last_day))
+      }
+    }
+
     coming = with_deadlines(contract, exit, now)
     if not coming.is_missed() { chances += 1 }
     listing.push(coming)
@@ -37,7 +106,23 @@ pub fn coming_exits(contract: Contract, now: Moment, count: Count) -> List<Comin
   listing
 }
 
+spec fn lists(listing: [ComingExit], day: Date) -> Bool {
+  any coming in listing { coming.exit.last_day == day }
+}
+
+spec fn all_before(listing: [ComingExit], day: Date) -> Bool {
+  every coming in listing { coming.exit.last_day.is_before(day) }
+}
+
+spec fn are_in_order(listing: [ComingExit]) -> Bool {
+  every at in 1..listing.size {
+    listing[at - 1].exit.last_day.is_before(listing[at].exit.last_day)
+  }
+}
+
 pub fn with_deadlines(contract: Contract, exit: Exit, now: Moment) -> ComingExit {
+  claim if succeeds { result.exit == exit and result.has_true_times(contract, now) }
+
   deadlines = contract.methods.map(method => Deadline {
     method: method.name,
     times: sending.safe_times(contract.recipient, method, exit.window),

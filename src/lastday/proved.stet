@@ -6,6 +6,7 @@ import ./cycles
 import ./dates
 import ./delivery { Method }
 import ./entries { Entry }
+import ./listings { ComingExit }
 import ./notices { Notice, Outcome }
 import ./sending { SafeTimes }
 import ./terms
@@ -24,12 +25,14 @@ pub proof fn only_safe_times_achieve_the_exit(
   method: Method,
   sent: Moment,
 ) {
-  require contract.exit_from(exit.last_day) returns found and found == exit
+  require contract.offers(exit)
 
   claim if sending.safe_times(contract.recipient, method, exit.window) returns safe
       and send(contract, exit, method, sent) returns outcome {
     ends_on_day_of(outcome, exit) == (safe is some(times) and times.includes(sent))
   }
+
+  contracts.date_names_the_exit(contract, exit)
 }
 
 pub proof fn a_minute_later_misses(
@@ -38,7 +41,7 @@ pub proof fn a_minute_later_misses(
   method: Method,
   times: SafeTimes,
 ) {
-  require contract.exit_from(exit.last_day) returns found and found == exit
+  require contract.offers(exit)
   require sending.safe_times(contract.recipient, method, exit.window) returns safe and safe == times
 
   claim if send(contract, exit, method, times.last) returns outcome {
@@ -55,12 +58,61 @@ pub proof fn a_minute_later_misses(
 }
 
 pub proof fn early_notice_is_flagged(contract: Contract, exit: Exit, method: Method, sent: Moment) {
-  require contract.exit_from(exit.last_day) returns found and found == exit
+  require contract.offers(exit)
 
   claim if send(contract, exit, method, sent) returns outcome
       and exit.window.opens is some(opens)
       and outcome.received.is_before(opens) {
     outcome.too_early_for == exit and not ends_on_day_of(outcome, exit)
+  }
+
+  contracts.date_names_the_exit(contract, exit)
+}
+
+// Rules 1 to 3, for every row of a listing: each exit, by each of the contract's methods.
+pub proof fn listed_times_hold(
+  contract: Contract,
+  now: Moment,
+  count: listings.Count,
+  coming: ComingExit,
+  row: Size,
+  sent: Moment,
+) {
+  require listings.coming_exits(contract, now, count) returns listing and listing.has(coming)
+  require row < contract.methods.size
+
+  spec exit = coming.exit
+  spec method = contract.methods[row]
+
+  claim row < coming.deadlines.size and coming.deadlines[row].method == method.name
+  claim if send(contract, exit, method, sent) returns outcome {
+    ends_on_day_of(outcome, exit)
+      == (coming.deadlines[row].times is some(times) and times.includes(sent))
+  }
+
+  claim if coming.deadlines[row].times is some(times) {
+    (if send(contract, exit, method, times.last) returns outcome { ends_on_day_of(outcome, exit) })
+      and (if send(contract, exit, method, times.last + 1m) returns outcome {
+        not ends_on_day_of(outcome, exit)
+      })
+  }
+
+  claim if send(contract, exit, method, now) returns outcome {
+    ends_on_day_of(outcome, exit) == (coming.deadlines[row].if_sent_now is :in_time)
+  }
+
+  claim if send(contract, exit, method, sent) returns outcome
+      and exit.window.opens is some(opens)
+      and outcome.received.is_before(opens) {
+    outcome.too_early_for == exit
+  }
+
+  prove contract.offers(exit) and coming.deadlines[row].is_for(contract, method, exit, now)
+  only_safe_times_achieve_the_exit(contract, exit, method, sent)
+  only_safe_times_achieve_the_exit(contract, exit, method, now)
+  early_notice_is_flagged(contract, exit, method, sent)
+  if coming.deadlines[row].times is some(times) {
+    a_minute_later_misses(contract, exit, method, times)
   }
 }
 

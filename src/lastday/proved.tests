@@ -3,7 +3,6 @@ import time { Date }
 import zone { Zone }
 import ./entries { Entry }
 import ./fees { Payment }
-import ./listings
 import ./model
 import ./sketches { Days, Sketch }
 import ./windows { Window }
