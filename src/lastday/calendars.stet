@@ -60,9 +60,18 @@ internal fn Calendar.count_forward(self, day: Int, count: Size) -> Int {
 
 // The `count`th business day before `day`, or `day` itself for a count of 0.
 internal fn Calendar.count_back(self, day: Int, count: Size) -> Int {
+  claim result <= day and @open_days(result - 1, day - 1) == count
+  claim if count == 0 { result == day } else { @is_open(result) }
+
   var found = day, counted = 0
   while counted < count {
+    invariant found <= day and counted <= count and @open_days(found - 1, day - 1) == counted
+    invariant if counted == count {
+      if count == 0 { found == day } else { @is_open(found) }
+    }
+
     found -= 1
+    proof open_days_add_up(self, found - 1, found, day - 1)
     if @is_open(found) { counted += 1 }
   }
 
@@ -77,6 +86,27 @@ internal proof fn counting_keeps_order(calendar: Calendar, earlier: Int, later: 
   first = calendar.count_forward(earlier, count)
   second = calendar.count_forward(later, count)
   if second < first { open_days_add_up(calendar, earlier, second, first) }
+}
+
+internal proof fn counting_back_keeps_order(
+  calendar: Calendar,
+  earlier: Int,
+  later: Int,
+  count: Size,
+) {
+  require earlier <= later
+  require calendar.count_back(earlier, count) returns _
+    and calendar.count_back(later, count) returns _
+
+  claim calendar.count_back(earlier, count) <= calendar.count_back(later, count)
+
+  first = calendar.count_back(earlier, count)
+  second = calendar.count_back(later, count)
+  if second < first {
+    open_days_add_up(calendar, second - 1, second, later - 1)
+    open_days_add_up(calendar, second, first - 1, later - 1)
+    open_days_add_up(calendar, first - 1, earlier - 1, later - 1)
+  }
 }
 
 proof fn open_days_add_up(calendar: Calendar, from: Int, middle: Int, to: Int) {

@@ -257,12 +257,33 @@ internal proof fn date_names_the_exit(contract: Contract, exit: Exit) {
   }
 }
 
-proof fn one_exit_a_day(contract: Contract, one: Exit, other: Exit) {
+internal proof fn one_exit_a_day(contract: Contract, one: Exit, other: Exit) {
   require contract.offers(one) and contract.offers(other) and one.last_day == other.last_day
 
   claim one == other
 
   terms.runs_keep_order(contract.runs)
+}
+
+// Once only one term repeats, a notice that's too early for an exit is too early for all later
+// ones.
+internal proof fn too_early_for_the_rest(
+  contract: Contract,
+  exit: Exit,
+  later: Exit,
+  received: Int,
+) {
+  require contract.offers(exit) and contract.only_repeats_from(exit)
+  require contract.offers(later) and not later.last_day.is_before(exit.last_day)
+  require exit.window.timing(received) is :too_early
+
+  claim later.window.timing(received) is :too_early
+
+  last = contract.runs[contract.runs.size - 1]
+  calendar = contract.recipient.calendar
+  terms.runs_keep_order(contract.runs)
+  prove exit.ends_term_of(last, calendar) and later.ends_term_of(last, calendar)
+  windows.openings_keep_order(last.notice, calendar, exit.last_day, later.last_day)
 }
 
 internal proof fn renewals_keep_their_day(contract: Contract, entry: Entry, day: Int, end: Date) {

@@ -20,8 +20,8 @@ pub fn ComingExit.is_missed(self) -> Bool {
 
 // Whether some method still has a safe time. One that can never hit the window has none, though it
 // may not be too late yet.
-pub fn ComingExit.is_in_reach(self) -> Bool {
-  @deadlines.any(deadline => deadline.times is not none and deadline.if_sent_now is not :too_late)
+pub fn ComingExit.is_in_reach(self, now: Moment) -> Bool {
+  @deadlines.any(deadline => deadline.times is some(times) and now < times.last + 1m)
 }
 
 // Whether it has each of the contract's methods in turn, with that method's times for its window.

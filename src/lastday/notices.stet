@@ -8,6 +8,7 @@ import ./dates
 import ./delivery { Method }
 import ./fees { Payment }
 import ./listings { ComingExit }
+import ./sending
 
 pub data Notice {
   method: Method,
@@ -62,8 +63,49 @@ pub fn assess(contract: Contract, notice: Notice) -> Outcome {
       and not (exit.window.opens is some(opens) and result.received.is_before(opens))
   }
 
+  // The end that's given is one of the contract's own, and a new notice can still reach its exit.
+  claim if succeeds { is_true_ending(result.ending, contract, notice.sent) }
+
+  // It doesn't end before the day that was asked for.
+  claim if succeeds and result.ending is :achieved(exit) {
+    not exit.last_day.is_before(notice.wanted else contract.date_at(notice.sent))
+  }
+
+  // Nobody is told that they're in for longer than they are.
+  claim every other: Exit {
+    if succeeds
+        and contract.offers(other)
+        and not other.last_day.is_before(notice.wanted else contract.date_at(notice.sent))
+        and other.window.timing(result.received.day_number()) is :in_time {
+      ends_by(result.ending, other)
+    }
+  }
+
   received = contract.recipient.receipt_day(notice.method, delivery.minute_of(notice.sent))
   try_exits(contract, first_candidate(contract, notice), notice.sent, dates.numbered(received))
+}
+
+spec fn is_true_ending(ending: Ending, contract: Contract, sent: Moment) -> Bool {
+  match ending {
+    :achieved(exit) => contract.offers(exit)
+    :expires(last_day) => contract.expires == last_day
+    :must_resend(exit) => contract.expires is none
+      and contract.offers(exit)
+      and any method in contract.methods { has_time_left(contract, method, exit, sent) }
+    :no_way_out(_) => contract.expires is none
+  }
+}
+
+// Whether the method has a safe time for this exit, at `now` or later.
+spec fn has_time_left(contract: Contract, method: Method, exit: Exit, now: Moment) -> Bool {
+  sending.safe_times(contract.recipient, method, exit.window) returns _
+    and sending.safe_times(contract.recipient, method, exit.window) returns safe
+    and safe is some(times)
+    and (times.includes(now) or now < times.last)
+}
+
+spec fn ends_by(ending: Ending, latest: Exit) -> Bool {
+  ending is :achieved(exit) and not latest.last_day.is_before(exit.last_day)
 }
 
 fn first_candidate(contract: Contract, notice: Notice) -> Exit? {
@@ -77,7 +119,19 @@ fn first_candidate(contract: Contract, notice: Notice) -> Exit? {
 }
 
 fn try_exits(contract: Contract, first: Exit?, sent: Moment, received: Date) -> Outcome {
+  proved require if first is some(exit) { contract.offers(exit) }
+
   spec day = received.day_number()
+
+  claim if succeeds { is_true_ending(result.ending, contract, sent) }
+  claim every other: Exit {
+    if succeeds
+        and contract.offers(other)
+        and is_due_by(first, other)
+        and other.window.timing(day) is :in_time {
+      ends_by(result.ending, other)
+    }
+  }
 
   claim if succeeds { result.received == received }
   claim if succeeds and result.ending is :achieved(exit) {
@@ -95,12 +149,28 @@ fn try_exits(contract: Contract, first: Exit?, sent: Moment, received: Date) -> 
   var next = first, too_late_for = List<Exit>(), too_early_for: Exit? = none
   var weighed = List<Exit>()
   while next is some(exit) {
+    invariant if next is some(ahead) { contract.offers(ahead) }
+    invariant if too_early_for is some(early) { contract.offers(early) }
+    invariant every other: Exit {
+      if contract.offers(other)
+          and is_due_by(first, other)
+          and other.window.timing(day) is :in_time {
+        is_due_by(next, other)
+      }
+    }
+
     invariant if first is some(asked) {
       (next == first and too_early_for is none) or match asked.window.timing(day) {
         :in_time => false
         :too_early => too_early_for == asked
         :too_late => too_late_for.has(asked)
       }
+    }
+
+    prove every other: Exit {
+      if contract.offers(other) and other.last_day == exit.last_day { other == exit }
+    } by {
+      contracts.one_exit_a_day(contract, other, exit)
     }
 
     weighed.push(exit)
@@ -119,6 +189,14 @@ fn try_exits(contract: Contract, first: Exit?, sent: Moment, received: Date) -> 
 
         // From here on each window opens later than the last, so the notice is too early for all.
         if contract.only_repeats_from(exit) {
+          prove every later: Exit {
+            if contract.offers(later) and not later.last_day.is_before(exit.last_day) {
+              later.window.timing(day) is :too_early
+            }
+          } by {
+            contracts.too_early_for_the_rest(contract, exit, later, day)
+          }
+
           ending = next_chance(contract, chance, sent)
           return Outcome { received, ending, too_late_for, too_early_for, weighed }
         }
@@ -136,16 +214,26 @@ const always_another_exit = "a contract that renews forever always has another e
 
 // Finds the first exit, from `first` on, that a new notice can reach at `now` or later.
 fn next_chance(contract: Contract, first: Exit, now: Moment) -> Ending {
-  claim if succeeds { result is :must_resend(_) | :no_way_out(_) }
+  proved require contract.offers(first) and contract.expires is none
+
+  claim if succeeds {
+    result is :must_resend(_) | :no_way_out(_) and is_true_ending(result, contract, now)
+  }
 
   var exit = first, repeats_tried = 0
-  while not listings.with_deadlines(contract, exit, now).is_in_reach() {
+  while not listings.with_deadlines(contract, exit, now).is_in_reach(now) {
+    invariant contract.offers(exit)
+
     if contract.only_repeats_from(exit) { repeats_tried += 1 }
     if repeats_tried == max_repeats_tried { return :no_way_out(exit.last_day) }
     exit = contract.exit_after(exit) else panic(always_another_exit)
   }
 
   :must_resend(exit)
+}
+
+spec fn is_due_by(exit: Exit?, other: Exit) -> Bool {
+  exit is some(own) and not other.last_day.is_before(own.last_day)
 }
 
 spec fn is_or_follows(exit: Exit, first: Exit?) -> Bool {
@@ -155,7 +243,7 @@ spec fn is_or_follows(exit: Exit, first: Exit?) -> Bool {
 // The exits that the notice missed, but that another could still reach when it was sent: by a
 // quicker method, or by waiting for the window.
 pub fn second_chances(contract: Contract, notice: Notice, outcome: Outcome) -> List<ComingExit> {
-  missed_exits(contract, notice, outcome).filter(coming => coming.is_in_reach())
+  missed_exits(contract, notice, outcome).filter(coming => coming.is_in_reach(notice.sent))
 }
 
 // The exits that an outcome names but doesn't achieve, as they stood when the notice was sent.

@@ -86,3 +86,49 @@ pub fn Window.timing(self, received: Int) -> Timing {
   if @opens is some(opens) and received < opens.day_number() { return :too_early }
   if received > @closes.day_number() { :too_late } else { :in_time }
 }
+
+// Under one clause, a later exit's window never opens before an earlier one's.
+internal proof fn openings_keep_order(
+  clause: Clause,
+  calendar: Calendar,
+  earlier: Date,
+  later: Date,
+) {
+  require not later.is_before(earlier)
+
+  claim if clause.window(earlier, calendar) returns first
+      and clause.window(later, calendar) returns second
+      and first.opens is some(opens) {
+    second.opens is some(next) and not next.is_before(opens)
+  }
+
+  if clause.window(earlier, calendar) returns _
+      and clause.window(later, calendar) returns _
+      and clause.opens is some(bound) {
+    if clause.before is :end {
+      bounds_keep_order(bound, calendar, earlier, later)
+    } else {
+      bounds_keep_order(bound, calendar, dates.day_after(earlier), dates.day_after(later))
+    }
+  }
+}
+
+proof fn bounds_keep_order(bound: Bound, calendar: Calendar, earlier: Date, later: Date) {
+  require not later.is_before(earlier)
+
+  claim if bound.date(earlier, calendar) returns first
+      and bound.date(later, calendar) returns second {
+    not second.is_before(first)
+  }
+
+  if bound is :before(lead)
+      and calendar.count_back(earlier.day_number(), lead.count) returns _
+      and calendar.count_back(later.day_number(), lead.count) returns _ {
+    calendars.counting_back_keeps_order(
+      calendar,
+      earlier.day_number(),
+      later.day_number(),
+      lead.count,
+    )
+  }
+}
