@@ -231,8 +231,27 @@ fn Contract.term_exit(self, run: Run, day: Date) -> Exit {
 
 // The regular payments that fall due on or after `from`, in order, if it ends on `last_day`.
 pub fn Contract.payments(self, from: Date, last_day: Date) -> List<Payment> {
+  claim if succeeds { @has_payments(result, from, last_day) }
+
+  proof terms.runs_keep_order(@runs)
   var payments = List<Payment>()
   for at, run in @runs {
+    invariant fees.are_in_order(payments) and fees.are_due_between(payments, from, last_day)
+    invariant every payment in payments { @owes(payment, last_day) }
+    invariant every earlier in 0..at {
+      every payment: Payment {
+        if @run_bills(earlier, last_day, payment) and not payment.due.is_before(from) {
+          payments.has(payment)
+        }
+      }
+    }
+
+    invariant every later in at..@runs.size {
+      every payment in payments {
+        @runs[later].new_fee is none or payment.due.is_before(@runs[later].cycle.start.date)
+      }
+    }
+
     fee = run.new_fee else continue
     var until = last_day
     if @runs[at + 1..].first_where(later => later.new_fee is not none) is some(next) {
@@ -240,10 +259,46 @@ pub fn Contract.payments(self, from: Date, last_day: Date) -> List<Payment> {
       if replaced <= last_day { until = dates.plus_days(replaced, -1) }
     }
 
+    prove until.day_number() == @fee_ends(at, last_day)
     payments.append(fee.payments(run.cycle.start, until, from))
   }
 
   payments
+}
+
+// Whether these are all the regular payments that are owed from `from` on, once each, and no
+// others.
+internal spec fn Contract.has_payments(
+  self,
+  payments: [Payment],
+  from: Date,
+  last_day: Date,
+) -> Bool {
+  fees.are_in_order(payments)
+    and fees.are_due_between(payments, from, last_day)
+    and (every payment in payments { @owes(payment, last_day) })
+    and every payment: Payment {
+      if @owes(payment, last_day) and not payment.due.is_before(from) { payments.has(payment) }
+    }
+}
+
+spec fn Contract.owes(self, payment: Payment, last_day: Date) -> Bool {
+  any at in 0..@runs.size { @run_bills(at, last_day, payment) }
+}
+
+spec fn Contract.run_bills(self, at: Int, last_day: Date, payment: Payment) -> Bool {
+  0 <= at < @runs.size
+    and @runs[at].new_fee is some(fee)
+    and fee.bills(@runs[at].cycle.start, @fee_ends(at, last_day), payment)
+}
+
+// The number of the last day on which a run's fee is in force: until a later run has its own.
+spec fn Contract.fee_ends(self, at: Int, last_day: Date) -> Int {
+  require 0 <= at < @runs.size
+
+  later = @runs[at + 1..]
+  next = later.find_where(run => run.new_fee is not none) else return last_day.day_number()
+  min(later[next].cycle.start.date.day_number() - 1, last_day.day_number())
 }
 
 // A notice that names an exit by its date is judged by that exit's window, and no other.

@@ -33,19 +33,133 @@ internal fn Fee.payments(self, start: Anchor, last_day: Date, from: Date) -> Lis
   // Nothing is owed from before `from`, or after the end.
   claim if succeeds { are_due_between(result, from, last_day) }
 
+  // They're exactly the fee's bills from that day on, and none is there twice.
+  claim if succeeds {
+    every payment in result { @bills(start, last_day.day_number(), payment) }
+  }
+
+  claim every payment: Payment {
+    if succeeds
+        and @bills(start, last_day.day_number(), payment)
+        and not payment.due.is_before(from) {
+      result.has(payment)
+    }
+  }
+
+  claim if succeeds {
+    are_in_order(result) and are_due_between(result, start.date, last_day)
+  }
+
   cycle = Cycle { start, length: @per }
   var payments = List<Payment>()
-  for period in max(cycle.period_on(from), 0)..=cycle.period_on(last_day) {
-    invariant are_due_between(payments, from, last_day)
+  first = max(cycle.period_on(from), 0)
+  for period in first..cycle.period_on(last_day) + 1 {
+    invariant are_due_between(payments, from, last_day) and are_in_order(payments)
+    invariant are_due_between(payments, start.date, last_day)
+    invariant every listed in payments { @bills(start, last_day.day_number(), listed) }
+    invariant every listed in payments { cycle.period_on(listed.due) < period }
+    invariant every earlier in 0..period {
+      every payment: Payment {
+        if @bills_period(cycle, earlier, last_day.day_number(), payment)
+            and not payment.due.is_before(from) {
+          payments.has(payment)
+        }
+      }
+    }
 
     payment = @payment(cycle.start_of(period).date, cycle.start_of(period + 1).date, last_day)
+    prove @bills_period(cycle, period, last_day.day_number(), payment)
+    prove every other: Payment {
+      if @bills_period(cycle, period, last_day.day_number(), other) { other == payment }
+    } by {
+      one_bill_a_period(self, cycle, period, last_day.day_number(), other, payment)
+    }
+
     if not payment.due.is_before(from) { payments.push(payment) }
   }
 
   payments
 }
 
-spec fn are_due_between(payments: [Payment], from: Date, to: Date) -> Bool {
+// Whether this is the payment for one of the periods of a fee that's in force from `start` to the
+// day numbered `last`.
+internal spec fn Fee.bills(self, start: Anchor, last: Int, payment: Payment) -> Bool {
+  any period: Int {
+    period >= 0 and @bills_period(Cycle { start, length: @per }, period, last, payment)
+  }
+}
+
+spec fn Fee.bills_period(self, cycle: Cycle, period: Int, last: Int, payment: Payment) -> Bool {
+  any begins: Date {
+    any next: Date {
+      cycle.begins(period, begins)
+        and cycle.begins(period + 1, next)
+        and @charges(begins.day_number(), next.day_number(), last, payment)
+    }
+  }
+}
+
+// Whether this is the payment for the days from `begins` to just before `next`, which are numbers.
+spec fn Fee.charges(self, begins: Int, next: Int, last: Int, payment: Payment) -> Bool {
+  ends = min(next - 1, last)
+  whole = Money(@amount).units
+  begins <= ends
+    and payment.due.day_number() == (if @paid is :in_advance { begins } else { ends })
+    and if @prorated {
+      is_share(payment.amount.units, whole, ends - begins + 1, next - begins)
+    } else {
+      payment.amount.units == whole
+    }
+}
+
+// Whether it's `used` days' worth of `whole`, to the nearest cent, with a half rounded up.
+spec fn is_share(cents: Int, whole: Int, used: Int, days: Int) -> Bool {
+  -days < 2 * (cents * days - whole * used) <= days
+}
+
+proof fn one_bill_a_period(
+  fee: Fee,
+  cycle: Cycle,
+  period: Int,
+  last: Int,
+  one: Payment,
+  other: Payment,
+) {
+  require fee.bills_period(cycle, period, last, one)
+    and fee.bills_period(cycle, period, last, other)
+
+  claim one == other
+
+  prove every begins: Date {
+    every next: Date {
+      if cycle.begins(period, begins)
+          and cycle.begins(period + 1, next)
+          and fee.charges(begins.day_number(), next.day_number(), last, one) {
+        one == other
+      }
+    }
+  } by {
+    prove fee.charges(begins.day_number(), next.day_number(), last, other)
+    days = next.day_number() - begins.day_number()
+    used = min(next.day_number() - 1, last) - begins.day_number() + 1
+    if fee.prorated {
+      one_share(one.amount.units, other.amount.units, Money(fee.amount).units, used, days)
+    }
+  }
+}
+
+proof fn one_share(one: Int, other: Int, whole: Int, used: Int, days: Int) {
+  require is_share(one, whole, used, days) and is_share(other, whole, used, days)
+
+  claim one == other
+}
+
+// Each is due after the one before, so none is repeated.
+internal spec fn are_in_order(payments: [Payment]) -> Bool {
+  every at in 1..payments.size { payments[at - 1].due.is_before(payments[at].due) }
+}
+
+internal spec fn are_due_between(payments: [Payment], from: Date, to: Date) -> Bool {
   every payment in payments {
     not payment.due.is_before(from) and not to.is_before(payment.due)
   }
@@ -54,6 +168,12 @@ spec fn are_due_between(payments: [Payment], from: Date, to: Date) -> Bool {
 // The payment for the period from `begins` to the day before `next`, which `last_day` may cut
 // short.
 fn Fee.payment(self, begins: Date, next: Date, last_day: Date) -> Payment {
+  proved require begins.is_before(next) and not last_day.is_before(begins)
+
+  claim if succeeds {
+    @charges(begins.day_number(), next.day_number(), last_day.day_number(), result)
+  }
+
   days = time.days_between(begins, next)
   days_used = min(days, time.days_between(begins, last_day) + 1)
   days_charged = if @prorated { days_used } else { days }

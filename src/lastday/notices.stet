@@ -257,6 +257,19 @@ internal fn missed_exits(contract: Contract, notice: Notice, outcome: Outcome) -
 // The payments that fall due on or after `from`, with any exit fee last. If the notice has to be
 // sent again, these are what's owed if the new one achieves that exit.
 pub fn committed(contract: Contract, ending: Ending, from: Date) -> List<Payment> {
+  claim if succeeds {
+    match ending {
+      :expires(last_day) => contract.has_payments(result, from, last_day)
+      :achieved(exit) | :must_resend(exit) => if exit.fee == 0 or exit.last_day.is_before(from) {
+        contract.has_payments(result, from, exit.last_day)
+      } else {
+        result.last() == Payment { due: exit.last_day, amount: exit.fee }
+          and contract.has_payments(result[..result.size - 1], from, exit.last_day)
+      }
+      :no_way_out(_) => false
+    }
+  }
+
   exit = match ending {
     :expires(last_day) => return contract.payments(from, last_day)
     :achieved(taken) | :must_resend(taken) => taken
