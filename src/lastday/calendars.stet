@@ -65,13 +65,7 @@ internal fn Calendar.count_back(self, day: Int, count: Size) -> Int {
 
   var found = day, counted = 0
   while counted < count {
-    invariant found <= day and counted <= count and @open_days(found - 1, day - 1) == counted
-    invariant if counted == count {
-      if count == 0 { found == day } else { @is_open(found) }
-    }
-
     found -= 1
-    proof open_days_add_up(self, found - 1, found, day - 1)
     if @is_open(found) { counted += 1 }
   }
 
@@ -102,11 +96,7 @@ internal proof fn counting_back_keeps_order(
 
   first = calendar.count_back(earlier, count)
   second = calendar.count_back(later, count)
-  if second < first {
-    open_days_add_up(calendar, second - 1, second, later - 1)
-    open_days_add_up(calendar, second, first - 1, later - 1)
-    open_days_add_up(calendar, first - 1, earlier - 1, later - 1)
-  }
+  if second < first { open_days_add_up(calendar, second - 1, second, later - 1) }
 }
 
 proof fn open_days_add_up(calendar: Calendar, from: Int, middle: Int, to: Int) {

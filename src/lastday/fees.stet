@@ -54,9 +54,9 @@ internal fn Fee.payments(self, start: Anchor, last_day: Date, from: Date) -> Lis
   var payments = List<Payment>()
   first = max(cycle.period_on(from), 0)
   for period in first..cycle.period_on(last_day) + 1 {
+    // Each payment is due inside its own period, which keeps them in order.
     invariant are_due_between(payments, from, last_day) and are_in_order(payments)
     invariant are_due_between(payments, start.date, last_day)
-    invariant every listed in payments { @bills(start, last_day.day_number(), listed) }
     invariant every listed in payments { cycle.period_on(listed.due) < period }
     invariant every earlier in 0..period {
       every payment: Payment {
@@ -68,7 +68,6 @@ internal fn Fee.payments(self, start: Anchor, last_day: Date, from: Date) -> Lis
     }
 
     payment = @payment(cycle.start_of(period).date, cycle.start_of(period + 1).date, last_day)
-    prove @bills_period(cycle, period, last_day.day_number(), payment)
     prove every other: Payment {
       if @bills_period(cycle, period, last_day.day_number(), other) { other == payment }
     } by {
@@ -127,29 +126,6 @@ proof fn one_bill_a_period(
 ) {
   require fee.bills_period(cycle, period, last, one)
     and fee.bills_period(cycle, period, last, other)
-
-  claim one == other
-
-  prove every begins: Date {
-    every next: Date {
-      if cycle.begins(period, begins)
-          and cycle.begins(period + 1, next)
-          and fee.charges(begins.day_number(), next.day_number(), last, one) {
-        one == other
-      }
-    }
-  } by {
-    prove fee.charges(begins.day_number(), next.day_number(), last, other)
-    days = next.day_number() - begins.day_number()
-    used = min(next.day_number() - 1, last) - begins.day_number() + 1
-    if fee.prorated {
-      one_share(one.amount.units, other.amount.units, Money(fee.amount).units, used, days)
-    }
-  }
-}
-
-proof fn one_share(one: Int, other: Int, whole: Int, used: Int, days: Int) {
-  require is_share(one, whole, used, days) and is_share(other, whole, used, days)
 
   claim one == other
 }

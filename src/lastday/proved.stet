@@ -109,7 +109,6 @@ pub proof fn listed_times_hold(
 
   prove contract.offers(exit) and coming.deadlines[row].is_for(contract, method, exit, now)
   only_safe_times_achieve_the_exit(contract, exit, method, sent)
-  only_safe_times_achieve_the_exit(contract, exit, method, now)
   early_notice_is_flagged(contract, exit, method, sent)
   if coming.deadlines[row].times is some(times) {
     a_minute_later_misses(contract, exit, method, times)

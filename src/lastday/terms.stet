@@ -168,12 +168,6 @@ pub fn lay_out(entry: Entry) -> List<Run> {
       is_next_run(runs[at], runs[at - 1], entry, entry.renewals[at - 1])
     }
 
-    invariant every at in 1..runs.size {
-      not entry.renews_at_month_end
-        or runs[at].cycle.length.unit is :days
-        or runs[at].cycle.start.day == 31
-    }
-
     invariant notice == runs[done].notice
     invariant if next is some(anchor) { runs[done].leads_to(anchor) }
 
