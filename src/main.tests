@@ -100,6 +100,21 @@ test "a letter at the last moment ends the contract" with scenarios {
   })
 }
 
+test "a notice gets the exit that it names, and that exit's fee" with scenarios {
+  with_tool(() => {
+    command = "notice copier --by email --sent 2027-03-01T09:00 --fees-from 2027-05-01"
+    expect run_command(command).stdout.ends_with("""
+      The last day is Wed 2027-06-30 (early exit, for a fee of 1,000.00).
+      Fees due from Sat 2027-05-01 until then: 1,900.00 in 3 payments.
+
+      """)
+    expect run_command("{command} --for 2027-12-31").stdout.contains("""
+      With a new notice in the next window, it ends on Fri 2027-12-31 (end of term).
+      Fees due from Sat 2027-05-01 until then: 3,600.00 in 8 payments.
+      """)
+  })
+}
+
 test "a letter a minute later costs another year, unless an email follows it" with scenarios {
   expected = """
     It counts as received on Mon 2027-10-04.

@@ -39,6 +39,18 @@ expect_text out '9999-03-31: end of term'
 expect_exit 0 "$PROGRAM" notice phones.json --by post --sent 9999-02-10T09:00 --fees-from 2026-02-01
 expect_text out '29,121,370.00 in'
 
+# Every window is a Saturday, so the search for one that mail can hit has to give up.
+cat > weekly.json <<'END'
+{
+  "name": "Towels", "zone": "Europe/London", "starts": "2027-01-04", "first_term": "1 week",
+  "notice": {"opens": "1 day", "closes": "1 day"}, "renewals": [{"length": "1 week"}],
+  "methods": [{"name": "post", "received_after": "2 business days"}]
+}
+END
+
+expect_exit 0 "$PROGRAM" notice weekly.json --by post --sent 2027-01-06T09:00
+expect_text out 'No method can hit a later window, for any exit up to Sun 2030-11-10.'
+
 expect_exit 2 "$PROGRAM" exits missing
 expect_text err 'no such file or folder'
 

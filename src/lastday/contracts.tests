@@ -67,6 +67,28 @@ test "an entry whose parts don't fit is refused" {
   expect last_days([`"first_term": "9000 years"`]) fails dates.BeyondCalendar {}
 }
 
+test "a window with a date at either end serves one term" {
+  window = each(`{"closes": "2028-10-01"}`, `{"opens": "2028-09-01", "closes": "30 days"}`)
+  clause =
+    `"renewals": [{"length": "1 year", "notice": WINDOW, "times": 1}]`.replace("WINDOW", window)
+  expect last_days([clause]) == "2027-12-31"
+  expect last_days([clause.replace(`"times": 1`, `"times": 2`)]) fails Mistake.dated_notice_reused
+  expect last_days([
+    clause.replace("]", `, {"length": "1 year"}]`),
+  ]) fails Mistake.dated_notice_reused
+}
+
+test "a renewal's window and an early exit's are checked too" {
+  field = each(
+    `"renewals": [{"length": "1 year", "notice": WINDOW}]`,
+    `"early_exits": [{"last_day": "2027-06-30", "notice": WINDOW}]`,
+  )
+  backward = field.replace("WINDOW", `{"opens": "1 month", "closes": "90 days"}`)
+  afterward = field.replace("WINDOW", `{"closes": "0 days", "before": "renewal"}`)
+  expect last_days([backward]) fails Mistake.opens_after_closing(_)
+  expect last_days([afterward]) fails Mistake.closes_after_exit(_)
+}
+
 test "a field that's misspelled or out of range is refused" {
   field = each(
     `"notice": {"open": "120 days", "closes": "90 days"}`,
@@ -94,7 +116,7 @@ test "an early exit needs a day of its own inside the contract" {
   expect last_days([early_exits(["2027-12-31"])]) fails Mistake.repeated_exit(_)
   expect last_days([early_exits(["2027-06-30", "2027-06-30"])]) fails Mistake.repeated_exit(_)
   expect last_days([
-    early_exits([each("2026-12-31", "2028-01-01")]),
+    early_exits([each("2026-12-31", "2027-12-31", "2028-01-01")]),
     `"renewals": []`,
   ]) fails Mistake.exit_outside_contract(_)
 }
@@ -103,6 +125,8 @@ test "holidays are only missed if a clause counts business days" {
   by_hand = `"methods": [{"name": "hand", "received_after": "0 days"}]`
   expect contract_with([]).lacks_holidays(2027)
   expect contract_with([by_hand, `"notice": {"closes": "9 business days"}`]).lacks_holidays(2027)
+  renewals = `"renewals": [{"length": "1 year", "notice": {"opens": "90 business days", "closes": "9 days"}}]`
+  expect contract_with([by_hand, renewals]).lacks_holidays(2027)
   expect not contract_with([by_hand]).lacks_holidays(2027)
   expect not contract_with([`"holidays": ["2027-01-01"]`]).lacks_holidays(2027)
 }

@@ -50,3 +50,12 @@ test "a notice that was too late depends on the year of the window that it's sho
   early = `"early_exits": [{"last_day": "2027-01-01", "notice": {"closes": "1 business day"}}]`
   expect for_email([early], "2027-01-01 12:00Z") == [2026, 2027]
 }
+
+test "a notice depends on the years of the exits that are out of its reach" {
+  // The window is a Saturday in 2027 and 2032, a Sunday in 2033, and a Monday in 2034.
+  fields = [next_business_day, `"notice": {"opens": "90 days", "closes": "90 days"}`]
+  expect for_email(fields, "2032-08-02 12:00Z") == [2032, 2033, 2034]
+
+  once = `"renewals": [{"length": "1 year", "times": 1}]`
+  expect for_email([fields[0], fields[1], once], "2026-08-03 12:00Z") == [2026, 2027]
+}

@@ -61,7 +61,7 @@ test "a new notice is only promised an exit that some method can hit" {
 
 test "nor one whose only safe times have passed" {
   by_sea = office_hours.replace("]", `, {"name": "sea", "received_after": "70 days"}]`)
-  expect verdict([one_day_window, by_sea], "2027-07-24 23:59-04:00")
+  expect verdict([one_day_window, by_sea], "2027-07-24 23:59:59-04:00")
     == "early 2027-12-31, resend 2027-12-31"
   expect verdict([one_day_window, by_sea], "2027-07-25 00:00-04:00")
     == "early 2027-12-31, resend 2028-12-31"
