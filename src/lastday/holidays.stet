@@ -23,8 +23,8 @@ pub fn lacking_for_notice(contract: Contract, notice: Notice, outcome: Outcome) 
   var years = years_between(sent, outcome.received) + outcome.weighed.flat_map(years_counted_back)
 
   // One that's out of reach counts too, since a holiday could delay a notice into its window.
-  for coming in notices.missed_exits(contract, notice, outcome) {
-    if not coming.is_missed() { years += years_behind(contract, coming) }
+  for coming in notices.open_exits(contract, notice, outcome) {
+    years += years_behind(contract, coming)
   }
 
   // So do those that the search for a new notice's exit passed over.

@@ -243,14 +243,18 @@ spec fn is_or_follows(exit: Exit, first: Exit?) -> Bool {
 // The exits that the notice missed, but that another could still reach when it was sent: by a
 // quicker method, or by waiting for the window.
 pub fn second_chances(contract: Contract, notice: Notice, outcome: Outcome) -> List<ComingExit> {
-  missed_exits(contract, notice, outcome).filter(coming => coming.is_in_reach(notice.sent))
+  open_exits(contract, notice, outcome).filter(coming => coming.is_in_reach(notice.sent))
 }
 
-// The exits that an outcome names but doesn't achieve, as they stood when the notice was sent.
-internal fn missed_exits(contract: Contract, notice: Notice, outcome: Outcome) -> List<ComingExit> {
+// The exits that an outcome names but doesn't achieve, and that some method wasn't too late for.
+internal fn open_exits(contract: Contract, notice: Notice, outcome: Outcome) -> List<ComingExit> {
   var missed = copy outcome.too_late_for
   if outcome.too_early_for is some(exit) { missed.push(exit) }
   if outcome.ending is :must_resend(exit) { missed.push_unique(exit) }
+  missed.retain(exit => contract.methods.any(method => {
+    sending.timing(contract.recipient, method, exit.window, notice.sent) is not :too_late
+  }))
+
   missed.map(exit => listings.with_deadlines(contract, exit, notice.sent))
 }
 
