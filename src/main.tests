@@ -169,6 +169,22 @@ test "nobody is told to send again for a window that can't be hit" with scenario
   })
 }
 
+test "a window that can't be hit doesn't hide the next, however the contract ends" with scenarios {
+  forever = `"renewals": [{"length": "1 year"}]`
+  runs_out = `"renewals": [{"length": "1 year", "times": 5}]`
+  far_exit =
+    forever + `, "early_exits": [{"last_day": "2032-06-30", "notice": {"closes": "1 year"}}]`
+  with_tool(() => {
+    scenarios.write_file("lease", saturday.replace(forever, each(runs_out, far_exit)))
+    expect run_command("notice lease --by mail --sent 2027-08-02T09:00").stdout.ends_with("""
+      To end it on Sun 2028-12-31, send notice again within these times:
+        Method  First safe time             Last safe time
+        mail    Thu 2028-09-28 00:00-04:00  Thu 2028-09-28 23:59-04:00
+
+      """)
+  })
+}
+
 test "a notice needs one of the contract's methods and exits" with scenarios {
   with_tool(() => {
     expect run_command("notice copier --by fax --sent 2027-09-28T12:00")
