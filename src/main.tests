@@ -2,6 +2,7 @@
 import server/scenarios { CommandResult, run_command }
 import ./lastday/entries { Entry }
 import ./lastday/helpers { date, moment }
+import ./lastday/model
 import ./lastday/sketches { Days, LongNotice, Sketch }
 
 const copier: Str = embed "../examples/copier.json"
@@ -249,6 +250,31 @@ test "the times that are printed hold when they're typed back in" (sketch: Sketc
       }
     }
   }
+}
+
+test "a verdict never hides the soonest way out" (
+  sketch: Sketch,
+  has_short_window: Bool,
+  days: Days,
+  asks_for: u8?,
+) {
+  entry = if has_short_window { sketch.with_short_window().entry() } else { sketch.entry() }
+  contract = Contract(entry)
+  clock = contract.recipient.zone
+  from = sketch.day(days * 2 - 200)
+  sent = clock.start_of_day(from)
+  exits = model.exits(entry)
+  wanted = if asks_for is some(at) { exits.get(Int(at) % 6)?.last_day } else { none }
+  soonest = exits.first_where(exit => {
+    exit.last_day >= (wanted else from)
+      and entry.methods.any(method => model.can_reach(entry, clock, method, exit, sent))
+  }) else return
+
+  verdict = reports.verdict(contract, Notice { method: entry.methods[0], sent, wanted }, from)
+  expect verdict.lines().any(line => {
+    (line.starts_with("The last day is") or line.starts_with("To end it on"))
+      and line.contains("{soonest.last_day}")
+  })
 }
 
 // Makes a holiday of every day in the years that have none, and that the report doesn't warn of.

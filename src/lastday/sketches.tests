@@ -185,6 +185,11 @@ fn Sketch.date_windows(self, edit entry: Entry, terms: [model.Term]) {
   }
 }
 
+// Makes the first window a single day, which a method often can't hit. It may carry on to renewals.
+pub fn Sketch.with_short_window(self) -> Sketch {
+  Sketch { ..self, lead: Lead { ..@lead, open_for: 0 } }
+}
+
 // A window that may be years before its exit.
 pub data LongNotice { closes: Days, open_for: Days?, in_business_days: Bool }
 
