@@ -14,6 +14,7 @@
 5. Nobody is told that a contract ends on a day when it doesn't, and no exit is left off the list.
 6. The fees still committed count each payment up to the true end once, and none after it.
 7. If a holiday could change an answer, and its year has no holidays entered, the command warns of that year.
+8. The soonest exit that's still in reach, from the one that a notice asks for on, is either achieved or shown with its safe times, as far as the search below goes.
 
 ## Other rules
 - A renewal falls on the day after a term's last day. So a monthly contract from 31 January renews on 28 February and 31 March, and its terms end on the 27th and the 30th.
@@ -26,8 +27,8 @@
 - An early exit can't share its day with another exit.
 - A cutoff passes the first time that the clock reaches it or jumps over it. A time that the clocks skip or show twice has to be typed with its offset.
 - A missed exit stays on the list through its last day, and doesn't count toward `-n`.
-- A notice that has to be sent again is given the first exit, from the one it was too early for on, that some method still has a safe time for. The search stops after 200 terms of the renewal that repeats forever, and then no end date or fees are given.
-- A notice that misses is shown with the exits that another could still have reached when it was sent. `exits` says what can be reached now.
+- A notice that's too early is shown the first exit, from that one on, that some method still has a safe time for, unless the contract ends by then anyway. The search stops after 200 terms of the renewal that repeats forever, and then no end date or fees are given.
+- A notice that's too late is shown the exits that a quicker method could still reach. Both go by the time when it was sent, and `exits` says what can be reached now.
 - Committed fees are those due on or after the day of sending. Earlier ones are taken as paid, and no refund is worked out.
 - Billing dates run on through renewals, and start again at a renewal that has its own fee. An early exit's fee is due on its last day.
 - Amounts have two decimal places and no currency. A prorated amount rounds half up.

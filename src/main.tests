@@ -175,13 +175,17 @@ test "a window that can't be hit doesn't hide the next, however the contract end
   runs_out = `"renewals": [{"length": "1 year", "times": 5}]`
   far_exit =
     forever + `, "early_exits": [{"last_day": "2032-06-30", "notice": {"closes": "1 year"}}]`
+  (clauses, warning) = each(
+    (runs_out, ""),
+    (far_exit, "\nWarning: no holidays are entered for 2031, and one could move these dates.\n"),
+  )
   with_tool(() => {
-    scenarios.write_file("lease", saturday.replace(forever, each(runs_out, far_exit)))
+    scenarios.write_file("lease", saturday.replace(forever, clauses))
     expect run_command("notice lease --by mail --sent 2027-08-02T09:00").stdout.ends_with("""
       To end it on Sun 2028-12-31, send notice again within these times:
         Method  First safe time             Last safe time
         mail    Thu 2028-09-28 00:00-04:00  Thu 2028-09-28 23:59-04:00
-
+      {warning}
       """)
   })
 }

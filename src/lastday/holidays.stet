@@ -28,16 +28,19 @@ pub fn lacking_for_notice(contract: Contract, notice: Notice, outcome: Outcome) 
   }
 
   // So do those that the search for a new notice's exit passed over.
-  match outcome.ending {
-    :achieved(exit) => years.push(exit.window.closes.year)
-    :expires(_) => {}
-    :must_resend(exit) => if outcome.too_early_for != exit {
-      years += years_between(sent, exit.last_day)
-    }
-    :no_way_out(searched_to) => years += years_between(sent, searched_to)
+  found = notices.next_in_reach(contract, notice, outcome)
+  if found != outcome.too_early_for {
+    years += years_between(sent, found?.last_day else last_searched(outcome))
   }
 
+  if outcome.ending is :achieved(exit) { years.push(exit.window.closes.year) }
   lacking(contract, years)
+}
+
+// How far the search for a new notice's exit went, if it found none.
+fn last_searched(outcome: Outcome) -> Date {
+  if outcome.ending is :no_way_out(searched_to) { return searched_to }
+  outcome.weighed[outcome.weighed.size - 1].last_day
 }
 
 fn lacking(contract: Contract, years: [Int]) -> List<Int> {

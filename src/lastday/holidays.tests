@@ -58,4 +58,9 @@ test "a notice depends on the years of the exits that are out of its reach" {
 
   once = `"renewals": [{"length": "1 year", "times": 1}]`
   expect for_email([fields[0], fields[1], once], "2026-08-03 12:00Z") == [2026, 2027]
+
+  // With seven renewals there's no exit after 2033, and with eight there's one in reach.
+  (times, lacks) = each(("7", "[2031, 2032, 2033]"), ("8", "[2031, 2032, 2033, 2034]"))
+  limited = [fields[0], fields[1], once.replace(`"times": 1`, "\"times\": {times}")]
+  expect "{for_email(limited, "2031-11-03 12:00Z")}" == lacks
 }

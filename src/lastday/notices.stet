@@ -246,11 +246,27 @@ pub fn second_chances(contract: Contract, notice: Notice, outcome: Outcome) -> L
   open_exits(contract, notice, outcome).filter(coming => coming.is_in_reach(notice.sent))
 }
 
-// The exits that an outcome names but doesn't achieve, and that some method wasn't too late for.
+// The first exit, from the one that the notice was too early for on, that a new notice can reach.
+// There's none unless it comes before the end that the contract would have anyway.
+internal fn next_in_reach(contract: Contract, notice: Notice, outcome: Outcome) -> Exit? {
+  early = try outcome.too_early_for
+  match outcome.ending {
+    :must_resend(exit) => exit
+    :no_way_out(_) => none
+    :achieved(_) | :expires(_) => outcome.weighed.first_where(exit => {
+      exit.last_day >= early.last_day
+        and outcome.ending != :achieved(exit)
+        and listings.with_deadlines(contract, exit, notice.sent).is_in_reach(notice.sent)
+    })
+  }
+}
+
+// The exits that a notice is flagged as missing, and the next in reach, apart from those that every
+// method was too late for.
 internal fn open_exits(contract: Contract, notice: Notice, outcome: Outcome) -> List<ComingExit> {
   var missed = copy outcome.too_late_for
   if outcome.too_early_for is some(exit) { missed.push(exit) }
-  if outcome.ending is :must_resend(exit) { missed.push_unique(exit) }
+  if next_in_reach(contract, notice, outcome) is some(exit) { missed.push_unique(exit) }
   missed.retain(exit => contract.methods.any(method => {
     sending.timing(contract.recipient, method, exit.window, notice.sent) is not :too_late
   }))

@@ -114,6 +114,15 @@ test "a sent notice has the model's receipt, end and fees" (
   expect outcome.too_early_for == early.first().map(exit => as_exit(entry, exit))
 
   var chances = (late + early.first_items(1)).filter(exit => is_in_reach(entry, clock, exit, sent))
+  next_chance = exits.first_where(exit => {
+    early.first() is some(first)
+      and exit.last_day >= first.last_day
+      and not (taken is some(own) and exit.last_day >= own.last_day)
+      and is_in_reach(entry, clock, exit, sent)
+  })
+
+  if next_chance is some(exit) { chances.push_unique(exit) }
+
   owed = notices.committed(contract, outcome.ending, from) catch notices.NoEndInSight {} { [] }
   if taken is some(exit) {
     expect outcome.ending == :achieved(exit)
@@ -121,12 +130,9 @@ test "a sent notice has the model's receipt, end and fees" (
   } else if model.expiry(entry) is some(end) {
     expect outcome.ending == :expires(end)
     expect owed == owed_from(entry, from, end, 0)
-  } else if exits.first_where(each => {
-    each.last_day >= early[0].last_day and is_in_reach(entry, clock, each, sent)
-  }) is some(exit) {
+  } else if next_chance is some(exit) {
     expect outcome.ending == :must_resend(as_exit(entry, exit))
     expect owed == owed_from(entry, from, exit.last_day, exit.fee)
-    chances.push_unique(exit)
   } else {
     // Any end lies beyond the years that the model follows.
     followed = exits[exits.size - 1].last_day
