@@ -29,7 +29,7 @@ The last day is Fri 2027-12-31 (end of term).
 Fees due from Tue 2027-09-28 until then: 1,350.00 in 3 payments.
 ```
 
-`exits` takes any number of files. For `notice`, `--for DATE` names the exit that the notice asks for, and `--fees-from DATE` counts the fees from another day. Times are on the contract's clock, unless you add an offset. If a notice has no effect, it's told of the next window that some method can hit. If none is found, there's no end date or total, and the library's `committed` fails. The exit code is 0 for any answer, even "too late", and 2 for a mistake in the input.
+`exits` takes any number of files. For `notice`, `--for DATE` names the exit that the notice asks for, and `--fees-from DATE` counts the fees from another day. Times are on the contract's clock, unless you add an offset. A notice that misses is shown the soonest exit that a new one can still reach. If the contract renews forever and none is found, there's no end date or total, and the library's `committed` fails. The exit code is 0 for any answer, even "too late", and 2 for a mistake in the input.
 
 ## Entering a contract
 
@@ -90,13 +90,13 @@ fn main() {
 - **Safe times.** For each exit and method in a listing, a notice that asks for that exit achieves it if it's sent at the last safe time, and doesn't if it's sent a minute later. Every moment from the first safe minute through the last achieves it, and no other does. If it's received before the window opens, it's flagged as too early.
 - **Terms.** They follow one another with no gap, with the lengths, notice clauses and fees that were entered.
 - **No drift.** If every term is whole months, each renewal is on the day of the month that the contract started on, or on the last of a shorter month. One that's anchored to the end of a month stays there, through every renewal clause.
-- **The list.** It has only real ends of terms and entered early exits, from today on, in order and once each. None is left off until there are as many as were asked for.
-- **The true end.** A notice achieves the first exit, from the one it asks for on, whose window it's received in, and no other. It's only said to have no effect if there's no such exit. If a new notice is promised an exit, some method still had a safe time for it when the first was sent.
+- **The list.** It has only real ends of terms and entered early exits, from today on, in order and once each. None is left off until there are as many as were asked for. One that no method can hit counts among those.
+- **The true end.** A notice achieves the first exit, from the one it asks for on, whose window it's received in, and no other. It's only said to have no effect if there's no such exit. If the end date depends on a new notice, some method still had a safe time for that exit when the first was sent.
 - **Fees.** The committed payments are exactly those due from the day that's counted from to the end, once each. Each has the right due date and amount, also where a fee changes or is prorated. An exit's own fee is added once, and the total is their sum.
 
-**Where the proofs stop.** They take a window's dates, the day of receipt and today's date as the library works them out. They don't say that it gives an answer rather than refusing or panicking, and they end before the command prints it.
+**Where the proofs stop.** They take a window's dates, the day of receipt and today's date as the library works them out. They don't say that the methods, time zone, business days and early exits' notice clauses are those that were entered. Nor do they say that it gives an answer rather than refusing or panicking, and they end before the command prints it.
 
 **Only tested:**
-- On generated contracts with every kind of clause, against a day-by-day model: that a valid contract is answered, the dates of windows, the day of receipt, the full list of exits that a notice was too late for, that the exit promised to a new notice is the first in reach, and which second chances are offered.
+- On generated contracts with every kind of clause, against a day-by-day model: that a valid contract is answered, the dates of windows, the day of receipt, the full list of exits that a notice was too late for, that the exit promised to a new notice is the first in reach, which second chances are offered, and that the soonest way out is never hidden.
 - On generated contracts: that the printed times hold when they're read back, and that no holiday in a year that has none entered, and isn't warned of, could change a report.
 - By examples alone: cutoffs during a clock change, reading the file, which entries are refused, the command's options, and the rest of what it prints.
