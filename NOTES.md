@@ -4,7 +4,14 @@
 - **Does a notice that's too early count once the window opens?** SPEC.md only says that it's flagged. Here it doesn't count for that exit, and has to be sent again, since assuming that it does is what traps people.
 - **Which exit does a notice achieve when two windows are open at once?** The one that it asks for. If it names none, the earliest, even if that exit has a fee.
 - **Does a notice that misses one exit count for a later one?** Here it does, if that exit's window is open on the day of receipt, even if it's an early exit with a fee. Some contracts would want a new notice.
-- **Is a contract that starts on 28 February or 30 April anchored to the end of the month?** Only if it says so. Otherwise it renews on the 28th or the 30th, which gives the earlier deadline.
+- **Is a contract that starts on 28 February or 30 April anchored to the end of the month?** Only if it says so. Otherwise it renews on the 28th or the 30th, which never gives a later deadline.
+- **Do hours run from a closed day?** Here they do, even with `sent_on_business_days`, which moves the day that they end on. So a Saturday letter counts as received on Monday after "48 hours", but on Wednesday after "2 days". Starting the hours on the next business day would give earlier deadlines.
+- **Is three months before a renewal on 28 February the 30th of November, or the 28th?** Here it's the 30th, even if the contract isn't anchored to the end of the month. The 28th would be safer.
+- **Should the zones `EST` and `MST` be refused?** Here they're taken as written, with no summer time. Someone who means New York is then told that an email at 17:30 in summer beat a 17:00 cutoff.
+- **Should one holiday silence the warning for its whole year?** Here it does, so a list that ends with next New Year's Day hides that the rest of that year is missing. An entry could say how far its list goes instead.
+- **Should an exit that no method can hit count toward `-n`?** Here it does, until it's too late, so `exits -n 1` can show nothing but "never". It could be passed over, as a missed one is.
+- **Should a notice that's too early for several exits be shown more than one?** Here it's shown the soonest in reach, even if that has a fee and a free one follows. `exits` shows both.
+- **Are 200 renewals enough to search for a window that can be hit?** A weekly contract whose only such window is five years off gets no end date, and is told how far the search went.
 
 ## Rules that must always hold
 1. Notice sent at the reported last moment achieves that exit, and notice sent a minute later doesn't.

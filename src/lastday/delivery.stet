@@ -29,7 +29,8 @@ pub data Method {
   // From this minute on, a notice counts as sent on the next day. If `received_after` is in hours,
   // they're added first.
   cutoff: Cutoff? = none,
-  // Whether a notice sent on a closed day counts as sent on the next business day.
+  // Whether a notice sent on a closed day counts as sent on the next business day. Here too, any
+  // hours are added first, so it's the day on which they end that moves.
   sent_on_business_days: Bool = false,
   // Whether one that arrives on a closed day counts as received on the next business day.
   received_on_business_days: Bool = false,
