@@ -1,17 +1,11 @@
 # Notes
 
 ## Open questions
-- **Does a notice that's too early count once the window opens?** SPEC.md only says that it's flagged. Here it doesn't count for that exit, and has to be sent again, since assuming that it does is what traps people.
-- **Which exit does a notice achieve when two windows are open at once?** The one that it asks for. If it names none, the earliest, even if that exit has a fee.
-- **Does a notice that misses one exit count for a later one?** Here it does, if that exit's window is open on the day of receipt, even if it's an early exit with a fee. Some contracts would want a new notice.
-- **Is a contract that starts on 28 February or 30 April anchored to the end of the month?** Only if it says so. Otherwise it renews on the 28th or the 30th, which never gives a later deadline.
 - **Do hours run from a closed day?** Here they do, even with `sent_on_business_days`, which moves the day that they end on. So a Saturday letter counts as received on Monday after "48 hours", but on Wednesday after "2 days". Starting the hours on the next business day would give earlier deadlines.
-- **Is three months before a renewal on 28 February the 30th of November, or the 28th?** Here it's the 30th, even if the contract isn't anchored to the end of the month. The 28th would be safer.
 - **Should the zones `EST` and `MST` be refused?** Here they're taken as written, with no summer time. Someone who means New York is then told that an email at 17:30 in summer beat a 17:00 cutoff.
 - **Should one holiday silence the warning for its whole year?** Here it does, so a list that ends with next New Year's Day hides that the rest of that year is missing. An entry could say how far its list goes instead.
 - **Should an exit that no method can hit count toward `-n`?** Here it does, until it's too late, so `exits -n 1` can show nothing but "never". It could be passed over, as a missed one is.
 - **Should a notice that's too early for several exits be shown more than one?** Here it's shown the soonest in reach, even if that has a fee and a free one follows. `exits` shows both.
-- **Are 200 renewals enough to search for a window that can be hit?** A weekly contract whose only such window is five years off gets no end date, and is told how far the search went.
 
 ## Rules that must always hold
 1. Notice sent at the reported last moment achieves that exit, and notice sent a minute later doesn't.
@@ -26,7 +20,8 @@
 ## Other rules
 - A renewal falls on the day after a term's last day. So a monthly contract from 31 January renews on 28 February and 31 March, and its terms end on the 27th and the 30th.
 - A first term that's given by its last day counts as months, if it's a whole number of them. After a term in days, months are anchored to the day on which the next term starts.
-- Months count back from one month's end to another: three months before 30 June is 31 March.
+- 28 February and 30 April anchor renewals to the month's end only if the contract says so. Otherwise it renews on the 28th or the 30th.
+- Months count back from one month's end to another: three months before 30 June is 31 March. Three months before a renewal on 28 February is 30 November, anchored or not, since three months from that day end on 28 February.
 - A window that closes on a weekend or a holiday isn't extended.
 - A window with no opening takes notice at any earlier time, even before the contract starts.
 - A window with a fixed date serves one term or one early exit, and can't carry on to a renewal.
@@ -34,7 +29,9 @@
 - An early exit can't share its day with another exit.
 - A cutoff passes the first time that the clock reaches it or jumps over it. A time that the clocks skip or show twice has to be typed with its offset.
 - A missed exit stays on the list through its last day, and doesn't count toward `-n`.
-- A notice that's too early is shown the first exit, from that one on, that some method still has a safe time for, unless the contract ends by then anyway. The search stops after 200 terms of the renewal that repeats forever, and then no end date or fees are given.
+- A notice that's too early doesn't count once the window opens, and has to be sent again.
+- A notice that names no exit takes the earliest whose window it's received in. One that misses an exit counts for a later one whose window is open. Both hold even if that exit has a fee.
+- A notice that's too early is shown the first exit, from that one on, that some method still has a safe time for, unless the contract ends by then anyway. The search stops after 200 terms of the renewal that repeats forever, even if a later window could be hit. It then says how far it went, and gives no end date or fees.
 - A notice that's too late is shown the exits that a quicker method could still reach. Both go by the time when it was sent, and `exits` says what can be reached now.
 - Committed fees are those due on or after the day of sending. Earlier ones are taken as paid, and no refund is worked out.
 - Billing dates run on through renewals, and start again at a renewal that has its own fee. An early exit's fee is due on its last day.
