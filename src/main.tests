@@ -1,7 +1,7 @@
 // These tests run the real main on a simulated machine.
 import server/scenarios { CommandResult, run_command }
 import ./lastday/entries { Entry }
-import ./lastday/helpers { date, moment }
+import ./lastday/helpers { date, json_with, moment }
 import ./lastday/model
 import ./lastday/sketches { Days, LongNotice, Sketch }
 
@@ -32,6 +32,11 @@ fn with_tool(scene: fn()) {
     scene,
   )
 }
+
+const monthly_fee = `"fee": {"amount": 100, "per": "1 month"}`
+const list_one = "exits lease --now 2027-01-07T09:00 -n 1"
+
+fn write_lease(fields: [Str]) { scenarios.write_file("lease", json_with(fields)) }
 
 fn refusal(message: Str) -> CommandResult {
   CommandResult { exit_code: 2, stderr: "lastday: {message}\n" }
@@ -140,6 +145,24 @@ test "a letter a minute later costs another year, unless an email follows it" wi
     expect run_command("notice copier --by mail --sent 2027-09-28T16:00").stdout.contains(expected)
     expect run_command("notice once --by mail --sent 2027-09-28T16:00").stdout
       .contains("runs out on Sun 2028-12-31")
+  })
+}
+
+test "a Saturday letter's hours run from Monday" with scenarios {
+  with_tool(() => {
+    write_lease([
+      monthly_fee,
+      `"notice": {"closes": "32 days"}`,
+      `"methods": [{"name": "mail", "received_after": "48 hours", "sent_on_business_days": true}]`,
+    ])
+    expect run_command(list_one).stdout.contains("any time         Fri 2027-11-26 23:59-05:00")
+    expect run_command("notice lease --by mail --sent 2027-11-27T10:00").stdout.contains("""
+      It counts as received on Wed 2027-12-01.
+      TOO LATE for Fri 2027-12-31, which needs it by Mon 2027-11-29.
+
+      The last day is Sun 2028-12-31 (end of term).
+      Fees due from Sat 2027-11-27 until then: 1,300.00 in 13 payments.
+      """)
   })
 }
 

@@ -35,6 +35,29 @@ test "hours are elapsed time, so a short day takes more of the clock" {
   expect received(after("2 hours", "17:00"), "2027-07-01 15:00-04:00") == "2027-07-02"
 }
 
+test "sending on business days moves the start of the hours, and not their end" {
+  mail = Method { ..after("48 hours"), sent_on_business_days: true }
+  thursday = "2027-11-18 10:00-05:00"
+  expect received(mail, thursday) == "2027-11-20"
+  expect received(Method { ..mail, received_on_business_days: true }, thursday) == "2027-11-22"
+  expect received(mail, "2027-07-03 10:00-04:00") == "2027-07-08"
+}
+
+test "a cutoff applies to the time when the hours end" {
+  mail = Method { ..after("48 hours", "17:00"), sent_on_business_days: true }
+  expect received(mail, "2027-11-15 18:00-05:00") == "2027-11-18"
+  expect received(mail, "2027-11-19 18:00-05:00") == "2027-11-22"
+  expect received(mail, "2027-11-20 18:00-05:00") == "2027-11-24"
+}
+
+test "a business day's first minute may not be midnight" {
+  // Cairo's clocks jump from 00:00 to 01:00 on Friday 2027-04-30.
+  cairo = Recipient { ..office_in("Africa/Cairo"), calendar: Calendar([:thursday], []) }
+  (delay, day) = each(("22 hours", "2027-04-30"), ("23 hours", "2027-05-01"))
+  mail = Method { ..after(delay), sent_on_business_days: true }
+  expect "{dates.numbered(cairo.receipt_day(mail, minute_of(moment("2027-04-29 12:00Z"))))}" == day
+}
+
 test "a cutoff that the clocks skip passes as they jump" {
   expect received(after("0 days", "02:30"), "2027-03-14 01:59-05:00") == "2027-03-14"
   expect received(after("0 days", "02:30"), "2027-03-14 03:00-04:00") == "2027-03-15"

@@ -44,13 +44,15 @@ const usual_fields: List<(Text, Text)> = [
   ),
 ]
 
-// A contract for 2027 that renews every year, but for the JSON fields that are given.
-pub fn contract_with(fields: [Str]) -> Contract {
+// The JSON of a contract for 2027 that renews every year, but for the fields that are given.
+pub fn json_with(fields: [Str]) -> Text {
   var all: List<Text> = fields.map(field => "{field}")
   for (name, value) in usual_fields {
     key = json.quote(name)
     if not fields.any(field => field.starts_with(key)) { all.push("{key}: {value}") }
   }
 
-  Contract.from_json("\{" + all.join(", ") + "}")
+  "\{" + all.join(", ") + "}"
 }
+
+pub fn contract_with(fields: [Str]) -> Contract { Contract.from_json(json_with(fields)) }
