@@ -88,11 +88,11 @@ pub fn exits(entry: Entry) -> List<Exit> {
   all.sorted_by(exit => exit.last_day)
 }
 
-fn is_closed(entry: Entry, day: Date) -> Bool {
+pub fn is_closed(entry: Entry, day: Date) -> Bool {
   entry.weekend.any(closed => Int(closed) + 1 == day.weekday()) or entry.holidays.has(day)
 }
 
-fn next_open(entry: Entry, from: Date, step: Int) -> Date {
+pub fn next_open(entry: Entry, from: Date, step: Int) -> Date {
   day = days_after(from, step)
   if is_closed(entry, day) { next_open(entry, day, step) } else { day }
 }
@@ -127,13 +127,22 @@ pub fn timing(entry: Entry, exit: Exit, received: Date) -> Timing {
 
 pub fn received(entry: Entry, clock: Zone, method: Method, sent: Moment) -> Date {
   delay = method.received_after
-  wall = clock.to_local(if delay.unit is :hours { sent + 1h * delay.count } else { sent })
+  var wall = clock.to_local(sent)
+  if delay.unit is :hours {
+    waits = method.sent_on_business_days and is_closed(entry, wall.date)
+    leaves = if waits { clock.start_of_day(next_open(entry, wall.date, 1)) } else { sent }
+    wall = clock.to_local(leaves + 1h * delay.count)
+  }
+
   var day = wall.date
   if method.cutoff is some(cutoff) and wall.time.ms_since_midnight() >= cutoff.ms_since_midnight() {
     day = days_after(day, 1)
   }
 
-  if method.sent_on_business_days and is_closed(entry, day) { day = next_open(entry, day, 1) }
+  if delay.unit is not :hours and method.sent_on_business_days and is_closed(entry, day) {
+    day = next_open(entry, day, 1)
+  }
+
   for _ in 0..delay.count {
     if delay.unit is :days { day = days_after(day, 1) }
     if delay.unit is :business_days { day = next_open(entry, day, 1) }
@@ -149,12 +158,15 @@ pub fn can_reach(entry: Entry, clock: Zone, method: Method, exit: Exit, from: Mo
   first = day_of(entry, exit, exit.notice.opens else exit.notice.closes)
   var sent = from
   if sent < first.start_of_day() - 24h * 180 { sent = first.start_of_day() - 24h * 180 }
+  while received(entry, clock, method, sent + 24h) < first { sent += 24h }
+
+  // Between a cutoff and a closed day, as little as an hour may lead to one day of receipt.
   closes = day_of(entry, exit, exit.notice.closes)
   loop {
     day = received(entry, clock, method, sent)
     if day > closes { return false }
     if timing(entry, exit, day) is :in_time { return true }
-    sent += 12h
+    sent += 1h
   }
 }
 

@@ -145,6 +145,25 @@ test "a sent notice has the model's receipt, end and fees" (
     == chances.map(exit => as_exit(entry, exit))
 }
 
+test "a notice that can't leave on a closed day gains nothing by being sent on one" (
+  sketch: Sketch,
+  days: Days,
+  minutes: u16,
+) {
+  entry = sketch.entry()
+  contract = Contract(entry)
+  clock = contract.recipient.zone
+  method = Method { ..entry.methods[0], sent_on_business_days: true }
+  for later in 0..7 {
+    sent = sketch.day(days + later).start_of_day() + 1m * minutes
+    day = clock.to_local(sent).date
+    if not model.is_closed(entry, day) { continue }
+    reopens = clock.start_of_day(model.next_open(entry, day, 1))
+    expect notices.assess(contract, Notice { method, sent }).received
+      == notices.assess(contract, Notice { method, sent: reopens }).received
+  }
+}
+
 fn is_in_reach(entry: Entry, clock: Zone, exit: model.Exit, from: Moment) -> Bool {
   entry.methods.any(method => model.can_reach(entry, clock, method, exit, from))
 }
