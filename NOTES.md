@@ -1,7 +1,6 @@
 # Notes
 
 ## Open questions
-- **Do hours run from a closed day?** Here they do, even with `sent_on_business_days`, which moves the day that they end on. So a Saturday letter counts as received on Monday after "48 hours", but on Wednesday after "2 days". Starting the hours on the next business day would give earlier deadlines.
 - **Should the zones `EST` and `MST` be refused?** Here they're taken as written, with no summer time. Someone who means New York is then told that an email at 17:30 in summer beat a 17:00 cutoff.
 - **Should one holiday silence the warning for its whole year?** Here it does, so a list that ends with next New Year's Day hides that the rest of that year is missing. An entry could say how far its list goes instead.
 - **Should an exit that no method can hit count toward `-n`?** Here it does, until it's too late, so `exits -n 1` can show nothing but "never". It could be passed over, as a missed one is.

@@ -50,11 +50,10 @@ Each contract is a JSON file, like [examples/copier.json](examples/copier.json).
 **A window** is `{opens?, closes, before?}`. Each end is a length, a number of `business days` or a date, and is itself inside the window. Lengths count back from the contract's last day, or with `"before": "renewal"` from the day after.
 
 **A method** is `{name, received_after, cutoff?, sent_on_business_days?, received_on_business_days?}`. The day of receipt is found in this order:
-1. If `received_after` is in `hours`, they're added to the sending time.
+1. If `received_after` is in `hours`, they're added to the sending time. With `sent_on_business_days`, a notice sent on a closed day counts as sent at the first minute of the next business day, and they run from there.
 2. From the `cutoff` on, such as `"17:00"`, it counts as the next day.
-3. With `sent_on_business_days`, a closed day moves to the next business day.
-4. If `received_after` is in `days`, `weeks` or `business days`, they're added.
-5. With `received_on_business_days`, a closed day moves to the next business day.
+3. If `received_after` is in `days`, `weeks` or `business days`, they're added. With `sent_on_business_days`, a closed day first moves to the next business day.
+4. With `received_on_business_days`, a closed day moves to the next business day.
 
 **A fee** is `{amount, per, paid?, prorated?}`. `per` is a length, and `paid` is `"in_advance"` unless it's `"in_arrears"`. A period that's cut short is owed in full, unless `prorated` is `true`.
 

@@ -29,8 +29,8 @@ pub data Method {
   // From this minute on, a notice counts as sent on the next day. If `received_after` is in hours,
   // they're added first.
   cutoff: Cutoff? = none,
-  // Whether a notice sent on a closed day counts as sent on the next business day. Here too, any
-  // hours are added first, so it's the day on which they end that moves.
+  // Whether a notice sent on a closed day counts as sent on the next business day. Any hours then
+  // run from that day's first minute.
   sent_on_business_days: Bool = false,
   // Whether one that arrives on a closed day counts as received on the next business day.
   received_on_business_days: Bool = false,
@@ -47,18 +47,27 @@ internal fn minute_of(moment: Moment) -> Int { moment.micros().floor_div(60_000_
 
 // The day on which a notice that's sent in this minute counts as received.
 internal fn Recipient.receipt_day(self, method: Method, sent: Int) -> Int {
-  days_later(method, @calendar, @day_at(method.cutoff, method.hours_later(sent)))
+  days_later(method, @calendar, @day_at(method.cutoff, @hours_later(method, sent)))
 }
 
-fn Method.hours_later(self, minute: Int) -> Int {
-  if @received_after.unit is :hours { minute + @received_after.count * 60 } else { minute }
+// The minute in which a delay in hours ends, or `sent` for any other.
+fn Recipient.hours_later(self, method: Method, sent: Int) -> Int {
+  if method.received_after.unit is not :hours { return sent }
+  leaves = if method.sent_on_business_days { @first_open_minute(sent) } else { sent }
+  leaves + method.received_after.count * 60
+}
+
+// The first minute of a business day, from this one on.
+fn Recipient.first_open_minute(self, minute: Int) -> Int {
+  open_day = @calendar.roll_forward(@day_at(none, minute))
+  max(minute, @end_of(open_day - 1, none))
 }
 
 // Applies the parts of a clause that go by whole days.
 fn days_later(method: Method, calendar: Calendar, day: Int) -> Int {
   posted = if method.sent_on_business_days { calendar.roll_forward(day) } else { day }
   arrived = match method.received_after.unit {
-    :hours => posted
+    :hours => day  // It left before its hours began.
     :days => posted + method.received_after.count
     :business_days => calendar.count_forward(posted, method.received_after.count)
     :months => panic("a Delay is never in months")
@@ -112,8 +121,8 @@ internal proof fn receipts_keep_order(
   claim recipient.receipt_day(method, earlier) <= recipient.receipt_day(method, later)
 
   calendar = recipient.calendar
-  first = recipient.day_at(method.cutoff, method.hours_later(earlier))
-  second = recipient.day_at(method.cutoff, method.hours_later(later))
+  first = recipient.day_at(method.cutoff, recipient.hours_later(method, earlier))
+  second = recipient.day_at(method.cutoff, recipient.hours_later(method, later))
   if method.received_after.unit is :business_days {
     if method.sent_on_business_days {
       calendars.counting_keeps_order(
