@@ -254,6 +254,25 @@ test "the warning covers the years between a safe time and its exit" with scenar
   })
 }
 
+test "New Year's Day doesn't hide a year of missing holidays" with scenarios {
+  (more, last_safe, is_warned) = each(
+    ("", "Sun 2027-09-05", true),
+    (`, "2027-09-06"`, "Thu 2027-09-02", true),
+    (`, "2027-09-06", "2027-12-24"`, "Thu 2027-09-02", false),
+    (`, "2027-09-06", "2028-01-01"`, "Thu 2027-09-02", false),
+  )
+  warning = "\nWarning: holidays may be missing for 2027, and one could move these dates.\n"
+  with_tool(() => {
+    write_lease([
+      `"notice": {"closes": "115 days"}`,
+      `"methods": [{"name": "mail", "received_after": "2 business days"}]`,
+      `"holidays": ["2026-12-25", "2027-01-01"` + more + "]",
+    ])
+    expect run_command(list_one).stdout
+      .ends_with("{last_safe} 23:59-04:00  in time\n" + if is_warned { warning } else { "" })
+  })
+}
+
 test "the times that are printed hold when they're typed back in" (sketch: Sketch, days: Days) {
   contract = Contract(sketch.entry())
   from = sketch.day(days)
