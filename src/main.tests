@@ -323,17 +323,24 @@ test "a verdict never hides the soonest way out" (
   })
 }
 
-// Makes a holiday of every day in the years that have none, and that the report doesn't warn of.
+// Makes a holiday of every day that the list may have left out, in the years that the report
+// doesn't warn of. Those are the years in which it has no date, and any that it stops before
+// December of.
 fn with_unwarned_years_closed(entry: Entry, report: Str) -> Contract {
   warning = report.cut_text("Warning").1 else ""
   var closed = copy entry
   for year in 2025..=2033 {
-    if warning.contains("{year}") or entry.holidays.any(day => day.year == year) { continue }
+    is_entered = entry.holidays.any(day => day.year == year)
+      and entry.holidays.any(day => day >= date("{year}-12-01"))
+    if warning.contains("{year}") or is_entered { continue }
     closed.holidays += date("{year}-01-01").through(date("{year}-12-31"))
   }
 
   Contract(closed)
 }
+
+// A list that's been made longer may have fewer years to warn of.
+fn without_warning(report: Str) -> Str { report.cut_text("\nWarning").0 }
 
 test "no holiday in a year that isn't warned of could change a listing" (
   sketch: Sketch,
@@ -345,7 +352,8 @@ test "no holiday in a year that isn't warned of could change a listing" (
   contract = Contract(entry)
   report = reports.listing(contract, listings.coming_exits(contract, now, 1))
   closed = with_unwarned_years_closed(entry, report)
-  expect reports.listing(closed, listings.coming_exits(closed, now, 1)) == report
+  expect without_warning(reports.listing(closed, listings.coming_exits(closed, now, 1)))
+    == without_warning(report)
 }
 
 test "nor could one change a verdict" (sketch: Sketch, long: LongNotice?, days: Days) {
@@ -353,7 +361,8 @@ test "nor could one change a verdict" (sketch: Sketch, long: LongNotice?, days: 
   from = sketch.day(days * 2)
   notice = Notice { method: entry.methods[0], sent: from.start_of_day() }
   report = reports.verdict(Contract(entry), notice, from)
-  expect reports.verdict(with_unwarned_years_closed(entry, report), notice, from) == report
+  closed = with_unwarned_years_closed(entry, report)
+  expect without_warning(reports.verdict(closed, notice, from)) == without_warning(report)
 }
 
 test "a damaged contract is refused or answered, and never panics" (position: u16, digit: u8?) {
