@@ -2,7 +2,6 @@
 
 ## Open questions
 - **Should the zones `EST` and `MST` be refused?** Here they're taken as written, with no summer time. Someone who means New York is then told that an email at 17:30 in summer beat a 17:00 cutoff.
-- **Should one holiday silence the warning for its whole year?** Here it does, so a list that ends with next New Year's Day hides that the rest of that year is missing. An entry could say how far its list goes instead.
 - **Should an exit that no method can hit count toward `-n`?** Here it does, until it's too late, so `exits -n 1` can show nothing but "never". It could be passed over, as a missed one is.
 - **Should a notice that's too early for several exits be shown more than one?** Here it's shown the soonest in reach, even if that has a fee and a free one follows. `exits` shows both.
 
@@ -13,7 +12,7 @@
 4. Renewals anchored to the end of a month never drift after February.
 5. Nobody is told that a contract ends on a day when it doesn't, and no exit is left off the list.
 6. The fees still committed count each payment up to the true end once, and none after it.
-7. If a holiday could change an answer, and its year has no holidays entered, the command warns of that year.
+7. If a holiday could change an answer, and its year doesn't count as entered, the command warns of that year.
 8. The soonest exit that's still in reach, from the one that a notice asks for on, is either achieved or shown with its safe times, as far as the search below goes.
 
 ## Other rules
@@ -35,5 +34,5 @@
 - Committed fees are those due on or after the day of sending. Earlier ones are taken as paid, and no refund is worked out.
 - Billing dates run on through renewals, and start again at a renewal that has its own fee. An early exit's fee is due on its last day.
 - Amounts have two decimal places and no currency. A prorated amount rounds half up.
-- The holiday warning errs toward naming a year: it covers all from an exit's first safe time to its last day. There's none unless a clause counts business days, and one holiday entered silences its whole year.
+- The holiday warning errs toward naming a year: it covers all from an exit's first safe time to its last day. There's none unless a clause counts business days.
 - An answer that needs a date outside the years 0 to 9999 is refused. Time zone rules are those built into the program.

@@ -57,6 +57,8 @@ Each contract is a JSON file, like [examples/copier.json](examples/copier.json).
 
 **A fee** is `{amount, per, paid?, prorated?}`. `per` is a length, and `paid` is `"in_advance"` unless it's `"in_arrears"`. A period that's cut short is owed in full, unless `prorated` is `true`.
 
+**Holidays.** If one could move an answer's dates, both commands warn that holidays may be missing for its year, unless that year counts as entered. It does if the list has a date in that year, and the list's latest date is 1 December of that year or later. The program can't tell that a list is complete, so a holiday that's left out of such a year brings no warning.
+
 [NOTES.md](NOTES.md) has the finer points of how clauses are read. Check them against your contract's wording.
 
 ## The library
@@ -97,5 +99,5 @@ fn main() {
 
 **Only tested:**
 - On generated contracts with every kind of clause, against a day-by-day model: that a valid contract is answered, the dates of windows, the day of receipt, the full list of exits that a notice was too late for, that the exit promised to a new notice is the first in reach, which second chances are offered, and that the soonest way out is never hidden.
-- On generated contracts: that the printed times hold when they're read back, and that no holiday in a year that has none entered, and isn't warned of, could change a report.
+- On generated contracts: that the printed times hold when they're read back, and that no holiday in a year that doesn't count as entered, and isn't warned of, could change an answer.
 - By examples alone: cutoffs during a clock change, reading the file, which entries are refused, the command's options, and the rest of what it prints.

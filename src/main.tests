@@ -11,7 +11,7 @@ const copier: Str = embed "../examples/copier.json"
 const saturday = """
   \{"name": "Lease", "zone": "America/New_York", "starts": "2027-01-01", "first_term": "1 year",
   "notice": \{"opens": "90 days", "closes": "90 days"}, "renewals": [\{"length": "1 year"}],
-  "fee": \{"amount": 100, "per": "1 month"}, "holidays": ["2027-01-01", "2028-01-03"],
+  "fee": \{"amount": 100, "per": "1 month"}, "holidays": ["2027-01-01", "2028-12-25"],
   "methods": [\{"name": "mail", "received_after": "2 business days"}]}
   """
 
@@ -183,7 +183,7 @@ test "nobody is told to send again for a window that can't be hit" with scenario
     The notice DOES NOT END the contract, which goes on renewing.
     No method can hit a later window, for any exit up to Fri 2031-10-31.
 
-    Warning: no holidays are entered for 2029, 2030, 2031, and one could move these dates.
+    Warning: holidays may be missing for 2029, 2030, 2031, and one could move these dates.
 
     """
   with_tool(() => {
@@ -200,7 +200,7 @@ test "a window that can't be hit doesn't hide the next, however the contract end
     forever + `, "early_exits": [{"last_day": "2032-06-30", "notice": {"closes": "1 year"}}]`
   (clauses, warning) = each(
     (runs_out, ""),
-    (far_exit, "\nWarning: no holidays are entered for 2031, and one could move these dates.\n"),
+    (far_exit, "\nWarning: holidays may be missing for 2031, and one could move these dates.\n"),
   )
   with_tool(() => {
     scenarios.write_file("lease", saturday.replace(forever, clauses))
@@ -228,7 +228,7 @@ test "both commands warn of a year with no holidays" with scenarios {
       "exits copier --now 2027-07-01T09:00 -n 2",
       "notice copier --by mail --sent 2028-09-20T12:00",
     ] {
-      expect run_command(command).stdout.contains("no holidays are entered for 2028, and")
+      expect run_command(command).stdout.contains("holidays may be missing for 2028, and")
     }
   })
 }
@@ -239,16 +239,16 @@ test "the warning covers the years between a safe time and its exit" with scenar
     "first_term": "2029-01-31", "notice": \{"closes": "2028-01-04"},
     "renewals": [\{"length": "1 year", "notice": \{"closes": "90 days"}}],
     "methods": [\{"name": "mail", "received_after": "3 business days"}],
-    "holidays": ["2027-07-05", "2029-01-01"]}
+    "holidays": ["2027-07-05", "2029-12-25"]}
     """
   with_tool(() => {
     command = "exits lease --now 2027-06-01T09:00 -n 1"
     scenarios.write_file("lease", lease)
     unsure = run_command(command).stdout
     expect unsure.contains("Thu 2027-12-30 23:59")
-    expect unsure.contains("no holidays are entered for 2028, and")
+    expect unsure.contains("holidays may be missing for 2028, and")
 
-    scenarios.write_file("lease", lease.replace(`"2029-01-01"`, `"2028-01-03", "2029-01-01"`))
+    scenarios.write_file("lease", lease.replace(`"2029-12-25"`, `"2028-01-03", "2029-12-25"`))
     sure = run_command(command).stdout
     expect sure.contains("Wed 2027-12-29 23:59") and not sure.contains("Warning")
   })

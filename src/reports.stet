@@ -43,7 +43,7 @@ pub fn verdict(contract: Contract, notice: Notice, fees_from: Date) -> Text {
 fn holiday_warning(lacking: [Int]) -> Text {
   if lacking.is_empty() { return "" }
   listed = lacking.map(year => "{year}").join(", ")
-  "\nWarning: no holidays are entered for {listed}, and one could move these dates.\n"
+  "\nWarning: holidays may be missing for {listed}, and one could move these dates.\n"
 }
 
 fn miss(flag: Str, exit: Exit) -> Text {

@@ -108,13 +108,12 @@ pub fn Contract.new(entry: Entry) -> Contract {
 
   runs = terms.lay_out(entry)
   proof terms.laid_out_end_to_end(runs, entry)
-  holiday_years = Set.of(entry.holidays.map(holiday => Int(holiday.year)))
   var contract = Contract {
     name: entry.name,
     recipient: Recipient { zone, calendar: Calendar(entry.weekend, entry.holidays) },
     methods: entry.methods,
     expires: runs[runs.size - 1].last_day,
-    holiday_years: if entry.counts_business_days() { holiday_years } else { none },
+    holiday_years: if entry.counts_business_days() { years_entered(entry.holidays) } else { none },
     runs,
     early_exits: [],
   }
@@ -130,6 +129,14 @@ pub fn Contract.new(entry: Entry) -> Contract {
   }
 
   contract
+}
+
+// The years that a list has a date in, apart from one that it stops before December of. Many lists
+// end with next New Year's Day.
+fn years_entered(holidays: [Date]) -> Set<Int> {
+  latest = holidays.max_by(holiday => holiday) else return Set()
+  last_year = if latest.month == 12 { Int(latest.year) } else { latest.year - 1 }
+  Set.of(holidays.map(holiday => Int(holiday.year)).filter(year => year <= last_year))
 }
 
 // A notice names its exit by the date, so no two exits may share one.
@@ -162,8 +169,8 @@ pub fn Contract.method(self, name: Str) -> delivery.Method {
     else fail UnknownMethod { name, known: @methods.map(method => method.name) }
 }
 
-// Whether business days matter but no holidays were entered for this year. A deadline in it may
-// then really be earlier than the one that's worked out.
+// Whether business days matter but this year's holidays may be missing. A deadline in it may then
+// really be earlier than the one that's worked out.
 pub fn Contract.lacks_holidays(self, year: Int) -> Bool {
   @holiday_years is some(years) and not years.has(year)
 }

@@ -128,5 +128,16 @@ test "holidays are only missed if a clause counts business days" {
   renewals = `"renewals": [{"length": "1 year", "notice": {"opens": "90 business days", "closes": "9 days"}}]`
   expect contract_with([by_hand, renewals]).lacks_holidays(2027)
   expect not contract_with([by_hand]).lacks_holidays(2027)
-  expect not contract_with([`"holidays": ["2027-01-01"]`]).lacks_holidays(2027)
+}
+
+test "a year is entered if the list has a date in it, and goes on to its December" {
+  (days, entered) = each(
+    (`["2027-01-01"]`, "[]"),
+    (`["2027-11-30"]`, "[]"),
+    (`["2027-12-01"]`, "[2027]"),
+    (`["2028-01-01", "2027-01-01"]`, "[2027]"),
+    (`["2029-12-25", "2026-07-03"]`, "[2026, 2029]"),
+  )
+  contract = contract_with([`"holidays": ` + days])
+  expect "{[2026, 2027, 2028, 2029].filter(year => not contract.lacks_holidays(year))}" == entered
 }

@@ -1,4 +1,4 @@
-// The years that have no holidays entered, and in which one could change an answer.
+// The years whose holidays may be missing, and in which one could change an answer.
 //
 // A holiday can only make a notice arrive later, and a window come earlier. So it matters from the
 // day a notice leaves to the day it arrives, and on the days that a window is counted back over.

@@ -18,7 +18,7 @@ test "years that an answer doesn't depend on aren't named" {
   expect for_listing([], "2027-06-01 12:00Z") == [2027]
   expect for_email([], "2027-06-01 12:00Z") == [2027]
   expect for_email([], "2027-06-01 12:00Z", "2030-12-31") == [2027, 2030]
-  expect for_email([`"holidays": ["2027-07-05"]`], "2027-06-01 12:00Z").is_empty()
+  expect for_email([`"holidays": ["2027-12-24"]`], "2027-06-01 12:00Z").is_empty()
 }
 
 test "a holiday on New Year's Eve would move a first safe time that's on New Year's Day" {
