@@ -88,6 +88,21 @@ test "a mistake in a file is named" with scenarios {
   })
 }
 
+test "a zone that only looks like a place's is refused" with scenarios {
+  name = each("EST", "MST", "GMT")
+  command = each(list_one, "notice lease --by email --sent 2027-06-30T17:30-04:00")
+  with_tool(() => {
+    write_lease([
+      "\"zone\": \"{name}\"",
+      `"notice": {"closes": "6 months"}`,
+      `"methods": [{"name": "email", "received_after": "0 days", "cutoff": "17:00"}]`,
+    ])
+    expect run_command(command) == refusal(
+      "lease: \"{name}\" has no summer time, so name a place, such as America/New_York, or UTC"
+    )
+  })
+}
+
 test "a letter at the last moment ends the contract" with scenarios {
   expected = """
     Copier lease (times in America/New_York)
