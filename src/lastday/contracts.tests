@@ -1,4 +1,4 @@
-import ./helpers { contract_with, date }
+import ./helpers { contract_with, date, moment }
 
 const monthly = `"renewals": [{"length": "1 month"}]`
 const month_end = `"renews_at_month_end": true`
@@ -65,6 +65,32 @@ test "an entry whose parts don't fit is refused" {
     `"notice": {"closes": "0 days", "before": "renewal"}`,
   ]) fails Mistake.closes_after_exit(_)
   expect last_days([`"first_term": "9000 years"`]) fails dates.BeyondCalendar {}
+}
+
+fn contract_in(zone_name: Str) -> Contract { contract_with([`"zone": ` + json.quote(zone_name)]) }
+
+test "a zone that's named by a place's winter time keeps that place's summer time too" {
+  (january, july) = (moment("2027-01-15 12:00Z"), moment("2027-07-15 12:00Z"))
+  for name in tzdata.names() {
+    place = tzdata.load(name) else panic("it's listed")
+    winter = place.offset_at(january)
+    summer = place.offset_at(july)
+
+    // HST is right for Hawaii, though not for the Aleutians. NOTES.md asks about it.
+    if summer.seconds == winter.seconds or winter.name == "HST" { continue }
+    contract = contract_in(winter.name) catch Mistake(_) { continue }
+    expect (winter.name, contract.recipient.zone.offset_at(july).seconds)
+      == (winter.name, summer.seconds)
+  }
+}
+
+test "only three of the database's zones are refused" {
+  refused = tzdata.names().filter(name => {
+    _ = contract_in(name) catch Mistake(_) { return true }
+    false
+  })
+
+  expect refused == ["EST", "GMT", "MST"]
 }
 
 test "a window with a date at either end serves one term" {
