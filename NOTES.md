@@ -1,7 +1,7 @@
 # Notes
 
 ## Open questions
-- **Should the zones `EST` and `MST` be refused?** Here they're taken as written, with no summer time. Someone who means New York is then told that an email at 17:30 in summer beat a 17:00 cutoff.
+- **Should `HST` be refused too?** It's taken, since only `EST`, `MST` and `GMT` were to be refused. It's right for Hawaii, but the Aleutians show it in winter and have summer time.
 - **Should an exit that no method can hit count toward `-n`?** Here it does, until it's too late, so `exits -n 1` can show nothing but "never". It could be passed over, as a missed one is.
 - **Should a notice that's too early for several exits be shown more than one?** Here it's shown the soonest in reach, even if that has a fee and a free one follows. `exits` shows both.
 

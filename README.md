@@ -37,7 +37,7 @@ Each contract is a JSON file, like [examples/copier.json](examples/copier.json).
 
 | Field | Meaning |
 |-|-|
-| `name`, `zone`, `starts` | Its name, the time zone that its clauses go by, and its first day |
+| `name`, `zone`, `starts` | Its name, the time zone that its clauses go by, and its first day. `EST`, `MST` and `GMT` have no summer time and are refused, so name a place, such as `America/New_York`, or `UTC` |
 | `first_term` | A length, or the term's last day |
 | `notice` | The window for ending a term |
 | `fee`? | The regular fee |

@@ -99,6 +99,8 @@ pub UnknownMethod is Shown {
 pub fn Contract.new(entry: Entry) -> Contract {
   claim if succeeds { result.is_made_from(entry) }
 
+  // People write these for New York, Denver and London, and would be an hour out all summer.
+  if entry.zone is "EST" | "MST" | "GMT" { fail Mistake.no_summer_time(entry.zone) }
   zone = tzdata.load(entry.zone) else fail Mistake.unknown_zone(entry.zone)
   var names = Set<Text>()
   for method in entry.methods {

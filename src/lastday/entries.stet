@@ -72,6 +72,7 @@ pub FirstTerm is FromText {
 // The ways in which an entry's parts can fail to fit together.
 pub type Mistake =
   | unknown_zone(Text)
+  | no_summer_time(Text)
   | repeated_method(Text)
   | ends_before_start
   | renewal_never_reached
@@ -86,6 +87,8 @@ pub Mistake is Shown {
   fn text(self) -> Text {
     match self {
       :unknown_zone(name) => "\"{name}\" isn't a time zone, such as America/New_York"
+      :no_summer_time(name) =>
+        "\"{name}\" has no summer time, so name a place, such as America/New_York, or UTC"
       :repeated_method(name) => "two methods are named \"{name}\""
       :ends_before_start => "the first term ends before it starts"
       :renewal_never_reached => "every renewal but the last needs \"times\""
