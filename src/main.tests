@@ -228,6 +228,49 @@ test "a window that can't be hit doesn't hide the next, however the contract end
   })
 }
 
+test "an exit that no method can hit is listed, but isn't counted" with scenarios {
+  expected = """
+    Lease (times in America/New_York)
+
+    Fri 2027-12-31: end of term
+      Notice must be received from Sat 2027-10-02 to Sat 2027-10-02.
+      Method  First safe time  Last safe time  If sent now
+      mail    never            never           too early
+
+    Sun 2028-12-31: end of term
+      Notice must be received from Mon 2028-10-02 to Mon 2028-10-02.
+      Method  First safe time             Last safe time              If sent now
+      mail    Thu 2028-09-28 00:00-04:00  Thu 2028-09-28 23:59-04:00  too early
+
+    """
+  with_tool(() => {
+    scenarios.write_file("lease", saturday)
+    expect run_command(list_one) == CommandResult { stdout: expected }
+  })
+}
+
+test "a list that finds nothing in reach says how far it looked" with scenarios {
+  with_tool(() => {
+    write_lease([
+      `"starts": "2027-01-04"`,
+      `"first_term": "1 week"`,
+      `"renewals": [{"length": "1 week"}]`,
+      `"notice": {"opens": "1 day", "closes": "1 day"}`,
+      `"methods": [{"name": "mail", "received_after": "2 business days"}]`,
+    ])
+    listed = run_command(list_one)
+    expect listed.exit_code == 0
+    expect listed.stdout.count("never            never") == 201
+    expect listed.stdout.lines()[2] == "Sun 2027-01-10: end of term (missed)"
+    expect listed.stdout.ends_with("""
+      No method can hit a later window, for any exit up to Sun 2030-11-10.
+
+      Warning: holidays may be missing for 2027, 2028, 2029, 2030, and one could move these dates.
+
+      """)
+  })
+}
+
 test "a notice needs one of the contract's methods and exits" with scenarios {
   with_tool(() => {
     expect run_command("notice copier --by fax --sent 2027-09-28T12:00")
