@@ -356,6 +356,25 @@ test "the times that are printed hold when they're typed back in" (sketch: Sketc
   }
 }
 
+test "a listing shows the soonest ways out, as many as were asked for" (
+  sketch: Sketch,
+  has_short_window: Bool,
+  days: Days,
+) {
+  entry = if has_short_window { sketch.with_short_window().entry() } else { sketch.entry() }
+  contract = Contract(entry)
+  clock = contract.recipient.zone
+  now = clock.start_of_day(sketch.day(days * 2 - 200))
+  ways_out = model.exits(entry).filter(exit => {
+    entry.methods.any(method => model.can_reach(entry, clock, method, exit, now))
+  })
+
+  for count in 1..=4 {
+    report = reports.listing(contract, listings.coming_exits(contract, now, count))
+    for at, exit in ways_out { expect report.contains("{exit.last_day}: ") == (at < count) }
+  }
+}
+
 test "a verdict never hides the soonest way out" (
   sketch: Sketch,
   has_short_window: Bool,

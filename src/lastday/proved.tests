@@ -71,10 +71,11 @@ test "the listing has the model's exits, and its times are exact to the minute" 
       }
     }
 
-    if coming.deadlines.any(each => each.if_sent_now is not :too_late) { chances += 1 }
+    if is_in_reach(entry, clock, exit, now) { chances += 1 }
   }
 
-  expect listing.size == listed
+  // It goes beyond the years that the model follows only if those have too few in reach.
+  expect (listing.size == listed) == (chances == 3 or model.expiry(entry) is not none)
 }
 
 test "a sent notice has the model's receipt, end and fees" (
