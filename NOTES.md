@@ -2,7 +2,7 @@
 
 ## Open questions
 - **Should `HST` be refused too?** It's taken, since only `EST`, `MST` and `GMT` were to be refused. It's right for Hawaii, but the Aleutians show it in winter and have summer time.
-- **Should an exit that no method can hit count toward `-n`?** Here it does, until it's too late, so `exits -n 1` can show nothing but "never". It could be passed over, as a missed one is.
+- **Should `exits` give up before an early exit that's more than 200 renewals off?** Here it doesn't. As for a notice, the 200 are counted from the last early exit, so that one that was entered is never hidden.
 - **Should a notice that's too early for several exits be shown more than one?** Here it's shown the soonest in reach, even if that has a fee and a free one follows. `exits` shows both.
 
 ## Rules that must always hold
@@ -10,7 +10,7 @@
 2. Every minute from the reported first moment to the last is safe, and no other is.
 3. Notice received before its window opens is flagged as too early, and never achieves that exit.
 4. Renewals anchored to the end of a month never drift after February.
-5. Nobody is told that a contract ends on a day when it doesn't, and no exit is left off the list.
+5. Nobody is told that a contract ends on a day when it doesn't, and no exit is left off the list. The list has as many in reach as were asked for, unless the contract runs out or it says how far it looked.
 6. The fees still committed count each payment up to the true end once, and none after it.
 7. If a holiday could change an answer, and its year doesn't count as entered, the command warns of that year.
 8. The soonest exit that's still in reach, from the one that a notice asks for on, is either achieved or shown with its safe times, as far as the search below goes.
@@ -26,7 +26,7 @@
 - A window that opens after it closes is refused, for an early exit or the first term that uses it. If a method can't hit a window, its times are shown as "never".
 - An early exit can't share its day with another exit.
 - A cutoff passes the first time that the clock reaches it or jumps over it. A time that the clocks skip or show twice has to be typed with its offset.
-- A missed exit stays on the list through its last day, and doesn't count toward `-n`.
+- An exit that's missed, or that no method has a safe time left for, stays on the list through its last day.
 - A notice that's too early doesn't count once the window opens, and has to be sent again.
 - A notice that names no exit takes the earliest whose window it's received in. One that misses an exit counts for a later one whose window is open. Both hold even if that exit has a fee.
 - A notice that's too early is shown the first exit, from that one on, that some method still has a safe time for, unless the contract ends by then anyway. The search stops after 200 terms of the renewal that repeats forever, even if a later window could be hit. It then says how far it went, and gives no end date or fees.

@@ -29,7 +29,9 @@ The last day is Fri 2027-12-31 (end of term).
 Fees due from Tue 2027-09-28 until then: 1,350.00 in 3 payments.
 ```
 
-`exits` takes any number of files. For `notice`, `--for DATE` names the exit that the notice asks for, and `--fees-from DATE` counts the fees from another day. Times are on the contract's clock, unless you add an offset. A notice that misses is shown the soonest exit that a new one can still reach. If the contract renews forever and none is found, there's no end date or total, and the library's `committed` fails. The exit code is 0 for any answer, even "too late", and 2 for a mistake in the input.
+`exits` takes any number of files. `-n` counts only the exits that are in reach, for which some method still has a safe time. After 200 in a row from the renewal that repeats forever, none missed and none in reach, the list stops and says how far it looked. The library gives that day as the listing's `searched_to`.
+
+For `notice`, `--for DATE` names the exit that the notice asks for, and `--fees-from DATE` counts the fees from another day. Times are on the contract's clock, unless you add an offset. A notice that misses is shown the soonest exit that a new one can still reach. If the contract renews forever and none is found, there's no end date or total, and the library's `committed` fails. The exit code is 0 for any answer, even "too late", and 2 for a mistake in the input.
 
 ## Entering a contract
 
@@ -75,7 +77,7 @@ import ./lastday/notices { Notice }
 fn main() {
   contract = Contract.from_json(io.read("copier.json"))  // Or build one from an entries.Entry.
   now = Clock.now()
-  for coming in listings.coming_exits(contract, now, 3) {
+  for coming in listings.coming_exits(contract, now, 3).exits {
     Console.print("{coming.exit.last_day}: {coming.deadlines}")
   }
 
@@ -91,7 +93,7 @@ fn main() {
 - **Safe times.** For each exit and method in a listing, a notice that asks for that exit achieves it if it's sent at the last safe time, and doesn't if it's sent a minute later. Every moment from the first safe minute through the last achieves it, and no other does. If it's received before the window opens, it's flagged as too early.
 - **Terms.** They follow one another with no gap, with the lengths, notice clauses and fees that were entered.
 - **No drift.** If every term is whole months, each renewal is on the day of the month that the contract started on, or on the last of a shorter month. One that's anchored to the end of a month stays there, through every renewal clause.
-- **The list.** It has only real ends of terms and entered early exits, from today on, in order and once each. None is left off until there are as many as were asked for. One that no method can hit counts among those.
+- **The list.** It has only real ends of terms and entered early exits, from today on, in order and once each. None is left off until as many are in reach as were asked for, or up to the day that it says it looked to. It only stops short if the contract renews forever, and its last 200 exits are neither missed nor in reach.
 - **The true end.** A notice achieves the first exit, from the one it asks for on, whose window it's received in, and no other. It's only said to have no effect if there's no such exit. If the end date depends on a new notice, some method still had a safe time for that exit when the first was sent.
 - **Fees.** The committed payments are exactly those due from the day that's counted from to the end, once each. Each has the right due date and amount, also where a fee changes or is prorated. An exit's own fee is added once, and the total is their sum.
 

@@ -18,7 +18,7 @@ type Files = List<cli.File> where it.size > 0
 
 data ExitsOptions {
   now: Text?,                 // look ahead from this time, such as 2027-01-06T09:00
-  count: listings.Count = 3,  // how many exits to list, apart from missed ones
+  count: listings.Count = 3,  // how many exits to list that are still in reach
 }
 
 data NoticeOptions {

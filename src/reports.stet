@@ -6,19 +6,20 @@ import zone { Zone }
 import ./lastday/contracts { Contract, Exit }
 import ./lastday/fees { Money }
 import ./lastday/holidays
-import ./lastday/listings { ComingExit, Deadline }
+import ./lastday/listings { ComingExit, Deadline, Listing }
 import ./lastday/notices { Notice, Outcome }
 import ./lastday/windows { Timing, Window }
 import ./times
 
-pub fn listing(contract: Contract, exits: [ComingExit]) -> Text {
+pub fn listing(contract: Contract, listed: Listing) -> Text {
   var text = heading(contract)
-  for coming in exits { text += "\n" + coming_exit(coming, contract.recipient.zone) }
+  for coming in listed.exits { text += "\n" + coming_exit(coming, contract.recipient.zone) }
+  if listed.searched_to is some(last_day) { text += "\n" + none_in_reach(last_day) }
   if contract.expires is some(last_day) {
     text += "\nWith no notice, its last day is {day(last_day)}.\n"
   }
 
-  text + holiday_warning(holidays.lacking_for_listing(contract, exits))
+  text + holiday_warning(holidays.lacking_for_listing(contract, listed))
 }
 
 pub fn verdict(contract: Contract, notice: Notice, fees_from: Date) -> Text {
@@ -46,6 +47,10 @@ fn holiday_warning(lacking: [Int]) -> Text {
   "\nWarning: holidays may be missing for {listed}, and one could move these dates.\n"
 }
 
+fn none_in_reach(searched_to: Date) -> Text {
+  "No method can hit a later window, for any exit up to {day(searched_to)}.\n"
+}
+
 fn miss(flag: Str, exit: Exit) -> Text {
   "{flag} for {day(exit.last_day)}, which needs it {window_days(exit.window)}.\n"
 }
@@ -59,8 +64,7 @@ fn end_and_fees(contract: Contract, outcome: Outcome, from: Date) -> Text {
       window = if outcome.too_early_for == exit { "window" } else { "window that a method can hit" }
       "{goes_on}\nWith a new notice in the next {window}, it ends on {day(exit.last_day)} ({kind(exit)})."
     }
-    :no_way_out(last_day) =>
-      return "{goes_on}\nNo method can hit a later window, for any exit up to {day(last_day)}.\n"
+    :no_way_out(last_day) => return "{goes_on}\n{none_in_reach(last_day)}"
   }
 
   payments = notices.committed(contract, outcome.ending, from)

@@ -50,12 +50,16 @@ END
 
 expect_exit 0 "$PROGRAM" notice weekly.json --by post --sent 2027-01-06T09:00
 expect_text out 'No method can hit a later window, for any exit up to Sun 2030-11-10.'
+expect_exit 0 "$PROGRAM" exits weekly.json --now 2027-01-06T09:00
+expect_text out 'No method can hit a later window, for any exit up to Sun 2030-11-10.'
 
 # If it renews only so many times, the search goes on to the last, and finds the one way out.
 sed 's/{"length": "1 week"}/{"length": "1 week", "times": 999}, {"length": "10 days", "times": 2}/' \
   weekly.json > limited.json
 expect_exit 0 "$PROGRAM" notice limited.json --by post --sent 2027-01-06T09:00
 expect_text out 'To end it on Wed 2046-03-14'
+expect_exit 0 "$PROGRAM" exits limited.json --now 2027-01-06T09:00
+expect_text out 'Wed 2046-03-14: end of term'
 
 expect_exit 2 "$PROGRAM" exits missing
 expect_text err 'no such file or folder'

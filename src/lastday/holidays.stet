@@ -7,14 +7,14 @@ pub module
 
 import time { Date }
 import ./contracts { Contract, Exit }
-import ./listings { ComingExit, Deadline }
+import ./listings { ComingExit, Deadline, Listing }
 import ./notices { Notice, Outcome }
 import ./sending
 import ./windows { Window }
 
 // Returns the years in order.
-pub fn lacking_for_listing(contract: Contract, exits: [ComingExit]) -> List<Int> {
-  lacking(contract, exits.flat_map(coming => years_behind(contract, coming)))
+pub fn lacking_for_listing(contract: Contract, listing: Listing) -> List<Int> {
+  lacking(contract, listing.exits.flat_map(coming => years_behind(contract, coming)))
 }
 
 // Covers the outcome and its second chances. Returns the years in order.

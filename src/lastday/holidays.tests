@@ -27,13 +27,14 @@ test "a holiday on New Year's Eve would move a first safe time that's on New Yea
 }
 
 test "a holiday could delay a notice into a window that it can never hit" {
-  // Thursday's notice arrives on Friday 2027-12-31, and Friday's on Monday.
+  // Thursday's notice arrives on Friday 2027-12-31, and Friday's on Monday. The list goes on to
+  // the next exit, in 2029.
   fields = [
     `"first_term": "2028-01-31"`,
     `"notice": {"opens": "29 days", "closes": "29 days"}`,
     `"methods": [{"name": "email", "received_after": "1 business day"}]`,
   ]
-  expect for_listing(fields, "2027-06-01 12:00Z") == [2027, 2028]
+  expect for_listing(fields, "2027-06-01 12:00Z") == [2027, 2028, 2029]
 }
 
 test "a notice that was in time depends on the years that its window is counted back over" {

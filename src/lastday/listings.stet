@@ -10,6 +10,16 @@ import ./windows { Timing }
 
 pub type Count = Int where it >= 1
 
+// How many exits a search tries in vain, once the last renewal clause repeats. A weekly term whose
+// window is a Saturday may never be in reach, and trying all up to 9999 would take minutes.
+internal const max_repeats_tried = 200
+
+pub data Listing {
+  exits: List<ComingExit>,
+  // If it stopped short of the count because no window could be hit, the last day that was tried.
+  searched_to: Date? = none,
+}
+
 pub data ComingExit { exit: Exit, deadlines: List<Deadline> }
 
 pub data Deadline { method: Text, times: SafeTimes?, if_sent_now: Timing }
@@ -46,11 +56,11 @@ internal spec fn Deadline.is_for(
     and sending.timing(contract.recipient, method, exit.window, now) == @if_sent_now
 }
 
-// Lists the exits from today on, until there are `count` that it isn't too late for.
-pub fn coming_exits(contract: Contract, now: Moment, count: Count) -> List<ComingExit> {
+// Lists the exits from today on, until `count` are in reach, there are no more, or it gives up.
+pub fn coming_exits(contract: Contract, now: Moment, count: Count) -> Listing {
   // Each is a real exit that hasn't passed, and has its true times.
   claim if succeeds {
-    every coming in result {
+    every coming in result.exits {
       contract.has_exit_on(coming.exit.last_day)
         and contract.offers(coming.exit)
         and not coming.exit.last_day.is_before(contract.date_at(now))
@@ -59,23 +69,35 @@ pub fn coming_exits(contract: Contract, now: Moment, count: Count) -> List<Comin
   }
 
   // They're in order, and none is there twice.
-  claim if succeeds { are_in_order(result) }
+  claim if succeeds { are_in_order(result.exits) }
 
-  // An exit from today on is only left off if it comes after `count` that aren't missed.
+  // An exit from today on is only left off if it comes after `count` that are in reach, or after
+  // the day that the search is said to have gone to.
   claim if succeeds {
     every day: Date {
       if contract.has_exit_on(day) and not day.is_before(contract.date_at(now)) {
-        lists(result, day)
-          or (result.count(coming => not coming.is_missed()) == count and all_before(result, day))
+        lists(result.exits, day)
+          or (result.exits.count(coming => coming.is_in_reach(now)) == count
+            and all_before(result.exits, day))
+          or (result.searched_to is some(last) and last.is_before(day))
       }
     }
   }
 
-  var listing = List<ComingExit>(), chances = 0
+  // It only gives up on a contract that renews forever, after 200 in a row that nobody can hit.
+  claim if succeeds and result.searched_to is some(last) {
+    contract.expires is none
+      and result.exits.count(coming => coming.is_in_reach(now)) < count
+      and ends_in_vain(result.exits, 200, now)
+      and result.exits.last()?.exit.last_day == last
+  }
+
+  var listing = List<ComingExit>(), chances = 0, repeats_tried = 0
   today = contract.date_at(now)
   var next = contract.exit_from(today)
   while next is some(exit) {
-    invariant chances == listing.count(coming => not coming.is_missed()) and are_in_order(listing)
+    invariant chances == listing.count(coming => coming.is_in_reach(now)) and are_in_order(listing)
+    invariant chances < count and ends_in_vain(listing, repeats_tried, now)
     invariant every coming in listing {
       contract.has_exit_on(coming.exit.last_day)
         and contract.offers(coming.exit)
@@ -97,13 +119,27 @@ pub fn coming_exits(contract: Contract, now: Moment, count: Count) -> List<Comin
     }
 
     coming = with_deadlines(contract, exit, now)
-    if not coming.is_missed() { chances += 1 }
+    is_in_reach = coming.is_in_reach(now)
+    if is_in_reach { chances += 1 }
+    is_in_vain = contract.only_repeats_from(exit) and not is_in_reach and not coming.is_missed()
+    repeats_tried = if is_in_vain { repeats_tried + 1 } else { 0 }
     listing.push(coming)
     if chances == count { break }
+    if repeats_tried == max_repeats_tried {
+      return Listing { exits: listing, searched_to: exit.last_day }
+    }
+
     next = contract.exit_after(exit)
   }
 
-  listing
+  Listing { exits: listing }
+}
+
+// Whether none of the last `count` is missed, and none is in reach.
+spec fn ends_in_vain(listing: [ComingExit], count: Int, now: Moment) -> Bool {
+  0 <= count <= listing.size and every at in listing.size - count..listing.size {
+    not listing[at].is_missed() and not listing[at].is_in_reach(now)
+  }
 }
 
 spec fn lists(listing: [ComingExit], day: Date) -> Bool {

@@ -1,7 +1,8 @@
-import ./helpers { contract_with, moment }
+import json
+import ./helpers { contract_with, date, moment }
 
 fn listed(fields: [Str], now: Str) -> List<Text> {
-  coming_exits(contract_with(fields), moment(now), 2).map(coming => {
+  coming_exits(contract_with(fields), moment(now), 2).exits.map(coming => {
     "{coming.exit.last_day} {coming.deadlines.map(deadline => deadline.if_sent_now.name).join(" ")}"
   })
 }
@@ -18,3 +19,45 @@ test "a missed exit is shown through its last day, but isn't counted" {
 }
 
 expect listed([`"renewals": []`], "2027-01-01 12:00Z").is_empty()
+
+// The size of the list, and how far it says it looked, if each weekly term's window is a Saturday.
+fn weekly(more: [Str], now: Str, count: Count = 1) -> (Int, Date?) {
+  var fields: List<Str> = [
+    `"starts": "2027-01-04"`,
+    `"first_term": "1 week"`,
+    `"notice": {"opens": "1 day", "closes": "1 day"}`,
+  ]
+  fields.extend(more)
+  listing = coming_exits(contract_with(fields), moment(now), count)
+  (listing.exits.size, listing.searched_to)
+}
+
+const mail = `"methods": [{"name": "mail", "received_after": "2 business days"}]`
+const forever = `"renewals": [{"length": "1 week"}]`
+
+test "neither the first term nor a missed exit is among the 200 that are tried" {
+  expect weekly([mail, forever], "2027-01-04 12:00Z") == (201, date("2030-11-10"))
+  expect weekly([mail, forever], "2027-01-11 12:00Z") == (200, date("2030-11-10"))
+  expect weekly([mail, forever], "2027-01-14 12:00Z") == (201, date("2030-11-17"))
+}
+
+test "the 200 start again after each exit that's in reach" {
+  // Only mail that leaves on a Thursday arrives on Saturday, and all but two Thursdays are
+  // holidays.
+  post = `"methods": [{"name": "mail", "received_after": "2 days", "sent_on_business_days": true}]`
+  closed = date("2027-01-01")
+    .through(date("2040-01-01"))
+    .filter(day => day.weekday() == 4 and "{day}" is not "2030-01-03" | "2033-11-03")
+  holidays = "\"holidays\": {json.encode(closed)}"
+  expect weekly([post, holidays, forever], "2027-01-04 12:00Z", 2) == (357, none)
+  expect weekly([post, holidays, forever], "2027-01-04 12:00Z", 3) == (557, date("2037-09-06"))
+}
+
+test "a list doesn't give up before an early exit, or on a contract that runs out" {
+  early = `"early_exits": [{"last_day": "2032-06-30", "notice": {"closes": "1 month"}}]`
+  expect weekly([mail, forever, early], "2027-01-04 12:00Z") == (287, none)
+  expect weekly([mail, forever, early], "2027-01-04 12:00Z", 2) == (487, date("2036-04-27"))
+
+  limited = `"renewals": [{"length": "1 week", "times": 300}]`
+  expect weekly([mail, limited], "2027-01-04 12:00Z") == (300, none)
+}

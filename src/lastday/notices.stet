@@ -26,10 +26,6 @@ pub type Ending =
   // The notice has no effect, and nor would a new one in any later window up to this day's.
   | no_way_out(searched_to: Date)
 
-// How many exits are tried for a new notice, once the last renewal clause repeats. A weekly term
-// whose window is a Saturday may never be in reach, and trying all up to 9999 would take minutes.
-const max_repeats_tried = 200
-
 pub data Outcome {
   received: Date,
   ending: Ending,
@@ -225,7 +221,7 @@ fn next_chance(contract: Contract, first: Exit, now: Moment) -> Ending {
     invariant contract.offers(exit)
 
     if contract.only_repeats_from(exit) { repeats_tried += 1 }
-    if repeats_tried == max_repeats_tried { return :no_way_out(exit.last_day) }
+    if repeats_tried == listings.max_repeats_tried { return :no_way_out(exit.last_day) }
     exit = contract.exit_after(exit) else panic(always_another_exit)
   }
 

@@ -78,7 +78,7 @@ pub proof fn listed_times_hold(
   row: Size,
   sent: Moment,
 ) {
-  require listings.coming_exits(contract, now, count) returns listing and listing.has(coming)
+  require listings.coming_exits(contract, now, count) returns listing and listing.exits.has(coming)
   require row < contract.methods.size
 
   spec exit = coming.exit

@@ -43,7 +43,7 @@ test "the listing has the model's exits, and its times are exact to the minute" 
   contract = Contract(entry)
   clock = contract.recipient.zone
   now = clock.start_of_day(sketch.day(days))
-  listing = listings.coming_exits(contract, now, 3)
+  listing = listings.coming_exits(contract, now, 3).exits
   var listed = 0, chances = 0
   for exit in model.exits(entry).filter(each => each.last_day >= sketch.day(days)) {
     if chances == 3 { break }
