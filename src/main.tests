@@ -228,6 +228,45 @@ test "a window that can't be hit doesn't hide the next, however the contract end
   })
 }
 
+const by_hand = `"methods": [{"name": "hand", "received_after": "0 days"}]`
+const costly_exit = `"early_exits": [{"last_day": "2027-11-30", "fee": 5000, "notice": {"opens": "90 days", "closes": "60 days"}}]`
+const hand_in_early = "notice lease --by hand --sent 2027-02-01T09:00"
+
+test "a notice that's too early for an exit with a fee is shown a free one too" with scenarios {
+  with_tool(() => {
+    write_lease([monthly_fee, by_hand, costly_exit])
+    expect run_command(hand_in_early).stdout.ends_with("""
+      TOO EARLY for Tue 2027-11-30, which needs it from Wed 2027-09-01 to Fri 2027-10-01.
+
+      The notice DOES NOT END the contract, which goes on renewing.
+      With a new notice in the next window, it ends on Tue 2027-11-30 (early exit, for a fee of 5,000.00).
+      Fees due from Mon 2027-02-01 until then: 6,000.00 in 11 payments.
+
+      To end it on Tue 2027-11-30, send notice again within these times:
+        Method  First safe time             Last safe time
+        hand    Wed 2027-09-01 00:00-04:00  Fri 2027-10-01 23:59-04:00
+
+      To end it on Fri 2027-12-31, send notice again within these times:
+        Method  First safe time             Last safe time
+        hand    Thu 2027-09-02 00:00-04:00  Sat 2027-10-02 23:59-04:00
+
+      """)
+  })
+}
+
+test "but not if the contract ends by then anyway, or the first is free" with scenarios {
+  with_tool(() => {
+    if each(true, false) {
+      write_lease([monthly_fee, by_hand, costly_exit, `"renewals": []`])
+    } else {
+      write_lease([monthly_fee, by_hand, costly_exit.replace(`"fee": 5000, `, "")])
+    }
+
+    expect run_command(hand_in_early).stdout.lines().filter(line => line.starts_with("To end it"))
+      == ["To end it on Tue 2027-11-30, send notice again within these times:"]
+  })
+}
+
 test "an exit that no method can hit is listed, but isn't counted" with scenarios {
   expected = """
     Lease (times in America/New_York)
