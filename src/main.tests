@@ -439,6 +439,39 @@ test "a verdict never hides the soonest way out" (
   })
 }
 
+test "a verdict of too early never hides the soonest way out that has no fee" (
+  sketch: Sketch,
+  has_short_window: Bool,
+  days: Days,
+) {
+  entry = if has_short_window { sketch.with_short_window().entry() } else { sketch.entry() }
+  contract = Contract(entry)
+  clock = contract.recipient.zone
+  from = sketch.day(days - 200)
+  sent = clock.start_of_day(from)
+  exits = model.exits(entry)
+  free = exits.filter(exit => {
+    exit.fee == 0 and entry.methods.any(method => model.can_reach(entry, clock, method, exit, sent))
+  })
+
+  for wanted in exits.first_items(6).map(exit => exit.last_day) {
+    soonest = free.first_where(exit => exit.last_day >= wanted) else continue
+    verdict = reports.verdict(contract, Notice { method: entry.methods[0], sent, wanted }, from)
+    if not names_day(verdict, "TOO EARLY for", wanted) { continue }
+    ends_by_then = exits.any(exit => {
+      exit.last_day <= soonest.last_day and names_day(verdict, "The last day is", exit.last_day)
+    })
+
+    expect names_day(verdict, "To end it on", soonest.last_day) == not ends_by_then
+  }
+}
+
+// Whether a line starts with these words, and then a weekday and this date.
+fn names_day(report: Str, words: Str, day: Date) -> Bool {
+  report.lines()
+    .any(line => line.strip_prefix(words) is some(rest) and rest[5..].starts_with("{day}"))
+}
+
 // Makes a holiday of every day that the list may have left out, in the years that the report
 // doesn't warn of. Those are the years in which it has no date, and any that it stops before
 // December of.

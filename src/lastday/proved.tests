@@ -122,7 +122,20 @@ test "a sent notice has the model's receipt, end and fees" (
       and is_in_reach(entry, clock, exit, sent)
   })
 
-  if next_chance is some(exit) { chances.push_unique(exit) }
+  if next_chance is some(shown) {
+    chances.push_unique(shown)
+    free = exits.first_where(exit => {
+      shown.fee > 0
+        and exit.fee == 0
+        and exit.last_day > shown.last_day
+        and not (taken is some(own) and exit.last_day >= own.last_day)
+        and is_in_reach(entry, clock, exit, sent)
+    })
+
+    if free is some(exit) and not chances[(chances.find(shown) else 0)..].has(exit) {
+      chances = chances.filter(each => each != exit) + [exit]
+    }
+  }
 
   owed = notices.committed(contract, outcome.ending, from) catch notices.NoEndInSight {} { [] }
   if taken is some(exit) {
