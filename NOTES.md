@@ -3,7 +3,6 @@
 ## Open questions
 - **Should `HST` be refused too?** It's taken, since only `EST`, `MST` and `GMT` were to be refused. It's right for Hawaii, but the Aleutians show it in winter and have summer time.
 - **Should `exits` give up before an early exit that's more than 200 renewals off?** Here it doesn't. As for a notice, the 200 are counted from the last early exit, so that one that was entered is never hidden.
-- **Should a notice that's too early for several exits be shown more than one?** Here it's shown the soonest in reach, even if that has a fee and a free one follows. `exits` shows both.
 
 ## Rules that must always hold
 1. Notice sent at the reported last moment achieves that exit, and notice sent a minute later doesn't.
@@ -30,9 +29,10 @@
 - A notice that's too early doesn't count once the window opens, and has to be sent again.
 - A notice that names no exit takes the earliest whose window it's received in. One that misses an exit counts for a later one whose window is open. Both hold even if that exit has a fee.
 - A notice that's too early is shown the first exit, from that one on, that some method still has a safe time for, unless the contract ends by then anyway. The search stops after 200 terms of the renewal that repeats forever, even if a later window could be hit. It then says how far it went, and gives no end date or fees.
+- If the exit that it's shown has a fee, the soonest later one in reach that has none is shown after it, unless the contract ends by then anyway. That search has the list's limit of 200, and shows nothing if it finds nothing. The end date and fees don't depend on it.
 - A notice that's too late is shown the exits that a quicker method could still reach. Both go by the time when it was sent, and `exits` says what can be reached now.
 - Committed fees are those due on or after the day of sending. Earlier ones are taken as paid, and no refund is worked out.
 - Billing dates run on through renewals, and start again at a renewal that has its own fee. An early exit's fee is due on its last day.
 - Amounts have two decimal places and no currency. A prorated amount rounds half up.
-- The holiday warning errs toward naming a year: it covers all from an exit's first safe time to its last day. There's none unless a clause counts business days.
+- The holiday warning errs toward naming a year: it covers all from an exit's first safe time to its last day, and those that a search for a way out passed over. There's none unless a clause counts business days.
 - An answer that needs a date outside the years 0 to 9999 is refused. Time zone rules are those built into the program.

@@ -31,7 +31,7 @@ Fees due from Tue 2027-09-28 until then: 1,350.00 in 3 payments.
 
 `exits` takes any number of files. `-n` counts only the exits that are in reach, for which some method still has a safe time. After 200 in a row from the renewal that repeats forever, none missed and none in reach, the list stops and says how far it looked. The library gives that day as the listing's `searched_to`.
 
-For `notice`, `--for DATE` names the exit that the notice asks for, and `--fees-from DATE` counts the fees from another day. Times are on the contract's clock, unless you add an offset. A notice that misses is shown the soonest exit that a new one can still reach. If the contract renews forever and none is found, there's no end date or total, and the library's `committed` fails. The exit code is 0 for any answer, even "too late", and 2 for a mistake in the input.
+For `notice`, `--for DATE` names the exit that the notice asks for, and `--fees-from DATE` counts the fees from another day. Times are on the contract's clock, unless you add an offset. A notice that misses is shown the soonest exit that a new one can still reach. If it was too early and that exit has a fee, it's also shown the soonest later one that has none. If the contract renews forever and none is found, there's no end date or total, and the library's `committed` fails. The exit code is 0 for any answer, even "too late", and 2 for a mistake in the input.
 
 ## Entering a contract
 
@@ -100,6 +100,6 @@ fn main() {
 **Where the proofs stop.** They take a window's dates, the day of receipt and today's date as the library works them out. They don't say that the methods, time zone, business days and early exits' notice clauses are those that were entered. Nor do they say that it gives an answer rather than refusing or panicking, and they end before the command prints it.
 
 **Only tested:**
-- On generated contracts with every kind of clause, against a day-by-day model: that a valid contract is answered, the dates of windows, the day of receipt, the full list of exits that a notice was too late for, that the exit promised to a new notice is the first in reach, which second chances are offered, and that the soonest way out is never hidden.
+- On generated contracts with every kind of clause, against a day-by-day model: that a valid contract is answered, the dates of windows, the day of receipt, the full list of exits that a notice was too late for, that the exit promised to a new notice is the first in reach, which second chances are offered, and that the soonest way out is never hidden, nor the soonest with no fee from a notice that's too early.
 - On generated contracts: that the printed times hold when they're read back, and that no holiday in a year that doesn't count as entered, and isn't warned of, could change an answer.
 - By examples alone: cutoffs during a clock change, reading the file, which entries are refused, the command's options, and the rest of what it prints.

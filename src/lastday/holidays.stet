@@ -33,6 +33,12 @@ pub fn lacking_for_notice(contract: Contract, notice: Notice, outcome: Outcome) 
     years += years_between(sent, found?.last_day else last_searched(outcome))
   }
 
+  // And those that the search for one with no fee did.
+  if found is some(shown)
+      and notices.free_exit_after(contract, notice, outcome, shown).passed_over is some(last_day) {
+    years += years_between(sent, last_day)
+  }
+
   if outcome.ending is :achieved(exit) { years.push(exit.window.closes.year) }
   lacking(contract, years)
 }

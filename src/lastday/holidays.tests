@@ -65,3 +65,16 @@ test "a notice depends on the years of the exits that are out of its reach" {
   limited = [fields[0], fields[1], once.replace(`"times": 1`, "\"times\": {times}")]
   expect "{for_email(limited, "2031-11-03 12:00Z")}" == lacks
 }
+
+test "a notice depends on the years that are searched for an exit with no fee" {
+  costly = `"early_exits": [{"last_day": "2027-06-30", "fee": 500, "notice": {"opens": "2 months", "closes": "1 month"}}]`
+  saturday = `"notice": {"opens": "90 days", "closes": "90 days"}`
+  (renewals, lacks) = each(
+    (`[]`, "[2027]"),
+    (`[{"length": "1 year"}]`, "[2027, 2028]"),
+    (`[{"length": "1 week"}]`, "[2027, 2028, 2029, 2030, 2031]"),
+    (`[{"length": "1 week", "times": 60}]`, "[2027, 2028, 2029]"),
+  )
+  fields = [next_business_day, costly, saturday, `"renewals": ` + renewals]
+  expect "{for_email(fields, "2027-02-01 12:00Z")}" == lacks
+}

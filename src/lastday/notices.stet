@@ -237,7 +237,8 @@ spec fn is_or_follows(exit: Exit, first: Exit?) -> Bool {
 }
 
 // The exits that the notice missed, but that another could still reach when it was sent: by a
-// quicker method, or by waiting for the window.
+// quicker method, or by waiting for the window. If the one to wait for has a fee, the soonest that
+// has none comes after it.
 pub fn second_chances(contract: Contract, notice: Notice, outcome: Outcome) -> List<ComingExit> {
   open_exits(contract, notice, outcome).filter(coming => coming.is_in_reach(notice.sent))
 }
@@ -257,12 +258,51 @@ internal fn next_in_reach(contract: Contract, notice: Notice, outcome: Outcome) 
   }
 }
 
-// The exits that a notice is flagged as missing, and the next in reach, apart from those that every
-// method was too late for.
+internal data FreeSearch {
+  found: Exit? = none,
+  passed_over: Date? = none,  // The day of the last exit that had no fee but was out of reach.
+}
+
+// If `shown` has a fee, looks for the soonest later exit in reach that has none. That too has to
+// come before the end that the contract would have anyway.
+internal fn free_exit_after(
+  contract: Contract,
+  notice: Notice,
+  outcome: Outcome,
+  shown: Exit,
+) -> FreeSearch {
+  if shown.fee == 0 { return FreeSearch {} }
+
+  var next = contract.exit_after(shown), passed_over: Date? = none, repeats_tried = 0
+  while next is some(exit) and outcome.ending != :achieved(exit) {
+    if exit.fee == 0 {
+      coming = listings.with_deadlines(contract, exit, notice.sent)
+      if coming.is_in_reach(notice.sent) { return FreeSearch { found: exit, passed_over } }
+      passed_over = exit.last_day
+      if contract.only_repeats_from(exit) and not coming.is_missed() { repeats_tried += 1 }
+      if repeats_tried == listings.max_repeats_tried { break }
+    }
+
+    next = contract.exit_after(exit)
+  }
+
+  FreeSearch { passed_over }
+}
+
+// The exits that a notice is flagged as missing, the next in reach and any free one after that,
+// apart from those that every method was too late for.
 internal fn open_exits(contract: Contract, notice: Notice, outcome: Outcome) -> List<ComingExit> {
   var missed = copy outcome.too_late_for
   if outcome.too_early_for is some(exit) { missed.push(exit) }
-  if next_in_reach(contract, notice, outcome) is some(exit) { missed.push_unique(exit) }
+  if next_in_reach(contract, notice, outcome) is some(shown) {
+    missed.push_unique(shown)
+    if free_exit_after(contract, notice, outcome, shown).found is some(free) {
+      // If the notice was too late for just the free one, that has to move behind the other.
+      if not outcome.too_late_for.has(shown) { missed.retain(exit => exit != free) }
+      missed.push_unique(free)
+    }
+  }
+
   missed.retain(exit => contract.methods.any(method => {
     sending.timing(contract.recipient, method, exit.window, notice.sent) is not :too_late
   }))

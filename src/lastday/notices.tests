@@ -1,3 +1,4 @@
+import json
 import ./helpers { contract_with, date, moment }
 
 const break_clause = `"early_exits": [{"last_day": "2027-11-30", "fee": 500, "notice": {"opens": "2 months", "closes": "1 month"}}]`
@@ -105,4 +106,48 @@ test "the committed fees run to the true end, and include an exit's own" {
   )
   ending = email(contract, "{sent} 12:00Z", none).ending
   expect "{fees.total(committed(contract, ending, date(from)))}" == total
+}
+
+fn chances(fields: [Str], sent: Str, by: Str = "email") -> Text {
+  contract = contract_with(fields)
+  notice = Notice { method: contract.method(by), sent: moment(sent) }
+  second_chances(contract, notice, assess(contract, notice))
+    .map(chance => "{chance.exit.last_day}")
+    .join(" ")
+}
+
+fn with_another(early_exit: Str) -> Text { break_clause.replace("]", ", {early_exit}]") }
+
+test "the free exit that follows one with a fee is the soonest in reach" {
+  (fee, free) = each(("0", "2027-12-15"), ("1", "2027-12-31"))
+  another =
+    `{"last_day": "2027-12-15", "fee": FEE, "notice": {"opens": "2 months", "closes": "1 month"}}`
+  expect chances([with_another(another.replace("FEE", fee))], "2027-02-01 12:00Z")
+    == "2027-11-30 {free}"
+  expect chances([break_clause, one_day_window, office_hours], "2027-02-01 12:00Z")
+    == "2027-11-30 2028-12-31"
+}
+
+test "no free exit is offered on or after the end that the notice achieves" {
+  far_off = `{"last_day": "2028-06-30", "notice": {"closes": "1 month"}}`
+  expect chances([with_another(far_off)], "2027-02-01 12:00Z") == "2027-11-30 2027-12-31"
+  expect chances([with_another(far_off.replace("2028-06-30", "2027-12-15"))], "2027-02-01 12:00Z")
+    == "2027-11-30"
+}
+
+test "a free exit that a quicker method can reach is shown once, after the one with the fee" {
+  closing = `"notice": {"opens": "120 days", "closes": "100 days"}`
+  expect chances([break_clause, closing], "2027-09-21 12:00Z", "mail") == "2027-11-30 2027-12-31"
+}
+
+test "the search for a free exit tries 200 renewals" {
+  // The window is a Saturday, and only a Thursday's letter arrives on one.
+  post = `"methods": [{"name": "mail", "received_after": "2 days", "sent_on_business_days": true}]`
+  (open_day, expected) = each(("2031-07-31", "2027-11-30 2031-10-31"), ("2031-08-07", "2027-11-30"))
+  closed = date("2027-01-01")
+    .through(date("2032-01-01"))
+    .filter(day => day.weekday() == 4 and day != date(open_day))
+  weekly = `"renewals": [{"length": "1 week"}]`
+  fields = [break_clause, one_day_window, post, weekly, "\"holidays\": {json.encode(closed)}"]
+  expect chances(fields, "2027-02-01 12:00Z", "mail") == expected
 }
