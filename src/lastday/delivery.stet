@@ -92,6 +92,8 @@ fn Recipient.day_at(self, cutoff: Cutoff?, minute: Int) -> Int {
 
 // The first minute that's too late to count as this day.
 fn Recipient.end_of(self, day: Int, cutoff: Cutoff?) -> Int {
+  claim result <= (day + max_days_from_utc) * minutes_per_day
+
   (wall_day, wall_time) = if cutoff is some(at) { (day, at) } else { (day + 1, midnight) }
 
   // Zones have no rules outside the years 0 to 9999, where no window can be either.
@@ -99,8 +101,10 @@ fn Recipient.end_of(self, day: Int, cutoff: Cutoff?) -> Int {
   minute_of(
     match @zone.to_moment(LocalTime { date: Date.from_day_number(number), time: wall_time }) {
       :unique(moment) | :ambiguous(moment, _) => moment
-      :skipped(before, _) =>
-        @zone.next_change(before) else panic("a change of the clocks skipped it")
+      :skipped(before, after) => match @zone.next_change(before) {
+        some(change) if change <= after => change
+        else => panic("a change of the clocks between the two skipped it")
+      }
     }
   )
 }
@@ -120,6 +124,10 @@ internal proof fn receipts_keep_order(
 
   claim recipient.receipt_day(method, earlier) <= recipient.receipt_day(method, later)
 
+  if method.received_after.unit is :hours and method.sent_on_business_days {
+    open_minutes_keep_order(recipient, earlier, later)
+  }
+
   calendar = recipient.calendar
   first = recipient.day_at(method.cutoff, recipient.hours_later(method, earlier))
   second = recipient.day_at(method.cutoff, recipient.hours_later(method, later))
@@ -135,4 +143,19 @@ internal proof fn receipts_keep_order(
       calendars.counting_keeps_order(calendar, first, second, method.received_after.count)
     }
   }
+}
+
+proof fn open_minutes_keep_order(recipient: Recipient, earlier: Int, later: Int) {
+  require earlier <= later
+  require recipient.first_open_minute(earlier) returns _
+  require recipient.first_open_minute(later) returns _
+
+  claim recipient.first_open_minute(earlier) <= recipient.first_open_minute(later)
+
+  // Either both wait for the same day, or the first one's has begun before the second is sent.
+  first = recipient.calendar.roll_forward(recipient.day_at(none, earlier))
+  second = recipient.day_at(none, later)
+  prove recipient.day_at(none, earlier) <= second
+  prove if first < second { recipient.end_of(first - 1, none) <= later }
+  prove if first >= second { recipient.calendar.roll_forward(second) == first }
 }
