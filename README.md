@@ -93,13 +93,13 @@ fn main() {
 - **Safe times.** For each exit and method in a listing, a notice that asks for that exit achieves it if it's sent at the last safe time, and doesn't if it's sent a minute later. Every moment from the first safe minute through the last achieves it, and no other does. If it's received before the window opens, it's flagged as too early.
 - **Terms.** They follow one another with no gap, with the lengths, notice clauses and fees that were entered.
 - **No drift.** If every term is whole months, each renewal is on the day of the month that the contract started on, or on the last of a shorter month. One that's anchored to the end of a month stays there, through every renewal clause.
-- **The list.** It has only real ends of terms and entered early exits, from today on, in order and once each. None is left off until as many are in reach as were asked for, or up to the day that it says it looked to. It only stops short if the contract renews forever, and its last 200 exits are neither missed nor in reach.
+- **The list.** It has only real ends of terms and entered early exits, from today on, in order and once each. None is left off until as many are in reach as were asked for, unless it comes after the day that the list says it looked up to. An exit counts as in reach just when some method has a safe time left for it. The list only gives up if the contract renews forever, and its last 200 exits are neither missed nor in reach.
 - **The true end.** A notice achieves the first exit, from the one it asks for on, whose window it's received in, and no other. It's only said to have no effect if there's no such exit. If the end date depends on a new notice, some method still had a safe time for that exit when the first was sent.
 - **Fees.** The committed payments are exactly those due from the day that's counted from to the end, once each. Each has the right due date and amount, also where a fee changes or is prorated. An exit's own fee is added once, and the total is their sum.
 
 **Where the proofs stop.** They take a window's dates, the day of receipt and today's date as the library works them out. They don't say that the methods, time zone, business days and early exits' notice clauses are those that were entered. Nor do they say that it gives an answer rather than refusing or panicking, and they end before the command prints it.
 
 **Only tested:**
-- On generated contracts with every kind of clause, against a day-by-day model: that a valid contract is answered, the dates of windows, the day of receipt, the full list of exits that a notice was too late for, that the exit promised to a new notice is the first in reach, which second chances are offered, and that the soonest way out is never hidden, nor the soonest with no fee from a notice that's too early.
+- On generated contracts with every kind of clause, against a day-by-day model: that a valid contract is answered, the dates of windows, the day of receipt, the full list of exits that a notice was too late for, that a list goes no further than was asked, that the exit promised to a new notice is the first in reach, which second chances are offered, and that the soonest way out is never hidden, nor the soonest with no fee from a notice that's too early.
 - On generated contracts: that the printed times hold when they're read back, and that no holiday in a year that doesn't count as entered, and isn't warned of, could change an answer.
-- By examples alone: cutoffs during a clock change, reading the file, which entries are refused, the command's options, and the rest of what it prints.
+- By examples alone: cutoffs during a clock change, where the searches give up, reading the file, which entries are refused, the command's options, and the rest of what it prints.

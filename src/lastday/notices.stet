@@ -93,7 +93,12 @@ spec fn is_true_ending(ending: Ending, contract: Contract, sent: Moment) -> Bool
 }
 
 // Whether the method has a safe time for this exit, at `now` or later.
-spec fn has_time_left(contract: Contract, method: Method, exit: Exit, now: Moment) -> Bool {
+internal spec fn has_time_left(
+  contract: Contract,
+  method: Method,
+  exit: Exit,
+  now: Moment,
+) -> Bool {
   sending.safe_times(contract.recipient, method, exit.window) returns _
     and sending.safe_times(contract.recipient, method, exit.window) returns safe
     and safe is some(times)

@@ -115,6 +115,33 @@ pub proof fn listed_times_hold(
   }
 }
 
+// An exit that counts toward a list's length is a real way out, and one that doesn't is none.
+pub proof fn reach_is_real(
+  contract: Contract,
+  now: Moment,
+  count: listings.Count,
+  coming: ComingExit,
+  row: Size,
+  sent: Moment,
+) {
+  require listings.coming_exits(contract, now, count) returns listing and listing.exits.has(coming)
+  require row < contract.methods.size
+
+  spec exit = coming.exit
+
+  claim if coming.is_in_reach(now) {
+    any method in contract.methods { notices.has_time_left(contract, method, exit, now) }
+  }
+
+  claim if send(contract, exit, contract.methods[row], sent) returns outcome
+      and ends_on_day_of(outcome, exit)
+      and now <= sent {
+    coming.is_in_reach(now)
+  }
+
+  listed_times_hold(contract, now, count, coming, row, sent)
+}
+
 // If every term is whole months, each renewal is on the day of the month that the contract started
 // on, or on the last of a shorter month. For the 31st, that's the last day of every month.
 pub proof fn renewals_never_drift(
