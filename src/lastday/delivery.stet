@@ -92,6 +92,7 @@ fn Recipient.day_at(self, cutoff: Cutoff?, minute: Int) -> Int {
 
 // The first minute that's too late to count as this day.
 fn Recipient.end_of(self, day: Int, cutoff: Cutoff?) -> Int {
+  // So a notice that waited for a business day has left before one that's sent days afterward.
   claim result <= (day + max_days_from_utc) * minutes_per_day
 
   (wall_day, wall_time) = if cutoff is some(at) { (day, at) } else { (day + 1, midnight) }
@@ -124,10 +125,6 @@ internal proof fn receipts_keep_order(
 
   claim recipient.receipt_day(method, earlier) <= recipient.receipt_day(method, later)
 
-  if method.received_after.unit is :hours and method.sent_on_business_days {
-    open_minutes_keep_order(recipient, earlier, later)
-  }
-
   calendar = recipient.calendar
   first = recipient.day_at(method.cutoff, recipient.hours_later(method, earlier))
   second = recipient.day_at(method.cutoff, recipient.hours_later(method, later))
@@ -143,19 +140,4 @@ internal proof fn receipts_keep_order(
       calendars.counting_keeps_order(calendar, first, second, method.received_after.count)
     }
   }
-}
-
-proof fn open_minutes_keep_order(recipient: Recipient, earlier: Int, later: Int) {
-  require earlier <= later
-  require recipient.first_open_minute(earlier) returns _
-  require recipient.first_open_minute(later) returns _
-
-  claim recipient.first_open_minute(earlier) <= recipient.first_open_minute(later)
-
-  // Either both wait for the same day, or the first one's has begun before the second is sent.
-  first = recipient.calendar.roll_forward(recipient.day_at(none, earlier))
-  second = recipient.day_at(none, later)
-  prove recipient.day_at(none, earlier) <= second
-  prove if first < second { recipient.end_of(first - 1, none) <= later }
-  prove if first >= second { recipient.calendar.roll_forward(second) == first }
 }
