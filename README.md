@@ -29,9 +29,9 @@ The last day is Fri 2027-12-31 (end of term).
 Fees due from Tue 2027-09-28 until then: 1,350.00 in 3 payments.
 ```
 
-`exits` takes any number of files. `-n` counts only the exits that are in reach, for which some method still has a safe time. After 200 in a row from the renewal that repeats forever, none missed and none in reach, the list stops and says how far it looked. The library gives that day as the listing's `searched_to`.
+`exits` takes any number of files. `-n` counts only the exits that are in reach, for which some method still has a safe time. After 200 in a row from the renewal that repeats forever, none missed and none in reach, the list stops and says how far it looked. They're counted from the last early exit, if there is one. The library gives that day as the listing's `searched_to`.
 
-For `notice`, `--for DATE` names the exit that the notice asks for, and `--fees-from DATE` counts the fees from another day. Times are on the contract's clock, unless you add an offset. A notice that misses is shown the soonest exit that a new one can still reach. If it was too early and that exit has a fee, it's also shown the soonest later one that has none. If the contract renews forever and none is found, there's no end date or total, and the library's `committed` fails. The exit code is 0 for any answer, even "too late", and 2 for a mistake in the input.
+For `notice`, `--for DATE` names the exit that the notice asks for, and `--fees-from DATE` counts the fees from another day. Times are on the contract's clock, unless you add an offset. A notice that misses is shown the soonest exit that a new one can still reach. If the contract renews forever and none is found, there's no end date or total, and the library's `committed` fails. If a notice was too early and the exit that it's shown has a fee, it's also shown the soonest later one in reach that has none, unless the contract ends by then. The exit code is 0 for any answer, even "too late", and 2 for a mistake in the input.
 
 ## Entering a contract
 
