@@ -1,18 +1,21 @@
 # Notes
 
 ## Open questions
-- **Should `HST` be refused too?** It's taken, since only `EST`, `MST` and `GMT` were to be refused. It's right for Hawaii, but the Aleutians show it in winter and have summer time.
-- **Should `exits` give up before an early exit that's more than 200 renewals off?** Here it doesn't. As for a notice, the 200 are counted from the last early exit, so that one that was entered is never hidden.
+- **Should "If missed" say when its search gave up after finding something?** Here it doesn't. If an exit with a fee is in reach, and then 200 renewals in a row aren't, it gives that exit, though a renewal further off might be in reach and cheaper. So rule 10 holds only as far as the search goes.
+- **Does "every method is too late" wait for a method that can never hit the window?** Here it does, until that method's "If sent now" says "too late". That can be some days after the last safe time, and a way out that closes in between isn't counted as left.
+- **How many missing holidays should `due` allow for?** Here any number, as the other commands do. So a contract whose mail counts business days is warned about all through a year that isn't entered, even with its next deadline months off.
 
 ## Rules that must always hold
-1. Notice sent at the reported last moment achieves that exit, and notice sent a minute later doesn't.
+1. Notice sent at a last moment that any command reports achieves that exit, and notice sent a minute later doesn't.
 2. Every minute from the reported first moment to the last is safe, and no other is.
 3. Notice received before its window opens is flagged as too early, and never achieves that exit.
 4. Renewals anchored to the end of a month never drift after February.
-5. Nobody is told that a contract ends on a day when it doesn't, and no exit is left off the list. The list has as many in reach as were asked for, unless the contract runs out or it says how far it looked.
+5. Nobody is told that a contract ends on a day when it doesn't, and no exit before the settled end is left off the list. The list has as many in reach as were asked for, unless the contract ends first or it says how far it looked.
 6. The fees still committed count each payment up to the true end once, and none after it.
 7. If a holiday could change an answer, and its year doesn't count as entered, the command warns of that year.
-8. The soonest exit that's still in reach, from the one that a notice asks for on, is either achieved or shown with its safe times, as far as the search below goes.
+8. The soonest exit that's still in reach, from the one that a notice asks for on, is either achieved or shown with its safe times, as far as the search below goes, unless a recorded notice ends the contract by then.
+9. No deadline inside the horizon is left off `due`, however far off its exit is, unless a recorded notice really ends the contract by that exit's day.
+10. No way out that's left is cheaper than "If missed" says, as far as its search goes.
 
 ## Other rules
 - A renewal falls on the day after a term's last day. So a monthly contract from 31 January renews on 28 February and 31 March, and its terms end on the 27th and the 30th.
@@ -24,6 +27,7 @@
 - A window with a fixed date serves one term or one early exit, and can't carry on to a renewal.
 - A window that opens after it closes is refused, for an early exit or the first term that uses it. If a method can't hit a window, its times are shown as "never".
 - An early exit can't share its day with another exit.
+- `HST` is taken as a zone. It's right for Hawaii, though the Aleutians show it in winter and have summer time.
 - A cutoff passes the first time that the clock reaches it or jumps over it. A time that the clocks skip or show twice has to be typed with its offset.
 - An exit that's missed, or that no method has a safe time left for, stays on the list through its last day.
 - A notice that's too early doesn't count once the window opens, and has to be sent again.
@@ -31,8 +35,13 @@
 - A notice that's too early is shown the first exit, from that one on, that some method still has a safe time for, unless the contract ends by then anyway. The search stops after 200 terms of the renewal that repeats forever, even if a later window could be hit. It then says how far it went, and gives no end date or fees.
 - If the exit that it's shown has a fee, the soonest later one in reach that has none is shown after it, unless the contract ends by then anyway. That search has the list's limit of 200, and shows nothing if it finds nothing. The end date and fees don't depend on it.
 - A notice that's too late is shown the exits that a quicker method could still reach. Both go by the time when it was sent, and `exits` says what can be reached now.
+- A recorded notice is checked even if it doesn't count yet. Each is judged as if there were no others, and so is a notice in rules 1 to 3.
+- `exits` gives the settled end's line even after that day. `due` gives its "DOES NOT END" lines in the order that they're listed.
+- The search for "If missed" has the list's limit of 200, unless there's a settled end. It then goes all the way there, as it does for a contract that runs out.
+- `due` refuses a `--now` that isn't a time at all. One that a contract's clocks skip or show twice only leaves that contract unchecked.
 - Committed fees are those due on or after the day of sending. Earlier ones are taken as paid, and no refund is worked out.
 - Billing dates run on through renewals, and start again at a renewal that has its own fee. An early exit's fee is due on its last day.
 - Amounts have two decimal places and no currency. A prorated amount rounds half up.
-- The holiday warning errs toward naming a year: it covers all from an exit's first safe time to its last day, and those that a search for a way out passed over. There's none unless a clause counts business days.
+- The holiday warning errs toward naming a year: it covers all from an exit's first safe time to its last day, and those that a search for a way out passed over. For a recorded notice, it names the years that `notice` would. There's none unless a clause counts business days.
+- While any exit is left, `due` also warns of the years in which a notice that's sent by the horizon would be on its way, if its method counts business days. It warns of those that a later window is counted back over, unless the entered years have enough business days to keep it beyond the horizon.
 - An answer that needs a date outside the years 0 to 9999 is refused. Time zone rules are those built into the program.

@@ -76,7 +76,7 @@ test "a zone that's named by a place's winter time keeps that place's summer tim
     winter = place.offset_at(january)
     summer = place.offset_at(july)
 
-    // HST is right for Hawaii, though not for the Aleutians. NOTES.md asks about it.
+    // HST is right for Hawaii, though not for the Aleutians. The owner chose to take it.
     if summer.seconds == winter.seconds or winter.name == "HST" { continue }
     contract = contract_in(winter.name) catch Mistake(_) { continue }
     expect (winter.name, contract.recipient.zone.offset_at(july).seconds)
