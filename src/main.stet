@@ -6,8 +6,8 @@ import time { Date }
 import ./lastday/contracts { Contract }
 import ./lastday/listings
 import ./lastday/notices { Notice }
+import ./lastday/times
 import ./reports
-import ./times
 
 // Works out when self-renewing contracts can end, and the last moment to send notice.
 type Command =

@@ -1,7 +1,7 @@
 // These tests run the real main on a simulated machine.
 import server/scenarios { CommandResult, run_command }
 import ./lastday/entries { Entry }
-import ./lastday/helpers { date, json_with, moment }
+import ./lastday/helpers { date, json_with, moment, recording }
 import ./lastday/model
 import ./lastday/sketches { Days, LongNotice, Sketch }
 
@@ -316,6 +316,27 @@ test "a notice needs one of the contract's methods and exits" with scenarios {
       == refusal(`the contract has no method "fax", only email, mail`)
     expect run_command("notice copier --by mail --sent 2027-09-28T12:00 --for 2027-12-01")
       == refusal("there's no exit on 2027-12-01; the next is on 2027-12-31")
+  })
+}
+
+test "a recorded notice that `notice` would refuse is a mistake in the entry" with scenarios {
+  (method, sent, wanted) = each(
+    ("fax", "2027-09-28T12:00", "2027-12-31"),
+    ("mail", "2027-09-28", "2027-12-31"),
+    ("mail", "2027-03-14T02:30", "2027-12-31"),
+    ("mail", "2027-11-07T01:30", "2027-12-31"),
+    ("mail", "2027-09-28T12:00", "2027-12-01"),
+    ("mail", "9999-12-31T12:00", "2027-12-31"),
+  )
+  with_tool(() => {
+    write_lease([])
+    refused = run_command("notice lease --by {method} --sent {sent} --for {wanted}")
+    expect refused.exit_code == 2
+    reason = refused.stderr.trim_prefix("lastday: ").trim_end()
+
+    // Neither has been sent yet, on the day of the list.
+    write_lease([recording(["email 2027-09-10T10:00", "{method} {sent} {wanted}"])])
+    expect run_command(list_one) == refusal("lease: \"notices_sent[1]\": {reason}")
   })
 }
 

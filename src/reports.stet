@@ -8,8 +8,8 @@ import ./lastday/fees { Money }
 import ./lastday/holidays
 import ./lastday/listings { ComingExit, Deadline, Listing }
 import ./lastday/notices { Notice, Outcome }
+import ./lastday/times
 import ./lastday/windows { Timing, Window }
-import ./times
 
 pub fn listing(contract: Contract, listed: Listing) -> Text {
   var text = heading(contract)

@@ -11,6 +11,8 @@ import ./dates
 import ./delivery { Recipient }
 import ./entries { Entry, Methods, Mistake }
 import ./fees { Payment }
+import ./notices { Notice }
+import ./records
 import ./terms { Run }
 import ./windows { Window }
 
@@ -20,6 +22,7 @@ pub type Contract {
   pub readonly methods: Methods,
   // The day on which it ends with no notice, if it only renews so many times.
   pub readonly expires: Date?,
+  pub readonly notices_sent: List<Notice>,
   holiday_years: Set<Int>?,  // This is none if no clause depends on holidays.
   runs: List<Run>,
   early_exits: List<Exit>,
@@ -115,6 +118,7 @@ pub fn Contract.new(entry: Entry) -> Contract {
     recipient: Recipient { zone, calendar: Calendar(entry.weekend, entry.holidays) },
     methods: entry.methods,
     expires: runs[runs.size - 1].last_day,
+    notices_sent: [],
     holiday_years: if entry.counts_business_days() { years_entered(entry.holidays) } else { none },
     runs,
     early_exits: [],
@@ -130,6 +134,7 @@ pub fn Contract.new(entry: Entry) -> Contract {
     contract.add_early_exit(early)
   }
 
+  contract.notices_sent = records.read(contract, entry.notices_sent)
   contract
 }
 

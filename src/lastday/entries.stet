@@ -25,6 +25,7 @@ pub data Entry {
   methods: Methods,
   weekend: Weekend = [:saturday, :sunday],
   holidays: List<Date> = [],
+  notices_sent: List<SentNotice> = [],
 }
 
 pub Entry is Json
@@ -48,6 +49,11 @@ pub data Renewal {
 
 // A break clause. Its fee falls due on `last_day`.
 pub data EarlyExit { last_day: Date, notice: Clause, fee: fees.Price = 0 }
+
+// A notice that's on record. `sent` is on the contract's clock, unless it has an offset.
+pub data SentNotice { by: Text, sent: Text, wanted: Date? = none }
+
+pub SentNotice is Json { wanted as "for" }
 
 pub type FirstTerm = lasts(Length) | ends(Date)
 
@@ -82,6 +88,7 @@ pub type Mistake =
   | closes_after_exit(last_day: Date)
   | exit_outside_contract(last_day: Date)
   | repeated_exit(last_day: Date)
+  | bad_notice(at: Size, reason: Text)
 
 pub Mistake is Shown {
   fn text(self) -> Text {
@@ -98,6 +105,7 @@ pub Mistake is Shown {
       :closes_after_exit(last_day) => "the window for {last_day} closes after that day"
       :exit_outside_contract(last_day) => "the early exit on {last_day} is outside the contract"
       :repeated_exit(last_day) => "the early exit on {last_day} falls on another exit"
+      :bad_notice(at, reason) => "\"notices_sent[{at}]\": {reason}"
     }
   }
 }

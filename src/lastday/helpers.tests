@@ -6,6 +6,7 @@ import zone
 import ./calendars { Calendar }
 import ./contracts { Contract }
 import ./delivery { Recipient }
+import ./entries { SentNotice }
 import ./spans { Span }
 import ./windows { Bound }
 
@@ -56,3 +57,13 @@ pub fn json_with(fields: [Str]) -> Text {
 }
 
 pub fn contract_with(fields: [Str]) -> Contract { Contract.from_json(json_with(fields)) }
+
+// The field that records these notices, each written as "METHOD TIME" or "METHOD TIME DATE".
+pub fn recording(notices: [Str]) -> Text {
+  entered = notices.map(notice => {
+    words = notice.words().list()
+    SentNotice { by: words[0], sent: words[1], wanted: words.get(2).map(date) }
+  })
+
+  "\"notices_sent\": {json.encode(entered)}"
+}

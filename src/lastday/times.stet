@@ -1,4 +1,7 @@
-// Times as the command reads and prints them.
+// Times as people write and read them.
+
+pub module
+
 import zone { Zone }
 
 pub type BadTime = malformed(Text) | ambiguous(Text) | skipped(Text)
