@@ -340,6 +340,64 @@ test "a recorded notice that `notice` would refuse is a mistake in the entry" wi
   })
 }
 
+const hand_or_mail = `"methods": [{"name": "hand", "received_after": "0 days"}, {"name": "mail", "received_after": "3 days"}]`
+const no_opening = `"notice": {"closes": "90 days"}`
+
+const mail_ends_it =
+  "Notice sent by mail on Fri 2027-09-10 10:00-04:00 ends it on Fri 2027-12-31 (end of term).\n"
+
+// A lease at 100.00 a month, whose clauses count no business days, but for the fields that are
+// given.
+fn plain_lease(fields: [Str]) -> Text {
+  var all = copy fields
+  for usual in [`"name": "Lease"`, monthly_fee, hand_or_mail] {
+    if not fields.any(field => field.starts_with(usual.cut(':').0)) { all.push(usual) }
+  }
+
+  json_with(all)
+}
+
+fn write_plain_lease(fields: [Str]) { scenarios.write_file("lease", plain_lease(fields)) }
+
+test "exits gives the settled end, in place of the day that it would run out" with scenarios {
+  renewals =
+    each(`"renewals": [{"length": "1 year"}]`, `"renewals": [{"length": "1 year", "times": 2}]`)
+  now = each("2027-09-15T09:00", "2028-06-01T09:00")
+  with_tool(() => {
+    write_plain_lease([renewals, recording(["mail 2027-09-10T10:00"])])
+    expect run_command("exits lease --now {now}")
+      == CommandResult { stdout: "Lease (times in America/New_York)\n\n{mail_ends_it}" }
+  })
+}
+
+test "exits still lists those before the settled end" with scenarios {
+  expected = """
+    Lease (times in America/New_York)
+
+    Fri 2027-12-31: end of term
+      Notice must be received by Sat 2027-10-02.
+      Method  First safe time  Last safe time              If sent now
+      hand    any time         Sat 2027-10-02 23:59-04:00  in time
+      mail    any time         Wed 2027-09-29 23:59-04:00  too late
+
+    Notice sent by mail on Thu 2027-09-30 10:00-04:00 ends it on Sun 2028-12-31 (end of term).
+
+    """
+  with_tool(() => {
+    write_plain_lease([no_opening, recording(["mail 2027-09-30T10:00"])])
+    expect run_command("exits lease --now 2027-09-30T11:00") == CommandResult { stdout: expected }
+  })
+}
+
+test "a recorded notice that's not yet sent, or has no effect, leaves a list alone" with scenarios {
+  with_tool(() => {
+    write_plain_lease([])
+    before = run_command("exits lease --now 2027-09-01T09:00")
+    write_plain_lease([recording(["mail 2027-09-10T10:00", "hand 2027-08-16T10:00"])])
+    expect run_command("exits lease --now 2027-09-01T09:00") == before
+  })
+}
+
 test "both commands warn of a year with no holidays" with scenarios {
   with_tool(() => {
     for command in [

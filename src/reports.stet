@@ -8,6 +8,7 @@ import ./lastday/fees { Money }
 import ./lastday/holidays
 import ./lastday/listings { ComingExit, Deadline, Listing }
 import ./lastday/notices { Notice, Outcome }
+import ./lastday/records { SettledEnd }
 import ./lastday/times
 import ./lastday/windows { Timing, Window }
 
@@ -15,7 +16,9 @@ pub fn listing(contract: Contract, listed: Listing) -> Text {
   var text = heading(contract)
   for coming in listed.exits { text += "\n" + coming_exit(coming, contract.recipient.zone) }
   if listed.searched_to is some(last_day) { text += "\n" + none_in_reach(last_day) }
-  if contract.expires is some(last_day) {
+  if listed.settled is some(end) {
+    text += "\n{settled_line(end, contract.recipient.zone)}\n"
+  } else if contract.expires is some(last_day) {
     text += "\nWith no notice, its last day is {day(last_day)}.\n"
   }
 
@@ -39,6 +42,15 @@ pub fn verdict(contract: Contract, notice: Notice, fees_from: Date) -> Text {
   }
 
   text + holiday_warning(holidays.lacking_for_notice(contract, notice, outcome))
+}
+
+fn settled_line(end: SettledEnd, clock: Zone) -> Text {
+  "{recorded(end.notice, clock)} ends it on {day(end.exit.last_day)} ({kind(end.exit)})."
+}
+
+fn recorded(notice: Notice, clock: Zone) -> Text {
+  method = printf.replace_control_chars(notice.method.name)
+  "Notice sent by {method} on {times.show(notice.sent, clock)}"
 }
 
 fn holiday_warning(lacking: [Int]) -> Text {

@@ -5,6 +5,7 @@ pub module
 import time { Date }
 import ./contracts { Contract, Exit }
 import ./delivery { Method }
+import ./records { SettledEnd }
 import ./sending { SafeTimes }
 import ./windows { Timing }
 
@@ -18,6 +19,7 @@ pub data Listing {
   exits: List<ComingExit>,
   // If it stopped short of the count because no window could be hit, the last day that was tried.
   searched_to: Date? = none,
+  settled: SettledEnd?,  // Only the exits before this are listed.
 }
 
 pub data ComingExit { exit: Exit, deadlines: List<Deadline> }
@@ -56,14 +58,18 @@ internal spec fn Deadline.is_for(
     and sending.timing(contract.recipient, method, exit.window, now) == @if_sent_now
 }
 
-// Lists the exits from today on, until `count` are in reach, there are no more, or it gives up.
+// Lists the exits from today on, until `count` are in reach, there are no more before any settled
+// end, or it gives up.
 pub fn coming_exits(contract: Contract, now: Moment, count: Count) -> Listing {
-  // Each is a real exit that hasn't passed, and has its true times.
+  claim if succeeds { result.settled == records.settled_end(contract, now) }
+
+  // Each is a real exit that hasn't passed, comes before any settled end, and has its true times.
   claim if succeeds {
     every coming in result.exits {
       contract.has_exit_on(coming.exit.last_day)
         and contract.offers(coming.exit)
         and not coming.exit.last_day.is_before(contract.date_at(now))
+        and not records.ends_by(result.settled, coming.exit.last_day)
         and coming.has_true_times(contract, now)
     }
   }
@@ -72,7 +78,8 @@ pub fn coming_exits(contract: Contract, now: Moment, count: Count) -> Listing {
   claim if succeeds { are_in_order(result.exits) }
 
   // An exit from today on is only left off if it comes after `count` that are in reach, or after
-  // the day that the search is said to have gone to.
+  // the day that the search is said to have gone to, or if a recorded notice ends the contract by
+  // then.
   claim if succeeds {
     every day: Date {
       if contract.has_exit_on(day) and not day.is_before(contract.date_at(now)) {
@@ -80,6 +87,7 @@ pub fn coming_exits(contract: Contract, now: Moment, count: Count) -> Listing {
           or (result.exits.count(coming => coming.is_in_reach(now)) == count
             and all_before(result.exits, day))
           or (result.searched_to is some(last) and last.is_before(day))
+          or records.ends_by(result.settled, day)
       }
     }
   }
@@ -94,14 +102,16 @@ pub fn coming_exits(contract: Contract, now: Moment, count: Count) -> Listing {
 
   var listing = List<ComingExit>(), chances = 0, repeats_tried = 0
   today = contract.date_at(now)
+  settled = records.settled_end(contract, now)
   var next = contract.exit_from(today)
-  while next is some(exit) {
+  while next is some(exit) and not records.ends_by(settled, exit.last_day) {
     invariant chances == listing.count(coming => coming.is_in_reach(now)) and are_in_order(listing)
     invariant chances < count and ends_in_vain(listing, repeats_tried, now)
     invariant every coming in listing {
       contract.has_exit_on(coming.exit.last_day)
         and contract.offers(coming.exit)
         and not coming.exit.last_day.is_before(today)
+        and not records.ends_by(settled, coming.exit.last_day)
         and coming.has_true_times(contract, now)
     }
 
@@ -126,13 +136,13 @@ pub fn coming_exits(contract: Contract, now: Moment, count: Count) -> Listing {
     listing.push(coming)
     if chances == count { break }
     if repeats_tried == max_repeats_tried {
-      return Listing { exits: listing, searched_to: exit.last_day }
+      return Listing { exits: listing, searched_to: exit.last_day, settled }
     }
 
     next = contract.exit_after(exit)
   }
 
-  Listing { exits: listing }
+  Listing { exits: listing, settled }
 }
 
 // Whether none of the last `count` is missed, and none is in reach.

@@ -1,12 +1,43 @@
-// The notices that are on record for a contract.
+// The notices that are on record for a contract, and the end that they settle.
 
 pub module
 
-import ./contracts { Contract }
+import time { Date }
+import ./contracts { Contract, Exit }
 import ./entries { Mistake, SentNotice }
 import ./fees
 import ./notices { Notice }
 import ./times
+
+// The earliest exit that a recorded notice achieves, and the notice that it's credited to.
+pub data SettledEnd { exit: Exit, notice: Notice }
+
+// The recorded notices that have been sent by `now`, in the order that they're listed.
+pub fn counted(contract: Contract, now: Moment) -> List<Notice> {
+  contract.notices_sent.filter(notice => notice.sent <= now)
+}
+
+// If several notices achieve it, it's credited to the first sent, and then to the first listed.
+pub fn settled_end(contract: Contract, now: Moment) -> SettledEnd? {
+  var settled: SettledEnd? = none
+  for notice in counted(contract, now) {
+    :achieved(exit) = notices.assess(contract, notice).ending else continue
+    end = SettledEnd { exit, notice }
+    if not (settled is some(best) and not end.outranks(best)) { settled = end }
+  }
+
+  settled
+}
+
+fn SettledEnd.outranks(self, other: SettledEnd) -> Bool {
+  if @exit.last_day == other.exit.last_day { return @notice.sent < other.notice.sent }
+  @exit.last_day.is_before(other.exit.last_day)
+}
+
+// Whether there's a settled end on or before this day, so that an exit on it no longer matters.
+internal fn ends_by(settled: SettledEnd?, day: Date) -> Bool {
+  settled is some(end) and not day.is_before(end.exit.last_day)
+}
 
 // Fails for one that couldn't be answered if it were asked about, whenever it was sent.
 internal fn read(contract: Contract, entered: [SentNotice]) -> List<Notice> {
