@@ -398,6 +398,23 @@ test "a recorded notice that's not yet sent, or has no effect, leaves a list alo
   })
 }
 
+test "a notice that comes too late is told that an earlier one ends it" with scenarios {
+  expected = """
+    Lease (times in America/New_York)
+
+    Sent by hand on Tue 2027-10-05 09:00-04:00.
+    It counts as received on Tue 2027-10-05.
+
+    {mail_ends_it}Fees due from Tue 2027-10-05 until then: 200.00 in 2 payments.
+
+    """
+  with_tool(() => {
+    write_plain_lease([recording(["mail 2027-09-10T10:00"])])
+    expect run_command("notice lease --by hand --sent 2027-10-05T09:00")
+      == CommandResult { stdout: expected }
+  })
+}
+
 test "both commands warn of a year with no holidays" with scenarios {
   with_tool(() => {
     for command in [

@@ -69,19 +69,20 @@ fn miss(flag: Str, exit: Exit) -> Text {
 
 fn end_and_fees(contract: Contract, outcome: Outcome, from: Date) -> Text {
   goes_on = "The notice DOES NOT END the contract, which goes on renewing."
-  end = match outcome.ending {
+  words = match outcome.ending {
     :achieved(exit) => "The last day is {day(exit.last_day)} ({kind(exit)})."
     :expires(last_day) => "The notice has no effect, but the contract runs out on {day(last_day)}."
     :must_resend(exit) => {
       window = if outcome.too_early_for == exit { "window" } else { "window that a method can hit" }
       "{goes_on}\nWith a new notice in the next {window}, it ends on {day(exit.last_day)} ({kind(exit)})."
     }
+    :settled(end) => settled_line(end, contract.recipient.zone)
     :no_way_out(last_day) => return "{goes_on}\n{none_in_reach(last_day)}"
   }
 
   payments = notices.committed(contract, outcome.ending, from)
   owed = "{money(fees.total(payments))} in {payments.size.with_noun("payment", "payments")}"
-  "{end}\nFees due from {day(from)} until then: {owed}.\n"
+  "{words}\nFees due from {day(from)} until then: {owed}.\n"
 }
 
 fn heading(contract: Contract) -> Text {

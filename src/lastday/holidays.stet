@@ -46,6 +46,7 @@ pub fn lacking_for_notice(contract: Contract, notice: Notice, outcome: Outcome) 
 // How far the search for a new notice's exit went, if it found none.
 fn last_searched(outcome: Outcome) -> Date {
   if outcome.ending is :no_way_out(searched_to) { return searched_to }
+  if outcome.ending is :settled(end) { return end.exit.last_day }
   outcome.weighed[outcome.weighed.size - 1].last_day
 }
 

@@ -8,6 +8,7 @@ import ./dates
 import ./delivery { Method }
 import ./fees { Payment }
 import ./listings { ComingExit }
+import ./records { SettledEnd }
 import ./sending
 
 pub data Notice {
@@ -25,6 +26,16 @@ pub type Ending =
   | must_resend(Exit)
   // The notice has no effect, and nor would a new one in any later window up to this day's.
   | no_way_out(searched_to: Date)
+  | settled(SettledEnd)  // A recorded notice ends the contract sooner than this one could.
+
+// The exit that the contract ends by, with no more notice.
+fn Ending.exit_taken(self) -> Exit? {
+  match self {
+    :achieved(exit) => exit
+    :settled(end) => end.exit
+    :expires(_) | :must_resend(_) | :no_way_out(_) => none
+  }
+}
 
 pub data Outcome {
   received: Date,
@@ -51,8 +62,28 @@ pub NoSuchExit is Shown {
   }
 }
 
-// A notice achieves the first exit, from the one it asks for on, whose window it's received in.
+// What a notice does, given the recorded notices that had been sent by then.
 pub fn assess(contract: Contract, notice: Notice) -> Outcome {
+  alone = assess_alone(contract, notice)
+  end = records.settled_end(contract, notice.sent) else return alone
+  if alone.ending is :achieved(exit) and exit.last_day <= end.exit.last_day { return alone }
+
+  last_day = end.exit.last_day
+  Outcome {
+    received: alone.received,
+    ending: :settled(end),
+    too_late_for: alone.too_late_for.filter(exit => exit.last_day < last_day),
+    too_early_for: if alone.too_early_for is some(exit) and exit.last_day < last_day {
+      exit
+    } else {
+      none
+    },
+    weighed: alone.weighed.filter(exit => exit.last_day <= last_day),
+  }
+}
+
+// A notice achieves the first exit, from the one it asks for on, whose window it's received in.
+pub fn assess_alone(contract: Contract, notice: Notice) -> Outcome {
   // Nobody is told that they're out by a notice that missed the window.
   claim if succeeds and result.ending is :achieved(exit) {
     not exit.window.closes.is_before(result.received)
@@ -89,6 +120,7 @@ spec fn is_true_ending(ending: Ending, contract: Contract, sent: Moment) -> Bool
       and contract.offers(exit)
       and any method in contract.methods { has_time_left(contract, method, exit, sent) }
     :no_way_out(_) => contract.expires is none
+    :settled(_) => false  // This is for a notice that's judged alone.
   }
 }
 
@@ -260,7 +292,19 @@ internal fn next_in_reach(contract: Contract, notice: Notice, outcome: Outcome) 
         and outcome.ending != :achieved(exit)
         and listings.with_deadlines(contract, exit, notice.sent).is_in_reach(notice.sent)
     })
+    :settled(end) => in_reach_before(contract, early, end.exit, notice.sent)
   }
+}
+
+// The first exit, from `first` on and before `end`, that's in reach.
+fn in_reach_before(contract: Contract, first: Exit, end: Exit, now: Moment) -> Exit? {
+  var next: Exit? = first
+  while next is some(exit) and exit.last_day < end.last_day {
+    if listings.with_deadlines(contract, exit, now).is_in_reach(now) { return exit }
+    next = contract.exit_after(exit)
+  }
+
+  none
 }
 
 internal data FreeSearch {
@@ -279,7 +323,7 @@ internal fn free_exit_after(
   if shown.fee == 0 { return FreeSearch {} }
 
   var next = contract.exit_after(shown), passed_over: Date? = none, repeats_tried = 0
-  while next is some(exit) and outcome.ending != :achieved(exit) {
+  while next is some(exit) and outcome.ending.exit_taken() != exit {
     if exit.fee == 0 {
       coming = listings.with_deadlines(contract, exit, notice.sent)
       if coming.is_in_reach(notice.sent) { return FreeSearch { found: exit, passed_over } }
@@ -321,7 +365,8 @@ pub fn committed(contract: Contract, ending: Ending, from: Date) -> List<Payment
   claim if succeeds {
     match ending {
       :expires(last_day) => contract.has_payments(result, from, last_day)
-      :achieved(exit) | :must_resend(exit) => if exit.fee == 0 or exit.last_day.is_before(from) {
+      :achieved(exit) | :must_resend(exit) | :settled(SettledEnd { exit, .. }) => if exit.fee == 0
+          or exit.last_day.is_before(from) {
         contract.has_payments(result, from, exit.last_day)
       } else {
         result.last() == Payment { due: exit.last_day, amount: exit.fee }
@@ -334,6 +379,7 @@ pub fn committed(contract: Contract, ending: Ending, from: Date) -> List<Payment
   exit = match ending {
     :expires(last_day) => return contract.payments(from, last_day)
     :achieved(taken) | :must_resend(taken) => taken
+    :settled(end) => end.exit
     :no_way_out(_) => fail NoEndInSight {}
   }
 

@@ -1,5 +1,5 @@
 import json
-import ./helpers { contract_with, date, moment }
+import ./helpers { contract_with, date, moment, recording }
 
 const break_clause = `"early_exits": [{"last_day": "2027-11-30", "fee": 500, "notice": {"opens": "2 months", "closes": "1 month"}}]`
 
@@ -17,6 +17,7 @@ fn verdict(fields: [Str], sent: Str, wanted: Str? = none) -> Text {
     :expires(last_day) => "expires {last_day}"
     :must_resend(exit) => "resend {exit.last_day}"
     :no_way_out(last_day) => "no way out to {last_day}"
+    :settled(end) => "settled {end.exit.last_day}"
   })
 
   words.join(", ")
@@ -150,4 +151,58 @@ test "the search for a free exit tries 200 renewals" {
   weekly = `"renewals": [{"length": "1 week"}]`
   fields = [break_clause, one_day_window, post, weekly, "\"holidays\": {json.encode(closed)}"]
   expect chances(fields, "2027-02-01 12:00Z", "mail") == expected
+}
+
+test "a notice that achieves an exit by the settled end is answered as if it were alone" {
+  fields = [break_clause, recording(["email 2027-09-10T10:00"])]
+  expect verdict(fields, "2027-09-20 12:00Z") == "early 2027-11-30, ends 2027-12-31"
+  expect verdict(fields, "2027-10-10 12:00Z") == "ends 2027-11-30"
+}
+
+test "any other ends at the settled end, and is only flagged for the exits before it" {
+  fields = [break_clause, recording(["email 2027-09-10T10:00"])]
+  expect verdict(fields, "2027-11-10 12:00Z") == "late 2027-11-30, settled 2027-12-31"
+  expect verdict(fields, "2027-09-20 12:00Z", "2028-12-31") == "settled 2027-12-31"
+  expect verdict(fields, "2028-09-20 12:00Z") == "settled 2027-12-31"
+  expect verdict([fields[1], `"renewals": [{"length": "1 year", "times": 1}]`], "2027-11-10 12:00Z")
+    == "settled 2027-12-31"
+}
+
+test "a notice that was recorded as sent later doesn't change an answer" {
+  expect verdict([recording(["email 2027-09-10T10:00"])], "2027-08-10 12:00Z")
+    == "early 2027-12-31, resend 2027-12-31"
+}
+
+// Only mail by sea, sent in January, is received in the window for this day.
+fn settled_by_sea(last_day: Str, more: [Str]) -> List<Text> {
+  far = `{"last_day": "DAY", "fee": 70, "notice": {"opens": "2027-03-01", "closes": "2027-03-31"}}`
+  [
+    with_another(far.replace("DAY", last_day)),
+    office_hours.replace(
+      "]",
+      `, {"name": "sea", "received_after": "70 days", "received_on_business_days": true}]`,
+    ),
+    recording(["sea 2027-01-04T10:00 {last_day}"]),
+  ] + more.map(field => "{field}")
+}
+
+test "only the exits before the settled end are offered" {
+  (last_day, window, offered) = each(
+    ("2027-11-15", "120 days", ""),
+    ("2027-12-15", "120 days", "2027-11-30"),
+    ("2028-06-30", "120 days", "2027-11-30 2027-12-31"),
+    ("2028-06-30", "90 days", "2027-11-30"),
+    ("2029-06-30", "90 days", "2027-11-30 2028-12-31"),
+  )
+  fields = settled_by_sea(last_day, [
+    one_day_window.replace(`"opens": "90 days"`, "\"opens\": \"{window}\""),
+  ])
+  expect chances(fields.map(field => field[..]), "2027-05-03 12:00Z") == offered
+}
+
+test "the fees run to the settled end, with its exit fee" {
+  fields = settled_by_sea("2027-11-15", [`"fee": {"amount": 100, "per": "1 month"}`])
+  contract = contract_with(fields.map(field => field[..]))
+  ending = email(contract, "2027-10-10 12:00Z", none).ending
+  expect fees.total(committed(contract, ending, date("2027-10-10"))) == 170
 }

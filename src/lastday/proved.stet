@@ -12,7 +12,7 @@ import ./sending { SafeTimes }
 import ./terms
 
 fn send(contract: Contract, exit: Exit, method: Method, sent: Moment) -> Outcome {
-  notices.assess(contract, Notice { method, sent, wanted: exit.last_day })
+  notices.assess_alone(contract, Notice { method, sent, wanted: exit.last_day })
 }
 
 spec fn ends_on_day_of(outcome: Outcome, exit: Exit) -> Bool {

@@ -21,7 +21,7 @@ pub fn counted(contract: Contract, now: Moment) -> List<Notice> {
 pub fn settled_end(contract: Contract, now: Moment) -> SettledEnd? {
   var settled: SettledEnd? = none
   for notice in counted(contract, now) {
-    :achieved(exit) = notices.assess(contract, notice).ending else continue
+    :achieved(exit) = notices.assess_alone(contract, notice).ending else continue
     end = SettledEnd { exit, notice }
     if not (settled is some(best) and not end.outranks(best)) { settled = end }
   }
@@ -56,7 +56,7 @@ fn read_one(contract: Contract, entered: SentNotice) -> Notice {
     wanted: entered.wanted,
   }
 
-  outcome = notices.assess(contract, notice)
+  outcome = notices.assess_alone(contract, notice)
   _ = notices.second_chances(contract, notice, outcome)
   if outcome.ending is not :no_way_out(_) {
     _ = fees.total(notices.committed(contract, outcome.ending, contract.date_at(notice.sent)))
