@@ -3,7 +3,7 @@ import server/scenarios { CommandResult, run_command }
 import ./lastday/entries { Entry }
 import ./lastday/helpers { date, json_with, moment, recording }
 import ./lastday/model
-import ./lastday/sketches { Days, LongNotice, Sketch }
+import ./lastday/sketches { Days, Letters, LongNotice, Sketch, with_letters }
 
 const copier: Str = embed "../examples/copier.json"
 
@@ -590,9 +590,10 @@ fn without_warning(report: Str) -> Str { report.cut_text("\nWarning").0 }
 test "no holiday in a year that isn't warned of could change a listing" (
   sketch: Sketch,
   long: LongNotice?,
+  letters: Letters,
   days: Days,
 ) {
-  entry = sketch.entry_with(long)
+  entry = with_letters(sketch.entry_with(long), letters)
   now = sketch.day(days * 2).start_of_day()
   contract = Contract(entry)
   report = reports.listing(contract, listings.coming_exits(contract, now, 1))
@@ -601,8 +602,13 @@ test "no holiday in a year that isn't warned of could change a listing" (
     == without_warning(report)
 }
 
-test "nor could one change a verdict" (sketch: Sketch, long: LongNotice?, days: Days) {
-  entry = sketch.entry_with(long)
+test "nor could one change a verdict" (
+  sketch: Sketch,
+  long: LongNotice?,
+  letters: Letters,
+  days: Days,
+) {
+  entry = with_letters(sketch.entry_with(long), letters)
   from = sketch.day(days * 2)
   notice = Notice { method: entry.methods[0], sent: from.start_of_day() }
   report = reports.verdict(Contract(entry), notice, from)

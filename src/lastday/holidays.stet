@@ -9,16 +9,29 @@ import time { Date }
 import ./contracts { Contract, Exit }
 import ./listings { ComingExit, Deadline, Listing }
 import ./notices { Notice, Outcome }
+import ./records
 import ./sending
 import ./windows { Window }
 
-// Returns the years in order.
+// Each of these covers the recorded notices that count too, and returns the years in order.
 pub fn lacking_for_listing(contract: Contract, listing: Listing) -> List<Int> {
-  lacking(contract, listing.exits.flat_map(coming => years_behind(contract, coming)))
+  years = listing.exits.flat_map(coming => years_behind(contract, coming))
+  lacking(contract, years + years_of_records(contract, listing.now))
 }
 
-// Covers the outcome and its second chances. Returns the years in order.
 pub fn lacking_for_notice(contract: Contract, notice: Notice, outcome: Outcome) -> List<Int> {
+  years = years_of_notice(contract, notice, outcome)
+  lacking(contract, years + years_of_records(contract, notice.sent))
+}
+
+fn years_of_records(contract: Contract, now: Moment) -> List<Int> {
+  records.counted(contract, now).flat_map(notice => {
+    years_of_notice(contract, notice, notices.assess_alone(contract, notice))
+  })
+}
+
+// Covers the outcome and its second chances.
+fn years_of_notice(contract: Contract, notice: Notice, outcome: Outcome) -> List<Int> {
   sent = contract.date_at(notice.sent)
   var years = years_between(sent, outcome.received) + outcome.weighed.flat_map(years_counted_back)
 
@@ -40,7 +53,7 @@ pub fn lacking_for_notice(contract: Contract, notice: Notice, outcome: Outcome) 
   }
 
   if outcome.ending is :achieved(exit) { years.push(exit.window.closes.year) }
-  lacking(contract, years)
+  years
 }
 
 // How far the search for a new notice's exit went, if it found none.

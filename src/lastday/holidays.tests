@@ -1,4 +1,4 @@
-import ./helpers { contract_with, date, moment }
+import ./helpers { contract_with, date, moment, recording }
 
 fn for_listing(fields: [Str], now: Str) -> List<Int> {
   contract = contract_with(fields)
@@ -77,4 +77,19 @@ test "a notice depends on the years that are searched for an exit with no fee" {
   )
   fields = [next_business_day, costly, saturday, `"renewals": ` + renewals]
   expect "{for_email(fields, "2027-02-01 12:00Z")}" == lacks
+}
+
+test "an answer depends on the years of the recorded notices that count" {
+  fields = [
+    `"notice": {"closes": "90 days"}`,
+    `"holidays": ["2027-12-24"]`,
+    recording(["mail 2026-12-30T10:00", "mail 2030-01-02T10:00"]),
+  ]
+  expect for_listing(fields, "2027-06-01 12:00Z") == [2026]
+  expect for_email(fields, "2027-06-01 12:00Z") == [2026]
+}
+
+test "a notice doesn't depend on the years after the settled end" {
+  expect for_email([], "2027-11-01 12:00Z") == [2027, 2028]
+  expect for_email([recording(["email 2027-09-10T10:00"])], "2027-11-01 12:00Z") == [2027]
 }

@@ -16,6 +16,7 @@ pub type Count = Int where it >= 1
 internal const max_repeats_tried = 200
 
 pub data Listing {
+  now: Moment,
   exits: List<ComingExit>,
   // If it stopped short of the count because no window could be hit, the last day that was tried.
   searched_to: Date? = none,
@@ -136,13 +137,13 @@ pub fn coming_exits(contract: Contract, now: Moment, count: Count) -> Listing {
     listing.push(coming)
     if chances == count { break }
     if repeats_tried == max_repeats_tried {
-      return Listing { exits: listing, searched_to: exit.last_day, settled }
+      return Listing { now, exits: listing, searched_to: exit.last_day, settled }
     }
 
     next = contract.exit_after(exit)
   }
 
-  Listing { exits: listing, settled }
+  Listing { now, exits: listing, settled }
 }
 
 // Whether none of the last `count` is missed, and none is in reach.

@@ -1,9 +1,10 @@
 // Generated contracts. A Sketch has small numbers, so that its dates often meet, and always makes
 // an Entry that has to be accepted.
 import time { Date, TimeOfDay }
+import zone
 import ./calendars { Weekend }
 import ./delivery { Method }
-import ./entries { EarlyExit, Entry, Renewal }
+import ./entries { EarlyExit, Entry, Renewal, SentNotice }
 import ./fees { Fee, Money }
 import ./helpers { date, days_after }
 import ./model
@@ -208,4 +209,26 @@ pub fn Sketch.entry_with(self, long: LongNotice?) -> Entry {
     renews_at_month_end: false,
     early_exits: [],
   }
+}
+
+// A recorded notice. It's sent some days before the window for one of the first exits closes, so
+// that it's often in time, and may name that exit.
+pub data Letter { exit: Width, days_before: Lateness, hour: Hour, by_other: Bool, names_it: Bool }
+type Lateness = Int where -3 <= it <= 40
+pub type Letters = List<Letter> where it.size <= 3
+
+pub fn with_letters(take entry: Entry, letters: [Letter]) -> Entry {
+  exits = model.exits(entry)
+  if exits.is_empty() { return entry }
+  notices_sent = letters.map(letter => {
+    exit = exits[letter.exit % exits.size]
+    day = days_after(model.day_of(entry, exit, exit.notice.closes), -letter.days_before)
+    SentNotice {
+      by: entry.methods[if letter.by_other { entry.methods.size - 1 } else { 0 }].name,
+      sent: zone.format("%FT%H:%MZ", day.start_of_day() + 1h * letter.hour),
+      wanted: if letter.names_it { exit.last_day } else { none },
+    }
+  })
+
+  Entry { ..entry, notices_sent }
 }
