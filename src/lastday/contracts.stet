@@ -89,6 +89,11 @@ pub data Exit {
   fee: fees.Price = 0,
 }
 
+// Whether a notice is too late on each of these days of receipt.
+internal fn Exit.is_missed(self, received: [Int]) -> Bool {
+  received.all(day => @window.timing(day) is :too_late)
+}
+
 pub type ExitKind = term_end | early
 
 pub data UnknownMethod { name: Text, known: List<Text> }
@@ -188,6 +193,11 @@ pub fn Contract.date_at(self, moment: Moment) -> Date {
   dates.numbered(wall_seconds.floor_div(86_400))
 }
 
+// For each method, the number of the day on which a notice that's sent then counts as received.
+internal fn Contract.receipt_days(self, sent: Moment) -> List<Int> {
+  @methods.map(method => @recipient.receipt_day(method, delivery.minute_of(sent)))
+}
+
 // The first exit on or after `day`, whether or not its window has closed.
 pub fn Contract.exit_from(self, day: Date) -> Exit? {
   claim if succeeds and result is some(exit) { not exit.last_day.is_before(day) }
@@ -224,6 +234,18 @@ fn Contract.term_end_from(self, day: Date) -> Exit? {
 
 pub fn Contract.exit_after(self, exit: Exit) -> Exit? {
   @exit_from(dates.plus_days(exit.last_day, 1))
+}
+
+// The next exit whose window may close before this one's. It passes over the later terms of the
+// same run, since under one clause, a later term's window closes no sooner.
+internal fn Contract.exit_after_alike(self, exit: Exit) -> Exit? {
+  if exit.kind is :early { return @exit_after(exit) }
+
+  day = exit.last_day
+  early = @early_exits.first_where(each => day.is_before(each.last_day))
+  run = @runs.first_where(each => day.is_before(each.cycle.start.date)) else return early
+  if early is some(first) and first.last_day < run.cycle.start.date { return early }
+  @exit_from(run.cycle.start.date)
 }
 
 // Whether this exit and all that follow it are ends of the term that repeats forever.

@@ -91,7 +91,7 @@ fn Recipient.day_at(self, cutoff: Cutoff?, minute: Int) -> Int {
 }
 
 // The first minute that's too late to count as this day.
-fn Recipient.end_of(self, day: Int, cutoff: Cutoff?) -> Int {
+internal fn Recipient.end_of(self, day: Int, cutoff: Cutoff?) -> Int {
   // So a notice that waited for a business day has left before one that's sent days afterward.
   claim result <= (day + max_days_from_utc) * minutes_per_day
 

@@ -48,7 +48,7 @@ pub fn safe_times(recipient: Recipient, method: Method, window: Window) -> SafeT
   SafeTimes { first: start_of(first), last: start_of(last) }
 }
 
-fn start_of(minute: Int) -> Moment { Moment.from_seconds(minute * 60) }
+internal fn start_of(minute: Int) -> Moment { Moment.from_seconds(minute * 60) }
 
 // The first minute in which a notice can be sent and count as received on `day` or later.
 fn first_minute_received_from(recipient: Recipient, method: Method, day: Int) -> Int {

@@ -1,0 +1,52 @@
+// What's due for each contract, and one list of it across all of them.
+
+pub module
+
+import zone { Zone }
+import ./contracts { Contract }
+import ./horizons { Within }
+import ./listings { ComingExit }
+import ./notices { Notice }
+import ./records { SettledEnd }
+
+// One contract's part of the list.
+pub data Agenda {
+  name: Text,
+  zone: Zone,
+  due: List<DueExit>,    // These are in the order of their days.
+  settled: SettledEnd?,  // This is none once its day has passed.
+  // If there's no settled end, the recorded notices that count, none of which ends the contract.
+  without_effect: List<Notice>,
+}
+
+pub data DueExit { deadline: Moment, coming: ComingExit }
+
+pub fn agenda(contract: Contract, now: Moment, within: Within) -> Agenda {
+  today = contract.date_at(now)
+  horizon = horizons.horizon(contract, now, within)
+  settled = records.settled_end(contract, now)
+  var due = List<DueExit>()
+  for coming in horizons.near_exits(contract, settled, now, horizon) {
+    deadline = horizons.deadline(coming, now, horizon) else continue
+    due.push(DueExit { deadline, coming })
+  }
+
+  Agenda {
+    name: contract.name,
+    zone: contract.recipient.zone,
+    due,
+    settled: if settled is some(end) and end.exit.last_day >= today { end } else { none },
+    without_effect: if settled is none { records.counted(contract, now) } else { [] },
+  }
+}
+
+// Every due exit, with the position of its agenda. Ties go by that, and then by the exit's day.
+pub fn by_deadline(agendas: [Agenda]) -> List<(Int, DueExit)> {
+  var all = List<(Int, DueExit)>()
+  for at, each in agendas {
+    for exit in each.due { all.push((at, exit)) }
+  }
+
+  all.sort_by(((_, exit)) => exit.deadline)
+  all
+}
