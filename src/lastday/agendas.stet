@@ -4,6 +4,8 @@ pub module
 
 import zone { Zone }
 import ./contracts { Contract }
+import ./costs { IfMissed }
+import ./fees { Money }
 import ./horizons { Within }
 import ./listings { ComingExit }
 import ./notices { Notice }
@@ -19,7 +21,12 @@ pub data Agenda {
   without_effect: List<Notice>,
 }
 
-pub data DueExit { deadline: Moment, coming: ComingExit }
+pub data DueExit {
+  deadline: Moment,
+  coming: ComingExit,
+  fees: Money,  // Those from today up to the exit, with its own.
+  if_missed: IfMissed,
+}
 
 pub fn agenda(contract: Contract, now: Moment, within: Within) -> Agenda {
   today = contract.date_at(now)
@@ -28,7 +35,12 @@ pub fn agenda(contract: Contract, now: Moment, within: Within) -> Agenda {
   var due = List<DueExit>()
   for coming in horizons.near_exits(contract, settled, now, horizon) {
     deadline = horizons.deadline(coming, now, horizon) else continue
-    due.push(DueExit { deadline, coming })
+    due.push(DueExit {
+      deadline,
+      coming,
+      fees: costs.fees_from(contract, :achieved(coming.exit), today),
+      if_missed: costs.if_missed(contract, settled, coming.exit, today),
+    })
   }
 
   Agenda {

@@ -48,6 +48,13 @@ pub fn safe_times(recipient: Recipient, method: Method, window: Window) -> SafeT
   SafeTimes { first: start_of(first), last: start_of(last) }
 }
 
+// The first moment at which a notice is too late, even if this method can never hit the window.
+internal fn too_late_from(recipient: Recipient, method: Method, window: Window) -> Moment {
+  var day = window.closes.day_number() + 1
+  if window.opens is some(opens) { day = max(day, opens.day_number()) }
+  start_of(first_minute_received_from(recipient, method, day))
+}
+
 internal fn start_of(minute: Int) -> Moment { Moment.from_seconds(minute * 60) }
 
 // The first minute in which a notice can be sent and count as received on `day` or later.
