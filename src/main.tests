@@ -415,6 +415,159 @@ test "a notice that comes too late is told that an earlier one ends it" with sce
   })
 }
 
+const due_in_september = "due lease --now 2027-09-01T09:00-04:00"
+const nothing_due = "Exits due: 0.\n"
+
+const lease_due = """
+  Wed 2027-09-29 23:59-04:00  Lease: Fri 2027-12-31 (end of term)
+    Notice must be received from Thu 2027-09-02 to Sat 2027-10-02.
+    Method  First safe time             Last safe time              If sent now
+    hand    Thu 2027-09-02 00:00-04:00  Sat 2027-10-02 23:59-04:00  too early
+    mail    Mon 2027-08-30 00:00-04:00  Wed 2027-09-29 23:59-04:00  in time
+    Fees from today: 400.00. If missed: 1,600.00, up to Sun 2028-12-31.
+
+  """
+
+const one_due = "Exits due: 1.\n\n{lease_due}"
+
+// What `due` prints, without the windows and the tables.
+fn outline(command: Str) -> List<Text> {
+  run_command(command).stdout
+    .lines()
+    .filter(line => line.starts_with("  Fees") or not (line.is_empty() or line.starts_with(" ")))
+    .map(line => "{line.trim()}")
+}
+
+test "due lists a deadline from its horizon to its last minute" with scenarios {
+  with_tool(() => {
+    write_plain_lease([])
+    expect run_command(due_in_september) == CommandResult { stdout: one_due }
+    expect run_command("{due_in_september} --within 28").stdout == one_due
+    expect run_command("{due_in_september} --within 27") == CommandResult { stdout: nothing_due }
+    expect outline("due lease --now 2027-10-02T23:59 --within 0") == [
+      "Exits due: 1.",
+      "Sat 2027-10-02 23:59-04:00  Lease: Fri 2027-12-31 (end of term)",
+      "Fees from today: 200.00. If missed: 1,400.00, up to Sun 2028-12-31.",
+    ]
+    expect run_command("due lease --now 2027-10-03T00:00 --within 0").stdout == nothing_due
+  })
+}
+
+test "due looks 60 days ahead unless it's told, and 3650 at most" with scenarios {
+  with_tool(() => {
+    write_plain_lease([])
+    expect run_command("due lease --now 2027-07-30T09:00").stdout == nothing_due
+    expect outline("due lease --now 2027-07-31T09:00")[0] == "Exits due: 1."
+    expect outline("due lease --within 3650")[0] == "Exits due: 10."
+    for option in ["--within 3651", "--within -1", "--now 2027-09-01"] {
+      refused = run_command("due lease {option}")
+      expect refused.exit_code == 2 and refused.stdout == ""
+    }
+  })
+}
+
+test "due names the files that it can't check, and answers the others" with scenarios {
+  with_tool(() => {
+    write_plain_lease([])
+    scenarios.write_file("faxed", plain_lease([recording(["fax 2027-08-16T10:00"])]))
+    scenarios.write_file("tokyo", plain_lease([
+      `"name": "Tokyo"`,
+      `"zone": "Asia/Tokyo"`,
+      `"methods": [{"name": "mail", "received_after": "2 days", "cutoff": "10:00"}]`,
+    ]))
+    answer = run_command("due lease missing faxed tokyo --now 2027-09-01T09:00-04:00")
+    expect answer.exit_code == 2 and answer.stdout.ends_with("\n\n{lease_due}")
+    expect answer.stdout.starts_with("""
+      missing: NOT CHECKED: no such file or folder
+      faxed: NOT CHECKED: "notices_sent[0]": the contract has no method "fax", only hand, mail
+      Exits due: 2.
+
+      Thu 2027-09-30 09:59+09:00  Tokyo: Fri 2027-12-31 (end of term)
+      """)
+
+    expect run_command("due lease tokyo --now 2027-03-14T02:30") == CommandResult {
+      exit_code: 2,
+      stdout: "lease: NOT CHECKED: the clocks skip 2027-03-14T02:30\n{nothing_due}",
+    }
+  })
+}
+
+test "a far-off exit is due if its window closes soon" with scenarios {
+  with_tool(() => {
+    write_plain_lease([
+      `"early_exits": [{"last_day": "2030-06-30", "notice": {"closes": "2027-09-10"}}]`,
+    ])
+    expect outline(due_in_september)[..3] == [
+      "Exits due: 2.",
+      "Tue 2027-09-07 23:59-04:00  Lease: Sun 2030-06-30 (early exit)",
+      "Fees from today: 3,400.00. If missed: 400.00, up to Fri 2027-12-31.",
+    ]
+    expect run_command(due_in_september).stdout.ends_with("\n\n{lease_due}")
+  })
+}
+
+test "an early exit's fee decides whether it's the way out that's left" with scenarios {
+  (fee, if_missed) = each(
+    ("500", "800.00, up to Tue 2027-11-30"),
+    ("1300", "1,600.00, up to Tue 2027-11-30"),
+    ("5000", "1,600.00, up to Sun 2028-12-31"),
+  )
+  early = `"early_exits": [{"last_day": "2027-11-30", "fee": FEE, "notice": {"closes": "30 days"}}]`
+  with_tool(() => {
+    write_plain_lease([early.replace("FEE", fee)])
+    expect run_command("{due_in_september} --within 30").stdout
+      == one_due.replace("1,600.00, up to Sun 2028-12-31", if_missed)
+  })
+}
+
+test "due says so if it finds no other way out" with scenarios {
+  with_tool(() => {
+    write_plain_lease([
+      `"renewals": [{"length": "1 week", "notice": {"opens": "6 days", "closes": "6 days"}}]`,
+      `"methods": [{"name": "mail", "received_after": "2 business days"}]`,
+    ])
+    expect outline(due_in_september)[2]
+      == "Fees from today: 400.00. If missed: no way out was found."
+  })
+}
+
+test "nothing is due once a notice has been sent in time" with scenarios {
+  with_tool(() => {
+    write_plain_lease([recording(["mail 2027-09-10T10:00"])])
+    expect run_command(due_in_september).stdout == one_due
+    expect run_command("due lease --now 2027-09-15T09:00")
+      == CommandResult { stdout: "{nothing_due}\nLease: {mail_ends_it}" }
+  })
+}
+
+test "a notice that was too early leaves its exit due" with scenarios {
+  with_tool(() => {
+    write_plain_lease([recording(["hand 2027-08-16T10:00"])])
+    expect run_command(due_in_september).stdout
+      == "{one_due}\nLease: Notice sent by hand on Mon 2027-08-16 10:00-04:00 DOES NOT END it.\n"
+  })
+}
+
+test "so does one that only ends it a year later" with scenarios {
+  with_tool(() => {
+    write_plain_lease([no_opening, recording(["mail 2027-09-30T10:00"])])
+    expect outline("due lease --now 2027-09-30T11:00") == [
+      "Exits due: 1.",
+      "Sat 2027-10-02 23:59-04:00  Lease: Fri 2027-12-31 (end of term)",
+      "Fees from today: 300.00. If missed: 1,500.00, up to Sun 2028-12-31.",
+      "Lease: Notice sent by mail on Thu 2027-09-30 10:00-04:00 ends it on Sun 2028-12-31 (end of term).",
+    ]
+  })
+}
+
+test "a name can't add lines of its own to what's due" with scenarios {
+  with_tool(() => {
+    write_plain_lease([`"name": "A\nB"`, recording(["hand 2027-08-16T10:00"])])
+    scenarios.write_file("faxed", plain_lease([`"notices_sent": [{"by": "a\nb", "sent": ""}]`]))
+    expect outline("{due_in_september} faxed").size == 5
+  })
+}
+
 test "both commands warn of a year with no holidays" with scenarios {
   with_tool(() => {
     for command in [

@@ -3,6 +3,7 @@ import printf
 import time { Date }
 import unicode
 import zone { Zone }
+import ./lastday/agendas { Agenda, DueExit }
 import ./lastday/contracts { Contract, Exit }
 import ./lastday/fees { Money }
 import ./lastday/holidays
@@ -11,6 +12,12 @@ import ./lastday/notices { Notice, Outcome }
 import ./lastday/records { SettledEnd }
 import ./lastday/times
 import ./lastday/windows { Timing, Window }
+
+pub data BadContract { file: Text, reason: Text }
+
+pub BadContract is Shown {
+  fn text(self) -> Text { "{@file}: {@reason}" }
+}
 
 pub fn listing(contract: Contract, listed: Listing) -> Text {
   var text = heading(contract)
@@ -42,6 +49,41 @@ pub fn verdict(contract: Contract, notice: Notice, fees_from: Date) -> Text {
   }
 
   text + holiday_warning(holidays.lacking_for_notice(contract, notice, outcome))
+}
+
+pub fn due(unchecked: [BadContract], checked: [Agenda]) -> Text {
+  var text = ""
+  for bad in unchecked {
+    text += printf.replace_control_chars("{bad.file}: NOT CHECKED: {bad.reason}") + "\n"
+  }
+
+  exits = agendas.by_deadline(checked)
+  text += "Exits due: {exits.size}.\n"
+  for (at, exit) in exits { text += "\n" + due_exit(checked[at], exit) }
+
+  all_notes = checked.flat_map(notes)
+  if all_notes.is_empty() { text } else { "{text}\n{all_notes.join("\n")}\n" }
+}
+
+fn due_exit(agenda: Agenda, item: DueExit) -> Text {
+  exit = item.coming.exit
+  name = printf.replace_control_chars(agenda.name)
+  if_missed = item.if_missed.cheapest.map(way => "{money(way.fees)}, up to {day(way.last_day)}")
+    else "no way out was found"
+
+  "{times.show(item.deadline, agenda.zone)}  {name}: {day(exit.last_day)} ({kind(exit)})\n"
+    + window_and_table(item.coming, agenda.zone)
+    + "  Fees from today: {money(item.fees)}. If missed: {if_missed}.\n"
+}
+
+fn notes(agenda: Agenda) -> List<Text> {
+  var lines = List<Text>()
+  if agenda.settled is some(end) { lines.push(settled_line(end, agenda.zone)) }
+  for notice in agenda.without_effect {
+    lines.push("{recorded(notice, agenda.zone)} DOES NOT END it.")
+  }
+
+  lines.map(line => "{printf.replace_control_chars(agenda.name)}: {line}")
 }
 
 fn settled_line(end: SettledEnd, clock: Zone) -> Text {
@@ -92,11 +134,13 @@ fn heading(contract: Contract) -> Text {
 
 fn coming_exit(coming: ComingExit, clock: Zone) -> Text {
   exit = coming.exit
-  var text =
-    "{day(exit.last_day)}: {kind(exit)}{if coming.is_missed() { " (missed)" } else { "" }}\n"
-  text += "  Notice must be received {window_days(exit.window)}.\n"
+  "{day(exit.last_day)}: {kind(exit)}{if coming.is_missed() { " (missed)" } else { "" }}\n"
+    + window_and_table(coming, clock)
+}
 
-  text + deadline_table(coming, clock, shows_now: true)
+fn window_and_table(coming: ComingExit, clock: Zone) -> Text {
+  "  Notice must be received {window_days(coming.exit.window)}.\n"
+    + deadline_table(coming, clock, shows_now: true)
 }
 
 fn deadline_table(coming: ComingExit, clock: Zone, shows_now: Bool) -> Text {
