@@ -568,6 +568,40 @@ test "a name can't add lines of its own to what's due" with scenarios {
   })
 }
 
+test "due warns of a holiday that would bring a deadline inside the horizon" with scenarios {
+  mail = `"methods": [{"name": "mail", "received_after": "3 business days"}]`
+  with_tool(() => {
+    write_plain_lease([mail])
+    expect outline("{due_in_september} --within 26") == [
+      "Exits due: 0.",
+      "Lease: Warning: holidays may be missing for 2027, and one could move these dates.",
+    ]
+
+    write_plain_lease([mail, `"holidays": ["2027-09-30", "2027-12-24"]`])
+    expect outline("{due_in_september} --within 26") == [
+      "Exits due: 1.",
+      "Mon 2027-09-27 23:59-04:00  Lease: Fri 2027-12-31 (end of term)",
+      "Fees from today: 400.00. If missed: 1,600.00, up to Sun 2028-12-31.",
+      "Lease: Warning: holidays may be missing for 2028, and one could move these dates.",
+    ]
+  })
+}
+
+test "the notes go by file, and each contract's warning is its last" with scenarios {
+  with_tool(() => {
+    write_lease([recording(["mail 2027-08-17T10:00", "email 2027-08-16T10:00"])])
+    scenarios.write_file("ended", plain_lease([recording(["mail 2027-09-10T10:00"])]))
+    expect run_command("due lease ended --now 2027-09-15T09:00 --within 0").stdout == """
+      Exits due: 0.
+
+      Copier: Notice sent by mail on Tue 2027-08-17 10:00-04:00 DOES NOT END it.
+      Copier: Notice sent by email on Mon 2027-08-16 10:00-04:00 DOES NOT END it.
+      Copier: Warning: holidays may be missing for 2027, and one could move these dates.
+      Lease: {mail_ends_it}
+      """
+  })
+}
+
 test "both commands warn of a year with no holidays" with scenarios {
   with_tool(() => {
     for command in [
@@ -769,6 +803,28 @@ test "nor could one change a verdict" (
   expect without_warning(reports.verdict(closed, notice, from)) == without_warning(report)
 }
 
+// What `due` prints for one contract, but for the warning, which comes last.
+fn due_without_warning(contract: Contract, now: Moment, within: Days) -> Text {
+  reports.due([], [Agenda { ..agendas.agenda(contract, now, within), lacking_holidays: [] }])
+}
+
+test "nor could one change what's due" (
+  sketch: Sketch,
+  long: LongNotice?,
+  has_short_window: Bool,
+  letters: Letters,
+  days: Days,
+  within: Days,
+) {
+  drawn = if has_short_window { sketch.with_short_window() } else { sketch }
+  entry = with_letters(drawn.entry_with(long), letters)
+  now = sketch.day(days * 3 - 100).start_of_day()
+  contract = Contract(entry)
+  closed =
+    with_unwarned_years_closed(entry, reports.due([], [agendas.agenda(contract, now, within)]))
+  expect due_without_warning(closed, now, within) == due_without_warning(contract, now, within)
+}
+
 test "a damaged contract is refused or answered, and never panics" (position: u16, digit: u8?) {
   var source = copy copier.bytes
   index = Int(position) % source.size
@@ -777,6 +833,7 @@ test "a damaged contract is refused or answered, and never panics" (position: u1
   contract = Contract.from_json(source) catch _ { return }
   sent = moment("2027-09-28 12:00Z")
   _ = reports.listing(contract, listings.coming_exits(contract, sent, 1))
+  _ = reports.due([], [agendas.agenda(contract, sent, 60)])
   _ = reports.verdict(
     contract,
     Notice { method: contract.methods[1], sent },

@@ -83,6 +83,7 @@ fn notes(agenda: Agenda) -> List<Text> {
     lines.push("{recorded(notice, agenda.zone)} DOES NOT END it.")
   }
 
+  if not agenda.lacking_holidays.is_empty() { lines.push(warning_line(agenda.lacking_holidays)) }
   lines.map(line => "{printf.replace_control_chars(agenda.name)}: {line}")
 }
 
@@ -96,9 +97,12 @@ fn recorded(notice: Notice, clock: Zone) -> Text {
 }
 
 fn holiday_warning(lacking: [Int]) -> Text {
-  if lacking.is_empty() { return "" }
+  if lacking.is_empty() { "" } else { "\n{warning_line(lacking)}\n" }
+}
+
+fn warning_line(lacking: [Int]) -> Text {
   listed = lacking.map(year => "{year}").join(", ")
-  "\nWarning: holidays may be missing for {listed}, and one could move these dates.\n"
+  "Warning: holidays may be missing for {listed}, and one could move these dates."
 }
 
 fn none_in_reach(searched_to: Date) -> Text {

@@ -6,6 +6,7 @@ import zone { Zone }
 import ./contracts { Contract }
 import ./costs { IfMissed }
 import ./fees { Money }
+import ./holidays
 import ./horizons { Within }
 import ./listings { ComingExit }
 import ./notices { Notice }
@@ -19,6 +20,7 @@ pub data Agenda {
   settled: SettledEnd?,  // This is none once its day has passed.
   // If there's no settled end, the recorded notices that count, none of which ends the contract.
   without_effect: List<Notice>,
+  lacking_holidays: List<Int>,  // The years in which a missing holiday could change any of this.
 }
 
 pub data DueExit {
@@ -32,8 +34,9 @@ pub fn agenda(contract: Contract, now: Moment, within: Within) -> Agenda {
   today = contract.date_at(now)
   horizon = horizons.horizon(contract, now, within)
   settled = records.settled_end(contract, now)
+  survey = horizons.survey(contract, settled, now, horizon)
   var due = List<DueExit>()
-  for coming in horizons.near_exits(contract, settled, now, horizon) {
+  for coming in survey.near {
     deadline = horizons.deadline(coming, now, horizon) else continue
     due.push(DueExit {
       deadline,
@@ -43,12 +46,14 @@ pub fn agenda(contract: Contract, now: Moment, within: Within) -> Agenda {
     })
   }
 
+  lacking_holidays = holidays.lacking_for_due(contract, now, horizon, survey, due)
   Agenda {
     name: contract.name,
     zone: contract.recipient.zone,
     due,
     settled: if settled is some(end) and end.exit.last_day >= today { end } else { none },
     without_effect: if settled is none { records.counted(contract, now) } else { [] },
+    lacking_holidays,
   }
 }
 

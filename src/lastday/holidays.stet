@@ -6,7 +6,10 @@
 pub module
 
 import time { Date }
+import ./agendas { DueExit }
 import ./contracts { Contract, Exit }
+import ./dates
+import ./horizons { Survey }
 import ./listings { ComingExit, Deadline, Listing }
 import ./notices { Notice, Outcome }
 import ./records
@@ -22,6 +25,58 @@ pub fn lacking_for_listing(contract: Contract, listing: Listing) -> List<Int> {
 pub fn lacking_for_notice(contract: Contract, notice: Notice, outcome: Outcome) -> List<Int> {
   years = years_of_notice(contract, notice, outcome)
   lacking(contract, years + years_of_records(contract, notice.sent))
+}
+
+internal fn lacking_for_due(
+  contract: Contract,
+  now: Moment,
+  horizon: Moment,
+  survey: Survey,
+  due: [DueExit],
+) -> List<Int> {
+  // One that no method can hit counts too, since a holiday could delay a notice into its window.
+  var years = survey.near.flat_map(coming => years_behind(contract, coming))
+  for exit in due {
+    years += years_between(contract.date_at(exit.deadline), exit.if_missed.searched_to)
+  }
+
+  years += years_keeping_beyond(contract, survey.later, horizon)
+  lacking(contract, years + years_of_records(contract, now))
+}
+
+// These exits' deadlines stay beyond the horizon so long as a notice that's sent then takes no
+// longer, and their windows don't close before it's received.
+fn years_keeping_beyond(contract: Contract, later: [Exit], horizon: Moment) -> List<Int> {
+  if later.is_empty() { return [] }
+
+  received = contract.receipt_days(horizon).map(dates.numbered)
+  var years = List<Int>()
+  for at, method in contract.methods {
+    if method.counts_business_days() {
+      years += years_between(contract.date_at(horizon), received[at])
+    }
+  }
+
+  slowest = received.max() else panic("a contract has a method")
+  for exit in later {
+    if may_close_before(contract, exit, slowest) { years += years_counted_back(exit) }
+  }
+
+  years
+}
+
+// Whether it's counted back over more business days than the entered years have from `day` on.
+fn may_close_before(contract: Contract, exit: Exit, day: Date) -> Bool {
+  if not exit.counts_business_days { return false }
+
+  calendar = contract.recipient.calendar
+  needed =
+    exit.window.closes.through(exit.last_day).count(each => calendar.is_open(each.day_number()))
+  certain = day.through(exit.last_day).count(each => {
+    not contract.lacks_holidays(each.year) and calendar.is_open(each.day_number())
+  })
+
+  certain < needed
 }
 
 fn years_of_records(contract: Contract, now: Moment) -> List<Int> {

@@ -93,3 +93,34 @@ test "a notice doesn't depend on the years after the settled end" {
   expect for_email([], "2027-11-01 12:00Z") == [2027, 2028]
   expect for_email([recording(["email 2027-09-10T10:00"])], "2027-11-01 12:00Z") == [2027]
 }
+
+fn for_due(fields: [Str], now: Str, within: horizons.Within) -> List<Int> {
+  agendas.agenda(contract_with(fields), moment(now), within).lacking_holidays
+}
+
+const all_of_2027 = `"holidays": ["2027-12-24"]`
+
+test "what's due depends on the years that its costs do" {
+  expect for_due([all_of_2027], "2027-09-01 12:00Z", 10).is_empty()
+  expect for_due([all_of_2027], "2027-09-01 12:00Z", 60) == [2028]
+}
+
+test "it depends on the years in which a notice sent at the horizon is on its way" {
+  expect for_due([all_of_2027], "2027-12-20 12:00Z", 7).is_empty()
+  expect for_due([all_of_2027], "2027-12-20 12:00Z", 8) == [2028]
+}
+
+test "and on those that a later window is counted back over, if it could come that far" {
+  fields = [
+    all_of_2027,
+    `"methods": [{"name": "hand", "received_after": "0 days"}]`,
+    `"early_exits": [{"last_day": "2029-01-31", "notice": {"closes": "100 business days"}}]`,
+  ]
+  expect for_due(fields, "2027-02-01 12:00Z", 60).is_empty()
+  expect for_due(fields, "2027-09-01 12:00Z", 0) == [2028, 2029]
+}
+
+test "once no exit is left, it depends on the recorded notices alone" {
+  expect for_due([`"renewals": []`], "2027-09-01 12:00Z", 60).is_empty()
+  expect for_due([recording(["mail 2027-09-10T10:00"])], "2028-09-01 12:00Z", 60) == [2027]
+}

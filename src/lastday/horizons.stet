@@ -23,21 +23,29 @@ pub fn deadline(coming: ComingExit, now: Moment, horizon: Moment) -> Moment? {
     .min()
 }
 
-// The exits before any settled end that aren't missed, but whose window is closed to some method
-// by the horizon, in order. Every exit that's due is among them.
-internal fn near_exits(
+// The exits before any settled end that aren't missed, in order.
+internal data Survey {
+  // Those whose window is closed to some method by the horizon. All that are due are among them.
+  near: List<ComingExit>,
+  // The others. Each stands for the later terms of its clause, whose windows close no sooner.
+  later: List<Exit>,
+}
+
+internal fn survey(
   contract: Contract,
   settled: SettledEnd?,
   now: Moment,
   horizon: Moment,
-) -> List<ComingExit> {
+) -> Survey {
   if_sent_now = contract.receipt_days(now)
   if_sent_later = contract.receipt_days(horizon)
-  var near = List<ComingExit>(), next = contract.exit_from(contract.date_at(now))
+  var near = List<ComingExit>(), later = List<Exit>()
+  var next = contract.exit_from(contract.date_at(now))
   while next is some(exit) and not records.ends_by(settled, exit.last_day) {
     // A later clause may ask for much more notice, so one exit that can wait doesn't end the
     // search.
     if if_sent_later.all(day => day <= exit.window.closes.day_number()) {
+      later.push(exit)
       next = contract.exit_after_alike(exit)
       continue
     }
@@ -46,5 +54,5 @@ internal fn near_exits(
     next = contract.exit_after(exit)
   }
 
-  near
+  Survey { near, later }
 }
