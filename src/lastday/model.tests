@@ -3,9 +3,9 @@
 import time { Date }
 import zone { Zone }
 import ./delivery { Method }
-import ./entries { Entry }
+import ./entries { Entry, SentNotice }
 import ./fees { Fee, Money, Payment }
-import ./helpers { days_after }
+import ./helpers { days_after, moment }
 import ./spans { Span }
 import ./windows { Bound, Clause, Timing }
 
@@ -192,4 +192,42 @@ pub fn payments(entry: Entry, end: Date) -> List<Payment> {
   }
 
   owed
+}
+
+// The first moment at which a notice by this method is received after the window closes. Generated
+// cutoffs and delays are whole hours.
+pub fn closed_from(entry: Entry, clock: Zone, method: Method, exit: Exit) -> Moment {
+  closes = day_of(entry, exit, exit.notice.closes)
+  var sent = clock.start_of_day(days_after(closes, 1))
+  while received(entry, clock, method, sent - 1h) > closes { sent -= 1h }
+
+  sent
+}
+
+// The last safe time of each method that has one.
+pub fn last_safe_times(entry: Entry, clock: Zone, exit: Exit) -> List<Moment> {
+  entry.methods.filter_map(method => {
+    last = closed_from(entry, clock, method, exit) - 1m
+    if timing(entry, exit, received(entry, clock, method, last)) is :in_time { last } else { none }
+  })
+}
+
+// The exit that a notice achieves by itself. Its time has to have an offset.
+pub fn achieved(entry: Entry, clock: Zone, notice: SentNotice) -> Exit? {
+  method = entry.methods.first_where(each => each.name == notice.by) else panic("no such method")
+  sent = moment(notice.sent)
+  day = received(entry, clock, method, sent)
+  exits(entry).first_where(exit => {
+    exit.last_day >= (notice.wanted else clock.to_local(sent).date)
+      and timing(entry, exit, day) is :in_time
+  })
+}
+
+// The settled end, and the notice that it's credited to.
+pub fn settled(entry: Entry, clock: Zone, now: Moment) -> (Exit, SentNotice)? {
+  entry.notices_sent
+    .filter(notice => moment(notice.sent) <= now)
+    .filter_map(notice => achieved(entry, clock, notice).map(exit => (exit, notice)))
+    .sorted_by(((exit, notice)) => (exit.last_day, moment(notice.sent)))
+    .first()
 }

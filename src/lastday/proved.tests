@@ -1,11 +1,15 @@
 // Generated contracts, compared with a model that goes through the calendar a day at a time.
 import time { Date }
 import zone { Zone }
-import ./entries { Entry }
+import ./costs { WayOut }
+import ./entries { Entry, SentNotice }
 import ./fees { Payment }
+import ./helpers { days_after, moment }
 import ./model
-import ./sketches { Days, Sketch }
+import ./sketches { Days, Letters, Sketch, with_letters }
 import ./windows { Window }
+import ./records
+import ./agendas
 
 // The exit as the library should give it.
 fn as_exit(entry: Entry, exit: model.Exit) -> Exit {
@@ -192,4 +196,118 @@ test "the payments between any two days are the model's" (sketch: Sketch, from: 
   entry = sketch.entry()
   (first, last) = (sketch.day(from * 2 - 20), sketch.day(end * 5))
   expect Contract(entry).payments(first, last) == owed_from(entry, first, last, 0)
+}
+
+test "a listing and a notice both stop at the model's settled end" (
+  sketch: Sketch,
+  has_short_window: Bool,
+  letters: Letters,
+  days: Days,
+  asks_for: u8?,
+) {
+  bare = if has_short_window { sketch.with_short_window().entry() } else { sketch.entry() }
+  entry = with_letters(bare, letters)
+  (contract, unsettled) = (Contract(entry), Contract(bare))
+  clock = contract.recipient.zone
+  today = sketch.day(days * 2 - 100)
+  now = clock.start_of_day(today)
+  exits = model.exits(entry)
+  wanted = if asks_for is some(at) { exits.get(Int(at) % 6)?.last_day } else { none }
+  notice = Notice { method: entry.methods[0], sent: now, wanted }
+  (outcome, alone) = (notices.assess(contract, notice), notices.assess(unsettled, notice))
+  listing = listings.coming_exits(contract, now, 3)
+  (end, credited) = model.settled(entry, clock, now) else {
+    expect outcome == alone and listing == listings.coming_exits(unsettled, now, 3)
+    return
+  }
+
+  settled = records.SettledEnd {
+    exit: as_exit(entry, end),
+    notice: Notice {
+      method: contract.method(credited.by),
+      sent: moment(credited.sent),
+      wanted: credited.wanted,
+    },
+  }
+
+  expect listing.settled == settled
+  expect listing.exits == listings.coming_exits(unsettled, now, 3).exits
+    .filter(each => each.exit.last_day < end.last_day)
+
+  chances = notices.second_chances(contract, notice, outcome)
+  expect chances == notices.second_chances(unsettled, notice, alone)
+    .filter(chance => chance.exit.last_day < end.last_day)
+
+  own = model.achieved(entry, clock, SentNotice { by: notice.method.name, sent: "{now}", wanted })
+  if own is some(exit) and exit.last_day <= end.last_day {
+    expect outcome == alone
+    return
+  }
+
+  expect outcome.ending == :settled(settled)
+  expect notices.committed(contract, outcome.ending, today)
+    == owed_from(entry, today, end.last_day, end.fee)
+  expect outcome.too_late_for == alone.too_late_for.filter(exit => exit.last_day < end.last_day)
+  expect (outcome.too_early_for is some(exit) and exit == alone.too_early_for)
+    == (alone.too_early_for is some(early) and early.last_day < end.last_day)
+}
+
+fn way_out(entry: Entry, today: Date, last_day: Date, exit_fee: fees.Money) -> WayOut {
+  WayOut { last_day, fees: owed_from(entry, today, last_day, exit_fee).sum(each => each.amount) }
+}
+
+test "what's due has the model's deadlines and costs" (
+  sketch: Sketch,
+  has_short_window: Bool,
+  letters: Letters,
+  days: Days,
+  within: Days,
+) {
+  set_time_limit(120s)
+  bare = if has_short_window { sketch.with_short_window().entry() } else { sketch.entry() }
+  entry = with_letters(bare, letters)
+  contract = Contract(entry)
+  clock = contract.recipient.zone
+  today = sketch.day(days * 2 - 200)
+  now = clock.start_of_day(today) + 1h * (days % 23)
+  end = model.settled(entry, clock, now)?.0
+  exits =
+    model.exits(entry).filter(exit => not (end is some(own) and exit.last_day >= own.last_day))
+  last_times = exits.map(exit => model.last_safe_times(entry, clock, exit))
+  ways = exits.map(exit => way_out(entry, today, exit.last_day, exit.fee))
+  anyway = if end is some(own) {
+    way_out(entry, today, own.last_day, own.fee)
+  } else {
+    model.expiry(entry).map(last_day => way_out(entry, today, last_day, 0))
+  }
+
+  due = agendas.agenda(contract, now, within).due
+  var seen = 0
+  for at, exit in exits {
+    deadline = last_times[at]
+        .filter(last => last >= now and clock.to_local(last).date <= days_after(today, within))
+        .min()
+      else continue
+    found = due[seen]
+    seen += 1
+    expect found.coming == listings.with_deadlines(contract, as_exit(entry, exit), now)
+    expect found.deadline == deadline and found.fees == ways[at].fees
+
+    // Every exit is weighed here, and not just those up to the first that's free.
+    closings = entry.methods.map(method => model.closed_from(entry, clock, method, exit))
+    var left = List<WayOut>()
+    for other, way in ways {
+      if last_times[other].any(last => closings.all(closed => closed <= last)) { left.push(way) }
+    }
+
+    if anyway is some(way) { left.push(way) }
+    cheapest = found.if_missed.cheapest
+    if anyway is none and cheapest is some(far) and far.last_day > exits[exits.size - 1].last_day {
+      left.push(far)  // It lies beyond the years that the model follows.
+    }
+
+    expect cheapest == left.min_by(way => (way.fees, way.last_day))
+  }
+
+  expect due.size == seen
 }
