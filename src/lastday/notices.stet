@@ -64,6 +64,28 @@ pub NoSuchExit is Shown {
 
 // What a notice does, given the recorded notices that had been sent by then.
 pub fn assess(contract: Contract, notice: Notice) -> Outcome {
+  claim if succeeds {
+    assess_alone(contract, notice) returns _
+      and records.settled_end(contract, notice.sent) returns _
+  }
+
+  // It's answered as if it were alone, unless a recorded notice ends the contract sooner.
+  claim if succeeds
+      and assess_alone(contract, notice) returns own
+      and records.settled_end(contract, notice.sent) returns settled {
+    if settled is some(end) and not ends_by(own.ending, end.exit) {
+      result.ending == :settled(end)
+    } else {
+      result == own
+    }
+  }
+
+  // No exit is flagged that comes too late to matter.
+  claim if succeeds and result.ending is :settled(end) {
+    (every exit in result.too_late_for { exit.last_day.is_before(end.exit.last_day) })
+      and if result.too_early_for is some(exit) { exit.last_day.is_before(end.exit.last_day) }
+  }
+
   alone = assess_alone(contract, notice)
   end = records.settled_end(contract, notice.sent) else return alone
   if alone.ending is :achieved(exit) and exit.last_day <= end.exit.last_day { return alone }

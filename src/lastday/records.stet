@@ -19,14 +19,43 @@ pub fn counted(contract: Contract, now: Moment) -> List<Notice> {
 
 // If several notices achieve it, it's credited to the first sent, and then to the first listed.
 pub fn settled_end(contract: Contract, now: Moment) -> SettledEnd? {
+  // Nobody is told that they're out, unless a notice that has been sent really achieves that exit.
+  claim if succeeds and result is some(end) { end.is_real(contract, now) }
+
+  // No notice that has been sent achieves an earlier exit, or that one from an earlier moment.
+  claim every notice in contract.notices_sent {
+    if succeeds and notice.sent <= now { is_no_better(contract, notice, result) }
+  }
+
   var settled: SettledEnd? = none
-  for notice in counted(contract, now) {
+  already_sent = counted(contract, now)
+  for at, notice in already_sent {
+    invariant if settled is some(end) { end.is_real(contract, now) }
+    invariant every earlier in already_sent[..at] { is_no_better(contract, earlier, settled) }
+
     :achieved(exit) = notices.assess_alone(contract, notice).ending else continue
     end = SettledEnd { exit, notice }
     if not (settled is some(best) and not end.outranks(best)) { settled = end }
   }
 
   settled
+}
+
+internal spec fn SettledEnd.is_real(self, contract: Contract, now: Moment) -> Bool {
+  contract.notices_sent.has(@notice)
+    and @notice.sent <= now
+    and contract.offers(@exit)
+    and notices.assess_alone(contract, @notice) returns _
+    and (notices.assess_alone(contract, @notice) returns outcome
+      and outcome.ending == :achieved(@exit))
+}
+
+spec fn is_no_better(contract: Contract, notice: Notice, settled: SettledEnd?) -> Bool {
+  if notices.assess_alone(contract, notice) returns outcome and outcome.ending is :achieved(exit) {
+    settled is some(end)
+      and not exit.last_day.is_before(end.exit.last_day)
+      and (exit.last_day != end.exit.last_day or end.notice.sent <= notice.sent)
+  }
 }
 
 fn SettledEnd.outranks(self, other: SettledEnd) -> Bool {
