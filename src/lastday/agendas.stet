@@ -3,7 +3,7 @@
 pub module
 
 import zone { Zone }
-import ./contracts { Contract }
+import ./contracts { Contract, Exit }
 import ./costs { IfMissed }
 import ./fees { Money }
 import ./holidays
@@ -30,13 +30,61 @@ pub data DueExit {
   if_missed: IfMissed,
 }
 
+internal spec fn DueExit.is_true(
+  self,
+  contract: Contract,
+  settled: SettledEnd?,
+  now: Moment,
+  horizon: Moment,
+) -> Bool {
+  horizons.is_ahead(contract, @coming.exit, settled, now)
+    and @coming.has_true_times(contract, now)
+    and horizons.is_inside(@deadline, now, horizon)
+    and (any row in @coming.deadlines { row.times?.last == @deadline })
+    and every row in @coming.deadlines {
+      if row.times is some(times) and horizons.is_inside(times.last, now, horizon) {
+        @deadline <= times.last
+      }
+    }
+}
+
 pub fn agenda(contract: Contract, now: Moment, within: Within) -> Agenda {
+  // No exit that's due is left off, however far off it is.
+  claim if succeeds
+      and horizons.horizon(contract, now, within) returns limit
+      and records.settled_end(contract, now) returns end {
+    every exit: Exit {
+      if horizons.is_due(contract, exit, end, now, limit) {
+        any item in result.due { item.coming.exit == exit }
+      }
+    }
+  }
+
+  // Each that's listed is a real exit before any settled end, with its true times and deadline.
+  claim if succeeds
+      and horizons.horizon(contract, now, within) returns limit
+      and records.settled_end(contract, now) returns end {
+    every item in result.due { item.is_true(contract, end, now, limit) }
+  }
+
+  claim if succeeds {
+    horizons.horizon(contract, now, within) returns _
+      and records.settled_end(contract, now) returns _
+  }
+
   today = contract.date_at(now)
   horizon = horizons.horizon(contract, now, within)
   settled = records.settled_end(contract, now)
   survey = horizons.survey(contract, settled, now, horizon)
   var due = List<DueExit>()
-  for coming in survey.near {
+  for at, coming in survey.near {
+    invariant every item in due { item.is_true(contract, settled, now, horizon) }
+    invariant every earlier in survey.near[..at] {
+      if horizons.is_due(contract, earlier.exit, settled, now, horizon) {
+        any item in due { item.coming.exit == earlier.exit }
+      }
+    }
+
     deadline = horizons.deadline(coming, now, horizon) else continue
     due.push(DueExit {
       deadline,
@@ -59,6 +107,12 @@ pub fn agenda(contract: Contract, now: Moment, within: Within) -> Agenda {
 
 // Every due exit, with the position of its agenda. Ties go by that, and then by the exit's day.
 pub fn by_deadline(agendas: [Agenda]) -> List<(Int, DueExit)> {
+  claim every at in 1..result.size { result[at - 1].1.deadline <= result[at].1.deadline }
+  claim result.size == agendas.sum(each => each.due.size)
+  claim every at in 0..agendas.size {
+    every exit in agendas[at].due { result.has((at, exit)) }
+  }
+
   var all = List<(Int, DueExit)>()
   for at, each in agendas {
     for exit in each.due { all.push((at, exit)) }

@@ -239,7 +239,42 @@ pub fn Contract.exit_after(self, exit: Exit) -> Exit? {
 // The next exit whose window may close before this one's. It passes over the later terms of the
 // same run, since under one clause, a later term's window closes no sooner.
 internal fn Contract.exit_after_alike(self, exit: Exit) -> Exit? {
+  proved require @offers(exit)
+
+  claim if succeeds and result is some(next) {
+    @offers(next) and exit.last_day.is_before(next.last_day)
+  }
+
+  claim every other: Exit {
+    if succeeds
+        and @offers(other)
+        and not other.last_day.is_before(exit.last_day)
+        and other.window.closes.is_before(exit.window.closes) {
+      result is some(next) and not other.last_day.is_before(next.last_day)
+    }
+  }
+
+  prove every other: Exit {
+    if @offers(other) and other.last_day == exit.last_day { other == exit }
+  } by {
+    one_exit_a_day(self, other, exit)
+  }
+
   if exit.kind is :early { return @exit_after(exit) }
+
+  proof terms.runs_keep_order(@runs)
+  prove every other: Exit {
+    if @offers_at_term_end(other)
+        and not other.last_day.is_before(exit.last_day)
+        and other.window.closes.is_before(exit.window.closes) {
+      any run in @runs {
+        exit.last_day.is_before(run.cycle.start.date)
+          and not other.last_day.is_before(run.cycle.start.date)
+      }
+    }
+  } by {
+    closes_sooner_in_a_later_run(self, exit, other)
+  }
 
   day = exit.last_day
   early = @early_exits.first_where(each => day.is_before(each.last_day))
@@ -375,6 +410,23 @@ internal proof fn too_early_for_the_rest(
   terms.runs_keep_order(contract.runs)
   prove exit.ends_term_of(last, calendar) and later.ends_term_of(last, calendar)
   windows.openings_keep_order(last.notice, calendar, exit.last_day, later.last_day)
+}
+
+proof fn closes_sooner_in_a_later_run(contract: Contract, exit: Exit, other: Exit) {
+  require contract.offers_at_term_end(exit) and contract.offers_at_term_end(other)
+  require not other.last_day.is_before(exit.last_day)
+  require other.window.closes.is_before(exit.window.closes)
+
+  claim any run in contract.runs {
+    exit.last_day.is_before(run.cycle.start.date)
+      and not other.last_day.is_before(run.cycle.start.date)
+  }
+
+  calendar = contract.recipient.calendar
+  terms.runs_keep_order(contract.runs)
+  if contract.runs.find_where(run => exit.ends_term_of(run, calendar)) is some(at) {
+    windows.closings_keep_order(contract.runs[at].notice, calendar, exit.last_day, other.last_day)
+  }
 }
 
 internal proof fn renewals_keep_their_day(contract: Contract, entry: Entry, day: Int, end: Date) {

@@ -157,11 +157,11 @@ spec fn lists(listing: [ComingExit], day: Date) -> Bool {
   any coming in listing { coming.exit.last_day == day }
 }
 
-spec fn all_before(listing: [ComingExit], day: Date) -> Bool {
+internal spec fn all_before(listing: [ComingExit], day: Date) -> Bool {
   every coming in listing { coming.exit.last_day.is_before(day) }
 }
 
-spec fn are_in_order(listing: [ComingExit]) -> Bool {
+internal spec fn are_in_order(listing: [ComingExit]) -> Bool {
   every at in 1..listing.size {
     listing[at - 1].exit.last_day.is_before(listing[at].exit.last_day)
   }

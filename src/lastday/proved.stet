@@ -1,11 +1,13 @@
 // SPEC.md's promises, which each span several modules.
 
 import time { Date }
+import ./agendas { DueExit }
 import ./contracts { Contract, Exit }
 import ./cycles
 import ./dates
 import ./delivery { Method }
 import ./entries { Entry }
+import ./horizons
 import ./listings { ComingExit }
 import ./notices { Notice, Outcome }
 import ./sending { SafeTimes }
@@ -113,6 +115,34 @@ pub proof fn listed_times_hold(
   if coming.deadlines[row].times is some(times) {
     a_minute_later_misses(contract, exit, method, times)
   }
+}
+
+// Rule 1, for every row of what's due. The deadline is one of those rows' last safe times.
+pub proof fn due_times_hold(
+  contract: Contract,
+  now: Moment,
+  within: horizons.Within,
+  item: DueExit,
+  row: Size,
+) {
+  require agendas.agenda(contract, now, within) returns agenda and agenda.due.has(item)
+  require row < contract.methods.size
+
+  spec exit = item.coming.exit
+  spec method = contract.methods[row]
+  spec rows = item.coming.deadlines
+
+  claim rows.size == contract.methods.size and rows[row].method == method.name
+  claim any each in rows { each.times?.last == item.deadline }
+  claim if rows[row].times is some(times) {
+    (if send(contract, exit, method, times.last) returns outcome { ends_on_day_of(outcome, exit) })
+      and (if send(contract, exit, method, times.last + 1m) returns outcome {
+        not ends_on_day_of(outcome, exit)
+      })
+  }
+
+  prove contract.offers(exit) and rows[row].is_for(contract, method, exit, now)
+  if rows[row].times is some(times) { a_minute_later_misses(contract, exit, method, times) }
 }
 
 // An exit that counts toward a list's length is a real way out, and one that doesn't is none.

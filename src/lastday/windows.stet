@@ -113,6 +113,29 @@ internal proof fn openings_keep_order(
   }
 }
 
+// Nor does it close before.
+internal proof fn closings_keep_order(
+  clause: Clause,
+  calendar: Calendar,
+  earlier: Date,
+  later: Date,
+) {
+  require not later.is_before(earlier)
+
+  claim if clause.window(earlier, calendar) returns first
+      and clause.window(later, calendar) returns second {
+    not second.closes.is_before(first.closes)
+  }
+
+  if clause.window(earlier, calendar) returns _ and clause.window(later, calendar) returns _ {
+    if clause.before is :end {
+      bounds_keep_order(clause.closes, calendar, earlier, later)
+    } else {
+      bounds_keep_order(clause.closes, calendar, dates.day_after(earlier), dates.day_after(later))
+    }
+  }
+}
+
 proof fn bounds_keep_order(bound: Bound, calendar: Calendar, earlier: Date, later: Date) {
   require not later.is_before(earlier)
 
