@@ -372,6 +372,56 @@ spec fn Contract.fee_ends(self, at: Int, last_day: Date) -> Int {
   min(later[next].cycle.start.date.day_number() - 1, last_day.day_number())
 }
 
+// Staying longer never lowers the regular fees.
+internal proof fn fees_only_grow(
+  contract: Contract,
+  from: Date,
+  last_day: Date,
+  later_day: Date,
+  payments: [Payment],
+  later_payments: [Payment],
+) {
+  require contract.has_payments(payments, from, last_day)
+  require contract.has_payments(later_payments, from, later_day)
+  require not later_day.is_before(last_day)
+
+  claim payments.sum(payment => payment.amount) <= later_payments.sum(payment => payment.amount)
+
+  prove every payment in later_payments { payment.amount >= 0 } by {
+    debt_grows(contract, later_day, later_day, payment)
+  }
+
+  prove every payment in payments {
+    any other in later_payments { payment.grows_into(other, last_day.day_number()) }
+  } by {
+    debt_grows(contract, last_day, later_day, payment)
+  }
+
+  fees.total_grows(payments, later_payments, last_day.day_number())
+}
+
+proof fn debt_grows(contract: Contract, last_day: Date, later_day: Date, payment: Payment) {
+  require contract.owes(payment, last_day) and not later_day.is_before(last_day)
+
+  claim payment.amount >= 0
+  claim any other: Payment {
+    contract.owes(other, later_day) and payment.grows_into(other, last_day.day_number())
+  }
+
+  if range_list(0, contract.runs.size)
+          .find_where(each => contract.run_bills(each, last_day, payment))
+        is some(at)
+      and contract.runs[at].new_fee is some(fee) {
+    (last, later) = (contract.fee_ends(at, last_day), contract.fee_ends(at, later_day))
+    fees.bill_grows(fee, contract.runs[at].cycle.start, last, later, payment)
+    prove if last == later {
+      contract.run_bills(at, later_day, payment)
+    } else {
+      last == last_day.day_number()
+    }
+  }
+}
+
 // A notice that names an exit by its date is judged by that exit's window, and no other.
 internal proof fn date_names_the_exit(contract: Contract, exit: Exit) {
   require contract.offers(exit)

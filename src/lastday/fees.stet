@@ -130,6 +130,94 @@ proof fn one_bill_a_period(
   claim one == other
 }
 
+// Whether `later` could be this same bill, if the fee stayed in force after the day numbered
+// `last`. It's no smaller, and only moves if it fell due because the contract ended.
+internal spec fn Payment.grows_into(self, later: Payment, last: Int) -> Bool {
+  @amount <= later.amount
+    and (later.due == @due or (@due.day_number() == last and @due.is_before(later.due)))
+}
+
+proof fn charge_grows(fee: Fee, begins: Date, next: Date, last: Int, later: Int, payment: Payment) {
+  require fee.charges(begins.day_number(), next.day_number(), last, payment) and last <= later
+
+  claim any other: Payment {
+    fee.charges(begins.day_number(), next.day_number(), later, other)
+      and payment.grows_into(other, last)
+  }
+
+  ends = min(next.day_number() - 1, later)
+  days = next.day_number() - begins.day_number()
+  used = ends - begins.day_number() + 1
+  whole = Money(fee.amount).units
+  cents = if fee.prorated { (2 * whole * used + days) / (2 * days) } else { whole }
+  prove 0 <= cents <= whole
+  prove payment.amount.units <= cents
+  other = Payment {
+    due: if fee.paid is :in_advance { begins } else { time.date_of_epoch_day(ends) },
+    amount: Money.units(cents),
+  }
+
+  prove fee.charges(begins.day_number(), next.day_number(), later, other)
+    and payment.grows_into(other, last)
+}
+
+internal proof fn bill_grows(fee: Fee, start: Anchor, last: Int, later: Int, payment: Payment) {
+  require fee.bills(start, last, payment) and last <= later
+
+  claim payment.amount >= 0
+  claim any other: Payment {
+    fee.bills(start, later, other) and payment.grows_into(other, last)
+  }
+
+  prove every begins: Date {
+    every next: Date {
+      if fee.charges(begins.day_number(), next.day_number(), last, payment) {
+        any other: Payment {
+          fee.charges(begins.day_number(), next.day_number(), later, other)
+            and payment.grows_into(other, last)
+        }
+      }
+    }
+  } by {
+    if fee.charges(begins.day_number(), next.day_number(), last, payment) {
+      charge_grows(fee, begins, next, last, later, payment)
+    }
+  }
+}
+
+internal proof fn total_grows(sooner: [Payment], later: [Payment], last: Int) {
+  require are_in_order(sooner) and are_in_order(later)
+  require every payment in later { payment.amount >= 0 }
+  require every payment in sooner {
+    payment.due.day_number() <= last and any other in later { payment.grows_into(other, last) }
+  }
+
+  claim sooner.sum(payment => payment.amount) <= later.sum(payment => payment.amount)
+  decreases later.size
+
+  if sooner.last() is some(own) and later.last() is some(other) {
+    last_is_latest(sooner)
+    last_is_latest(later)
+    if own.grows_into(other, last) {
+      total_grows(sooner[..sooner.size - 1], later[..later.size - 1], last)
+    } else {
+      total_grows(sooner, later[..later.size - 1], last)
+    }
+  }
+}
+
+proof fn last_is_latest(payments: [Payment]) {
+  require are_in_order(payments) and payments.size > 0
+
+  claim every at in 0..payments.size - 1 {
+    payments[at].due.is_before(payments[payments.size - 1].due)
+  }
+
+  decreases payments.size
+
+  if payments.size > 1 { last_is_latest(payments[..payments.size - 1]) }
+}
+
 // Each is due after the one before, so none is repeated.
 internal spec fn are_in_order(payments: [Payment]) -> Bool {
   every at in 1..payments.size { payments[at - 1].due.is_before(payments[at].due) }
