@@ -2,6 +2,7 @@
 
 pub module
 
+import time { Date }
 import zone { Zone }
 import ./contracts { Contract, Exit }
 import ./costs { IfMissed }
@@ -48,6 +49,19 @@ internal spec fn DueExit.is_true(
     }
 }
 
+spec fn DueExit.has_true_costs(
+  self,
+  contract: Contract,
+  settled: SettledEnd?,
+  today: Date,
+) -> Bool {
+  costs.fees_from(contract, :achieved(@coming.exit), today) returns _
+    and (costs.fees_from(contract, :achieved(@coming.exit), today) returns cost and cost == @fees)
+    and costs.missed_from(contract, @coming.exit) returns _
+    and (costs.missed_from(contract, @coming.exit) returns then
+      and @if_missed.is_true(contract, settled, then, today))
+}
+
 pub fn agenda(contract: Contract, now: Moment, within: Within) -> Agenda {
   // No exit that's due is left off, however far off it is.
   claim if succeeds
@@ -67,6 +81,13 @@ pub fn agenda(contract: Contract, now: Moment, within: Within) -> Agenda {
     every item in result.due { item.is_true(contract, end, now, limit) }
   }
 
+  // Its fees are those up to its exit, and no way out that's left is cheaper than the one it gives.
+  claim if succeeds
+      and records.settled_end(contract, now) returns end
+      and contract.date_at(now) returns day {
+    every item in result.due { item.has_true_costs(contract, end, day) }
+  }
+
   claim if succeeds {
     horizons.horizon(contract, now, within) returns _
       and records.settled_end(contract, now) returns _
@@ -79,6 +100,7 @@ pub fn agenda(contract: Contract, now: Moment, within: Within) -> Agenda {
   var due = List<DueExit>()
   for at, coming in survey.near {
     invariant every item in due { item.is_true(contract, settled, now, horizon) }
+    invariant every item in due { item.has_true_costs(contract, settled, today) }
     invariant every earlier in survey.near[..at] {
       if horizons.is_due(contract, earlier.exit, settled, now, horizon) {
         any item in due { item.coming.exit == earlier.exit }

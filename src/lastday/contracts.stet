@@ -29,6 +29,9 @@ pub type Contract {
 }
   claim terms.are_end_to_end(@runs) and @expires == @runs[@runs.size - 1].last_day
   claim every exit in @early_exits { exit.kind is :early and not @renews_after(exit.last_day) }
+  claim if @expires is some(end) {
+    every exit in @early_exits { exit.last_day.is_before(end) }
+  }
   claim every later in 0..@early_exits.size {
     every earlier in 0..later {
       @early_exits[earlier].last_day.is_before(@early_exits[later].last_day)
@@ -431,6 +434,14 @@ internal proof fn date_names_the_exit(contract: Contract, exit: Exit) {
   if contract.exit_from(exit.last_day) returns found and found is some(other) {
     one_exit_a_day(contract, exit, other)
   }
+}
+
+internal proof fn exits_come_before_expiry(contract: Contract, exit: Exit) {
+  require contract.offers(exit)
+
+  claim if contract.expires is some(end) { exit.last_day.is_before(end) }
+
+  terms.runs_keep_order(contract.runs)
 }
 
 internal proof fn one_exit_a_day(contract: Contract, one: Exit, other: Exit) {

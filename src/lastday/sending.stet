@@ -50,6 +50,14 @@ pub fn safe_times(recipient: Recipient, method: Method, window: Window) -> SafeT
 
 // The first moment at which a notice is too late, even if this method can never hit the window.
 internal fn too_late_from(recipient: Recipient, method: Method, window: Window) -> Moment {
+  claim if succeeds {
+    every sent: Moment {
+      if timing(recipient, method, window, sent) returns verdict {
+        (verdict is :too_late) == (sent >= result)
+      }
+    }
+  }
+
   var day = window.closes.day_number() + 1
   if window.opens is some(opens) { day = max(day, opens.day_number()) }
   start_of(first_minute_received_from(recipient, method, day))
