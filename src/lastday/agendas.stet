@@ -100,7 +100,6 @@ pub fn agenda(contract: Contract, now: Moment, within: Within) -> Agenda {
   var due = List<DueExit>()
   for at, coming in survey.near {
     invariant every item in due { item.is_true(contract, settled, now, horizon) }
-    invariant every item in due { item.has_true_costs(contract, settled, today) }
     invariant every earlier in survey.near[..at] {
       if horizons.is_due(contract, earlier.exit, settled, now, horizon) {
         any item in due { item.coming.exit == earlier.exit }

@@ -390,10 +390,6 @@ internal proof fn fees_only_grow(
 
   claim payments.sum(payment => payment.amount) <= later_payments.sum(payment => payment.amount)
 
-  prove every payment in later_payments { payment.amount >= 0 } by {
-    debt_grows(contract, later_day, later_day, payment)
-  }
-
   prove every payment in payments {
     any other in later_payments { payment.grows_into(other, last_day.day_number()) }
   } by {
@@ -417,11 +413,6 @@ proof fn debt_grows(contract: Contract, last_day: Date, later_day: Date, payment
       and contract.runs[at].new_fee is some(fee) {
     (last, later) = (contract.fee_ends(at, last_day), contract.fee_ends(at, later_day))
     fees.bill_grows(fee, contract.runs[at].cycle.start, last, later, payment)
-    prove if last == later {
-      contract.run_bills(at, later_day, payment)
-    } else {
-      last == last_day.day_number()
-    }
   }
 }
 

@@ -188,8 +188,6 @@ internal fn if_missed(
 
   prove every exit: Exit {
     if contract.offers(exit) and contract.expires is some(end) { exit.last_day.is_before(end) }
-  } by {
-    if contract.offers(exit) { contracts.exits_come_before_expiry(contract, exit) }
   }
 
   if settled is some(end) {

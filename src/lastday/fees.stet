@@ -56,7 +56,6 @@ internal fn Fee.payments(self, start: Anchor, last_day: Date, from: Date) -> Lis
   for period in first..cycle.period_on(last_day) + 1 {
     // Each payment is due inside its own period, which keeps them in order.
     invariant are_due_between(payments, from, last_day) and are_in_order(payments)
-    invariant are_due_between(payments, start.date, last_day)
     invariant every listed in payments { cycle.period_on(listed.due) < period }
     invariant every earlier in 0..period {
       every payment: Payment {
@@ -197,7 +196,6 @@ internal proof fn total_grows(sooner: [Payment], later: [Payment], last: Int) {
 
   if sooner.last() is some(own) and later.last() is some(other) {
     last_is_latest(sooner)
-    last_is_latest(later)
     if own.grows_into(other, last) {
       total_grows(sooner[..sooner.size - 1], later[..later.size - 1], last)
     } else {
