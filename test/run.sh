@@ -61,6 +61,14 @@ expect_text out 'To end it on Wed 2046-03-14'
 expect_exit 0 "$PROGRAM" exits limited.json --now 2027-01-06T09:00
 expect_text out 'Wed 2046-03-14: end of term'
 
+# The longest horizon, with a deadline on each of its days.
+sed 's/"length": "1 month"/"length": "1 day"/' phones.json | sed 's/"1 month"}/"30 days"}/' > daily.json
+expect_exit 2 "$PROGRAM" due daily.json missing weekly.json --now 2027-01-06T09:00 --within 3650
+expect_text out 'missing: NOT CHECKED: no such file or folder'
+expect_text out 'Exits due: 3651.'
+expect_text out 'Sat 2037-01-03 23:59+00:00  Phones: Wed 2037-02-04 (end of term)'
+expect_text out 'Towels: Warning: holidays may be missing for 2027'
+
 expect_exit 2 "$PROGRAM" exits missing
 expect_text err 'no such file or folder'
 
