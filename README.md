@@ -1,6 +1,6 @@
 # Last Day to Cancel
 
-Works out when a self-renewing contract can end, and the first and last safe times to send notice by each method. For a notice that's already been sent, it gives the true end date and the fees still committed. It's a library in Stet (src/lastday/), with a small command.
+Works out when a self-renewing contract can end, and the first and last safe times to send notice by each method. For a notice that's already been sent, it gives the true end date and the fees still committed. It also lists what's due across all your contracts, with what missing each deadline costs. It's a library in Stet (src/lastday/), with a small command.
 
 ## The command
 
@@ -33,6 +33,37 @@ Fees due from Tue 2027-09-28 until then: 1,350.00 in 3 payments.
 
 For `notice`, `--for DATE` names the exit that the notice asks for, and `--fees-from DATE` counts the fees from another day. Times are on the contract's clock, unless you add an offset. A notice that misses is shown the soonest exit that a new one can still reach. If the contract renews forever and none is found, there's no end date or total, and the library's `committed` fails. If a notice was too early and the exit that it's shown has a fee, it's also shown the soonest later one in reach that has none, unless the contract ends by then. The exit code is 0 for any answer, even "too late", and 2 for a mistake in the input.
 
+### What's due
+
+    tmp/lastday due examples/copier.json --now 2027-08-30T09:00
+
+```
+Exits due: 1.
+
+Tue 2027-09-28 15:59-04:00  Copier lease: Fri 2027-12-31 (end of term)
+  Notice must be received from Thu 2027-09-02 to Sat 2027-10-02.
+  Method  First safe time             Last safe time              If sent now
+  email   Wed 2027-09-01 17:00-04:00  Fri 2027-10-01 16:59-04:00  too early
+  mail    Fri 2027-08-27 16:00-04:00  Tue 2027-09-28 15:59-04:00  in time
+  Fees from today: 1,800.00. If missed: 7,740.00, up to Sun 2028-12-31.
+
+Copier lease: Warning: holidays may be missing for 2028, and one could move these dates.
+```
+
+`due` takes any number of files. Its horizon is the end of the day that's 60 days after today, on each contract's clock, and `--within DAYS` sets that from 0 to 3650. An exit is due if some method's last safe time lies from this minute to the horizon, even if the window hasn't opened. Its deadline is the earliest such time. The list goes by deadline, across zones, then by file, and then by the exit's day.
+
+"Fees from today" run up to that exit, with its fee. "If missed" is the cheapest way out that's left once every method is too late for it, also counted from today, and the soonest if several tie. That's an earlier or later exit that's then in reach, or else the end that the contract comes to anyway. The search has the limit of 200 that `exits` has, and says so if it finds no way out.
+
+A file that can't be read or answered is named at the top as NOT CHECKED. The others are still answered, and the exit code is 2. Each contract's notes come last: its settled end unless that has passed, or with none each recorded notice that DOES NOT END it, and then its holiday warning.
+
+### Recorded notices
+
+Put each notice that you send in the contract's `notices_sent`, as in `[{"by": "mail", "sent": "2027-09-10T10:00"}]`. Only those sent at or before now count, or for `notice`, at or before `--sent`. Each is judged alone. The earliest exit that any achieves is the *settled end*, which is credited to the first sent that achieves it, and then the first listed:
+
+    Notice sent by mail on Fri 2027-09-10 10:00-04:00 ends it on Fri 2027-12-31 (end of term).
+
+`exits` and `due` give that line, and only the exits before it. For `notice`, it's the ending unless the new notice achieves an exit by then. The fees then run to it, and only the exits before it are flagged or offered.
+
 ## Entering a contract
 
 Each contract is a JSON file, like [examples/copier.json](examples/copier.json). A length is written as `"30 days"`, `"2 weeks"`, `"6 months"` or `"1 year"`. Fields marked ? can be left out.
@@ -48,6 +79,7 @@ Each contract is a JSON file, like [examples/copier.json](examples/copier.json).
 | `early_exits`? | A list of `{last_day, notice, fee?}`, where the fee is one amount |
 | `methods` | A list of the ways to send notice |
 | `weekend`?, `holidays`? | Lists of the weekdays and dates that aren't business days. The weekend is `["saturday", "sunday"]` unless given |
+| `notices_sent`? | A list of `{by, sent, for?}`, read as `notice` reads those options. One that `notice` would refuse is a mistake in the entry |
 
 **A window** is `{opens?, closes, before?}`. Each end is a length, a number of `business days` or a date, and is itself inside the window. Lengths count back from the contract's last day, or with `"before": "renewal"` from the day after.
 
@@ -59,7 +91,7 @@ Each contract is a JSON file, like [examples/copier.json](examples/copier.json).
 
 **A fee** is `{amount, per, paid?, prorated?}`. `per` is a length, and `paid` is `"in_advance"` unless it's `"in_arrears"`. A period that's cut short is owed in full, unless `prorated` is `true`.
 
-**Holidays.** If one could move an answer's dates, both commands warn that holidays may be missing for its year, unless that year counts as entered. It does if the list has a date in that year, and the list's latest date is 1 December of that year or later. The program can't tell that a list is complete, so a holiday that's left out of such a year brings no warning.
+**Holidays.** If one could move an answer's dates, every command warns that holidays may be missing for its year, unless that year counts as entered. It does if the list has a date in that year, and the list's latest date is 1 December of that year or later. The program can't tell that a list is complete, so a holiday that's left out of such a year brings no warning. The warning covers the recorded notices that count. In `due` it also covers the costs, and any deadline that missing holidays could bring inside the horizon, even if nothing is due.
 
 [NOTES.md](NOTES.md) has the finer points of how clauses are read. Check them against your contract's wording.
 
@@ -69,6 +101,7 @@ Copy src/lastday/ into your project's src/, and add the line `folder src/lastday
 
 ```stet
 import io
+import ./lastday/agendas
 import ./lastday/contracts { Contract }
 import ./lastday/fees
 import ./lastday/listings
@@ -84,22 +117,32 @@ fn main() {
   outcome = notices.assess(contract, Notice { method: contract.method("mail"), sent: now })
   owed = fees.total(notices.committed(contract, outcome.ending, contract.date_at(now)))
   Console.print("{outcome.ending}, with {owed} still to pay")
+
+  all = [contract].map(each => agendas.agenda(each, now, within: 60))
+  for (at, due) in agendas.by_deadline(all) {
+    Console.print("{due.deadline} {all[at].name}: {due.fees}, or {due.if_missed}")
+  }
 }
 ```
+
+`assess` allows for the recorded notices, so its ending may be `:settled`, and `assess_alone` doesn't. An agenda has one contract's due exits and notes, and `by_deadline` makes one list of several.
 
 ## What's proved, and what's tested
 
 **Proved,** for every contract, method and time zone, whenever the library gives an answer:
-- **Safe times.** For each exit and method in a listing, a notice that asks for that exit achieves it if it's sent at the last safe time, and doesn't if it's sent a minute later. Every moment from the first safe minute through the last achieves it, and no other does. If it's received before the window opens, it's flagged as too early.
+- **Safe times.** For each exit and method in a listing or in what's due, a notice that asks for that exit, and is judged alone, achieves it if it's sent at the last safe time, and doesn't if it's sent a minute later. In a listing, every moment from the first safe minute through the last achieves it, and no other does. If it's received before the window opens, it's flagged as too early.
 - **Terms.** They follow one another with no gap, with the lengths, notice clauses and fees that were entered.
 - **No drift.** If every term is whole months, each renewal is on the day of the month that the contract started on, or on the last of a shorter month. One that's anchored to the end of a month stays there, through every renewal clause.
-- **The list.** It has only real ends of terms and entered early exits, from today on, in order and once each. None is left off until as many are in reach as were asked for, unless it comes after the day that the list says it looked up to. An exit counts as in reach just when some method has a safe time left for it. The list only gives up if the contract renews forever, and its last 200 exits are neither missed nor in reach.
-- **The true end.** A notice achieves the first exit, from the one it asks for on, whose window it's received in, and no other. It's only said to have no effect if there's no such exit. If the end date depends on a new notice, some method still had a safe time for that exit when the first was sent.
+- **The list.** It has only real ends of terms and entered early exits, from today on and before any settled end, in order and once each. None of those is left off until as many are in reach as were asked for, unless it comes after the day that the list says it looked up to. An exit counts as in reach just when some method has a safe time left for it. The list only gives up if the contract renews forever, and its last 200 exits are neither missed nor in reach.
+- **The true end.** Judged alone, a notice achieves the first exit, from the one it asks for on, whose window it's received in, and no other. It's only said to have no effect if there's no such exit. If the end date depends on a new notice, some method still had a safe time for that exit when the first was sent.
+- **The settled end.** A recorded notice that has been sent really achieves it. None achieves an earlier exit, or that one from an earlier sending time. A new notice is answered as if it were alone, unless it achieves no exit by the settled end. That's then its ending, and it's only flagged for exits before it.
+- **What's due.** It has just the exits, from today on and before any settled end, for which some method's last safe time lies from this minute to the horizon, however far off they are. Each deadline is the earliest such time. The list across contracts has all of each one's, in order of deadline.
+- **If missed.** It's a way out that's left once every method is too late, with that way's own fees. No other that's left is cheaper, or as cheap and sooner, unless the search gave up before reaching it. That can only happen if the contract renews forever and has no settled end. The library says so in `gave_up`, but the command only does if nothing was found.
 - **Fees.** The committed payments are exactly those due from the day that's counted from to the end, once each. Each has the right due date and amount, also where a fee changes or is prorated. An exit's own fee is added once, and the total is their sum.
 
-**Where the proofs stop.** They take a window's dates, the day of receipt and today's date as the library works them out. They don't say that the methods, time zone, business days and early exits' notice clauses are those that were entered. Nor do they say that it gives an answer rather than refusing or panicking, and they end before the command prints it.
+**Where the proofs stop.** They take a window's dates, the day of receipt, today's date and the horizon as the library works them out. They don't say that the methods, time zone, business days, recorded notices and early exits' notice clauses are those that were entered. Nor do they say that it gives an answer rather than refusing or panicking, and they end before the command prints it.
 
 **Only tested:**
-- On generated contracts with every kind of clause, against a day-by-day model: that a valid contract is answered, the dates of windows, the day of receipt, the full list of exits that a notice was too late for, that a list goes no further than was asked, that the exit promised to a new notice is the first in reach, which second chances are offered, and that the soonest way out is never hidden, nor the soonest with no fee from a notice that's too early.
+- On generated contracts with every kind of clause, against a day-by-day model: that a valid contract is answered, the dates of windows, the day of receipt, the full list of exits that a notice was too late for, that a list goes no further than was asked, that the exit promised to a new notice is the first in reach, which second chances are offered, and that the soonest way out is never hidden, nor the soonest with no fee from a notice that's too early. Also the horizon, the order of a contract's due exits, and which second chances a settled end leaves.
 - On generated contracts: that the printed times hold when they're read back, and that no holiday in a year that doesn't count as entered, and isn't warned of, could change an answer.
-- By examples alone: cutoffs during a clock change, where the searches give up, reading the file, which entries are refused, the command's options, and the rest of what it prints.
+- By examples alone: cutoffs during a clock change, where the searches give up, ties in the list of what's due and between recorded notices sent at one moment, each contract's notes, reading the file, which entries are refused, the command's options, and the rest of what it prints.
