@@ -602,6 +602,155 @@ test "the notes go by file, and each contract's warning is its last" with scenar
   })
 }
 
+const moving =
+  `"notice": {"opens": "120 days", "closes": "90 days", "closes_on_business_days": true}`
+
+const two_years_entered = `"holidays": ["2027-12-24", "2028-12-25"]`
+const list_two = "exits lease --now 2027-09-01T09:00 -n 2"
+
+// The plain lease with a window that closes on business days, but for the fields that are given.
+fn write_moving_lease(fields: [Str]) {
+  var all = copy fields
+  for usual in [moving, two_years_entered] {
+    if not fields.any(field => field.starts_with(usual.cut(':').0)) { all.push(usual) }
+  }
+
+  write_plain_lease(all)
+}
+
+// The days of each window that the command prints.
+fn windows_in(command: Str) -> List<Text> {
+  run_command(command).stdout
+    .lines()
+    .filter_map(line => line.strip_prefix("  Notice must be received "))
+    .map(days => "{days}")
+}
+
+test "a window that would close on a Saturday may close on the Monday" with scenarios {
+  expected = """
+    Lease (times in America/New_York)
+
+    Fri 2027-12-31: end of term
+      Notice must be received from Thu 2027-09-02 to Mon 2027-10-04.
+      Method  First safe time             Last safe time              If sent now
+      hand    Thu 2027-09-02 00:00-04:00  Mon 2027-10-04 23:59-04:00  too early
+      mail    Mon 2027-08-30 00:00-04:00  Fri 2027-10-01 23:59-04:00  in time
+
+    Sun 2028-12-31: end of term
+      Notice must be received from Sat 2028-09-02 to Mon 2028-10-02.
+      Method  First safe time             Last safe time              If sent now
+      hand    Sat 2028-09-02 00:00-04:00  Mon 2028-10-02 23:59-04:00  too early
+      mail    Wed 2028-08-30 00:00-04:00  Fri 2028-09-29 23:59-04:00  too early
+
+    """
+  with_tool(() => {
+    write_moving_lease([])
+    expect run_command(list_two) == CommandResult { stdout: expected }
+    write_moving_lease([moving.replace("true", "false")])
+    expect windows_in(list_two)[0] == "from Thu 2027-09-02 to Sat 2027-10-02."
+  })
+}
+
+test "a notice is judged by the moved day" with scenarios {
+  with_tool(() => {
+    write_moving_lease([])
+    expect run_command("notice lease --by hand --sent 2027-10-04T23:59").stdout.ends_with("""
+      The last day is Fri 2027-12-31 (end of term).
+      Fees due from Mon 2027-10-04 until then: 200.00 in 2 payments.
+
+      """)
+
+    late = run_command("notice lease --by hand --sent 2027-10-05T00:00").stdout
+    expect late.contains(
+      "TOO LATE for Fri 2027-12-31, which needs it from Thu 2027-09-02 to Mon 2027-10-04."
+    )
+    expect late.contains(": 1,400.00 in 14 payments.")
+  })
+}
+
+test "a window moves by the contract's own holidays and weekend" with scenarios {
+  (field, closes) = each(
+    (`"holidays": ["2027-10-04", "2027-12-24", "2028-12-25"]`, "Tue 2027-10-05"),
+    (`"weekend": ["friday", "saturday"]`, "Sun 2027-10-03"),
+  )
+  with_tool(() => {
+    write_moving_lease([field])
+    expect windows_in(list_two)[0] == "from Thu 2027-09-02 to {closes}."
+  })
+}
+
+test "the move carries on with its window, and not to one that replaces it" with scenarios {
+  notice = `"notice": {"closes": "92 days", "closes_on_business_days": true}`
+  with_tool(() => {
+    write_moving_lease([notice])
+    expect windows_in(list_two) == ["by Thu 2027-09-30.", "by Mon 2028-10-02."]
+    write_moving_lease([
+      notice,
+      `"renewals": [{"length": "1 year", "notice": {"closes": "92 days"}}]`,
+    ])
+    expect windows_in(list_two) == ["by Thu 2027-09-30.", "by Sat 2028-09-30."]
+  })
+}
+
+fn early_exit_with(window: Str) -> Text {
+  `"early_exits": [{"last_day": "2027-11-30", "notice": WINDOW}]`.replace("WINDOW", window)
+}
+
+test "an early exit's dated window moves only if it says so itself" with scenarios {
+  (window, days) = each(
+    (`{"closes": "2027-09-11", "closes_on_business_days": true}`, "by Mon 2027-09-13."),
+    (`{"closes": "2027-09-11"}`, "by Sat 2027-09-11."),
+  )
+  with_tool(() => {
+    write_moving_lease([early_exit_with(window)])
+    expect windows_in(list_two)[0] == days
+  })
+}
+
+test "what's due, and a recorded notice, go by the moved day" with scenarios {
+  command = "due lease --now 2027-10-03T09:00 --within 1"
+  with_tool(() => {
+    write_moving_lease([])
+    expect outline(command) == [
+      "Exits due: 1.",
+      "Mon 2027-10-04 23:59-04:00  Lease: Fri 2027-12-31 (end of term)",
+      "Fees from today: 200.00. If missed: 1,400.00, up to Sun 2028-12-31.",
+    ]
+
+    write_moving_lease([recording(["mail 2027-10-01T10:00"])])
+    expect outline(command) == [
+      "Exits due: 0.",
+      "Lease: Notice sent by mail on Fri 2027-10-01 10:00-04:00 ends it on Fri 2027-12-31 (end of term).",
+    ]
+  })
+}
+
+test "closes_on_business_days has to be true or false" with scenarios {
+  (value, reason) = each(
+    (`"yes"`, "must be true or false"),
+    (`"true"`, "must be true or false"),
+    ("1", "must be true or false"),
+    ("null", "is null"),
+  )
+  with_tool(() => {
+    write_moving_lease([moving.replace("true", value)])
+    expect run_command(list_two) == refusal("lease: \"notice.closes_on_business_days\": {reason}")
+  })
+}
+
+test "a window that's refused is refused even if it moves" with scenarios {
+  (window, reason) = each(
+    (`{"opens": "2027-09-12", "closes": "2027-09-11", MOVES}`, "opens after it closes"),
+    (`{"closes": "2027-12-01", MOVES}`, "closes after that day"),
+  )
+  with_tool(() => {
+    write_moving_lease([
+      early_exit_with(window.replace("MOVES", `"closes_on_business_days": true`)),
+    ])
+    expect run_command(list_two) == refusal("lease: the window for 2027-11-30 {reason}")
+  })
+}
+
 test "both commands warn of a year with no holidays" with scenarios {
   with_tool(() => {
     for command in [

@@ -14,7 +14,7 @@ import ./fees { Payment }
 import ./notices { Notice }
 import ./records
 import ./terms { Run }
-import ./windows { Window }
+import ./windows { Clause, Window }
 
 pub type Contract {
   pub readonly name: Text,
@@ -121,9 +121,14 @@ pub fn Contract.new(entry: Entry) -> Contract {
 
   runs = terms.lay_out(entry)
   proof terms.laid_out_end_to_end(runs, entry)
+  calendar = Calendar(entry.weekend, entry.holidays)
+  for run in runs {
+    check_window(run.notice, run.term_end(run.cycle.start.date), calendar)
+  }
+
   var contract = Contract {
     name: entry.name,
-    recipient: Recipient { zone, calendar: Calendar(entry.weekend, entry.holidays) },
+    recipient: Recipient { zone, calendar },
     methods: entry.methods,
     expires: runs[runs.size - 1].last_day,
     notices_sent: [],
@@ -132,7 +137,6 @@ pub fn Contract.new(entry: Entry) -> Contract {
     early_exits: [],
   }
 
-  for run in contract.runs { check_window(contract.term_exit(run, run.cycle.start.date)) }
   in_order = entry.early_exits.sorted_by(each => each.last_day.day_number())
   for done, early in in_order {
     invariant terms.are_laid_out(contract.runs, entry) and contract.early_exits.size == done
@@ -162,20 +166,22 @@ fn Contract.add_early_exit(edit self, early: entries.EarlyExit) {
   if @expires is some(end) and last_day >= end { fail Mistake.exit_outside_contract(last_day) }
   if @exit_from(last_day)?.last_day == last_day { fail Mistake.repeated_exit(last_day) }
 
+  check_window(early.notice, last_day, @recipient.calendar)
   window = early.notice.window(last_day, @recipient.calendar)
   counts_business_days = early.notice.counts_business_days()
   exit = Exit { last_day, kind: :early, window, counts_business_days, fee: early.fee }
-  check_window(exit)
   @early_exits.push(exit)
 }
 
 // Reads an Entry. An unknown field is refused, since a misspelled "opens" would hide a window.
 pub fn Contract.from_json(source: [u8]) -> Contract { Contract(json.decode_strict<Entry>(source)) }
 
-fn check_window(exit: Exit) {
-  if exit.window.closes > exit.last_day { fail Mistake.closes_after_exit(exit.last_day) }
-  if exit.window.opens is some(opens) and opens > exit.window.closes {
-    fail Mistake.opens_after_closing(exit.last_day)
+// A move to a business day neither mends a window nor spoils one.
+fn check_window(notice: Clause, last_day: Date, calendar: Calendar) {
+  window = notice.stated_window(last_day, calendar)
+  if window.closes > last_day { fail Mistake.closes_after_exit(last_day) }
+  if window.opens is some(opens) and opens > window.closes {
+    fail Mistake.opens_after_closing(last_day)
   }
 }
 

@@ -34,7 +34,13 @@ pub Bound is FromText {
 pub type Reference = end | renewal
 
 // "No more than `opens` and no less than `closes` before the end."
-pub data Clause { opens: Bound? = none, closes: Bound, before: Reference = :end }
+pub data Clause {
+  opens: Bound? = none,
+  closes: Bound,
+  before: Reference = :end,
+  // Whether a window that would close on a closed day closes on the next business day.
+  closes_on_business_days: Bool = false,
+}
 
 internal fn Clause.counts_business_days(self) -> Bool {
   [@opens, some(@closes)].any(bound => bound is some(:before(lead)) and lead.unit is :business_days)
@@ -46,6 +52,13 @@ pub data Window { opens: Date?, closes: Date }
 pub type Timing = too_early | in_time | too_late
 
 pub fn Clause.window(self, last_day: Date, calendar: Calendar) -> Window {
+  stated = @stated_window(last_day, calendar)
+  if not @closes_on_business_days { return stated }
+  Window { ..stated, closes: dates.numbered(calendar.roll_forward(stated.closes.day_number())) }
+}
+
+// The window before any move to a business day.
+internal fn Clause.stated_window(self, last_day: Date, calendar: Calendar) -> Window {
   reference = match @before {
     :end => last_day
     :renewal => dates.plus_days(last_day, 1)
