@@ -751,6 +751,80 @@ test "a window that's refused is refused even if it moves" with scenarios {
   })
 }
 
+// The first term ends on Sat 2027-07-31, and its window closes on the Monday after.
+fn write_overrunning_lease(fields: [Str]) {
+  write_moving_lease(
+    fields + [
+      `"first_term": "7 months"`,
+      `"notice": {"closes": "0 days", "closes_on_business_days": true}`,
+    ]
+  )
+}
+
+test "a window that moves past its exit keeps it listed until it closes" with scenarios {
+  with_tool(() => {
+    write_overrunning_lease([])
+    for now in ["2027-07-01T09:00", "2027-08-01T09:00", "2027-08-02T23:59"] {
+      expect windows_in("exits lease --now {now} -n 1") == ["by Mon 2027-08-02."]
+      expect outline("due lease --now {now}")[0] == "Exits due: 1."
+    }
+
+    expect outline("due lease --now 2027-08-01T09:00 --within 1")[1..] == [
+      "Mon 2027-08-02 23:59-04:00  Lease: Sat 2027-07-31 (end of term)",
+      "Fees from today: 0.00. If missed: 1,200.00, up to Mon 2028-07-31.",
+    ]
+
+    expect windows_in("exits lease --now 2027-08-03T00:00 -n 1") == ["by Mon 2028-07-31."]
+    expect run_command("due lease --now 2027-08-03T00:00").stdout == nothing_due
+  })
+}
+
+test "a notice in such a window achieves that exit, whether or not it names it" with scenarios {
+  wanted = each("", " --for 2027-07-31")
+  with_tool(() => {
+    write_overrunning_lease([])
+    expect run_command("notice lease --by hand --sent 2027-08-02T23:59{wanted}").stdout
+      .contains("The last day is Sat 2027-07-31 (end of term).")
+    expect run_command("notice lease --by hand --sent 2027-08-03T00:00{wanted}").stdout
+      .contains("The last day is Mon 2028-07-31 (end of term).")
+
+    write_overrunning_lease([recording(["hand 2027-08-02T10:00{wanted.replace("--for ", "")}"])])
+    expect run_command(list_two).stdout.ends_with("ends it on Sat 2027-07-31 (end of term).\n")
+  })
+}
+
+test "a letter that's too slow for such a window is shown the quicker way" with scenarios {
+  with_tool(() => {
+    write_overrunning_lease([])
+    verdict = run_command("notice lease --by mail --sent 2027-08-01T09:00").stdout
+    expect verdict.contains("TOO LATE for Sat 2027-07-31, which needs it by Mon 2027-08-02.")
+    expect verdict.contains("To end it on Sat 2027-07-31, send notice again")
+  })
+}
+
+test "an exit whose day has passed is a way out that's left, and still has its fee" with scenarios {
+  early = `"early_exits": [{"last_day": "2027-10-02", "fee": 500, "notice": {"closes": "0 days", "closes_on_business_days": true}}]`
+  with_tool(() => {
+    write_moving_lease([
+      early,
+      `"notice": {"closes": "2027-10-03"}`,
+      `"renewals": [{"length": "1 year", "notice": {"closes": "90 days"}}]`,
+    ])
+    expect outline("due lease --now 2027-10-03T09:00 --within 1") == [
+      "Exits due: 2.",
+      "Sun 2027-10-03 23:59-04:00  Lease: Fri 2027-12-31 (end of term)",
+      "Fees from today: 200.00. If missed: 500.00, up to Sat 2027-10-02.",
+      "Mon 2027-10-04 23:59-04:00  Lease: Sat 2027-10-02 (early exit, for a fee of 500.00)",
+      "Fees from today: 500.00. If missed: 1,400.00, up to Sun 2028-12-31.",
+    ]
+
+    command = "notice lease --by hand --sent 2027-10-04T09:00"
+    expect run_command(command).stdout.ends_with(": 500.00 in 1 payment.\n")
+    expect run_command("{command} --fees-from 2027-10-05").stdout
+      .ends_with(": 0.00 in 0 payments.\n")
+  })
+}
+
 test "both commands warn of a year with no holidays" with scenarios {
   with_tool(() => {
     for command in [

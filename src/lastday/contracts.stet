@@ -65,6 +65,7 @@ spec fn Exit.ends_term_of(self, run: Run, calendar: Calendar) -> Bool {
     and (run.notice.window(@last_day, calendar) returns window and window == @window)
     and run.notice.counts_business_days() returns _
     and @counts_business_days == run.notice.counts_business_days()
+    and @closes_on_business_days == run.notice.closes_on_business_days
 }
 
 // Whether its terms are those of this entry, and it has an early exit for each of the entry's and
@@ -88,8 +89,15 @@ pub data Exit {
   last_day: Date,
   kind: ExitKind,
   window: Window,
-  counts_business_days: Bool,  // Whether a holiday could move the window.
+  counts_business_days: Bool,  // Whether a holiday could bring the window forward.
+  // Whether one could put its closing off. It may then close after `last_day`.
+  closes_on_business_days: Bool = false,
   fee: fees.Price = 0,
+}
+
+// Whether its last day, and the day on which its window closes, both come before this one.
+internal fn Exit.is_over(self, today: Date) -> Bool {
+  @last_day.is_before(today) and @window.closes.is_before(today)
 }
 
 // Whether a notice is too late on each of these days of receipt.
@@ -167,10 +175,14 @@ fn Contract.add_early_exit(edit self, early: entries.EarlyExit) {
   if @exit_from(last_day)?.last_day == last_day { fail Mistake.repeated_exit(last_day) }
 
   check_window(early.notice, last_day, @recipient.calendar)
-  window = early.notice.window(last_day, @recipient.calendar)
-  counts_business_days = early.notice.counts_business_days()
-  exit = Exit { last_day, kind: :early, window, counts_business_days, fee: early.fee }
-  @early_exits.push(exit)
+  @early_exits.push(Exit {
+    last_day,
+    kind: :early,
+    window: early.notice.window(last_day, @recipient.calendar),
+    counts_business_days: early.notice.counts_business_days(),
+    closes_on_business_days: early.notice.closes_on_business_days,
+    fee: early.fee,
+  })
 }
 
 // Reads an Entry. An unknown field is refused, since a misspelled "opens" would hide a window.
@@ -200,6 +212,31 @@ pub fn Contract.lacks_holidays(self, year: Int) -> Bool {
 pub fn Contract.date_at(self, moment: Moment) -> Date {
   wall_seconds = moment.seconds() + @recipient.zone.offset_at(moment).seconds
   dates.numbered(wall_seconds.floor_div(86_400))
+}
+
+// The day from which exits still matter: today, unless an earlier one's window is still open.
+pub fn Contract.looks_from(self, now: Moment) -> Date {
+  today = @date_at(now)
+  @overrunning_exit(today.day_number())?.last_day else today
+}
+
+internal fn Contract.has_moving_window(self) -> Bool {
+  @runs.any(run => run.notice.closes_on_business_days)
+    or @early_exits.any(exit => exit.closes_on_business_days)
+}
+
+// The first exit that comes before the day with this number, but whose window hasn't closed by it.
+internal fn Contract.overrunning_exit(self, day: Int) -> Exit? {
+  if not @has_moving_window() { return none }
+
+  // A window never moves past a business day.
+  var next = @exit_from(dates.numbered_or_first(@recipient.calendar.count_back(day, 1)))
+  while next is some(exit) and exit.last_day.day_number() < day {
+    if exit.window.closes.day_number() >= day { return exit }
+    next = @exit_after(exit)
+  }
+
+  none
 }
 
 // For each method, the number of the day on which a notice that's sent then counts as received.
@@ -306,6 +343,7 @@ fn Contract.term_exit(self, run: Run, day: Date) -> Exit {
     kind: :term_end,
     window: run.notice.window(last_day, @recipient.calendar),
     counts_business_days: run.notice.counts_business_days(),
+    closes_on_business_days: run.notice.closes_on_business_days,
   }
 }
 

@@ -167,3 +167,20 @@ test "a year is entered if the list has a date in it, and goes on to its Decembe
   contract = contract_with([`"holidays": ` + days])
   expect "{[2026, 2027, 2028, 2029].filter(year => not contract.lacks_holidays(year))}" == entered
 }
+
+test "it looks from the first exit whose window is still open" {
+  (now, from) = each(
+    ("2027-07-02", "2027-07-02"),
+    ("2027-07-04", "2027-07-03"),
+    ("2027-07-06", "2027-07-03"),
+    ("2027-07-07", "2027-07-07"),
+    ("0000-01-01", "0000-01-01"),
+  )
+  contract = contract_with([
+    `"first_term": "1 day"`,
+    `"renewals": [{"length": "1 day"}]`,
+    `"notice": {"closes": "0 days", "closes_on_business_days": true}`,
+    `"holidays": ["2027-07-05"]`,
+  ])
+  expect contract.looks_from(moment("{now} 12:00Z")) == date(from)
+}

@@ -127,11 +127,11 @@ internal fn if_missed(
   then = missed_from(contract, missed)
   received = contract.receipt_days(then)
   var cheapest: WayOut? = none, searched_to = missed.last_day, repeats_tried = 0
-  var next = contract.exit_from(contract.date_at(then))
+  var next = contract.exit_from(contract.looks_from(then))
   while next is some(exit) and not records.ends_by(settled, exit.last_day) {
     invariant if next is some(ahead) {
       contract.offers(ahead)
-        and not ahead.last_day.is_before(contract.date_at(then))
+        and not ahead.last_day.is_before(contract.looks_from(then))
         and if cheapest is some(way) { way.last_day.is_before(ahead.last_day) }
     }
 

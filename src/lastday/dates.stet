@@ -18,6 +18,9 @@ internal fn numbered(number: Int) -> Date {
   Date.from_day_number(time.DayNumber.of(number) else fail BeyondCalendar {})
 }
 
+// The same, but the calendar's first day for an earlier number. No exit comes before that.
+internal fn numbered_or_first(number: Int) -> Date { numbered(max(number, -719_528)) }
+
 internal fn plus_days(date: Date, days: Int) -> Date { numbered(date.day_number() + days) }
 
 // Moves by whole months, and lands on `day` of that month, or on its last day if it's too short.

@@ -56,7 +56,7 @@ internal spec fn has_deadline(
     and is_inside(times.last, now, horizon)
 }
 
-// Whether it's an exit from today on, before any settled end, for which some method has a deadline.
+// Whether it's an exit before any settled end that still matters, and some method has a deadline.
 internal spec fn is_due(
   contract: Contract,
   exit: Exit,
@@ -75,8 +75,8 @@ internal spec fn is_ahead(
   now: Moment,
 ) -> Bool {
   contract.offers(exit)
-    and contract.date_at(now) returns _
-    and (contract.date_at(now) returns today and not exit.last_day.is_before(today))
+    and contract.looks_from(now) returns _
+    and (contract.looks_from(now) returns from and not exit.last_day.is_before(from))
     and not records.ends_by(settled, exit.last_day)
 }
 
@@ -138,7 +138,7 @@ internal fn survey(
   }
 
   var near = List<ComingExit>(), later = List<Exit>()
-  var next = contract.exit_from(contract.date_at(now))
+  var next = contract.exit_from(contract.looks_from(now))
   while next is some(exit) and not records.ends_by(settled, exit.last_day) {
     invariant listings.are_in_order(near)
     invariant every coming in near {
@@ -147,7 +147,7 @@ internal fn survey(
 
     invariant if next is some(ahead) {
       contract.offers(ahead)
-        and not ahead.last_day.is_before(contract.date_at(now))
+        and not ahead.last_day.is_before(contract.looks_from(now))
         and listings.all_before(near, ahead.last_day)
     }
 

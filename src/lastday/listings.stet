@@ -59,17 +59,17 @@ internal spec fn Deadline.is_for(
     and sending.timing(contract.recipient, method, exit.window, now) == @if_sent_now
 }
 
-// Lists the exits from today on, until `count` are in reach, there are no more before any settled
-// end, or it gives up.
+// Lists the exits that still matter, until `count` are in reach, there are no more before any
+// settled end, or it gives up.
 pub fn coming_exits(contract: Contract, now: Moment, count: Count) -> Listing {
   claim if succeeds { result.settled == records.settled_end(contract, now) }
 
-  // Each is a real exit that hasn't passed, comes before any settled end, and has its true times.
+  // Each is a real exit that still matters, comes before any settled end, and has its true times.
   claim if succeeds {
     every coming in result.exits {
       contract.has_exit_on(coming.exit.last_day)
         and contract.offers(coming.exit)
-        and not coming.exit.last_day.is_before(contract.date_at(now))
+        and not coming.exit.last_day.is_before(contract.looks_from(now))
         and not records.ends_by(result.settled, coming.exit.last_day)
         and coming.has_true_times(contract, now)
     }
@@ -78,12 +78,12 @@ pub fn coming_exits(contract: Contract, now: Moment, count: Count) -> Listing {
   // They're in order, and none is there twice.
   claim if succeeds { are_in_order(result.exits) }
 
-  // An exit from today on is only left off if it comes after `count` that are in reach, or after
+  // One that still matters is only left off if it comes after `count` that are in reach, or after
   // the day that the search is said to have gone to, or if a recorded notice ends the contract by
   // then.
   claim if succeeds {
     every day: Date {
-      if contract.has_exit_on(day) and not day.is_before(contract.date_at(now)) {
+      if contract.has_exit_on(day) and not day.is_before(contract.looks_from(now)) {
         lists(result.exits, day)
           or (result.exits.count(coming => coming.is_in_reach(now)) == count
             and all_before(result.exits, day))
@@ -102,16 +102,16 @@ pub fn coming_exits(contract: Contract, now: Moment, count: Count) -> Listing {
   }
 
   var listing = List<ComingExit>(), chances = 0, repeats_tried = 0
-  today = contract.date_at(now)
+  from = contract.looks_from(now)
   settled = records.settled_end(contract, now)
-  var next = contract.exit_from(today)
+  var next = contract.exit_from(from)
   while next is some(exit) and not records.ends_by(settled, exit.last_day) {
     invariant chances == listing.count(coming => coming.is_in_reach(now)) and are_in_order(listing)
     invariant chances < count and ends_in_vain(listing, repeats_tried, now)
     invariant every coming in listing {
       contract.has_exit_on(coming.exit.last_day)
         and contract.offers(coming.exit)
-        and not coming.exit.last_day.is_before(today)
+        and not coming.exit.last_day.is_before(from)
         and not records.ends_by(settled, coming.exit.last_day)
         and coming.has_true_times(contract, now)
     }
@@ -119,12 +119,12 @@ pub fn coming_exits(contract: Contract, now: Moment, count: Count) -> Listing {
     invariant if next is some(ahead) {
       contract.has_exit_on(ahead.last_day)
         and contract.offers(ahead)
-        and not ahead.last_day.is_before(today)
+        and not ahead.last_day.is_before(from)
         and all_before(listing, ahead.last_day)
     }
 
     invariant every day: Date {
-      if contract.has_exit_on(day) and not day.is_before(today) {
+      if contract.has_exit_on(day) and not day.is_before(from) {
         lists(listing, day) or (next is some(ahead) and not day.is_before(ahead.last_day))
       }
     }

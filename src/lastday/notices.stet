@@ -117,14 +117,14 @@ pub fn assess_alone(contract: Contract, notice: Notice) -> Outcome {
 
   // It doesn't end before the day that was asked for.
   claim if succeeds and result.ending is :achieved(exit) {
-    not exit.last_day.is_before(notice.wanted else contract.date_at(notice.sent))
+    not exit.last_day.is_before(notice.wanted else contract.looks_from(notice.sent))
   }
 
   // Nobody is told that they're in for longer than they are.
   claim every other: Exit {
     if succeeds
         and contract.offers(other)
-        and not other.last_day.is_before(notice.wanted else contract.date_at(notice.sent))
+        and not other.last_day.is_before(notice.wanted else contract.looks_from(notice.sent))
         and other.window.timing(result.received.day_number()) is :in_time {
       ends_by(result.ending, other)
     }
@@ -164,7 +164,7 @@ spec fn ends_by(ending: Ending, latest: Exit) -> Bool {
 }
 
 fn first_candidate(contract: Contract, notice: Notice) -> Exit? {
-  wanted = notice.wanted else return contract.exit_from(contract.date_at(notice.sent))
+  wanted = notice.wanted else return contract.exit_from(contract.looks_from(notice.sent))
   exit = contract.exit_from(wanted)
   if exit?.last_day != wanted and contract.expires != wanted {
     fail NoSuchExit { last_day: wanted, next: exit?.last_day }
@@ -381,14 +381,15 @@ internal fn open_exits(contract: Contract, notice: Notice, outcome: Outcome) -> 
   missed.map(exit => listings.with_deadlines(contract, exit, notice.sent))
 }
 
-// The payments that fall due on or after `from`, with any exit fee last. If the notice has to be
-// sent again, these are what's owed if the new one achieves that exit.
+// The payments that fall due on or after `from`, with any exit fee last. That one can't be taken as
+// paid while its window is open. If the notice has to be sent again, these are what's owed if the
+// new one achieves that exit.
 pub fn committed(contract: Contract, ending: Ending, from: Date) -> List<Payment> {
   claim if succeeds {
     match ending {
       :expires(last_day) => contract.has_payments(result, from, last_day)
       :achieved(exit) | :must_resend(exit) | :settled(SettledEnd { exit, .. }) => if exit.fee == 0
-          or exit.last_day.is_before(from) {
+          or exit.is_over(from) {
         contract.has_payments(result, from, exit.last_day)
       } else {
         result.last() == Payment { due: exit.last_day, amount: exit.fee }
@@ -406,7 +407,7 @@ pub fn committed(contract: Contract, ending: Ending, from: Date) -> List<Payment
   }
 
   var payments = contract.payments(from, exit.last_day)
-  if exit.fee > 0 and exit.last_day >= from {
+  if exit.fee > 0 and not exit.is_over(from) {
     payments.push(Payment { due: exit.last_day, amount: exit.fee })
   }
 
