@@ -115,7 +115,7 @@ pub fn agenda(contract: Contract, now: Moment, within: Within) -> Agenda {
     })
   }
 
-  lacking_holidays = holidays.lacking_for_due(contract, now, horizon, survey, due)
+  lacking_holidays = holidays.lacking_for_due(contract, settled, now, horizon, survey, due)
   Agenda {
     name: contract.name,
     zone: contract.recipient.zone,

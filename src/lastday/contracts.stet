@@ -140,7 +140,7 @@ pub fn Contract.new(entry: Entry) -> Contract {
     methods: entry.methods,
     expires: runs[runs.size - 1].last_day,
     notices_sent: [],
-    holiday_years: if entry.counts_business_days() { years_entered(entry.holidays) } else { none },
+    holiday_years: if entry.depends_on_holidays() { years_entered(entry.holidays) } else { none },
     runs,
     early_exits: [],
   }
@@ -203,9 +203,18 @@ pub fn Contract.method(self, name: Str) -> delivery.Method {
 }
 
 // Whether business days matter but this year's holidays may be missing. A deadline in it may then
-// really be earlier than the one that's worked out.
+// really be earlier or later than the one that's worked out.
 pub fn Contract.lacks_holidays(self, year: Int) -> Bool {
   @holiday_years is some(years) and not years.has(year)
+}
+
+// The last business day before `day` that's in an entered year, and so can't be a missing holiday.
+internal fn Contract.last_sure_business_day(self, day: Int) -> Date? {
+  years = try @holiday_years
+  found = dates.numbered_or_first(@recipient.calendar.count_back(day, 1))
+  if years.has(found.year) { return found }
+  earlier = try years.keys().filter(year => year < found.year).max()
+  @last_sure_business_day((try Date.of(earlier + 1, 1, 1)).day_number())
 }
 
 // The date in the contract's own zone.

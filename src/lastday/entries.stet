@@ -30,11 +30,11 @@ pub data Entry {
 
 pub Entry is Json
 
-internal fn Entry.counts_business_days(self) -> Bool {
+internal fn Entry.depends_on_holidays(self) -> Bool {
   @methods.any(method => method.counts_business_days())
-    or @notice.counts_business_days()
-    or @renewals.any(renewal => renewal.notice is some(own) and own.counts_business_days())
-    or @early_exits.any(early => early.notice.counts_business_days())
+    or @notice.depends_on_holidays()
+    or @renewals.any(renewal => renewal.notice is some(own) and own.depends_on_holidays())
+    or @early_exits.any(early => early.notice.depends_on_holidays())
 }
 
 pub type Methods = List<Method> where it.size > 0, "must have a way to send notice"

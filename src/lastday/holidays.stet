@@ -1,7 +1,8 @@
 // The years whose holidays may be missing, and in which one could change an answer.
 //
-// A holiday can only make a notice arrive later, and a window come earlier. So it matters from the
-// day a notice leaves to the day it arrives, and on the days that a window is counted back over.
+// A holiday can only make a notice arrive later, a window that's counted back come earlier, and one
+// that closes on business days close later. So it matters from the day a notice leaves to the day
+// it arrives, on the days that a window is counted back over, and on the day that it closes.
 
 pub module
 
@@ -12,13 +13,14 @@ import ./dates
 import ./horizons { Survey }
 import ./listings { ComingExit, Deadline, Listing }
 import ./notices { Notice, Outcome }
-import ./records
+import ./records { SettledEnd }
 import ./sending
 import ./windows { Window }
 
 // Each of these covers the recorded notices that count too, and returns the years in order.
 pub fn lacking_for_listing(contract: Contract, listing: Listing) -> List<Int> {
-  years = listing.exits.flat_map(coming => years_behind(contract, coming))
+  var years = listing.exits.flat_map(coming => years_behind(contract, coming))
+  years += years_holding_open(contract, listing.settled, contract.date_at(listing.now).day_number())
   lacking(contract, years + years_of_records(contract, listing.now))
 }
 
@@ -29,6 +31,7 @@ pub fn lacking_for_notice(contract: Contract, notice: Notice, outcome: Outcome) 
 
 internal fn lacking_for_due(
   contract: Contract,
+  settled: SettledEnd?,
   now: Moment,
   horizon: Moment,
   survey: Survey,
@@ -37,9 +40,12 @@ internal fn lacking_for_due(
   // One that no method can hit counts too, since a holiday could delay a notice into its window.
   var years = survey.near.flat_map(coming => years_behind(contract, coming))
   for exit in due {
-    years += years_between(contract.date_at(exit.deadline), exit.if_missed.searched_to)
+    years += years_searched(contract, contract.date_at(exit.deadline), exit.if_missed.searched_to)
   }
 
+  // An exit that seems to be missed may really be due, or be a way out that's left.
+  quickest = contract.receipt_days(now).min() else panic("a contract has a method")
+  years += years_holding_open(contract, settled, quickest)
   years += years_keeping_beyond(contract, survey.later, horizon)
   lacking(contract, years + years_of_records(contract, now))
 }
@@ -79,6 +85,30 @@ fn may_close_before(contract: Contract, exit: Exit, day: Date) -> Bool {
   certain < needed
 }
 
+// A window that closes on business days, and seems to close before `day`, is only open then if
+// every business day in between is a missing holiday. If that could be, this names the last one's
+// year.
+fn years_holding_open(contract: Contract, settled: SettledEnd?, day: Int) -> List<Int> {
+  if not contract.has_moving_window() { return [] }
+
+  last = dates.numbered_or_first(contract.recipient.calendar.count_back(day, 1))
+  sure = contract.last_sure_business_day(day) else dates.numbered_or_first(Int.min_value())
+  if sure == last { return [] }
+
+  var next = contract.exit_from(sure)
+  while next is some(exit) and not records.ends_by(settled, exit.last_day) {
+    if not exit.closes_on_business_days or exit.window.closes > last {
+      next = contract.exit_after_alike(exit)
+    } else if exit.window.closes > sure {
+      return [last.year]
+    } else {
+      next = contract.exit_after(exit)
+    }
+  }
+
+  []
+}
+
 fn years_of_records(contract: Contract, now: Moment) -> List<Int> {
   records.counted(contract, now).flat_map(notice => {
     years_of_notice(contract, notice, notices.assess_alone(contract, notice))
@@ -90,6 +120,14 @@ fn years_of_notice(contract: Contract, notice: Notice, outcome: Outcome) -> List
   sent = contract.date_at(notice.sent)
   var years = years_between(sent, outcome.received) + outcome.weighed.flat_map(years_counted_back)
 
+  // A holiday could put off a closing that the notice came after, even that of an exit that's over.
+  years += outcome.weighed
+    .filter(exit => exit.closes_on_business_days and exit.window.closes < outcome.received)
+    .map(exit => Int(exit.window.closes.year))
+  if notice.wanted is none {
+    years += years_holding_open(contract, none, sent.day_number())
+  }
+
   // One that's out of reach counts too, since a holiday could delay a notice into its window.
   for coming in notices.open_exits(contract, notice, outcome) {
     years += years_behind(contract, coming)
@@ -98,13 +136,13 @@ fn years_of_notice(contract: Contract, notice: Notice, outcome: Outcome) -> List
   // So do those that the search for a new notice's exit passed over.
   found = notices.next_in_reach(contract, notice, outcome)
   if found != outcome.too_early_for {
-    years += years_between(sent, found?.last_day else last_searched(outcome))
+    years += years_searched(contract, sent, found?.last_day else last_searched(outcome))
   }
 
   // And those that the search for one with no fee did.
   if found is some(shown)
       and notices.free_exit_after(contract, notice, outcome, shown).passed_over is some(last_day) {
-    years += years_between(sent, last_day)
+    years += years_searched(contract, sent, last_day)
   }
 
   if outcome.ending is :achieved(exit) { years.push(exit.window.closes.year) }
@@ -118,15 +156,22 @@ fn last_searched(outcome: Outcome) -> Date {
   outcome.weighed[outcome.weighed.size - 1].last_day
 }
 
+// From `first` to the last exit that a search looked at, or to any later closing of their windows.
+fn years_searched(contract: Contract, first: Date, last_day: Date) -> List<Int> {
+  overrunning = contract.overrunning_exit(last_day.day_number() + 1)
+  years_between(first, overrunning?.window.closes else last_day)
+}
+
 fn lacking(contract: Contract, years: [Int]) -> List<Int> {
   Set.of(years).keys().filter(year => contract.lacks_holidays(year)).sorted()
 }
 
-// From the first notice that an exit's times depend on, to its last day.
+// From the first notice that an exit's times depend on, to its last day or a later closing.
 fn years_behind(contract: Contract, coming: ComingExit) -> List<Int> {
+  last = max(coming.exit.last_day, coming.exit.window.closes)
   coming.deadlines.flat_map(deadline => {
     sent = first_deciding_moment(contract, coming.exit.window, deadline)
-    years_between(contract.date_at(sent), coming.exit.last_day)
+    years_between(contract.date_at(sent), last)
   })
 }
 

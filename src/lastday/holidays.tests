@@ -124,3 +124,64 @@ test "once no exit is left, it depends on the recorded notices alone" {
   expect for_due([`"renewals": []`], "2027-09-01 12:00Z", 60).is_empty()
   expect for_due([recording(["mail 2027-09-10T10:00"])], "2028-09-01 12:00Z", 60) == [2027]
 }
+
+const by_hand = `"methods": [{"name": "email", "received_after": "0 days"}]`
+
+fn moving(closes: Str) -> Text {
+  `"notice": {"closes": "LEAD", "closes_on_business_days": true}`.replace("LEAD", closes)
+}
+
+test "a window that closes on business days depends on holidays, though no method does" {
+  expect for_listing([by_hand, moving("90 days")], "2027-06-01 12:00Z") == [2027]
+  expect for_listing([by_hand, moving("90 days"), all_of_2027], "2027-06-01 12:00Z").is_empty()
+
+  field = each(
+    `"renewals": [{"length": "1 year", NOTICE}]`,
+    `"early_exits": [{"last_day": "2027-06-30", NOTICE}]`,
+  )
+  expect contract_with([by_hand, field.replace("NOTICE", moving("9 days"))]).lacks_holidays(2027)
+}
+
+test "one that moves into the new year depends on that year" {
+  // Sun 2028-12-31 moves to New Year's Day.
+  fields = [by_hand, moving("0 days"), `"holidays": ["2027-12-24", "2028-12-25"]`]
+  expect for_listing(fields, "2028-06-01 12:00Z") == [2029]
+  expect for_due(fields, "2027-12-01 12:00Z", 60) == [2029]
+  expect for_due(fields, "2028-06-01 12:00Z", 60).is_empty()
+}
+
+test "a notice that was too late depends on the year in which the window closed" {
+  // It closed on Thu 2026-12-31, and the Friday is a holiday.
+  fields = [by_hand, moving("1 year"), `"holidays": ["2027-01-01", "2028-12-25"]`]
+  expect for_email(fields, "2027-01-04 12:00Z") == [2026]
+  expect for_due(fields, "2027-01-04 12:00Z", 0) == [2026]
+
+  // By Tuesday, Monday has certainly been a business day.
+  expect for_due(fields, "2027-01-05 12:00Z", 0).is_empty()
+}
+
+test "every answer depends on a holiday that would keep last year's exit open" {
+  // If Fri 2027-12-31 is a holiday, the window for that day is open until Monday.
+  fields = [by_hand, moving("0 days"), `"holidays": ["2028-12-25", "2029-12-25"]`]
+  (now, lacks) = each(("2028-01-03 12:00Z", "[2027]"), ("2028-01-04 12:00Z", "[]"))
+  expect "{for_listing(fields, now)}" == lacks
+  expect "{for_email(fields, now)}" == lacks
+  expect "{for_due(fields, now, 0)}" == lacks
+}
+
+test "a window that closed in an entered year stays closed" {
+  expect for_due([by_hand, moving("90 days"), all_of_2027], "2028-03-01 12:00Z", 60).is_empty()
+  expect for_due([by_hand, moving("90 days"), all_of_2027], "2028-10-03 12:00Z", 60) == [2028]
+}
+
+test "what a missed deadline costs depends on a window that a holiday would leave open" {
+  // The early exit's window closes on Fri 2027-12-31, or if that's a holiday, on the Monday.
+  fields = [
+    by_hand,
+    `"first_term": "2028-06-30"`,
+    `"notice": {"closes": "181 days"}`,
+    `"early_exits": [{"last_day": "2028-01-31", NOTICE}]`.replace("NOTICE", moving("2027-12-31")),
+    `"holidays": ["2028-12-25", "2029-12-25"]`,
+  ]
+  expect for_due(fields, "2028-01-01 12:00Z", 0) == [2027]
+}

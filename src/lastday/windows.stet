@@ -46,6 +46,10 @@ internal fn Clause.counts_business_days(self) -> Bool {
   [@opens, some(@closes)].any(bound => bound is some(:before(lead)) and lead.unit is :business_days)
 }
 
+internal fn Clause.depends_on_holidays(self) -> Bool {
+  @counts_business_days() or @closes_on_business_days
+}
+
 // Both days are inside the window. Without `opens`, no notice is too early.
 pub data Window { opens: Date?, closes: Date }
 
