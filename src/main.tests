@@ -1,7 +1,7 @@
 // These tests run the real main on a simulated machine.
 import server/scenarios { CommandResult, run_command }
 import ./lastday/entries { Entry }
-import ./lastday/helpers { date, json_with, moment, recording }
+import ./lastday/helpers { date, days_after, json_with, moment, recording }
 import ./lastday/model
 import ./lastday/sketches { Days, Letters, LongNotice, Sketch, with_letters }
 
@@ -934,7 +934,7 @@ test "a verdict never hides the soonest way out" (
   exits = model.exits(entry)
   wanted = if asks_for is some(at) { exits.get(Int(at) % 6)?.last_day } else { none }
   soonest = exits.first_where(exit => {
-    exit.last_day >= (wanted else from)
+    not (wanted is some(day) and exit.last_day < day)
       and entry.methods.any(method => model.can_reach(entry, clock, method, exit, sent))
   }) else return
 
@@ -1046,6 +1046,42 @@ test "nor could one change what's due" (
   closed =
     with_unwarned_years_closed(entry, reports.due([], [agendas.agenda(contract, now, within)]))
   expect due_without_warning(closed, now, within) == due_without_warning(contract, now, within)
+}
+
+type FromNewYear = Int where -5 <= it <= 5
+
+test "nor could one change an answer around New Year, when a window may move into it" (
+  sketch: Sketch,
+  is_entered: [Bool; 4],
+  first_ends: FromNewYear,
+  asked: FromNewYear,
+  within: Days,
+) {
+  new_year = date("2029-01-01")
+  var entry = sketch.with_last_day_window().entry()
+  entry.first_term = :ends(days_after(new_year, first_ends))
+  entry.renews_at_month_end = false
+  entry.renewals.retain(renewal => not (renewal.notice?.closes is some(:on(_))))
+  for at, has_holidays in is_entered {
+    if has_holidays { entry.holidays.push(date("{2027 + at}-12-25")) }
+  }
+
+  contract = Contract(entry)
+  today = days_after(new_year, asked)
+  now = contract.recipient.zone.start_of_day(today)
+  listed = reports.listing(contract, listings.coming_exits(contract, now, 1))
+  var closed = with_unwarned_years_closed(entry, listed)
+  expect without_warning(reports.listing(closed, listings.coming_exits(closed, now, 1)))
+    == without_warning(listed)
+
+  notice = Notice { method: entry.methods[0], sent: now }
+  verdict = reports.verdict(contract, notice, today)
+  closed = with_unwarned_years_closed(entry, verdict)
+  expect without_warning(reports.verdict(closed, notice, today)) == without_warning(verdict)
+
+  days = within % 10
+  closed = with_unwarned_years_closed(entry, reports.due([], [agendas.agenda(contract, now, days)]))
+  expect due_without_warning(closed, now, days) == due_without_warning(contract, now, days)
 }
 
 test "a damaged contract is refused or answered, and never panics" (position: u16, digit: u8?) {

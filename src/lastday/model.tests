@@ -117,12 +117,28 @@ pub fn day_of(entry: Entry, exit: Exit, bound: Bound) -> Date {
   day
 }
 
+pub fn closing(entry: Entry, exit: Exit) -> Date {
+  day = day_of(entry, exit, exit.notice.closes)
+  if exit.notice.closes_on_business_days and is_closed(entry, day) {
+    return next_open(entry, day, 1)
+  }
+
+  day
+}
+
+// Today, or the day of the first exit before it whose window hasn't closed.
+pub fn looks_from(entry: Entry, today: Date) -> Date {
+  exits(entry)
+      .first_where(exit => exit.last_day < today and closing(entry, exit) >= today)?.last_day
+    else today
+}
+
 pub fn timing(entry: Entry, exit: Exit, received: Date) -> Timing {
   if exit.notice.opens is some(opens) and received < day_of(entry, exit, opens) {
     return :too_early
   }
 
-  if received > day_of(entry, exit, exit.notice.closes) { :too_late } else { :in_time }
+  if received > closing(entry, exit) { :too_late } else { :in_time }
 }
 
 pub fn received(entry: Entry, clock: Zone, method: Method, sent: Moment) -> Date {
@@ -161,7 +177,7 @@ pub fn can_reach(entry: Entry, clock: Zone, method: Method, exit: Exit, from: Mo
   while received(entry, clock, method, sent + 24h) < first { sent += 24h }
 
   // Between a cutoff and a closed day, as little as an hour may lead to one day of receipt.
-  closes = day_of(entry, exit, exit.notice.closes)
+  closes = closing(entry, exit)
   loop {
     day = received(entry, clock, method, sent)
     if day > closes { return false }
@@ -197,7 +213,7 @@ pub fn payments(entry: Entry, end: Date) -> List<Payment> {
 // The first moment at which a notice by this method is received after the window closes. Generated
 // cutoffs and delays are whole hours.
 pub fn closed_from(entry: Entry, clock: Zone, method: Method, exit: Exit) -> Moment {
-  closes = day_of(entry, exit, exit.notice.closes)
+  closes = closing(entry, exit)
   var sent = clock.start_of_day(days_after(closes, 1))
   while received(entry, clock, method, sent - 1h) > closes { sent -= 1h }
 
@@ -218,7 +234,7 @@ pub fn achieved(entry: Entry, clock: Zone, notice: SentNotice) -> Exit? {
   sent = moment(notice.sent)
   day = received(entry, clock, method, sent)
   exits(entry).first_where(exit => {
-    exit.last_day >= (notice.wanted else clock.to_local(sent).date)
+    not (notice.wanted is some(wanted) and exit.last_day < wanted)
       and timing(entry, exit, day) is :in_time
   })
 }

@@ -18,9 +18,10 @@ fn as_exit(entry: Entry, exit: model.Exit) -> Exit {
     kind: if exit.is_early { :early } else { :term_end },
     window: Window {
       opens: exit.notice.opens.map(bound => model.day_of(entry, exit, bound)),
-      closes: model.day_of(entry, exit, exit.notice.closes),
+      closes: model.closing(entry, exit),
     },
     counts_business_days: exit.notice.closes is :before(lead) and lead.unit is :business_days,
+    closes_on_business_days: exit.notice.closes_on_business_days,
     fee: exit.fee,
   }
 }
@@ -49,7 +50,8 @@ test "the listing has the model's exits, and its times are exact to the minute" 
   now = clock.start_of_day(sketch.day(days))
   listing = listings.coming_exits(contract, now, 3).exits
   var listed = 0, chances = 0
-  for exit in model.exits(entry).filter(each => each.last_day >= sketch.day(days)) {
+  from = model.looks_from(entry, sketch.day(days))
+  for exit in model.exits(entry).filter(each => each.last_day >= from) {
     if chances == 3 { break }
     coming = listing[listed]
     listed += 1
@@ -102,7 +104,7 @@ test "a sent notice has the model's receipt, end and fees" (
   received = model.received(entry, clock, method, sent)
   expect outcome.received == received
 
-  earliest = wanted else clock.to_local(sent).date
+  earliest = wanted else model.looks_from(entry, clock.to_local(sent).date)
   var late = List<model.Exit>(), early = List<model.Exit>(), taken: Exit? = none
   for exit in exits.filter(each => each.last_day >= earliest) {
     match model.timing(entry, exit, received) {
@@ -144,13 +146,13 @@ test "a sent notice has the model's receipt, end and fees" (
   owed = notices.committed(contract, outcome.ending, from) catch notices.NoEndInSight {} { [] }
   if taken is some(exit) {
     expect outcome.ending == :achieved(exit)
-    expect owed == owed_from(entry, from, exit.last_day, exit.fee)
+    expect owed == owed_by(entry, from, exit)
   } else if model.expiry(entry) is some(end) {
     expect outcome.ending == :expires(end)
-    expect owed == owed_from(entry, from, end, 0)
+    expect owed == owed_from(entry, from, end)
   } else if next_chance is some(exit) {
     expect outcome.ending == :must_resend(as_exit(entry, exit))
-    expect owed == owed_from(entry, from, exit.last_day, exit.fee)
+    expect owed == owed_by(entry, from, as_exit(entry, exit))
   } else {
     // Any end lies beyond the years that the model follows.
     followed = exits[exits.size - 1].last_day
@@ -186,16 +188,23 @@ fn is_in_reach(entry: Entry, clock: Zone, exit: model.Exit, from: Moment) -> Boo
   entry.methods.any(method => model.can_reach(entry, clock, method, exit, from))
 }
 
-fn owed_from(entry: Entry, from: Date, end: Date, exit_fee: fees.Money) -> List<Payment> {
-  var owed = model.payments(entry, end)
-  if exit_fee > 0 { owed.push(Payment { due: end, amount: exit_fee }) }
-  owed.filter(payment => payment.due >= from)
+fn owed_from(entry: Entry, from: Date, end: Date) -> List<Payment> {
+  model.payments(entry, end).filter(payment => payment.due >= from)
+}
+
+fn owed_by(entry: Entry, from: Date, exit: Exit) -> List<Payment> {
+  var owed = owed_from(entry, from, exit.last_day)
+  if exit.fee > 0 and from <= max(exit.last_day, exit.window.closes) {
+    owed.push(Payment { due: exit.last_day, amount: exit.fee })
+  }
+
+  owed
 }
 
 test "the payments between any two days are the model's" (sketch: Sketch, from: Days, end: Days) {
   entry = sketch.entry()
   (first, last) = (sketch.day(from * 2 - 20), sketch.day(end * 5))
-  expect Contract(entry).payments(first, last) == owed_from(entry, first, last, 0)
+  expect Contract(entry).payments(first, last) == owed_from(entry, first, last)
 }
 
 test "a listing and a notice both stop at the model's settled end" (
@@ -245,15 +254,14 @@ test "a listing and a notice both stop at the model's settled end" (
   }
 
   expect outcome.ending == :settled(settled)
-  expect notices.committed(contract, outcome.ending, today)
-    == owed_from(entry, today, end.last_day, end.fee)
+  expect notices.committed(contract, outcome.ending, today) == owed_by(entry, today, settled.exit)
   expect outcome.too_late_for == alone.too_late_for.filter(exit => exit.last_day < end.last_day)
   expect (outcome.too_early_for is some(exit) and exit == alone.too_early_for)
     == (alone.too_early_for is some(early) and early.last_day < end.last_day)
 }
 
-fn way_out(entry: Entry, today: Date, last_day: Date, exit_fee: fees.Money) -> WayOut {
-  WayOut { last_day, fees: owed_from(entry, today, last_day, exit_fee).sum(each => each.amount) }
+fn way_out(last_day: Date, owed: [Payment]) -> WayOut {
+  WayOut { last_day, fees: owed.sum(each => each.amount) }
 }
 
 test "what's due has the model's deadlines and costs" (
@@ -265,20 +273,22 @@ test "what's due has the model's deadlines and costs" (
 ) {
   set_time_limit(120s)
   bare = if has_short_window { sketch.with_short_window().entry() } else { sketch.entry() }
-  entry = with_letters(bare, letters)
+  expect_models_due(with_letters(bare, letters), sketch.day(days * 2 - 200), days % 23, within)
+}
+
+fn expect_models_due(entry: Entry, today: Date, hour: Int, within: Days) {
   contract = Contract(entry)
   clock = contract.recipient.zone
-  today = sketch.day(days * 2 - 200)
-  now = clock.start_of_day(today) + 1h * (days % 23)
+  now = clock.start_of_day(today) + 1h * hour
   end = model.settled(entry, clock, now)?.0
   exits =
     model.exits(entry).filter(exit => not (end is some(own) and exit.last_day >= own.last_day))
   last_times = exits.map(exit => model.last_safe_times(entry, clock, exit))
-  ways = exits.map(exit => way_out(entry, today, exit.last_day, exit.fee))
+  ways = exits.map(exit => way_out(exit.last_day, owed_by(entry, today, as_exit(entry, exit))))
   anyway = if end is some(own) {
-    way_out(entry, today, own.last_day, own.fee)
+    way_out(own.last_day, owed_by(entry, today, as_exit(entry, own)))
   } else {
-    model.expiry(entry).map(last_day => way_out(entry, today, last_day, 0))
+    model.expiry(entry).map(last_day => way_out(last_day, owed_from(entry, today, last_day)))
   }
 
   due = agendas.agenda(contract, now, within).due
@@ -310,4 +320,29 @@ test "what's due has the model's deadlines and costs" (
   }
 
   expect due.size == seen
+}
+
+test "on the day after an exit, its window is still gone by if it's open" (
+  sketch: Sketch,
+  letters: Letters,
+  within: Days,
+) {
+  set_time_limit(120s)
+  bare = sketch.with_last_day_window().entry()
+  contract = Contract(bare)
+  clock = contract.recipient.zone
+  exits = model.exits(bare)
+  overrunning =
+    exits.first_items(6).first_where(exit => model.closing(bare, exit) > exit.last_day) else return
+  today = days_after(overrunning.last_day, 1)
+  now = clock.start_of_day(today)
+  expect listings.coming_exits(contract, now, 1).exits[0].exit == as_exit(bare, overrunning)
+  for method in bare.methods {
+    ending = notices.assess(contract, Notice { method, sent: now }).ending
+    expect (if ending is :achieved(exit) { some(exit) } else { none })
+      == model.achieved(bare, clock, SentNotice { by: method.name, sent: "{now}" })
+        .map(exit => as_exit(bare, exit))
+  }
+
+  expect_models_due(with_letters(bare, letters), today, 0, within % 10)
 }

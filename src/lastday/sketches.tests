@@ -17,7 +17,7 @@ type Width = Int where 0 <= it <= 6
 type Times = Int where 1 <= it <= 3
 type Hour = Int where 4 <= it <= 23  // delivery.tests has the cutoffs that clock changes touch.
 type TermUnit = months | days | weeks
-type LeadUnit = days | business_days | months | dates
+type LeadUnit = days | business_days | months | dates | last_days
 type DelayUnit = hours | days | business_days
 
 table Place | zone: Str {
@@ -44,7 +44,7 @@ table weekend(week: Week) -> Weekend {
 }
 
 data Term { count: Few, unit: TermUnit }
-data Lead { unit: LeadUnit, closes: Few, open_for: Width?, before: windows.Reference }
+data Lead { unit: LeadUnit, closes: Few, open_for: Width?, before: windows.Reference, moves: Bool }
 data Billing { cents: u16, per: Term, paid: fees.Paid, prorated: Bool }
 data Renewing { term: Term, times: Times, lead: Lead?, billing: Billing? }
 data Break { day: Days, lead: Lead, cents: u16 }
@@ -83,6 +83,8 @@ fn Lead.bound(self, count: Int, last_day: Date?) -> Bound {
     :days | :dates => Span { count: count * 9, unit: :days }
     :business_days => Span { count, unit: :business_days }
     :months => Span { count, unit: :months }
+    // This closes as late as it may, so that a move often takes it past its exit.
+    :last_days => Span { count: if @before is :end { count - 1 } else { count }, unit: :days }
   })
 }
 
@@ -91,6 +93,7 @@ fn Lead.clause(self, last_day: Date? = none) -> Clause {
     opens: @open_for.map(more => @bound(@closes + more, last_day)),
     closes: @bound(@closes, last_day),
     before: @before,
+    closes_on_business_days: @moves,
   }
 }
 
@@ -191,8 +194,13 @@ pub fn Sketch.with_short_window(self) -> Sketch {
   Sketch { ..self, lead: Lead { ..@lead, open_for: 0 } }
 }
 
+// Makes the first window close on its exit's last day, or on the next business day.
+pub fn Sketch.with_last_day_window(self) -> Sketch {
+  Sketch { ..self, lead: Lead { ..@lead, unit: :last_days, closes: 1, moves: true } }
+}
+
 // A window that may be years before its exit.
-pub data LongNotice { closes: Days, open_for: Days?, in_business_days: Bool }
+pub data LongNotice { closes: Days, open_for: Days?, in_business_days: Bool, moves: Bool }
 
 // With `long`, the terms are three years and then one, and have that window.
 pub fn Sketch.entry_with(self, long: LongNotice?) -> Entry {
@@ -204,6 +212,7 @@ pub fn Sketch.entry_with(self, long: LongNotice?) -> Entry {
     notice: Clause {
       opens: lead.open_for.map(more => Bound.before(Span { count: lead.closes * 4 + more, unit })),
       closes: :before(Span { count: lead.closes * 4, unit }),
+      closes_on_business_days: lead.moves,
     },
     renewals: [Renewal { length: Span { count: 12, unit: :months } }],
     renews_at_month_end: false,
@@ -222,7 +231,7 @@ pub fn with_letters(take entry: Entry, letters: [Letter]) -> Entry {
   if exits.is_empty() { return entry }
   notices_sent = letters.map(letter => {
     exit = exits[letter.exit % exits.size]
-    day = days_after(model.day_of(entry, exit, exit.notice.closes), -letter.days_before)
+    day = days_after(model.closing(entry, exit), -letter.days_before)
     SentNotice {
       by: entry.methods[if letter.by_other { entry.methods.size - 1 } else { 0 }].name,
       sent: zone.format("%FT%H:%MZ", day.start_of_day() + 1h * letter.hour),
