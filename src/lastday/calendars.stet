@@ -33,6 +33,11 @@ internal spec fn Calendar.open_days(self, from: Int, to: Int) -> Int {
     + if Int.min_value() <= to <= Int.max_value() and @is_open(to) { 1 } else { 0 }
 }
 
+// Whether `to` is the first business day on or after `from`.
+internal spec fn Calendar.rolls_to(self, from: time.DayNumber, to: time.DayNumber) -> Bool {
+  from <= to and @is_open(to) and every skipped in from..to { not @is_open(skipped) }
+}
+
 // The first business day on or after `day`.
 internal fn Calendar.roll_forward(self, day: Int) -> Int {
   claim result >= day and @is_open(result)

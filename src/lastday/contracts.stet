@@ -29,6 +29,8 @@ pub type Contract {
 }
   claim terms.are_end_to_end(@runs) and @expires == @runs[@runs.size - 1].last_day
   claim every exit in @early_exits { exit.kind is :early and not @renews_after(exit.last_day) }
+  claim every run in @runs { run.has_timely_notice() }
+  claim every exit in @early_exits { exit.closes_in_time(@recipient.calendar) }
   claim if @expires is some(end) {
     every exit in @early_exits { exit.last_day.is_before(end) }
   }
@@ -95,6 +97,12 @@ pub data Exit {
   fee: fees.Price = 0,
 }
 
+// Whether its window closes by its last day, or has only moved on from there over closed days.
+spec fn Exit.closes_in_time(self, calendar: Calendar) -> Bool {
+  @window.closes_in_time(@last_day, calendar)
+    and (@closes_on_business_days or not @last_day.is_before(@window.closes))
+}
+
 // Whether its last day, and the day on which its window closes, both come before this one.
 internal fn Exit.is_over(self, today: Date) -> Bool {
   @last_day.is_before(today) and @window.closes.is_before(today)
@@ -130,7 +138,10 @@ pub fn Contract.new(entry: Entry) -> Contract {
   runs = terms.lay_out(entry)
   proof terms.laid_out_end_to_end(runs, entry)
   calendar = Calendar(entry.weekend, entry.holidays)
-  for run in runs {
+  proof terms.runs_keep_order(runs)
+  for at, run in runs {
+    invariant every earlier in runs[..at] { earlier.has_timely_notice() }
+
     check_window(run.notice, run.term_end(run.cycle.start.date), calendar)
   }
 
@@ -175,6 +186,7 @@ fn Contract.add_early_exit(edit self, early: entries.EarlyExit) {
   if @exit_from(last_day)?.last_day == last_day { fail Mistake.repeated_exit(last_day) }
 
   check_window(early.notice, last_day, @recipient.calendar)
+  proof windows.closes_by_its_exit(early.notice, @recipient.calendar, last_day)
   @early_exits.push(Exit {
     last_day,
     kind: :early,
@@ -190,6 +202,9 @@ pub fn Contract.from_json(source: [u8]) -> Contract { Contract(json.decode_stric
 
 // A move to a business day neither mends a window nor spoils one.
 fn check_window(notice: Clause, last_day: Date, calendar: Calendar) {
+  claim if succeeds { notice.closes_by(last_day) }
+
+  proof windows.closes_by_its_exit(notice, calendar, last_day)
   window = notice.stated_window(last_day, calendar)
   if window.closes > last_day { fail Mistake.closes_after_exit(last_day) }
   if window.opens is some(opens) and opens > window.closes {
@@ -225,6 +240,24 @@ pub fn Contract.date_at(self, moment: Moment) -> Date {
 
 // The day from which exits still matter: today, unless an earlier one's window is still open.
 pub fn Contract.looks_from(self, now: Moment) -> Date {
+  claim if succeeds { @date_at(now) returns _ }
+
+  // No exit is passed over while its window is open.
+  claim every exit: Exit {
+    if succeeds and @offers(exit) and not exit.is_over(@date_at(now)) {
+      not exit.last_day.is_before(result)
+    }
+  }
+
+  // It only looks back to one that isn't over, and never does unless a window moves.
+  claim if succeeds and result != @date_at(now) {
+    @has_moving_window() and any exit: Exit {
+      @offers(exit) and exit.last_day == result and not exit.is_over(@date_at(now))
+    }
+  }
+
+  claim if succeeds { not @date_at(now).is_before(result) }
+
   today = @date_at(now)
   @overrunning_exit(today.day_number())?.last_day else today
 }
@@ -234,13 +267,43 @@ internal fn Contract.has_moving_window(self) -> Bool {
     or @early_exits.any(exit => exit.closes_on_business_days)
 }
 
+spec fn Exit.overruns(self, day: Int) -> Bool {
+  @last_day.day_number() < day <= @window.closes.day_number()
+}
+
 // The first exit that comes before the day with this number, but whose window hasn't closed by it.
 internal fn Contract.overrunning_exit(self, day: Int) -> Exit? {
+  claim if succeeds and result is some(exit) { @offers(exit) and exit.overruns(day) }
+  claim every other: Exit {
+    if succeeds and @offers(other) and other.overruns(day) {
+      result is some(exit) and not other.last_day.is_before(exit.last_day)
+    }
+  }
+
+  prove every other: Exit {
+    if @offers(other) { other.closes_in_time(@recipient.calendar) }
+  } by {
+    if @offers(other) { windows_close_in_time(self, other) }
+  }
+
   if not @has_moving_window() { return none }
 
   // A window never moves past a business day.
   var next = @exit_from(dates.numbered_or_first(@recipient.calendar.count_back(day, 1)))
   while next is some(exit) and exit.last_day.day_number() < day {
+    invariant if next is some(ahead) { @offers(ahead) }
+    invariant every other: Exit {
+      if @offers(other) and other.overruns(day) {
+        next is some(ahead) and not other.last_day.is_before(ahead.last_day)
+      }
+    }
+
+    prove every other: Exit {
+      if @offers(other) and other.last_day == exit.last_day { other == exit }
+    } by {
+      one_exit_a_day(self, other, exit)
+    }
+
     if exit.window.closes.day_number() >= day { return exit }
     next = @exit_after(exit)
   }
@@ -486,6 +549,17 @@ internal proof fn exits_come_before_expiry(contract: Contract, exit: Exit) {
   claim if contract.expires is some(end) { exit.last_day.is_before(end) }
 
   terms.runs_keep_order(contract.runs)
+}
+
+proof fn windows_close_in_time(contract: Contract, exit: Exit) {
+  require contract.offers(exit)
+
+  claim exit.closes_in_time(contract.recipient.calendar)
+
+  calendar = contract.recipient.calendar
+  if contract.runs.find_where(run => exit.ends_term_of(run, calendar)) is some(at) {
+    windows.closes_by_its_exit(contract.runs[at].notice, calendar, exit.last_day)
+  }
 }
 
 internal proof fn one_exit_a_day(contract: Contract, one: Exit, other: Exit) {

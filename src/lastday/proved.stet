@@ -5,13 +5,14 @@ import ./agendas { DueExit }
 import ./contracts { Contract, Exit }
 import ./cycles
 import ./dates
-import ./delivery { Method }
+import ./delivery { Method, Recipient }
 import ./entries { Entry }
 import ./horizons
 import ./listings { ComingExit }
 import ./notices { Notice, Outcome }
 import ./sending { SafeTimes }
 import ./terms
+import ./windows { Clause }
 
 fn send(contract: Contract, exit: Exit, method: Method, sent: Moment) -> Outcome {
   notices.assess_alone(contract, Notice { method, sent, wanted: exit.last_day })
@@ -170,6 +171,29 @@ pub proof fn reach_is_real(
   }
 
   listed_times_hold(contract, now, count, coming, row, sent)
+}
+
+// Letting a window close on business days takes no safe time away, so the last is never earlier.
+pub proof fn moving_loses_no_time(
+  recipient: Recipient,
+  method: Method,
+  clause: Clause,
+  last_day: Date,
+) {
+  spec fixed = Clause { ..clause, closes_on_business_days: false }
+
+  claim if fixed.window(last_day, recipient.calendar) returns stated
+      and clause.window(last_day, recipient.calendar) returns moved
+      and sending.safe_times(recipient, method, stated) returns before
+      and sending.safe_times(recipient, method, moved) returns after
+      and before is some(was) {
+    after is some(times) and times.last >= was.last and times.first == was.first
+  }
+
+  if fixed.window(last_day, recipient.calendar) returns stated
+      and clause.window(last_day, recipient.calendar) returns moved {
+    sending.later_closing_keeps_times(recipient, method, stated, moved)
+  }
 }
 
 // If every term is whole months, each renewal is on the day of the month that the contract started

@@ -67,6 +67,7 @@ internal fn start_of(minute: Int) -> Moment { Moment.from_seconds(minute * 60) }
 
 // The first minute in which a notice can be sent and count as received on `day` or later.
 fn first_minute_received_from(recipient: Recipient, method: Method, day: Int) -> Int {
+  claim if succeeds { recipient.receipt_day(method, result) returns _ }
   claim if succeeds {
     every sent: Int {
       if recipient.receipt_day(method, sent) returns received {
@@ -103,4 +104,20 @@ fn first_minute_received_from(recipient: Recipient, method: Method, day: Int) ->
   }
 
   high
+}
+
+// A window that only closes later keeps every safe time.
+internal proof fn later_closing_keeps_times(
+  recipient: Recipient,
+  method: Method,
+  window: Window,
+  longer: Window,
+) {
+  require longer.opens == window.opens and not longer.closes.is_before(window.closes)
+
+  claim if safe_times(recipient, method, window) returns before
+      and safe_times(recipient, method, longer) returns after
+      and before is some(was) {
+    after is some(times) and times.last >= was.last and times.first == was.first
+  }
 }

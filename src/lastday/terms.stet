@@ -27,6 +27,13 @@ spec fn Run.would_end_term_on(self, day: Date) -> Bool {
     and any period: Int { period >= 1 and @cycle.begins(period, dates.day_after(day)) }
 }
 
+// Whether no term's window would close after that term, if it didn't move.
+pub spec fn Run.has_timely_notice(self) -> Bool {
+  every day: Date {
+    if @ends_term_on(day) { @notice.closes_by(day) }
+  }
+}
+
 // The last day of the run's first term that ends on or after `day`.
 pub fn Run.term_end(self, day: Date) -> Date {
   claim if succeeds { not result.is_before(day) and @would_end_term_on(result) }

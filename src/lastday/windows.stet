@@ -56,6 +56,18 @@ pub data Window { opens: Date?, closes: Date }
 pub type Timing = too_early | in_time | too_late
 
 pub fn Clause.window(self, last_day: Date, calendar: Calendar) -> Window {
+  claim if succeeds { @stated_window(last_day, calendar) returns _ }
+
+  // The opening stays, and the closing only moves if the clause says so.
+  claim if succeeds and @stated_window(last_day, calendar) returns unmoved {
+    result.opens == unmoved.opens
+      and if @closes_on_business_days {
+        calendar.rolls_to(unmoved.closes.day_number(), result.closes.day_number())
+      } else {
+        result.closes == unmoved.closes
+      }
+  }
+
   stated = @stated_window(last_day, calendar)
   if not @closes_on_business_days { return stated }
   Window { ..stated, closes: dates.numbered(calendar.roll_forward(stated.closes.day_number())) }
@@ -102,6 +114,30 @@ pub fn Window.timing(self, received: Int) -> Timing {
 
   if @opens is some(opens) and received < opens.day_number() { return :too_early }
   if received > @closes.day_number() { :too_late } else { :in_time }
+}
+
+// Whether it would close by this last day if it didn't move. It then would for any later one.
+internal spec fn Clause.closes_by(self, last_day: Date) -> Bool {
+  match @closes {
+    :on(date) => not last_day.is_before(date)
+    :before(lead) => lead.count > 0 or @before is :end
+  }
+}
+
+// Whether it's open no longer than until the first business day from `last_day` on.
+internal spec fn Window.closes_in_time(self, last_day: Date, calendar: Calendar) -> Bool {
+  every day in last_day.day_number()..@closes.day_number() { not calendar.is_open(day) }
+}
+
+internal proof fn closes_by_its_exit(clause: Clause, calendar: Calendar, last_day: Date) {
+  claim if clause.stated_window(last_day, calendar) returns stated {
+    clause.closes_by(last_day) == not last_day.is_before(stated.closes)
+  }
+
+  claim if clause.closes_by(last_day) and clause.window(last_day, calendar) returns window {
+    window.closes_in_time(last_day, calendar)
+      and (clause.closes_on_business_days or not last_day.is_before(window.closes))
+  }
 }
 
 // Under one clause, a later exit's window never opens before an earlier one's.
