@@ -136,7 +136,7 @@ pub fn Contract.new(entry: Entry) -> Contract {
   }
 
   runs = terms.lay_out(entry)
-  proof terms.laid_out_end_to_end(runs, entry)
+  proof terms.laid_out_end_to_end(runs, entry)  // A Contract's runs may have no gaps.
   calendar = Calendar(entry.weekend, entry.holidays)
   proof terms.runs_keep_order(runs)
   for at, run in runs {

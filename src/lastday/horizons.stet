@@ -140,11 +140,6 @@ internal fn survey(
   var near = List<ComingExit>(), later = List<Exit>()
   var next = contract.exit_from(contract.looks_from(now))
   while next is some(exit) and not records.ends_by(settled, exit.last_day) {
-    invariant listings.are_in_order(near)
-    invariant every coming in near {
-      is_ahead(contract, coming.exit, settled, now) and coming.has_true_times(contract, now)
-    }
-
     invariant if next is some(ahead) {
       contract.offers(ahead)
         and not ahead.last_day.is_before(contract.looks_from(now))

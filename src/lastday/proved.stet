@@ -190,6 +190,7 @@ pub proof fn moving_loses_no_time(
     after is some(times) and times.last >= was.last and times.first == was.first
   }
 
+  // The opening stays where it is, and the closing can only move later.
   if fixed.window(last_day, recipient.calendar) returns stated
       and clause.window(last_day, recipient.calendar) returns moved {
     sending.later_closing_keeps_times(recipient, method, stated, moved)
