@@ -69,6 +69,12 @@ expect_text out 'Exits due: 3651.'
 expect_text out 'Sat 2037-01-03 23:59+00:00  Phones: Wed 2037-02-04 (end of term)'
 expect_text out 'Towels: Warning: holidays may be missing for 2027'
 
+# The same, with each weekend's windows open until Monday. On a Sunday, Saturday's is still due.
+sed 's/"30 days"}/"0 days", "closes_on_business_days": true}/; s/"48 hours"/"0 days"/' daily.json > moving.json
+expect_exit 0 "$PROGRAM" due moving.json --now 2027-03-07T09:00 --within 3650
+expect_text out 'Exits due: 3652.'
+expect_text out 'Mon 2027-03-08 23:59+00:00  Phones: Sat 2027-03-06 (end of term)'
+
 expect_exit 2 "$PROGRAM" exits missing
 expect_text err 'no such file or folder'
 
