@@ -81,7 +81,11 @@ Each contract is a JSON file, like [examples/copier.json](examples/copier.json).
 | `weekend`?, `holidays`? | Lists of the weekdays and dates that aren't business days. The weekend is `["saturday", "sunday"]` unless given |
 | `notices_sent`? | A list of `{by, sent, for?}`, read as `notice` reads those options. One that `notice` would refuse is a mistake in the entry |
 
-**A window** is `{opens?, closes, before?}`. Each end is a length, a number of `business days` or a date, and is itself inside the window. Lengths count back from the contract's last day, or with `"before": "renewal"` from the day after.
+**A window** is `{opens?, closes, before?, closes_on_business_days?}`. Each end is a length, a number of `business days` or a date, and is itself inside the window. Lengths count back from the contract's last day, or with `"before": "renewal"` from the day after.
+
+With `"closes_on_business_days": true`, a window that would close on a weekend or a holiday closes on the next business day. Its opening doesn't move. The setting carries on through renewals with its window, and a window that replaces that one has its own. A window that would be refused without it is refused with it too.
+
+The move can take a window past its exit's last day. Until it closes, that exit is still listed and due, with any fee of its own, and a notice can still end the contract on that day. So the commands look for exits from today on, or from the first whose window is still open if that's earlier. The library gives that day as the contract's `looks_from`.
 
 **A method** is `{name, received_after, cutoff?, sent_on_business_days?, received_on_business_days?}`. The day of receipt is found in this order:
 1. If `received_after` is in `hours`, they're added to the sending time. With `sent_on_business_days`, a notice sent on a closed day counts as sent at the first minute of the next business day, and they run from there.
@@ -91,7 +95,7 @@ Each contract is a JSON file, like [examples/copier.json](examples/copier.json).
 
 **A fee** is `{amount, per, paid?, prorated?}`. `per` is a length, and `paid` is `"in_advance"` unless it's `"in_arrears"`. A period that's cut short is owed in full, unless `prorated` is `true`.
 
-**Holidays.** If one could move an answer's dates, every command warns that holidays may be missing for its year, unless that year counts as entered. It does if the list has a date in that year, and the list's latest date is 1 December of that year or later. The program can't tell that a list is complete, so a holiday that's left out of such a year brings no warning. The warning covers the recorded notices that count. In `due` it also covers the costs, and any deadline that missing holidays could bring inside the horizon, even if nothing is due.
+**Holidays.** If one could move an answer's dates, every command warns that holidays may be missing for its year, unless that year counts as entered. It does if the list has a date in that year, and the list's latest date is 1 December of that year or later. The program can't tell that a list is complete, so a holiday that's left out of such a year brings no warning. The warning covers the recorded notices that count. In `due` it also covers the costs, and any deadline that missing holidays could move inside the horizon, even if nothing is due.
 
 [NOTES.md](NOTES.md) has the finer points of how clauses are read. Check them against your contract's wording.
 
@@ -131,18 +135,20 @@ fn main() {
 
 **Proved,** for every contract, method and time zone, whenever the library gives an answer:
 - **Safe times.** For each exit and method in a listing or in what's due, a notice that asks for that exit, and is judged alone, achieves it if it's sent at the last safe time, and doesn't if it's sent a minute later. In a listing, every moment from the first safe minute through the last achieves it, and no other does. If it's received before the window opens, it's flagged as too early.
+- **Windows that move.** One with `closes_on_business_days` closes on the first business day from the day on which it would have closed, and opens when it would have opened. One without it doesn't move. No method loses a safe time by the move, so no last safe time is earlier.
+- **Where it looks from.** That's today, or else the day of an earlier exit whose window is still open, which can only be if some window moves. No exit whose window is still open comes before it.
 - **Terms.** They follow one another with no gap, with the lengths, notice clauses and fees that were entered.
 - **No drift.** If every term is whole months, each renewal is on the day of the month that the contract started on, or on the last of a shorter month. One that's anchored to the end of a month stays there, through every renewal clause.
-- **The list.** It has only real ends of terms and entered early exits, from today on and before any settled end, in order and once each. None of those is left off until as many are in reach as were asked for, unless it comes after the day that the list says it looked up to. An exit counts as in reach just when some method has a safe time left for it. The list only gives up if the contract renews forever, and its last 200 exits are neither missed nor in reach.
+- **The list.** It has only real ends of terms and entered early exits, from the day that it looks from on and before any settled end, in order and once each. None of those is left off until as many are in reach as were asked for, unless it comes after the day that the list says it looked up to. An exit counts as in reach just when some method has a safe time left for it. The list only gives up if the contract renews forever, and its last 200 exits are neither missed nor in reach.
 - **The true end.** Judged alone, a notice achieves the first exit, from the one it asks for on, whose window it's received in, and no other. It's only said to have no effect if there's no such exit. If the end date depends on a new notice, some method still had a safe time for that exit when the first was sent.
 - **The settled end.** A recorded notice that has been sent really achieves it. None achieves an earlier exit, or that one from an earlier sending time. A new notice is answered as if it were alone, unless it achieves no exit by the settled end. That's then its ending, and it's only flagged for exits before it.
-- **What's due.** It has just the exits, from today on and before any settled end, for which some method's last safe time lies from this minute to the horizon, however far off they are. Each deadline is the earliest such time. The list across contracts has all of each one's, in order of deadline.
+- **What's due.** It has just the exits, from the day that it looks from on and before any settled end, for which some method's last safe time lies from this minute to the horizon, however far off they are. Each deadline is the earliest such time. The list across contracts has all of each one's, in order of deadline.
 - **If missed.** It's a way out that's left once every method is too late, with that way's own fees. No other that's left is cheaper, or as cheap and sooner, unless the search gave up before reaching it. That can only happen if the contract renews forever and has no settled end. The library says so in `gave_up`, but the command only does if nothing was found.
-- **Fees.** The committed payments are exactly those due from the day that's counted from to the end, once each. Each has the right due date and amount, also where a fee changes or is prorated. An exit's own fee is added once, and the total is their sum.
+- **Fees.** The committed payments are exactly those due from the day that's counted from to the end, once each. Each has the right due date and amount, also where a fee changes or is prorated. An exit's own fee is added once, unless its day and its window have both passed by then, and the total is their sum.
 
-**Where the proofs stop.** They take a window's dates, the day of receipt, today's date and the horizon as the library works them out. They don't say that the methods, time zone, business days, recorded notices and early exits' notice clauses are those that were entered. Nor do they say that it gives an answer rather than refusing or panicking, and they end before the command prints it.
+**Where the proofs stop.** They take a window's dates before any move, the day of receipt, today's date and the horizon as the library works them out. They don't say that the methods, time zone, business days, recorded notices and early exits' notice clauses are those that were entered. Nor do they say that it gives an answer rather than refusing or panicking, and they end before the command prints it.
 
 **Only tested:**
-- On generated contracts with every kind of clause, against a day-by-day model: that a valid contract is answered, the dates of windows, the day of receipt, the full list of exits that a notice was too late for, that a list goes no further than was asked, that the exit promised to a new notice is the first in reach, which second chances are offered, and that the soonest way out is never hidden, nor the soonest with no fee from a notice that's too early. Also the horizon, the order of a contract's due exits, and which second chances a settled end leaves.
+- On generated contracts with every kind of clause, against a day-by-day model: that a valid contract is answered, the dates of windows, the day of receipt, the full list of exits that a notice was too late for, that a list goes no further than was asked, that the exit promised to a new notice is the first in reach, which second chances are offered, and that the soonest way out is never hidden, nor the soonest with no fee from a notice that's too early. Also that no window moves unless its own clause says so, the horizon, the order of a contract's due exits, and which second chances a settled end leaves.
 - On generated contracts: that the printed times hold when they're read back, and that no holiday in a year that doesn't count as entered, and isn't warned of, could change an answer.
 - By examples alone: cutoffs during a clock change, where the searches give up, ties in the list of what's due and between recorded notices sent at one moment, each contract's notes, reading the file, which entries are refused, the command's options, and the rest of what it prints.
