@@ -134,21 +134,30 @@ fn main() {
 ## What's proved, and what's tested
 
 **Proved,** for every contract, method and time zone, whenever the library gives an answer:
-- **Safe times.** For each exit and method in a listing or in what's due, a notice that asks for that exit, and is judged alone, achieves it if it's sent at the last safe time, and doesn't if it's sent a minute later. In a listing, every moment from the first safe minute through the last achieves it, and no other does. If it's received before the window opens, it's flagged as too early.
-- **Windows that move.** One with `closes_on_business_days` closes on the first business day from the day on which it would have closed, and opens when it would have opened. One without it doesn't move. No method loses a safe time by the move, so no last safe time is earlier.
-- **Where it looks from.** That's today, or else the day of an earlier exit whose window is still open, which can only be if some window moves. No exit whose window is still open comes before it.
+- **Safe times.** A notice sent at the last safe time that `exits` or `due` gives achieves that exit, and one sent a minute later doesn't. In `exits`, every minute from the first safe time through the last achieves it, and no other does. A notice that's received before the window opens is flagged as too early. All this is for a notice that names the exit, and is judged without the recorded notices.
+- **Windows that move.** With `closes_on_business_days`, a term's window closes on the next business day if it would have closed on a weekend or a holiday. Without it, it doesn't move. The opening never moves, and no method loses a safe time. That an early exit's window moves is only tested.
+- **Where it looks from.** The commands look for exits from today on. They only look further back for an exit whose window has moved past its last day and is still open, and they never pass over one of those.
 - **Terms.** They follow one another with no gap, with the lengths, notice clauses and fees that were entered.
-- **No drift.** If every term is whole months, each renewal is on the day of the month that the contract started on, or on the last of a shorter month. One that's anchored to the end of a month stays there, through every renewal clause.
-- **The list.** It has only real ends of terms and entered early exits, from the day that it looks from on and before any settled end, in order and once each. None of those is left off until as many are in reach as were asked for, unless it comes after the day that the list says it looked up to. An exit counts as in reach just when some method has a safe time left for it. The list only gives up if the contract renews forever, and its last 200 exits are neither missed nor in reach.
-- **The true end.** Judged alone, a notice achieves the first exit, from the one it asks for on, whose window it's received in, and no other. It's only said to have no effect if there's no such exit. If the end date depends on a new notice, some method still had a safe time for that exit when the first was sent.
-- **The settled end.** A recorded notice that has been sent really achieves it. None achieves an earlier exit, or that one from an earlier sending time. A new notice is answered as if it were alone, unless it achieves no exit by the settled end. That's then its ending, and it's only flagged for exits before it.
-- **What's due.** It has just the exits, from the day that it looks from on and before any settled end, for which some method's last safe time lies from this minute to the horizon, however far off they are. Each deadline is the earliest such time. The list across contracts has all of each one's, in order of deadline.
-- **If missed.** It's a way out that's left once every method is too late, with that way's own fees. No other that's left is cheaper, or as cheap and sooner, unless the search gave up before reaching it. That can only happen if the contract renews forever and has no settled end. The library says so in `gave_up`, but the command only does if nothing was found.
-- **Fees.** The committed payments are exactly those due from the day that's counted from to the end, once each. Each has the right due date and amount, also where a fee changes or is prorated. An exit's own fee is added once, unless its day and its window have both passed by then, and the total is their sum.
+- **No drift.** If every term is whole months, each renewal is on the day of the month that the contract started on, or on the last of a shorter month. If it started on a 31st, or on any month's last day with `renews_at_month_end`, every renewal is on a month's last day instead.
+- **The list of exits.** It has only real exits before any settled end, in order and once each. None is left off until as many are in reach as were asked for. The exception is a contract that renews forever: after 200 in a row that are neither missed nor in reach, the list may stop, and says how far it looked.
+- **The true end.** Judged alone, a notice achieves the first exit, from the one it asks for on, whose window it's received in. It's only said to have no effect if there's no such exit. If the end date depends on sending a new notice, there was still a safe time for that exit when the first was sent.
+- **The settled end.** It's the earliest exit that any recorded notice sent so far really achieves, and is credited to the first sent. A new notice that achieves an exit by then is answered as if it were alone. Any other is given the settled end, and is only flagged for missing exits before it.
+- **What's due.** It has just the exits before any settled end that have a last safe time from this minute to the horizon, however far off they are. Each deadline is the earliest such time. The list across contracts leaves none out, and is in order of deadline.
+- **If missed.** It's a way out that's really left once every method is too late. If the contract runs out or has a settled end, it's the cheapest, and the soonest of any that tie. For any other contract, that's only proved as far as the search went.
+- **Fees.** The committed payments are exactly those due from the day that's counted from to the end, once each, and the total is their sum. Each has the right date and amount, also where a fee changes or is prorated. An exit's own fee is added once, unless its day and its window have both passed. Any regular fee that's due earlier is left out, even a bill in arrears that only fell due because a notice sent after the last day cut its period short.
 
-**Where the proofs stop.** They take a window's dates before any move, the day of receipt, today's date and the horizon as the library works them out. They don't say that the methods, time zone, business days, recorded notices and early exits' notice clauses are those that were entered. Nor do they say that it gives an answer rather than refusing or panicking, and they end before the command prints it.
+**Where the proofs stop.**
+- They trust the library's own working of a window's dates before any move, the day of receipt, today's date and the horizon. So they show that the safe times agree with how a notice is judged, and not that a clause was read rightly.
+- They don't say that the methods, time zone, business days, recorded notices and early exits' windows are those that were entered.
+- If a contract renews forever, the searches for "If missed" and for a new notice's exit may give up. That they first try 200 renewals is only tested. The library says when the first gave up, in `gave_up`, but the command only does if it found nothing.
+- They don't say that the library gives an answer, rather than refusing or panicking.
+- They don't cover which day each command counts the fees from, or what it prints.
 
 **Only tested:**
-- On generated contracts with every kind of clause, against a day-by-day model: that a valid contract is answered, the dates of windows, the day of receipt, the full list of exits that a notice was too late for, that a list goes no further than was asked, that the exit promised to a new notice is the first in reach, which second chances are offered, and that the soonest way out is never hidden, nor the soonest with no fee from a notice that's too early. Also that no window moves unless its own clause says so, the horizon, the order of a contract's due exits, and which second chances a settled end leaves.
-- On generated contracts: that the printed times hold when they're read back, and that no holiday in a year that doesn't count as entered, and isn't warned of, could change an answer.
-- By examples alone: cutoffs during a clock change, where the searches give up, ties in the list of what's due and between recorded notices sent at one moment, each contract's notes, reading the file, which entries are refused, the command's options, and the rest of what it prints.
+- On generated contracts with every kind of clause, against a day-by-day model:
+  - A valid contract is answered, with the right windows, days of receipt and horizon.
+  - The list of exits goes no further than was asked, and a contract's due exits are in order and have the right costs.
+  - A notice is flagged for each exit that it's too late for and the first that it's too early for, even if it names none or there's a settled end.
+  - A notice that misses is offered the right exits to send again for. The soonest way out is never hidden, nor, if it was too early, the soonest with no fee.
+- On generated contracts: the times that `exits` prints hold when they're read back. No holiday could change an answer unless its year counts as entered or is warned of.
+- By examples alone: cutoffs during a clock change, where the searches give up, the times shown for sending again, ties in the list of what's due and between recorded notices sent at one moment, each contract's notes, reading the file, which entries are refused, the command's options, and the rest of what it prints.
