@@ -31,3 +31,27 @@ Each case changes this contract.
 
 ### What the claims permit
 In a scratch copy, `stet prove` still passed with these three slips together, so only tests stand in their way. An early exit's window never moved to a business day. The search for "If missed" gave up at the first renewal out of reach, and so did the search for a new notice's exit.
+
+## 2027-01-07, at 217dc3a
+This one looked where the review above didn't. **No bug was found.** Five more cases that could hurt a user are below.
+
+### What was tried
+- 595 zones, with a deadline on each day of 2027 and of 2045, by nine methods with night cutoffs or delays in hours, against Python's `zoneinfo`. 580 agreed throughout. The other 15 are in Canada, Morocco, Western Sahara, Cuba and Moldova. There the offsets themselves differ, as they would if the rules changed between Python's 2025b and the program's 2026f, but I had no newer copy to check that by.
+- About 5,600 random contracts near a New Year, through all three commands, each against variants of itself. Splitting a renewal clause in two, reversing the early exits, and repeating the holidays changed no answer. Nor did whole runs of holidays, in years that were neither entered nor warned of.
+- 45 ways to write a time, 26 names for a zone, odd cutoffs and dates, `null` fields, a byte-order mark, and control characters in names. Each was read rightly or refused.
+- The library, copied into a new project, where its tests and proofs pass. It was called a microsecond before a deadline and on it, and with the first and last `Moment`.
+- The gaps in NOTES.md that the review above doesn't list, and contracts with thousands of early exits.
+
+### For the owner to decide, worst first
+Each case changes the contract in the review above, without its `closes_on_business_days`.
+
+1. **A notice that names no exit takes a costly one, and a recorded one can then hide the real deadline.** NOTES.md has the rule, but nothing that `exits` or `due` prints says that the times only hold if the exit is named.
+   - The early exit is `{"last_day": "2027-11-30", "notice": {"closes": "30 days"}, "fee": 5000}`. `due --now 2027-09-20T09:00 --within 20` lists only the end of term, with the last safe time 2027-10-02 23:59 by hand. `notice --by hand --sent 2027-10-02T23:59` then ends it on 2027-11-30, for 5,100.00. With `--for 2027-12-31` it's 200.00.
+   - The early exit is `{"last_day": "2027-06-30", "notice": {"closes": "3 months"}, "fee": 1000}`, and a letter that says "we won't renew" is recorded as `{"by": "hand", "sent": "2027-03-15T10:00"}`. `due --now 2027-09-20T09:00` prints only "Exits due: 0.", since it takes the contract to have ended in June. With `"for": "2027-12-31"`, it says that the notice DOES NOT END it, and gives the deadline, nine days off. I'd have `due` keep a line for a contract that it takes to have ended.
+2. **Missing a deadline looks free when a prorated fee was paid in advance.** NOTES.md says that no refund is worked out, but the output doesn't. The first term and the renewal are "1 month", the window is `{"closes": "10 days"}`, and the fee is `{"amount": 12000, "per": "1 year", "prorated": true}`. `due --now 2027-01-18T09:00 --within 5` says "Fees from today: 0.00. If missed: 0.00". By the program's own sums, with `notice --fees-from 2027-01-01`, those two ends cost 1,019.18 and 1,939.73, so missing it loses 920.55.
+3. **`due` can take minutes on a contract that may be left on any day for a fee.** The only way to enter that clause is an early exit for each day. The first term is "10 years", and each of its days but the last has `{"last_day": …, "notice": {"closes": "30 days"}, "fee": 500}`.
+   - `due --now 2027-01-07T09:00 --within 3650` took 342 s, or 11 s with the usual horizon. With five years it took 76 s, or 5 s.
+   - Seconds should do. With exit fees of 0 it took 0.7 s, and `exits -n 3700` took 0.2 s.
+   - I don't count it as a bug, since it takes both a generated file and a very long horizon. Ten years of monthly exits took 0.4 s.
+4. **A method that can never hit the window makes "If missed" too high.** NOTES.md has the rule. The window is `{"opens": "90 days", "closes": "90 days"}`, and the methods are mail, as it is, and email, received after "0 days" with `received_on_business_days`. The early exit is `{"last_day": "2028-01-31", "notice": {"closes": "2027-10-01"}, "fee": 50}`. `due --now 2027-09-20T09:00 --within 14` gives the end of term one last safe time, Wed 2027-09-29 23:59, and "If missed: 1,500.00". An email on the Thursday still ends it for 450.00, counted from the same day.
+5. **A contract is refused for a window that NOTES.md only checks on "the first term that uses it".** It starts on 2026-01-01, the renewal is "4 months", and the window is `{"opens": "3 months", "closes": "90 days"}`, which is sound for the first term. `exits --now 2027-01-07T09:00` refuses the entry: "the window for 2027-04-30 opens after it closes". Started on 2025-09-01, it has that same exit and is answered, with "never" for it. Either answer is fair, but NOTES.md describes only the second.
