@@ -825,6 +825,63 @@ test "an exit whose day has passed is a way out that's left, and still has its f
   })
 }
 
+const name_this_exit = "  Name this exit in the notice, or it may count for Tue 2027-11-30 (early exit, for a fee of 5,000.00)."
+
+fn paid_exit_with(window: Str) -> Text {
+  early_exit_with(window).replace(`"notice"`, `"fee": 5000, "notice"`)
+}
+
+test "an exit has to be named if its safe times would take an earlier one with a fee"
+    with scenarios {
+  expected = """
+    Exits due: 1.
+
+    Wed 2027-09-29 23:59-04:00  Lease: Fri 2027-12-31 (end of term)
+      Notice must be received from Thu 2027-09-02 to Sat 2027-10-02.
+      Method  First safe time             Last safe time              If sent now
+      hand    Thu 2027-09-02 00:00-04:00  Sat 2027-10-02 23:59-04:00  in time
+      mail    Mon 2027-08-30 00:00-04:00  Wed 2027-09-29 23:59-04:00  in time
+    {name_this_exit}
+      Fees from today: 300.00. If missed: 1,500.00, up to Sun 2028-12-31.
+
+    """
+  with_tool(() => {
+    write_plain_lease([two_years_entered, paid_exit_with(`{"closes": "30 days"}`)])
+    expect run_command("notice lease --by hand --sent 2027-10-02T23:59").stdout.ends_with("""
+      The last day is Tue 2027-11-30 (early exit, for a fee of 5,000.00).
+      Fees due from Sat 2027-10-02 until then: 5,100.00 in 2 payments.
+
+      """)
+    expect run_command("due lease --now 2027-09-20T09:00 --within 20")
+      == CommandResult { stdout: expected }
+
+    listed = run_command("exits lease --now 2027-09-20T09:00 -n 3").stdout
+    expect listed.count("Name this exit") == 1
+    expect listed.contains("in time\n{name_this_exit}\n\nSun 2028-12-31: end of term\n")
+  })
+}
+
+test "that's only if it has a fee, and the windows share a day from today on" with scenarios {
+  closing = paid_exit_with(`{"closes": "2027-09-20"}`)
+  opening = paid_exit_with(`{"opens": "2027-10-02", "closes": "30 days"}`)
+  (early, on_20th, on_21st) = each(
+    (closing, true, false),
+    (opening, true, true),
+    (opening.replace("10-02", "10-03"), false, false),
+    (early_exit_with(`{"closes": "30 days"}`), false, false),
+  )
+  command = each("exits lease", "due lease --within 20")
+  with_tool(() => {
+    write_plain_lease([two_years_entered, early])
+    for (now, is_told) in [("2027-09-20T09:00", on_20th), ("2027-09-21T09:00", on_21st)] {
+      lines = run_command("{command} --now {now}").stdout.lines()
+      expect lines.any(line => line.contains("Fri 2027-12-31"))
+      expect lines.filter(line => line.contains("Name this exit"))
+        == if is_told { [name_this_exit] } else { [] }
+    }
+  })
+}
+
 test "both commands warn of a year with no holidays" with scenarios {
   with_tool(() => {
     for command in [
