@@ -3,6 +3,7 @@ import server/scenarios { CommandResult, run_command }
 import ./lastday/entries { Entry }
 import ./lastday/helpers { date, days_after, json_with, moment, recording }
 import ./lastday/model
+import ./lastday/sending
 import ./lastday/sketches { Days, Letters, LongNotice, Sketch, with_letters }
 
 const copier: Str = embed "../examples/copier.json"
@@ -1034,6 +1035,56 @@ fn names_day(report: Str, words: Str, day: Date) -> Bool {
   report.lines()
     .any(line => line.strip_prefix(words) is some(rest) and rest[5..].starts_with("{day}"))
 }
+
+// Each notice that names no exit and takes one with a fee, of those sent daily from `now` on.
+fn costly_notices(contract: Contract, now: Moment, until: Date) -> List<(Notice, Date)> {
+  var costly = List<(Notice, Date)>(), sent = now
+  while contract.date_at(sent) <= until {
+    for method in contract.methods {
+      notice = Notice { method, sent }
+      if notices.assess_alone(contract, notice).ending is :achieved(taken) and taken.fee > 0 {
+        costly.push((notice, taken.last_day))
+      }
+    }
+
+    sent += 24h
+  }
+
+  costly
+}
+
+test "no command shows a safe time that takes an earlier exit with a fee, without saying so" (
+  sketch: Sketch,
+  days: Days,
+) {
+  entry = sketch.entry()
+  contract = Contract(entry)
+  today = sketch.day(days - 100)
+  now = contract.recipient.zone.start_of_day(today)
+  costly =
+    costly_notices(contract, now, entry.early_exits.map(each => each.last_day).max() else today)
+  notice = Notice { method: entry.methods[0], sent: now }
+  printed = [
+    reports.listing(contract, listings.coming_exits(contract, now, 4)),
+    reports.due([], [agendas.agenda(contract, now, 200)]),
+    reports.verdict(contract, notice, today),
+  ]
+
+  for block in printed.join("\n").split_text("\n\n").filter(each => each.contains("First safe")) {
+    days_named =
+      block.lines()[0].words().filter_map(word => Date.read(word.trim_chars(ends_a_date)))
+    exit = contract.exit_from(days_named[days_named.size - 1]) else panic("it's an exit")
+    is_costly = costly.any(((unnamed, taken)) => {
+      taken < exit.last_day
+        and sending.timing(contract.recipient, unnamed.method, exit.window, unnamed.sent)
+          is :in_time
+    })
+
+    if is_costly { expect block.contains("\n  Name this exit in the notice") }
+  }
+}
+
+const ends_a_date = ascii_set(":,")
 
 // Makes a holiday of every day that the list may have left out, in the years that the report
 // doesn't warn of. Those are the years in which it has no date, and any that it stops before
