@@ -3,6 +3,7 @@
 ## Open questions
 - **May a window move past its exit's last day?** Here it may, since the ticket makes no exception. If notice is due by the last day, and that's a Saturday, a notice on Monday still ends the contract on that Saturday, though the next term had begun.
 - **What's still to pay after such a notice?** Here just the exit's own fee. Regular fees from before the day of sending are taken as paid, as ever, even one in arrears that only fell due because the notice cut its period short.
+- **Should `notice` say "Name this exit" too?** Here it does, under its times for sending again. The owner asked for that line in `exits` and `due`, but rule 12 is about any safe time, and those can cost the same fee.
 
 ## Rules that must always hold
 1. Notice sent at a last moment that any command reports achieves that exit, and notice sent a minute later doesn't.
@@ -16,6 +17,7 @@
 9. No deadline inside the horizon is left off `due`, however far off its exit is, unless a recorded notice really ends the contract by that exit's day.
 10. No way out that's left is cheaper than "If missed" says, as far as its search goes.
 11. `closes_on_business_days` never makes a last safe time earlier, and changes no answer for a contract that doesn't use it.
+12. If a notice that names no exit, sent from now on at one of an exit's safe times, would take an earlier exit with a fee, the command says to name the exit.
 
 ## Other rules
 - A renewal falls on the day after a term's last day. So a monthly contract from 31 January renews on 28 February and 31 March, and its terms end on the 27th and the 30th.

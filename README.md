@@ -33,6 +33,14 @@ Fees due from Tue 2027-09-28 until then: 1,350.00 in 3 payments.
 
 For `notice`, `--for DATE` names the exit that the notice asks for, and `--fees-from DATE` counts the fees from another day. Times are on the contract's clock, unless you add an offset. A notice that misses is shown the soonest exit that a new one can still reach. If the contract renews forever and none is found, there's no end date or total, and the library's `committed` fails. If a notice was too early and the exit that it's shown has a fee, it's also shown the soonest later one in reach that has none, unless the contract ends by then. The exit code is 0 for any answer, even "too late", and 2 for a mistake in the input.
 
+### Naming the exit
+
+A notice that names no exit takes the earliest whose window it's received in. So if an earlier exit has a fee, and its window shares a day with this exit's, today or later, a line follows this exit's safe times in every command. It names the soonest such exit, listed or not:
+
+    Name this exit in the notice, or it may count for Tue 2027-11-30 (early exit, for a fee of 5,000.00).
+
+For `notice`, today is the day of sending. The library gives that exit as a coming exit's `may_count_for`.
+
 ### What's due
 
     tmp/lastday due examples/copier.json --now 2027-08-30T09:00

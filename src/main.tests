@@ -250,6 +250,7 @@ test "a notice that's too early for an exit with a fee is shown a free one too" 
       To end it on Fri 2027-12-31, send notice again within these times:
         Method  First safe time             Last safe time
         hand    Thu 2027-09-02 00:00-04:00  Sat 2027-10-02 23:59-04:00
+      {name_this_exit}
 
       """)
   })
@@ -509,15 +510,17 @@ test "a far-off exit is due if its window closes soon" with scenarios {
 
 test "an early exit's fee decides whether it's the way out that's left" with scenarios {
   (fee, if_missed) = each(
-    ("500", "800.00, up to Tue 2027-11-30"),
-    ("1300", "1,600.00, up to Tue 2027-11-30"),
-    ("5000", "1,600.00, up to Sun 2028-12-31"),
+    ("500.00", "800.00, up to Tue 2027-11-30"),
+    ("1,300.00", "1,600.00, up to Tue 2027-11-30"),
+    ("5,000.00", "1,600.00, up to Sun 2028-12-31"),
   )
   early = `"early_exits": [{"last_day": "2027-11-30", "fee": FEE, "notice": {"closes": "30 days"}}]`
   with_tool(() => {
-    write_plain_lease([early.replace("FEE", fee)])
+    write_plain_lease([early.replace("FEE", fee.replace(",", ""))])
     expect run_command("{due_in_september} --within 30").stdout
-      == one_due.replace("1,600.00, up to Sun 2028-12-31", if_missed)
+      == one_due
+        .replace("1,600.00, up to Sun 2028-12-31", if_missed)
+        .replace("  Fees", "{name_this_exit.replace("5,000.00", fee)}\n  Fees")
   })
 }
 
@@ -939,7 +942,7 @@ test "the times that are printed hold when they're typed back in" (sketch: Sketc
   from = sketch.day(days)
   report = reports.listing(contract, listings.coming_exits(contract, from.start_of_day(), 2))
   for block in report.split_text("\n\n").filter(each => each.contains("First safe time")) {
-    lines = block.lines()
+    lines = block.lines().filter(line => not line.starts_with("  Name this exit"))
     (heading, _) = lines[0].cut(':')
     expect lines.size == 3 + contract.methods.size
     for line in lines[3..] {

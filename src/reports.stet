@@ -147,6 +147,7 @@ fn window_and_table(coming: ComingExit, clock: Zone) -> Text {
     + deadline_table(coming, clock, shows_now: true)
 }
 
+// Any warning to name the exit is part of this, so that the times are never shown without it.
 fn deadline_table(coming: ComingExit, clock: Zone, shows_now: Bool) -> Text {
   var rows: List<List<Text>> = [["Method", "First safe time", "Last safe time", "If sent now"]]
   for deadline in coming.deadlines { rows.push(deadline_row(deadline, clock)) }
@@ -154,7 +155,13 @@ fn deadline_table(coming: ComingExit, clock: Zone, shows_now: Bool) -> Text {
     for edit row in rows { _ = row.pop() }
   }
 
-  unicode.format_table(rows, []).lines().map(line => "  {line}\n").join("")
+  var lines = unicode.format_table(rows, []).lines().map(line => "{line}")
+  if coming.may_count_for is some(costly) {
+    other = "{day(costly.last_day)} ({kind(costly)})"
+    lines.push("Name this exit in the notice, or it may count for {other}.")
+  }
+
+  lines.map(line => "  {line}\n").join("")
 }
 
 fn deadline_row(deadline: Deadline, clock: Zone) -> List<Text> {

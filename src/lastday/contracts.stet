@@ -108,6 +108,9 @@ internal fn Exit.is_over(self, today: Date) -> Bool {
   @last_day.is_before(today) and @window.closes.is_before(today)
 }
 
+// Whether it has a fee, and comes before the other.
+fn Exit.is_paid_before(self, other: Exit) -> Bool { @fee > 0 and @last_day < other.last_day }
+
 // Whether a notice is too late on each of these days of receipt.
 internal fn Exit.is_missed(self, received: [Int]) -> Bool {
   received.all(day => @window.timing(day) is :too_late)
@@ -399,6 +402,14 @@ internal fn Contract.exit_after_alike(self, exit: Exit) -> Exit? {
   run = @runs.first_where(each => day.is_before(each.cycle.start.date)) else return early
   if early is some(first) and first.last_day < run.cycle.start.date { return early }
   @exit_from(run.cycle.start.date)
+}
+
+// The soonest exit before this one that has a fee, and whose window shares a day with this one's
+// from `today` on. A notice that names neither takes the earlier.
+internal fn Contract.costly_overlap(self, exit: Exit, today: Date) -> Exit? {
+  @early_exits.first_where(early => {
+    early.is_paid_before(exit) and early.window.shares_a_day(exit.window, today)
+  })
 }
 
 // Whether this exit and all that follow it are ends of the term that repeats forever.

@@ -23,7 +23,12 @@ pub data Listing {
   settled: SettledEnd?,  // Only the exits before this are listed.
 }
 
-pub data ComingExit { exit: Exit, deadlines: List<Deadline> }
+pub data ComingExit {
+  exit: Exit,
+  deadlines: List<Deadline>,
+  // The soonest earlier exit with a fee that a notice may count for, unless it names this one.
+  may_count_for: Exit?,
+}
 
 pub data Deadline { method: Text, times: SafeTimes?, if_sent_now: Timing }
 
@@ -176,5 +181,9 @@ pub fn with_deadlines(contract: Contract, exit: Exit, now: Moment) -> ComingExit
     if_sent_now: sending.timing(contract.recipient, method, exit.window, now),
   })
 
-  ComingExit { exit, deadlines }
+  ComingExit {
+    exit,
+    deadlines,
+    may_count_for: contract.costly_overlap(exit, contract.date_at(now)),
+  }
 }

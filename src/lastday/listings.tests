@@ -61,3 +61,22 @@ test "a list doesn't give up before an early exit, or on a contract that runs ou
   limited = `"renewals": [{"length": "1 week", "times": 300}]`
   expect weekly([mail, limited], "2027-01-04 12:00Z") == (300, none)
 }
+
+test "of the earlier exits that a notice may count for, the soonest with a fee is named" {
+  early = [
+    `{"last_day": "2028-01-31", "fee": 1, "notice": {"closes": "2027-09-30"}}`,
+    `{"last_day": "2027-11-30", "fee": 2, "notice": {"closes": "2027-09-30"}}`,
+    `{"last_day": "2027-10-31", "fee": 3, "notice": {"closes": "2027-09-20"}}`,
+    `{"last_day": "2027-10-15", "notice": {"closes": "2027-09-30"}}`,
+    `{"last_day": "2027-09-30", "fee": 4, "notice": {"closes": "2027-09-01"}}`,
+  ]
+  contract = contract_with(["\"early_exits\": [{early.join(", ")}]"])
+  exit = contract.exit_from(date("2027-12-31")) else panic("the term ends then")
+  (now, named) = each(
+    ("2027-08-01 00:00-04:00", some(date("2027-10-31"))),
+    ("2027-09-20 23:59-04:00", some(date("2027-10-31"))),
+    ("2027-09-21 00:00-04:00", some(date("2027-11-30"))),
+    ("2027-10-01 00:00-04:00", none),
+  )
+  expect with_deadlines(contract, exit, moment(now)).may_count_for?.last_day == named
+}

@@ -141,6 +141,17 @@ pub fn timing(entry: Entry, exit: Exit, received: Date) -> Timing {
   if received > closing(entry, exit) { :too_late } else { :in_time }
 }
 
+// The soonest earlier exit with a fee that has a day, from today on, that's in time for both.
+pub fn may_count_for(entry: Entry, exit: Exit, today: Date) -> Exit? {
+  exits(entry).first_where(other => {
+    other.last_day < exit.last_day
+      and other.fee > 0
+      and today.through(closing(entry, other)).any(day => {
+        timing(entry, other, day) is :in_time and timing(entry, exit, day) is :in_time
+      })
+  })
+}
+
 pub fn received(entry: Entry, clock: Zone, method: Method, sent: Moment) -> Date {
   delay = method.received_after
   var wall = clock.to_local(sent)

@@ -56,6 +56,8 @@ test "the listing has the model's exits, and its times are exact to the minute" 
     coming = listing[listed]
     listed += 1
     expect coming.exit == as_exit(entry, exit)
+    expect coming.may_count_for
+      == model.may_count_for(entry, exit, sketch.day(days)).map(other => as_exit(entry, other))
     expect coming.deadlines.map(each => each.method) == entry.methods.map(each => each.name)
     for at, method in entry.methods {
       deadline = coming.deadlines[at]

@@ -116,6 +116,12 @@ pub fn Window.timing(self, received: Int) -> Timing {
   if received > @closes.day_number() { :too_late } else { :in_time }
 }
 
+// Whether some day, from `first` on, is inside both windows.
+internal fn Window.shares_a_day(self, other: Window, first: Date) -> Bool {
+  opens = max(@opens else first, other.opens else first)
+  max(opens, first) <= min(@closes, other.closes)
+}
+
 // Whether it would close by this last day if it didn't move. It then would for any later one.
 internal spec fn Clause.closes_by(self, last_day: Date) -> Bool {
   match @closes {
