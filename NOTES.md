@@ -46,7 +46,7 @@
 - Committed fees are those due on or after the day of sending. Earlier ones are taken as paid, and no refund is worked out.
 - Billing dates run on through renewals, and start again at a renewal that has its own fee. An early exit's fee is due on its last day, but isn't taken as paid until its window has closed.
 - Amounts have two decimal places and no currency. A prorated amount rounds half up.
-- The holiday warning allows for any number of missing holidays, and errs toward naming a year: it covers all from an exit's first safe time to its last day or any later closing, and those that a search for a way out passed over. For a recorded notice, it names the years that `notice` would. There's none unless a clause counts business days, or a window closes on them.
+- The holiday warning allows for any number of missing holidays, and errs toward naming a year: it covers all from an exit's first safe time to its last day or any later closing, and those that a search for a way out passed over. It covers the window of an earlier exit with a fee too, if a holiday could add or remove "Name this exit". For a recorded notice, it names the years that `notice` would. There's none unless a clause counts business days, or a window closes on them.
 - If missing holidays could be holding open a window that seems to have closed, the warning names the year of the last business day before it would be needed. That day would have to be one of them.
 - While any exit is left, `due` also warns of the years in which a notice that's sent by the horizon would be on its way, if its method counts business days. It warns of those that a later window is counted back over, unless the entered years have enough business days to keep it beyond the horizon.
 - An answer that needs a date outside the years 0 to 9999 is refused. Time zone rules are those built into the program.

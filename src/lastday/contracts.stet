@@ -412,6 +412,13 @@ internal fn Contract.costly_overlap(self, exit: Exit, today: Date) -> Exit? {
   })
 }
 
+// Whether an exit before this one has a fee, and a window that moves but has closed before `day`.
+internal fn Contract.has_costly_moving_closing(self, exit: Exit, day: Date) -> Bool {
+  @early_exits.any(early => {
+    early.is_paid_before(exit) and early.closes_on_business_days and early.window.closes < day
+  })
+}
+
 // Whether this exit and all that follow it are ends of the term that repeats forever.
 internal fn Contract.only_repeats_from(self, exit: Exit) -> Bool {
   @expires is none

@@ -19,6 +19,7 @@ import ./windows { Window }
 
 // Each of these covers the recorded notices that count too, and returns the years in order.
 pub fn lacking_for_listing(contract: Contract, listing: Listing) -> List<Int> {
+  // Any earlier exit that a notice may count for is listed too, unless it seems to be over.
   var years = listing.exits.flat_map(coming => years_behind(contract, coming))
   years += years_holding_open(contract, listing.settled, contract.date_at(listing.now).day_number())
   lacking(contract, years + years_of_records(contract, listing.now))
@@ -40,6 +41,7 @@ internal fn lacking_for_due(
   // One that no method can hit counts too, since a holiday could delay a notice into its window.
   var years = survey.near.flat_map(coming => years_behind(contract, coming))
   for exit in due {
+    years += years_of_naming(contract, exit.coming, contract.date_at(now))
     years += years_searched(contract, contract.date_at(exit.deadline), exit.if_missed.searched_to)
   }
 
@@ -109,6 +111,18 @@ fn years_holding_open(contract: Contract, settled: SettledEnd?, day: Int) -> Lis
   []
 }
 
+// A holiday could close the window that a notice may count for before this exit's is open, or hold
+// another open until it is. One that could open it sooner is in a year that's behind this exit.
+fn years_of_naming(contract: Contract, coming: ComingExit, today: Date) -> List<Int> {
+  var years = coming.may_count_for.map(years_counted_back) else []
+  first = max(coming.exit.window.opens else today, today)
+  if contract.has_costly_moving_closing(coming.exit, first) {
+    years += years_holding_open(contract, none, first.day_number())
+  }
+
+  years
+}
+
 fn years_of_records(contract: Contract, now: Moment) -> List<Int> {
   records.counted(contract, now).flat_map(notice => {
     years_of_notice(contract, notice, notices.assess_alone(contract, notice))
@@ -130,7 +144,7 @@ fn years_of_notice(contract: Contract, notice: Notice, outcome: Outcome) -> List
 
   // One that's out of reach counts too, since a holiday could delay a notice into its window.
   for coming in notices.open_exits(contract, notice, outcome) {
-    years += years_behind(contract, coming)
+    years += years_behind(contract, coming) + years_of_naming(contract, coming, sent)
   }
 
   // So do those that the search for a new notice's exit passed over.

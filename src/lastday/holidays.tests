@@ -185,3 +185,38 @@ test "what a missed deadline costs depends on a window that a holiday would leav
   ]
   expect for_due(fields, "2028-01-01 12:00Z", 0) == [2027]
 }
+
+test "whether an exit has to be named depends on the windows of earlier ones with a fee" {
+  // If Fri 2027-12-31 is a holiday, the first of these is open on the Monday, and the second has
+  // closed by the Thursday. Either way it's too late for a notice, so it isn't due.
+  (window, now) = each(
+    (moving("2027-12-31"), "2028-01-03 12:00Z"),
+    (`"notice": {"closes": "22 business days"}`, "2027-12-30 12:00Z"),
+  )
+  (fee, lacks) = each(("500", "[2027]"), ("0", "[]"))
+  early = `"early_exits": [{"last_day": "2028-01-31", "fee": FEE, WINDOW}]`
+  fields = [
+    `"methods": [{"name": "email", "received_after": "2 days"}]`,
+    `"first_term": "2028-06-30"`,
+    `"notice": {"closes": "5 months"}`,
+    `"renewals": [{"length": "6 months"}]`,
+    early.replace("FEE", fee).replace("WINDOW", window),
+    `"holidays": ["2028-12-25"]`,
+  ]
+  expect "{for_due(fields, now, 30)}" == lacks
+}
+
+test "so does whether a notice that's sent again has to name it" {
+  // It's too early for the window that opens on Tue 2029-01-02. The early exit's closes on the
+  // Friday before, unless that's a holiday like New Year's Day.
+  (fee, lacks) = each(("500", "[2028, 2029]"), ("0", "[2029]"))
+  early = `"early_exits": [{"last_day": "2029-01-31", "fee": FEE, WINDOW}]`
+  fields = [
+    by_hand,
+    `"first_term": "2029-06-30"`,
+    `"notice": {"opens": "179 days", "closes": "90 days"}`,
+    early.replace("FEE", fee).replace("WINDOW", moving("2028-12-29")),
+    `"holidays": ["2027-12-24", "2029-01-01"]`,
+  ]
+  expect "{for_email(fields, "2027-06-01 12:00Z", "2029-06-30")}" == lacks
+}
