@@ -886,6 +886,45 @@ test "that's only if it has a fee, and the windows share a day from today on" wi
   })
 }
 
+test "due says why nothing is due for a contract that it takes to have ended" with scenarios {
+  with_tool(() => {
+    write_plain_lease([
+      two_years_entered,
+      `"early_exits": [{"last_day": "2027-06-30", "notice": {"closes": "3 months"}, "fee": 1000}]`,
+      recording(["hand 2027-03-15T10:00"]),
+    ])
+    expect run_command("due lease --now 2027-09-20T09:00").stdout == """
+      Exits due: 0.
+
+      Lease: Notice sent by hand on Mon 2027-03-15 10:00-04:00 ends it on Wed 2027-06-30 (early exit, for a fee of 1,000.00).
+
+      """
+  })
+}
+
+// Monthly terms, of which July's ends on a Saturday and takes notice until the Monday after.
+fn write_monthly_lease(fields: [Str]) {
+  write_moving_lease(
+    fields + [
+      `"first_term": "1 month"`,
+      `"renewals": [{"length": "1 month"}]`,
+      `"notice": {"closes": "0 days", "closes_on_business_days": true}`,
+    ]
+  )
+}
+
+const yearly_in_arrears = `"fee": {"amount": 1200, "per": "1 year", "paid": "in_arrears"}`
+
+test "due confirms a notice that's sent after its exit's last day" with scenarios {
+  with_tool(() => {
+    write_monthly_lease([yearly_in_arrears, recording(["hand 2027-08-02T10:00"])])
+    expect outline("due lease --now 2027-08-02T11:00") == [
+      "Exits due: 0.",
+      "Lease: Notice sent by hand on Mon 2027-08-02 10:00-04:00 ends it on Sat 2027-07-31 (end of term).",
+    ]
+  })
+}
+
 test "both commands warn of a year with no holidays" with scenarios {
   with_tool(() => {
     for command in [
