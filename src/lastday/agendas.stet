@@ -74,6 +74,9 @@ pub fn agenda(contract: Contract, now: Moment, within: Within) -> Agenda {
     }
   }
 
+  // The settled end, which is all that can keep an exit off, is always given.
+  claim if succeeds and records.settled_end(contract, now) returns end { result.settled == end }
+
   // Each that's listed is a real exit before any settled end, with its true times and deadline.
   claim if succeeds
       and horizons.horizon(contract, now, within) returns limit
