@@ -39,7 +39,7 @@
 - If the exit that it's shown has a fee, the soonest later one in reach that has none is shown after it, unless the contract ends by then anyway. That search has the list's limit of 200, and shows nothing if it finds nothing. The end date and fees don't depend on it.
 - A notice that's too late is shown the exits that a quicker method could still reach. Both go by the time when it was sent, and `exits` says what can be reached now.
 - A recorded notice is checked even if it doesn't count yet. Each is judged as if there were no others, and so is a notice in rules 1 to 3.
-- `exits` gives the settled end's line even after that day. `due` gives its "DOES NOT END" lines in the order that they're listed.
+- `exits` and `due` give the settled end's line however long ago that day was. `due` gives its "DOES NOT END" lines in the order that they're listed.
 - The search for "If missed" has the list's limit of 200, unless there's a settled end. It then goes all the way there, as it does for a contract that runs out. If it finds a way out and then gives up, it gives that one, and doesn't say that it gave up.
 - "Every method is too late" also waits for a method that can never hit the window, until its "If sent now" says "too late". A way out that closes in between isn't counted as left.
 - `due` refuses a `--now` that isn't a time at all. One that a contract's clocks skip or show twice only leaves that contract unchecked.

@@ -62,7 +62,7 @@ Copier lease: Warning: holidays may be missing for 2028, and one could move thes
 
 "Fees from today" run up to that exit, with its fee. "If missed" is the cheapest way out that's left once every method is too late for it, also counted from today, and the soonest if several tie. That's an earlier or later exit that's then in reach, or else the end that the contract comes to anyway. The search has the limit of 200 that `exits` has, and says so if it finds no way out.
 
-A file that can't be read or answered is named at the top as NOT CHECKED. The others are still answered, and the exit code is 2. Each contract's notes come last: its settled end unless that has passed, or with none each recorded notice that DOES NOT END it, and then its holiday warning.
+A file that can't be read or answered is named at the top as NOT CHECKED. The others are still answered, and the exit code is 2. Each contract's notes come last: its settled end, even once that day has passed, or with none each recorded notice that DOES NOT END it, and then its holiday warning.
 
 ### Recorded notices
 

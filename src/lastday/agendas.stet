@@ -18,7 +18,7 @@ pub data Agenda {
   name: Text,
   zone: Zone,
   due: List<DueExit>,    // These are in the order of their days.
-  settled: SettledEnd?,  // This is none once its day has passed.
+  settled: SettledEnd?,  // Only the exits before this can be due.
   // If there's no settled end, the recorded notices that count, none of which ends the contract.
   without_effect: List<Notice>,
   lacking_holidays: List<Int>,  // The years in which a missing holiday could change any of this.
@@ -123,7 +123,7 @@ pub fn agenda(contract: Contract, now: Moment, within: Within) -> Agenda {
     name: contract.name,
     zone: contract.recipient.zone,
     due,
-    settled: if settled is some(end) and end.exit.last_day >= today { end } else { none },
+    settled,
     without_effect: if settled is none { records.counted(contract, now) } else { [] },
     lacking_holidays,
   }

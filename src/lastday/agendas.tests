@@ -58,12 +58,12 @@ test "only the exits before the settled end are due" {
   expect due(fields, september, 3650).map(line => line.first_bytes(4)).join(" ") == "2027 2028"
 }
 
-test "a settled end is noted through its day, and a notice with no effect only if there's none" {
+test "a settled end is noted even after its day, and a notice with no effect only if there's none" {
   fields = [recording(["hand 2027-08-16T10:00", "mail 2027-09-10T10:00"])]
   (now, is_settled, without_effect) = each(
     (september, false, 1),
     ("2027-12-31 23:59-05:00", true, 0),
-    ("2028-01-01 00:00-05:00", false, 0),
+    ("2028-01-01 00:00-05:00", true, 0),
   )
   found = agenda_of(fields, now, 60)
   expect (found.settled is not none, found.without_effect.size) == (is_settled, without_effect)
