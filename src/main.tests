@@ -925,6 +925,31 @@ test "due confirms a notice that's sent after its exit's last day" with scenario
   })
 }
 
+const same_business_day =
+  `"methods": [{"name": "email", "received_after": "0 business days", "cutoff": "17:00"}]`
+
+test "an email that counts on the same business day isn't received on a Saturday" with scenarios {
+  list = "exits lease --now 2027-09-20T09:00 -n 1"
+  with_tool(() => {
+    write_plain_lease([same_business_day, two_years_entered])
+    expect run_command(list).stdout.ends_with("  Fri 2027-10-01 16:59-04:00  in time\n")
+
+    verdict = run_command("notice lease --by email --sent 2027-10-01T17:00").stdout
+    expect verdict.contains("received on Mon 2027-10-04.\nTOO LATE for Fri 2027-12-31,")
+    expect verdict.contains(": 1,500.00 in 15 payments.")
+
+    write_plain_lease([same_business_day])
+    expect run_command(list).stdout.contains("holidays may be missing for 2027, and")
+  })
+}
+
+test "a window of 0 business days still closes on the last day, whatever that is" with scenarios {
+  with_tool(() => {
+    write_plain_lease([`"first_term": "7 months"`, `"notice": {"closes": "0 business days"}`])
+    expect windows_in(list_one) == ["by Sat 2027-07-31."]
+  })
+}
+
 test "both commands warn of a year with no holidays" with scenarios {
   with_tool(() => {
     for command in [
