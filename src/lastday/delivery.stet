@@ -47,6 +47,9 @@ internal fn minute_of(moment: Moment) -> Int { moment.micros().floor_div(60_000_
 
 // The day on which a notice that's sent in this minute counts as received.
 internal fn Recipient.receipt_day(self, method: Method, sent: Int) -> Int {
+  // A delay in business days never ends on a closed day.
+  claim if method.received_after.unit is :business_days { @calendar.is_open(result) }
+
   days_later(method, @calendar, @day_at(method.cutoff, @hours_later(method, sent)))
 }
 
