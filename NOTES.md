@@ -18,6 +18,7 @@
 10. No way out that's left is cheaper than "If missed" says, as far as its search goes.
 11. `closes_on_business_days` never makes a last safe time earlier, and changes no answer for a contract that doesn't use it.
 12. If a notice that names no exit, sent from now on at one of an exit's safe times, would take an earlier exit with a fee, the command says to name the exit.
+13. A delay in business days never ends on a closed day.
 
 ## Other rules
 - A renewal falls on the day after a term's last day. So a monthly contract from 31 January renews on 28 February and 31 March, and its terms end on the 27th and the 30th.
@@ -26,6 +27,7 @@
 - Months count back from one month's end to another: three months before 30 June is 31 March. Three months before a renewal on 28 February is 30 November, anchored or not, since three months from that day end on 28 February.
 - A window that would close on a weekend or a holiday closes on the next business day if it has `closes_on_business_days`, and otherwise isn't extended. Its opening never moves.
 - While a window is open after its exit's last day, every command looks from that exit on, and not just from today. So does a notice that names no exit.
+- In a window, "0 business days" is the day that it's counted back from, even if that's a closed day.
 - A window with no opening takes notice at any earlier time, even before the contract starts.
 - A window with a fixed date serves one term or one early exit, and can't carry on to a renewal.
 - A window that opens after it closes, or closes after its exit, is refused, for an early exit or the first term that uses it. That goes by the day on which it would close if it didn't move. If a method can't hit a window, its times are shown as "never".

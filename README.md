@@ -99,7 +99,7 @@ The move can take a window past its exit's last day. Until it closes, that exit 
 1. If `received_after` is in `hours`, they're added to the sending time. With `sent_on_business_days`, a notice sent on a closed day counts as sent at the first minute of the next business day, and they run from there.
 2. From the `cutoff` on, such as `"17:00"`, it counts as the next day.
 3. If `received_after` is in `days`, `weeks` or `business days`, they're added. With `sent_on_business_days`, a closed day first moves to the next business day.
-4. With `received_on_business_days`, a closed day moves to the next business day.
+4. With `received_on_business_days`, a closed day moves to the next business day. It does for `"0 business days"` too.
 
 **A fee** is `{amount, per, paid?, prorated?}`. `per` is a length, and `paid` is `"in_advance"` unless it's `"in_arrears"`. A period that's cut short is owed in full, unless `prorated` is `true`.
 

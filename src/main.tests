@@ -1,7 +1,8 @@
 // These tests run the real main on a simulated machine.
 import server/scenarios { CommandResult, run_command }
+import ./lastday/delivery { Method }
 import ./lastday/entries { Entry }
-import ./lastday/helpers { date, days_after, json_with, moment, recording }
+import ./lastday/helpers { date, days_after, json_with, moment, recording, span }
 import ./lastday/model
 import ./lastday/sending
 import ./lastday/sketches { Days, Letters, LongNotice, Sketch, with_letters }
@@ -1152,6 +1153,29 @@ test "no command shows a safe time that takes an earlier exit with a fee, withou
 }
 
 const ends_a_date = ascii_set(":,")
+
+// What each command prints, if the first method is replaced by this one.
+fn answers_with(entry: Entry, method: Method, today: Date) -> List<Text> {
+  contract = Contract(Entry { ..entry, methods: [method] + entry.methods[1..] })
+  now = today.start_of_day()
+  [
+    reports.listing(contract, listings.coming_exits(contract, now, 2)),
+    reports.due([], [agendas.agenda(contract, now, 60)]),
+    reports.verdict(contract, Notice { method, sent: now }, today),
+  ]
+}
+
+test "0 business days is answered as 0 days that's received on business days" (
+  sketch: Sketch,
+  days: Days,
+) {
+  entry = sketch.entry()
+  method = entry.methods[0]
+  same_day = Method { ..method, received_after: span("0 business days") }
+  rolled = Method { ..method, received_after: span("0 days"), received_on_business_days: true }
+  expect answers_with(entry, same_day, sketch.day(days))
+    == answers_with(entry, rolled, sketch.day(days))
+}
 
 // Makes a holiday of every day that the list may have left out, in the years that the report
 // doesn't warn of. Those are the years in which it has no date, and any that it stops before

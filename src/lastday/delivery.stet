@@ -72,6 +72,8 @@ fn days_later(method: Method, calendar: Calendar, day: Int) -> Int {
   arrived = match method.received_after.unit {
     :hours => day  // It left before its hours began.
     :days => posted + method.received_after.count
+    // Counting none would leave it on a closed day.
+    :business_days if method.received_after.count == 0 => calendar.roll_forward(posted)
     :business_days => calendar.count_forward(posted, method.received_after.count)
     :months => panic("a Delay is never in months")
   }

@@ -175,7 +175,8 @@ pub fn received(entry: Entry, clock: Zone, method: Method, sent: Moment) -> Date
     if delay.unit is :business_days { day = next_open(entry, day, 1) }
   }
 
-  if method.received_on_business_days and is_closed(entry, day) { return next_open(entry, day, 1) }
+  needs_open_day = method.received_on_business_days or delay.unit is :business_days
+  if needs_open_day and is_closed(entry, day) { return next_open(entry, day, 1) }
   day
 }
 
