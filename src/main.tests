@@ -951,6 +951,39 @@ test "a window of 0 business days still closes on the last day, whatever that is
   })
 }
 
+const hand_in_on_monday = "notice lease --by hand --sent 2027-08-02T10:00"
+
+test "a bill that only falls due because of a notice isn't taken as paid before it" with scenarios {
+  with_tool(() => {
+    write_monthly_lease([yearly_in_arrears])
+    expect run_command(hand_in_on_monday).stdout.ends_with("""
+      The last day is Sat 2027-07-31 (end of term).
+      Fees due from Mon 2027-08-02 until then: 1,200.00 in 1 payment.
+
+      """)
+    expect run_command("{hand_in_on_monday} --fees-from 2027-08-03").stdout
+      .ends_with(": 0.00 in 0 payments.\n")
+    expect outline("due lease --now 2027-08-02T09:00 --within 0")[2..]
+      == ["Fees from today: 1,200.00. If missed: 1,200.00, up to Tue 2027-08-31."]
+
+    write_monthly_lease([`"fee": {"amount": 100, "per": "1 month", "paid": "in_arrears"}`])
+    expect run_command(hand_in_on_monday).stdout.ends_with(": 0.00 in 0 payments.\n")
+  })
+}
+
+test "such a bill is prorated, and comes with the exit's own fee" with scenarios {
+  sent = each("2027-07-30T10:00", "2027-08-02T10:00")
+  with_tool(() => {
+    write_plain_lease([
+      two_years_entered,
+      `"fee": {"amount": 3650, "per": "1 year", "paid": "in_arrears", "prorated": true}`,
+      `"early_exits": [{"last_day": "2027-07-31", "fee": 50, "notice": {"closes": "0 days", "closes_on_business_days": true}}]`,
+    ])
+    expect run_command("notice lease --by hand --sent {sent}").stdout
+      .ends_with(": 2,170.00 in 2 payments.\n")
+  })
+}
+
 test "both commands warn of a year with no holidays" with scenarios {
   with_tool(() => {
     for command in [
