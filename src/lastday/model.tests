@@ -222,6 +222,22 @@ pub fn payments(entry: Entry, end: Date) -> List<Payment> {
   owed
 }
 
+// The regular payments that are still to pay on `from`, if it ends by an exit. While that exit's
+// window is open, one is only paid if it would have been due by then had the contract gone on.
+pub fn still_to_pay(entry: Entry, last_day: Date, closes: Date, from: Date) -> List<Payment> {
+  owed = payments(entry, last_day)
+  if from > closes { return owed.filter(payment => payment.due >= from) }
+
+  // The same bills come first here, in the same order.
+  carried_on = payments(entry, expiry(entry) else max(last_day, from))
+  var unpaid = List<Payment>()
+  for at, payment in owed {
+    if carried_on[at].due >= from { unpaid.push(payment) }
+  }
+
+  unpaid
+}
+
 // The first moment at which a notice by this method is received after the window closes. Generated
 // cutoffs and delays are whole hours.
 pub fn closed_from(entry: Entry, clock: Zone, method: Method, exit: Exit) -> Moment {

@@ -3,10 +3,10 @@ import time { Date }
 import zone { Zone }
 import ./costs { WayOut }
 import ./entries { Entry, SentNotice }
-import ./fees { Payment }
+import ./fees { Fee, Payment }
 import ./helpers { days_after, moment }
 import ./model
-import ./sketches { Days, Letters, Sketch, with_letters }
+import ./sketches { Billing, Days, Letters, Sketch, with_letters }
 import ./windows { Window }
 import ./records
 import ./agendas
@@ -195,7 +195,7 @@ fn owed_from(entry: Entry, from: Date, end: Date) -> List<Payment> {
 }
 
 fn owed_by(entry: Entry, from: Date, exit: Exit) -> List<Payment> {
-  var owed = owed_from(entry, from, exit.last_day)
+  var owed = model.still_to_pay(entry, exit.last_day, exit.window.closes, from)
   if exit.fee > 0 and from <= max(exit.last_day, exit.window.closes) {
     owed.push(Payment { due: exit.last_day, amount: exit.fee })
   }
@@ -347,4 +347,23 @@ test "on the day after an exit, its window is still gone by if it's open" (
   }
 
   expect_models_due(with_letters(bare, letters), today, 0, within % 10)
+}
+
+test "no bill is taken as paid before it could have been due, however an exit is come by" (
+  sketch: Sketch,
+  arrears: Billing,
+) {
+  var entry = sketch.with_last_day_window().entry()
+  entry.fee = Fee { ..arrears.fee(), paid: :in_arrears }
+  contract = Contract(entry)
+  for exit in model.exits(entry).first_items(6).map(each => as_exit(entry, each)) {
+    notice = Notice { method: entry.methods[0], sent: exit.last_day.start_of_day() }
+    settled = records.SettledEnd { exit, notice }
+    for from in exit.last_day.through(days_after(max(exit.last_day, exit.window.closes), 1)) {
+      owed = owed_by(entry, from, exit)
+      for ending in [notices.Ending.achieved(exit), :must_resend(exit), :settled(settled)] {
+        expect notices.committed(contract, ending, from) == owed
+      }
+    }
+  }
 }

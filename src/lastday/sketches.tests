@@ -45,7 +45,7 @@ table weekend(week: Week) -> Weekend {
 
 data Term { count: Few, unit: TermUnit }
 data Lead { unit: LeadUnit, closes: Few, open_for: Width?, before: windows.Reference, moves: Bool }
-data Billing { cents: u16, per: Term, paid: fees.Paid, prorated: Bool }
+pub data Billing { cents: u16, per: Term, paid: fees.Paid, prorated: Bool }
 data Renewing { term: Term, times: Times, lead: Lead?, billing: Billing? }
 data Break { day: Days, lead: Lead, cents: u16 }
 data Post { delay: (Few, DelayUnit), cutoff: Hour?, rolls: (Bool, Bool) }
@@ -97,7 +97,7 @@ fn Lead.clause(self, last_day: Date? = none) -> Clause {
   }
 }
 
-fn Billing.fee(self) -> Fee {
+pub fn Billing.fee(self) -> Fee {
   Fee { amount: Money.units(@cents), per: @per.span(), paid: @paid, prorated: @prorated }
 }
 
