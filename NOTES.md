@@ -1,9 +1,8 @@
 # Notes
 
 ## Open questions
-- **May a window move past its exit's last day?** Here it may, since the ticket makes no exception. If notice is due by the last day, and that's a Saturday, a notice on Monday still ends the contract on that Saturday, though the next term had begun.
-- **What's still to pay after such a notice?** Here just the exit's own fee. Regular fees from before the day of sending are taken as paid, as ever, even one in arrears that only fell due because the notice cut its period short.
 - **Should `notice` say "Name this exit" too?** Here it does, under its times for sending again. The owner asked for that line in `exits` and `due`, but rule 12 is about any safe time, and those can cost the same fee.
+- **Do other recorded notices decide when a bill would have been due without an exit?** Here they don't: it goes by the contract's own terms. That only matters if one has already ended the contract between that exit's last day and its window's closing, and then the bill is shown as still to pay.
 
 ## Rules that must always hold
 1. Notice sent at a last moment that any command reports achieves that exit, and notice sent a minute later doesn't.
@@ -19,6 +18,7 @@
 11. `closes_on_business_days` never makes a last safe time earlier, and changes no answer for a contract that doesn't use it.
 12. If a notice that names no exit, sent from now on at one of an exit's safe times, would take an earlier exit with a fee, the command says to name the exit.
 13. A delay in business days never ends on a closed day.
+14. No bill is taken as paid before it could have been due.
 
 ## Other rules
 - A renewal falls on the day after a term's last day. So a monthly contract from 31 January renews on 28 February and 31 March, and its terms end on the 27th and the 30th.
@@ -26,7 +26,7 @@
 - 28 February and 30 April anchor renewals to the month's end only if the contract says so. Otherwise it renews on the 28th or the 30th.
 - Months count back from one month's end to another: three months before 30 June is 31 March. Three months before a renewal on 28 February is 30 November, anchored or not, since three months from that day end on 28 February.
 - A window that would close on a weekend or a holiday closes on the next business day if it has `closes_on_business_days`, and otherwise isn't extended. Its opening never moves.
-- While a window is open after its exit's last day, every command looks from that exit on, and not just from today. So does a notice that names no exit.
+- A window may move past its exit's last day, so a notice on Monday can end the contract on the Saturday before. While it's open after that day, every command looks from that exit on, and not just from today. So does a notice that names no exit.
 - In a window, "0 business days" is the day that it's counted back from, even if that's a closed day.
 - A window with no opening takes notice at any earlier time, even before the contract starts.
 - A window with a fixed date serves one term or one early exit, and can't carry on to a renewal.
@@ -46,6 +46,7 @@
 - "Every method is too late" also waits for a method that can never hit the window, until its "If sent now" says "too late". A way out that closes in between isn't counted as left.
 - `due` refuses a `--now` that isn't a time at all. One that a contract's clocks skip or show twice only leaves that contract unchecked.
 - Committed fees are those due on or after the day of sending. Earlier ones are taken as paid, and no refund is worked out.
+- If an exit cuts short a period that's paid in arrears, that bill is due on its last day, but isn't taken as paid until its window has closed. It's only taken as paid sooner if it would have been due before the day counted from anyway, because its period, its fee or the contract would have ended.
 - Billing dates run on through renewals, and start again at a renewal that has its own fee. An early exit's fee is due on its last day, but isn't taken as paid until its window has closed.
 - Amounts have two decimal places and no currency. A prorated amount rounds half up.
 - The holiday warning allows for any number of missing holidays, and errs toward naming a year: it covers all from an exit's first safe time to its last day or any later closing, and those that a search for a way out passed over. It covers the window of an earlier exit with a fee too, if a holiday could add or remove "Name this exit". For a recorded notice, it names the years that `notice` would. There's none unless a clause counts business days, or a window closes on them.

@@ -93,7 +93,7 @@ Each contract is a JSON file, like [examples/copier.json](examples/copier.json).
 
 With `"closes_on_business_days": true`, a window that would close on a weekend or a holiday closes on the next business day. Its opening doesn't move. The setting carries on through renewals with its window, and a window that replaces that one has its own. A window that would be refused without it is refused with it too.
 
-The move can take a window past its exit's last day. Until it closes, that exit is still listed and due, with any fee of its own, and a notice can still end the contract on that day. So the commands look for exits from today on, or from the first whose window is still open if that's earlier. The library gives that day as the contract's `looks_from`.
+The move can take a window past its exit's last day. Until it closes, that exit is still listed and due, with any fee of its own and any bill in arrears that it brings forward, and a notice can still end the contract on that day. So the commands look for exits from today on, or from the first whose window is still open if that's earlier. The library gives that day as the contract's `looks_from`.
 
 **A method** is `{name, received_after, cutoff?, sent_on_business_days?, received_on_business_days?}`. The day of receipt is found in this order:
 1. If `received_after` is in `hours`, they're added to the sending time. With `sent_on_business_days`, a notice sent on a closed day counts as sent at the first minute of the next business day, and they run from there.
@@ -152,7 +152,7 @@ fn main() {
 - **The settled end.** It's the earliest exit that any recorded notice sent so far really achieves, and is credited to the first sent. A new notice that achieves an exit by then is answered as if it were alone. Any other is given the settled end, and is only flagged for missing exits before it.
 - **What's due.** It has just the exits before any settled end that have a last safe time from this minute to the horizon, however far off they are. Each deadline is the earliest such time. The list across contracts leaves none out, and is in order of deadline.
 - **If missed.** It's a way out that's really left once every method is too late. If the contract runs out or has a settled end, it's the cheapest, and the soonest of any that tie. For any other contract, that's only proved as far as the search went.
-- **Fees.** The committed payments are exactly those due from the day that's counted from to the end, once each, and the total is their sum. Each has the right date and amount, also where a fee changes or is prorated. An exit's own fee is added once, unless its day and its window have both passed. Any regular fee that's due earlier is left out, even a bill in arrears that only fell due because a notice sent after the last day cut its period short.
+- **Fees.** The committed payments are those due from the day that's counted from to the end, once each, and the total is their sum. Each has the right date and amount, also where a fee changes or is prorated. An exit's own fee is added once, unless its day and its window have both passed. While that window is open, a bill on the exit's last day is kept too, unless one would have fallen due from then to before the day counted from without the exit. Any other regular fee that's due earlier is left out.
 
 **Where the proofs stop.**
 - They trust the library's own working of a window's dates before any move, the day of receipt, today's date and the horizon. So they show that the safe times agree with how a notice is judged, and not that a clause was read rightly.

@@ -474,6 +474,40 @@ pub fn Contract.payments(self, from: Date, last_day: Date) -> List<Payment> {
   payments
 }
 
+// The day from which the regular payments are still to pay, if it ends by this exit. That's `from`,
+// unless the exit's window is still open and it brought a bill forward to a day that has passed.
+internal fn Contract.unpaid_from(self, exit: Exit, from: Date) -> Date {
+  claim if succeeds {
+    result == if @holds_bill_over(exit, from) { exit.last_day } else { from }
+  }
+
+  last_day = exit.last_day
+  if not last_day.is_before(from) or exit.is_over(from) { return from }
+  if @payments(last_day, last_day).is_empty() { return from }
+
+  // Without the exit, that bill would have been the next to fall due.
+  without_exit = @payments(last_day, @lasts_to(from))
+  if without_exit.any(payment => payment.due.is_before(from)) { from } else { last_day }
+}
+
+// This day, unless the contract runs out before it.
+fn Contract.lasts_to(self, day: Date) -> Date {
+  if @expires is some(end) and end.is_before(day) { end } else { day }
+}
+
+// Whether the exit's day has passed with its window still open, and a bill falls due on that day,
+// though without the exit none would have from then until `from`.
+internal spec fn Contract.holds_bill_over(self, exit: Exit, from: Date) -> Bool {
+  exit.last_day.is_before(from)
+    and not exit.is_over(from)
+    and (any bill: Payment { @owes(bill, exit.last_day) and bill.due == exit.last_day })
+    and every bill: Payment {
+      if @owes(bill, @lasts_to(from)) {
+        bill.due.is_before(exit.last_day) or not bill.due.is_before(from)
+      }
+    }
+}
+
 // Whether these are all the regular payments that are owed from `from` on, once each, and no
 // others.
 internal spec fn Contract.has_payments(
@@ -513,14 +547,15 @@ spec fn Contract.fee_ends(self, at: Int, last_day: Date) -> Int {
 internal proof fn fees_only_grow(
   contract: Contract,
   from: Date,
+  later_from: Date,
   last_day: Date,
   later_day: Date,
   payments: [Payment],
   later_payments: [Payment],
 ) {
   require contract.has_payments(payments, from, last_day)
-  require contract.has_payments(later_payments, from, later_day)
-  require not later_day.is_before(last_day)
+  require contract.has_payments(later_payments, later_from, later_day)
+  require not later_day.is_before(last_day) and not from.is_before(later_from)
 
   claim payments.sum(payment => payment.amount) <= later_payments.sum(payment => payment.amount)
 

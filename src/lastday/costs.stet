@@ -161,8 +161,9 @@ internal fn if_missed(
     } else if listings.with_deadlines(contract, exit, then).is_in_reach(then) {
       cheapest = cheaper(cheapest, exit.last_day, fees_from(contract, :achieved(exit), today))
 
-      // The regular fees only grow with time, so nothing after a free exit costs less.
-      if exit.fee == 0 {
+      // The regular fees only grow with time, so nothing after a free exit costs less. That's
+      // unless it holds over a bill, which a later end may take as paid.
+      if exit.fee == 0 and contract.unpaid_from(exit, today) == today {
         proof contracts.exits_come_before_expiry(contract, exit)
         prove every ending: Ending {
           if not day_of(ending).is_before(exit.last_day) {
@@ -205,6 +206,7 @@ fn cheaper(sooner: WayOut?, last_day: Date, fees: Money) -> WayOut {
 
 proof fn free_exit_is_cheapest(contract: Contract, free: Exit, later: Ending, today: Date) {
   require free.fee == 0 and not day_of(later).is_before(free.last_day)
+  require not contract.holds_bill_over(free, today)
 
   claim if fees_from(contract, :achieved(free), today) returns cost
       and fees_from(contract, later, today) returns later_cost {
@@ -214,12 +216,15 @@ proof fn free_exit_is_cheapest(contract: Contract, free: Exit, later: Ending, to
   if notices.committed(contract, :achieved(free), today) returns payments
       and notices.committed(contract, later, today) returns all {
     last_day = day_of(later)
-    regular = if contract.has_payments(all, today, last_day) {
-      all[..]
+    from = if later is :achieved(exit) | :must_resend(exit) | :settled(SettledEnd { exit, .. })
+        and contract.holds_bill_over(exit, today) {
+      last_day
     } else {
-      all[..all.size - 1]
+      today
     }
 
-    contracts.fees_only_grow(contract, today, free.last_day, last_day, payments, regular)
+    regular = if contract.has_payments(all, from, last_day) { all[..] } else { all[..all.size - 1] }
+
+    contracts.fees_only_grow(contract, today, from, free.last_day, last_day, payments, regular)
   }
 }

@@ -382,18 +382,18 @@ internal fn open_exits(contract: Contract, notice: Notice, outcome: Outcome) -> 
 }
 
 // The payments that fall due on or after `from`, with any exit fee last. That one can't be taken as
-// paid while its window is open. If the notice has to be sent again, these are what's owed if the
-// new one achieves that exit.
+// paid while its window is open, and nor can a bill that's only due sooner because of the exit. If
+// the notice has to be sent again, these are what's owed if the new one achieves that exit.
 pub fn committed(contract: Contract, ending: Ending, from: Date) -> List<Payment> {
   claim if succeeds {
     match ending {
       :expires(last_day) => contract.has_payments(result, from, last_day)
       :achieved(exit) | :must_resend(exit) | :settled(SettledEnd { exit, .. }) => if exit.fee == 0
           or exit.is_over(from) {
-        contract.has_payments(result, from, exit.last_day)
+        has_unpaid(contract, result, exit, from)
       } else {
         result.last() == Payment { due: exit.last_day, amount: exit.fee }
-          and contract.has_payments(result[..result.size - 1], from, exit.last_day)
+          and has_unpaid(contract, result[..result.size - 1], exit, from)
       }
       :no_way_out(_) => false
     }
@@ -406,10 +406,16 @@ pub fn committed(contract: Contract, ending: Ending, from: Date) -> List<Payment
     :no_way_out(_) => fail NoEndInSight {}
   }
 
-  var payments = contract.payments(from, exit.last_day)
+  var payments = contract.payments(contract.unpaid_from(exit, from), exit.last_day)
   if exit.fee > 0 and not exit.is_over(from) {
     payments.push(Payment { due: exit.last_day, amount: exit.fee })
   }
 
   payments
+}
+
+// Whether these are the regular payments up to the exit that are still to pay on `from`.
+spec fn has_unpaid(contract: Contract, payments: [Payment], exit: Exit, from: Date) -> Bool {
+  first = if contract.holds_bill_over(exit, from) { exit.last_day } else { from }
+  contract.has_payments(payments, first, exit.last_day)
 }

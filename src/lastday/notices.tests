@@ -1,4 +1,5 @@
 import json
+import ./fees { Money }
 import ./helpers { contract_with, date, moment, recording }
 
 const break_clause = `"early_exits": [{"last_day": "2027-11-30", "fee": 500, "notice": {"opens": "2 months", "closes": "1 month"}}]`
@@ -205,4 +206,30 @@ test "the fees run to the settled end, with its exit fee" {
   contract = contract_with(fields.map(field => field[..]))
   ending = email(contract, "2027-10-10 12:00Z", none).ending
   expect fees.total(committed(contract, ending, date("2027-10-10"))) == 170
+}
+
+test "a bill that an exit cuts short is paid if it would have been due by now anyway" {
+  // The first term ends on Sat 2027-07-31, and takes notice until Mon 2027-08-02.
+  (renewals, total) = each(
+    (`{"length": "1 month"}`, 1200),
+    (`{"length": "1 month", "fee": {"amount": 5, "per": "1 year"}}`, 0),
+    (`{"length": "1 day", "times": 1}`, 0),
+    (`{"length": "2 days", "times": 1}`, 1200),
+    (
+      `{"length": "1 day", "times": 1}, {"length": "1 year", "fee": {"amount": 5, "per": "1 year"}}`,
+      0,
+    ),
+    (
+      `{"length": "2 days", "times": 1}, {"length": "1 year", "fee": {"amount": 5, "per": "1 year"}}`,
+      1200,
+    ),
+  )
+  contract = contract_with([
+    `"first_term": "7 months"`,
+    `"notice": {"closes": "0 days", "closes_on_business_days": true}`,
+    `"fee": {"amount": 1200, "per": "1 year", "paid": "in_arrears"}`,
+    "\"renewals\": [{renewals}]",
+  ])
+  ending = email(contract, "2027-08-02 12:00Z", none).ending
+  expect fees.total(committed(contract, ending, date("2027-08-02"))) == Money.units(total * 100)
 }
