@@ -984,6 +984,46 @@ test "such a bill is prorated, and comes with the exit's own fee" with scenarios
   })
 }
 
+test "due says how much of a prorated fee that's been paid is used up by missing it"
+    with scenarios {
+  prorated = `"fee": {"amount": 12000, "per": "1 year", "prorated": true}`
+  looks_free = "  Fees from today: 0.00. If missed: 0.00, up to Sun 2027-02-28.\n"
+  (fee, options, ending) = each(
+    (
+      prorated,
+      "2027-01-18T09:00 --within 5",
+      "{looks_free}  Missing it also uses up 920.55 paid in advance.\n",
+    ),
+    (prorated.replace(`, "prorated": true`, ""), "2027-01-18T09:00 --within 5", looks_free),
+    (
+      prorated,
+      "2027-01-01T09:00 --within 20",
+      "  Fees from today: 1,019.18. If missed: 1,939.73, up to Sun 2027-02-28.\n",
+    ),
+  )
+  with_tool(() => {
+    write_plain_lease([
+      two_years_entered,
+      fee,
+      `"first_term": "1 month"`,
+      `"renewals": [{"length": "1 month"}]`,
+      `"notice": {"closes": "10 days"}`,
+    ])
+    expect run_command("due lease --now {options}").stdout.ends_with(ending)
+  })
+}
+
+test "and of a fee that fell due after the exit's last day" with scenarios {
+  with_tool(() => {
+    write_monthly_lease([])
+    expect run_command("due lease --now 2027-08-02T09:00 --within 0").stdout.ends_with("""
+        Fees from today: 0.00. If missed: 0.00, up to Tue 2027-08-31.
+        Missing it also uses up 100.00 paid in advance.
+
+      """)
+  })
+}
+
 test "both commands warn of a year with no holidays" with scenarios {
   with_tool(() => {
     for command in [
