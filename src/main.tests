@@ -5,7 +5,7 @@ import ./lastday/entries { Entry }
 import ./lastday/helpers { date, days_after, json_with, moment, recording, span }
 import ./lastday/model
 import ./lastday/sending
-import ./lastday/sketches { Days, Letters, LongNotice, Sketch, with_letters }
+import ./lastday/sketches { Billing, Days, Letters, LongNotice, Sketch, with_letters }
 
 const copier: Str = embed "../examples/copier.json"
 
@@ -1226,6 +1226,38 @@ test "no command shows a safe time that takes an earlier exit with a fee, withou
 }
 
 const ends_a_date = ascii_set(":,")
+
+type Nearby = Int where -20 <= it <= 0
+
+test "due never hides money paid in advance that missing a deadline would use up" (
+  sketch: Sketch,
+  billing: Billing,
+  has_last_day_window: Bool,
+  letters: Letters,
+  which: u8,
+  from_closing: Nearby,
+) {
+  drawn = if has_last_day_window { sketch.with_last_day_window() } else { sketch }
+  entry = with_letters(Entry { ..drawn.entry(), fee: billing.fee() }, letters)
+  contract = Contract(entry)
+  exit = model.exits(entry).get(Int(which) % 6) else return
+  today = days_after(model.closing(entry, exit), from_closing)
+  agenda = agendas.agenda(contract, contract.recipient.zone.start_of_day(today), 30)
+  for item in agenda.due {
+    used_up = item.if_missed.cheapest.map(way => {
+      model.paid_in_advance(entry, way.last_day, today)
+        - model.paid_in_advance(entry, item.coming.exit.last_day, today)
+    }) else 0
+
+    lines = reports.due([], [Agenda { ..agenda, due: [item] }]).lines()
+    expect lines.filter(line => line.contains("Missing it"))
+      == if used_up > 0 {
+        ["  Missing it also uses up {used_up.text().with_commas()} paid in advance."]
+      } else {
+        []
+      }
+  }
+}
 
 // What each command prints, if the first method is replaced by this one.
 fn answers_with(entry: Entry, method: Method, today: Date) -> List<Text> {

@@ -238,6 +238,17 @@ pub fn still_to_pay(entry: Entry, last_day: Date, closes: Date, from: Date) -> L
   unpaid
 }
 
+// All the fees in advance that fell due before today, for a contract that ends on `end`.
+pub fn paid_in_advance(entry: Entry, end: Date, today: Date) -> Money {
+  changes = terms(entry).filter(term => term.new_fee is not none)
+  payments(entry, end)
+    .filter(payment => {
+      fee = changes.last_where(term => term.begins <= payment.due)?.new_fee
+      payment.due < today and fee?.paid == :in_advance
+    })
+    .sum(payment => payment.amount)
+}
+
 // The first moment at which a notice by this method is received after the window closes. Generated
 // cutoffs and delays are whole hours.
 pub fn closed_from(entry: Entry, clock: Zone, method: Method, exit: Exit) -> Moment {
