@@ -62,6 +62,12 @@ Copier lease: Warning: holidays may be missing for 2028, and one could move thes
 
 "Fees from today" run up to that exit, with its fee. "If missed" is the cheapest way out that's left once every method is too late for it, also counted from today, and the soonest if several tie. That's an earlier or later exit that's then in reach, or else the end that the contract comes to anyway. The search has the limit of 200 that `exits` has, and says so if it finds no way out.
 
+Neither figure counts the regular fees in advance that fell due before today. If those come to more up to the "If missed" day than up to this exit, as a prorated one does, the difference follows the costs:
+
+    Missing it also uses up 920.55 paid in advance.
+
+The program can't tell whether that money would be refunded if you left in time, so check your contract. It plays no part in choosing the way out. The library gives it as a due exit's `prepaid_used_up`.
+
 A file that can't be read or answered is named at the top as NOT CHECKED. The others are still answered, and the exit code is 2. Each contract's notes come last: its settled end, even once that day has passed, or with none each recorded notice that DOES NOT END it, and then its holiday warning.
 
 ### Recorded notices

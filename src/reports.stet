@@ -74,6 +74,15 @@ fn due_exit(agenda: Agenda, item: DueExit) -> Text {
   "{times.show(item.deadline, agenda.zone)}  {name}: {day(exit.last_day)} ({kind(exit)})\n"
     + window_and_table(item.coming, agenda.zone)
     + "  Fees from today: {money(item.fees)}. If missed: {if_missed}.\n"
+    + used_up_line(item.prepaid_used_up)
+}
+
+fn used_up_line(amount: Money) -> Text {
+  if amount == 0 {
+    ""
+  } else {
+    "  Missing it also uses up {money(amount)} paid in advance.\n"
+  }
 }
 
 fn notes(agenda: Agenda) -> List<Text> {

@@ -29,6 +29,9 @@ pub data DueExit {
   coming: ComingExit,
   fees: Money,  // Those from today up to the exit, with its own.
   if_missed: IfMissed,
+  // How much more of what was paid in advance before today the way out uses up. It's 0 if that's no
+  // more, or none was found.
+  prepaid_used_up: Money,
 }
 
 internal spec fn DueExit.is_true(
@@ -110,11 +113,17 @@ pub fn agenda(contract: Contract, now: Moment, within: Within) -> Agenda {
     }
 
     deadline = horizons.deadline(coming, now, horizon) else continue
+    if_missed = costs.if_missed(contract, settled, coming.exit, today)
     due.push(DueExit {
       deadline,
       coming,
       fees: costs.fees_from(contract, :achieved(coming.exit), today),
-      if_missed: costs.if_missed(contract, settled, coming.exit, today),
+      if_missed,
+      prepaid_used_up: if if_missed.cheapest is some(way) {
+        costs.prepaid_used_up(contract, coming.exit, way, today)
+      } else {
+        0
+      },
     })
   }
 

@@ -83,3 +83,23 @@ test "the one list goes by true moments, then by contract, then by the exit's da
   expect by_deadline(all).map(((at, exit)) => "{at} {exit.coming.exit.last_day}")
     == ["2 2027-12-31", "0 2027-12-31", "0 2030-06-30", "1 2027-12-31"]
 }
+
+test "only a later way out uses up more of what was paid in advance" {
+  (clause, used_up) = each(
+    (`"renewals": [{"length": "1 month"}]`, "310.00"),
+    (`"renewals": [{"length": "2 years"}]`, "3650.00"),
+    (`"renewals": [{"length": "1 month", "fee": {"amount": 9, "per": "1 day"}}]`, "0.00"),
+    (`"early_exits": [{"last_day": "2027-11-30", "notice": {"closes": "30 days"}}]`, "0.00"),
+    // Each of these windows is a Saturday, so no way out is found.
+    (
+      `"renewals": [{"length": "1 week", "notice": {"opens": "6 days", "closes": "6 days"}}]`,
+      "0.00",
+    ),
+  )
+  fields = [
+    clause,
+    `"fee": {"amount": 7300, "per": "730 days", "prorated": true}`,
+    `"methods": [{"name": "mail", "received_after": "2 business days"}]`,
+  ]
+  expect agenda_of(fields, september, 30).due.map(exit => "{exit.prepaid_used_up}") == [used_up]
+}

@@ -6,11 +6,11 @@ import json
 import time { Date }
 import tzdata
 import ./calendars { Calendar }
-import ./cycles
+import ./cycles { Cycle }
 import ./dates
 import ./delivery { Recipient }
 import ./entries { Entry, Methods, Mistake }
-import ./fees { Payment }
+import ./fees { Fee, Payment }
 import ./notices { Notice }
 import ./records
 import ./terms { Run }
@@ -472,6 +472,26 @@ pub fn Contract.payments(self, from: Date, last_day: Date) -> List<Payment> {
   }
 
   payments
+}
+
+// The payments in advance that fell due from `from` until before `today`, if it ends on `last_day`.
+internal fn Contract.prepaid(self, from: Date, today: Date, last_day: Date) -> List<Payment> {
+  @payments(from, last_day).filter(payment => {
+    payment.due < today and @billing_on(payment.due)?.0.paid == :in_advance
+  })
+}
+
+// The first day of the billing period that this day is in, if there's a fee by then.
+internal fn Contract.billing_period_start(self, day: Date) -> Date? {
+  (_, cycle) = try @billing_on(day)
+  cycle.start_of(cycle.period_on(day)).date
+}
+
+// The fee that's in force on this day, and its periods.
+fn Contract.billing_on(self, day: Date) -> (Fee, Cycle)? {
+  run = try @runs.last_where(each => each.new_fee is not none and each.cycle.start.date <= day)
+  fee = try run.new_fee
+  (fee, Cycle { start: run.cycle.start, length: fee.per })
 }
 
 // The day from which the regular payments are still to pay, if it ends by this exit. That's `from`,

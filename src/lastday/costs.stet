@@ -24,6 +24,16 @@ internal fn fees_from(contract: Contract, ending: Ending, today: Date) -> Money 
   fees.total(notices.committed(contract, ending, today))
 }
 
+// How much more of the fees in advance that fell due before today goes to this way out than to the
+// missed exit. It's 0 if that's no more.
+internal fn prepaid_used_up(contract: Contract, missed: Exit, way: WayOut, today: Date) -> Money {
+  // Earlier periods cost the same either way.
+  from = contract.billing_period_start(missed.last_day) else missed.last_day
+  if way.last_day <= missed.last_day or today <= from { return 0 }
+  fees.total(contract.prepaid(from, today, way.last_day))
+    - fees.total(contract.prepaid(from, today, missed.last_day))
+}
+
 // The first moment at which every method is too late for this exit.
 internal fn missed_from(contract: Contract, exit: Exit) -> Moment {
   claim if succeeds {
