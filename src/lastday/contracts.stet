@@ -407,9 +407,23 @@ internal fn Contract.exit_after_alike(self, exit: Exit) -> Exit? {
 // The soonest exit before this one that has a fee, and whose window shares a day with this one's
 // from `today` on. A notice that names neither takes the earlier.
 internal fn Contract.costly_overlap(self, exit: Exit, today: Date) -> Exit? {
+  claim if result is some(early) { @is_costly_overlap(early, exit, today) }
+  claim every other: Exit {
+    if @is_costly_overlap(other, exit, today) {
+      result is some(early) and not other.last_day.is_before(early.last_day)
+    }
+  }
+
   @early_exits.first_where(early => {
     early.is_paid_before(exit) and early.window.shares_a_day(exit.window, today)
   })
+}
+
+internal spec fn Contract.is_costly_overlap(self, other: Exit, exit: Exit, today: Date) -> Bool {
+  @offers(other)
+    and other.fee > 0
+    and other.last_day.is_before(exit.last_day)
+    and other.window.is_open_with(exit.window, today)
 }
 
 // Whether an exit before this one has a fee, and a window that moves but has closed before `day`.

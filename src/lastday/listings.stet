@@ -42,11 +42,16 @@ pub fn ComingExit.is_in_reach(self, now: Moment) -> Bool {
   @deadlines.any(deadline => deadline.times is some(times) and now < times.last + 1m)
 }
 
-// Whether it has each of the contract's methods in turn, with that method's times for its window.
+// Whether it has each of the contract's methods in turn, with that method's times for its window,
+// and the exit that a notice may count for instead.
 internal spec fn ComingExit.has_true_times(self, contract: Contract, now: Moment) -> Bool {
-  @deadlines.size == contract.methods.size and every at in 0..@deadlines.size {
-    @deadlines[at].is_for(contract, contract.methods[at], @exit, now)
-  }
+  @deadlines.size == contract.methods.size
+    and (every at in 0..@deadlines.size {
+      @deadlines[at].is_for(contract, contract.methods[at], @exit, now)
+    })
+    and contract.date_at(now) returns _
+    and (contract.date_at(now) returns today
+      and @may_count_for == contract.costly_overlap(@exit, today))
 }
 
 internal spec fn Deadline.is_for(

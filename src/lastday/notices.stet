@@ -299,6 +299,10 @@ spec fn is_or_follows(exit: Exit, first: Exit?) -> Bool {
 // quicker method, or by waiting for the window. If the one to wait for has a fee, the soonest that
 // has none comes after it.
 pub fn second_chances(contract: Contract, notice: Notice, outcome: Outcome) -> List<ComingExit> {
+  claim if succeeds {
+    every coming in result { coming.has_true_times(contract, notice.sent) }
+  }
+
   open_exits(contract, notice, outcome).filter(coming => coming.is_in_reach(notice.sent))
 }
 

@@ -146,6 +146,30 @@ pub proof fn due_times_hold(
   if rows[row].times is some(times) { a_minute_later_misses(contract, exit, method, times) }
 }
 
+// Rule 12, for the exits in a listing, in what's due and in a notice's second chances, which all
+// have true times. That a notice sent from now on is received today or later is only tested.
+pub proof fn costly_notice_is_warned_of(
+  contract: Contract,
+  now: Moment,
+  coming: ComingExit,
+  row: Size,
+  sent: Moment,
+) {
+  require coming.has_true_times(contract, now) and row < contract.methods.size
+  require coming.deadlines[row].times is some(times) and times.includes(sent)
+
+  claim if notices.assess_alone(contract, Notice {
+    method: contract.methods[row],
+    sent,
+  }) returns outcome
+      and not outcome.received.is_before(contract.date_at(now))
+      and outcome.ending is :achieved(taken)
+      and taken.fee > 0
+      and taken.last_day.is_before(coming.exit.last_day) {
+    coming.may_count_for is some(named) and not taken.last_day.is_before(named.last_day)
+  }
+}
+
 // An exit that counts toward a list's length is a real way out, and one that doesn't is none.
 pub proof fn reach_is_real(
   contract: Contract,

@@ -118,8 +118,19 @@ pub fn Window.timing(self, received: Int) -> Timing {
 
 // Whether some day, from `first` on, is inside both windows.
 internal fn Window.shares_a_day(self, other: Window, first: Date) -> Bool {
-  opens = max(@opens else first, other.opens else first)
-  max(opens, first) <= min(@closes, other.closes)
+  claim result == @is_open_with(other, first)
+
+  shared = max(first, max(@opens else first, other.opens else first))
+  shared <= min(@closes, other.closes)
+}
+
+// Whether a notice that's received on some day from `first` on is in time for both.
+internal spec fn Window.is_open_with(self, other: Window, first: Date) -> Bool {
+  any day: Date {
+    not day.is_before(first)
+      and @timing(day.day_number()) is :in_time
+      and other.timing(day.day_number()) is :in_time
+  }
 }
 
 // Whether it would close by this last day if it didn't move. It then would for any later one.
