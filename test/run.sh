@@ -75,6 +75,11 @@ expect_exit 0 "$PROGRAM" due moving.json --now 2027-03-07T09:00 --within 3650
 expect_text out 'Exits due: 3652.'
 expect_text out 'Mon 2027-03-08 23:59+00:00  Phones: Sat 2027-03-06 (end of term)'
 
+# The longest horizon with a twelve-year fee that's been paid, which each missed day uses more of.
+sed 's/"amount": 10, "per": "1 day"/"amount": 43830, "per": "12 years", "prorated": true/' daily.json > prepaid.json
+expect_exit 0 "$PROGRAM" due prepaid.json --now 2027-01-06T09:00 --within 3650
+[ "$(grep -c 'Missing it also uses up 10.00 paid in advance.' out)" = 3651 ]
+
 expect_exit 2 "$PROGRAM" exits missing
 expect_text err 'no such file or folder'
 
