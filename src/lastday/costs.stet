@@ -168,7 +168,7 @@ internal fn if_missed(
     searched_to = exit.last_day
     if exit.is_missed(received) {
       // This is much quicker to tell than whether it's in reach.
-    } else if listings.with_deadlines(contract, exit, then).is_in_reach(then) {
+    } else if listings.is_in_reach(contract, exit, then) {
       cheapest = cheaper(cheapest, exit.last_day, fees_from(contract, :achieved(exit), today))
 
       // The regular fees only grow with time, so nothing after a free exit costs less. That's

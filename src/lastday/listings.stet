@@ -39,7 +39,18 @@ pub fn ComingExit.is_missed(self) -> Bool {
 // Whether some method still has a safe time. One that can never hit the window has none, though it
 // may not be too late yet.
 pub fn ComingExit.is_in_reach(self, now: Moment) -> Bool {
-  @deadlines.any(deadline => deadline.times is some(times) and now < times.last + 1m)
+  @deadlines.any(deadline => is_still_ahead(deadline.times, now))
+}
+
+// The same, for a search that has no use for the rest of a ComingExit.
+internal fn is_in_reach(contract: Contract, exit: Exit, now: Moment) -> Bool {
+  contract.methods
+    .map(method => sending.safe_times(contract.recipient, method, exit.window))
+    .any(safe => is_still_ahead(safe, now))
+}
+
+fn is_still_ahead(safe: SafeTimes?, now: Moment) -> Bool {
+  safe is some(times) and now < times.last + 1m
 }
 
 // Whether it has each of the contract's methods in turn, with that method's times for its window,

@@ -276,7 +276,7 @@ fn next_chance(contract: Contract, first: Exit, now: Moment) -> Ending {
   }
 
   var exit = first, repeats_tried = 0
-  while not listings.with_deadlines(contract, exit, now).is_in_reach(now) {
+  while not listings.is_in_reach(contract, exit, now) {
     invariant contract.offers(exit)
 
     if contract.only_repeats_from(exit) { repeats_tried += 1 }
@@ -316,7 +316,7 @@ internal fn next_in_reach(contract: Contract, notice: Notice, outcome: Outcome) 
     :achieved(_) | :expires(_) => outcome.weighed.first_where(exit => {
       exit.last_day >= early.last_day
         and outcome.ending != :achieved(exit)
-        and listings.with_deadlines(contract, exit, notice.sent).is_in_reach(notice.sent)
+        and listings.is_in_reach(contract, exit, notice.sent)
     })
     :settled(end) => in_reach_before(contract, early, end.exit, notice.sent)
   }
@@ -326,7 +326,7 @@ internal fn next_in_reach(contract: Contract, notice: Notice, outcome: Outcome) 
 fn in_reach_before(contract: Contract, first: Exit, end: Exit, now: Moment) -> Exit? {
   var next: Exit? = first
   while next is some(exit) and exit.last_day < end.last_day {
-    if listings.with_deadlines(contract, exit, now).is_in_reach(now) { return exit }
+    if listings.is_in_reach(contract, exit, now) { return exit }
     next = contract.exit_after(exit)
   }
 
