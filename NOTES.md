@@ -30,7 +30,7 @@
 - In a window, "0 business days" is the day that it's counted back from, even if that's a closed day.
 - A window with no opening takes notice at any earlier time, even before the contract starts.
 - A window with a fixed date serves one term or one early exit, and can't carry on to a renewal.
-- A window that opens after it closes, or closes after its exit, is refused, for an early exit or the first term that uses it. That goes by the day on which it would close if it didn't move. If a method can't hit a window, its times are shown as "never".
+- A window that opens after it closes, or closes after its exit, is refused. It's checked for an early exit, for the first term, and for the first term of each entry in `renewals`, even if it only carries on to that one. That goes by the day on which it would close if it didn't move. If a method can't hit a window, its times are shown as "never".
 - An early exit can't share its day with another exit.
 - `HST` is taken as a zone. It's right for Hawaii, though the Aleutians show it in winter and have summer time.
 - A cutoff passes the first time that the clock reaches it or jumps over it. A time that the clocks skip or show twice has to be typed with its offset.

@@ -149,6 +149,8 @@ fn main() {
 
 **Proved,** for every contract, method and time zone, whenever the library gives an answer:
 - **Safe times.** A notice sent at the last safe time that `exits` or `due` gives achieves that exit, and one sent a minute later doesn't. In `exits`, every minute from the first safe time through the last achieves it, and no other does. A notice that's received before the window opens is flagged as too early. All this is for a notice that names the exit, and is judged without the recorded notices.
+- **Naming the exit.** Whenever the library gives an exit's safe times for a command, it names the soonest earlier exit with a fee whose window shares a day with that one's, today or later, if there is one. So one is named if a notice that names no exit, sent at a safe time and received today or later, would take an earlier exit with a fee.
+- **Business days.** A delay in business days never ends on a closed day.
 - **Windows that move.** With `closes_on_business_days`, a term's window closes on the next business day if it would have closed on a weekend or a holiday. Without it, it doesn't move. The opening never moves, and no method loses a safe time. That an early exit's window moves is only tested.
 - **Where it looks from.** The commands look for exits from today on. They only look further back for an exit whose window has moved past its last day and is still open, and they never pass over one of those.
 - **Terms.** They follow one another with no gap, with the lengths, notice clauses and fees that were entered.
@@ -156,7 +158,7 @@ fn main() {
 - **The list of exits.** It has only real exits before any settled end, in order and once each. None is left off until as many are in reach as were asked for. The exception is a contract that renews forever: after 200 in a row that are neither missed nor in reach, the list may stop, and says how far it looked.
 - **The true end.** Judged alone, a notice achieves the first exit, from the one it asks for on, whose window it's received in. It's only said to have no effect if there's no such exit. If the end date depends on sending a new notice, there was still a safe time for that exit when the first was sent.
 - **The settled end.** It's the earliest exit that any recorded notice sent so far really achieves, and is credited to the first sent. A new notice that achieves an exit by then is answered as if it were alone. Any other is given the settled end, and is only flagged for missing exits before it.
-- **What's due.** It has just the exits before any settled end that have a last safe time from this minute to the horizon, however far off they are. Each deadline is the earliest such time. The list across contracts leaves none out, and is in order of deadline.
+- **What's due.** It has just the exits before any settled end that have a last safe time from this minute to the horizon, however far off they are. Each deadline is the earliest such time. It always has any settled end. The list across contracts leaves none out, and is in order of deadline.
 - **If missed.** It's a way out that's really left once every method is too late. If the contract runs out or has a settled end, it's the cheapest, and the soonest of any that tie. For any other contract, that's only proved as far as the search went.
 - **Fees.** The committed payments are those due from the day that's counted from to the end, once each, and the total is their sum. Each has the right date and amount, also where a fee changes or is prorated. An exit's own fee is added once, unless its day and its window have both passed. While that window is open, a bill on the exit's last day is kept too, unless one would have fallen due from then to before the day counted from without the exit. Any other regular fee that's due earlier is left out.
 
@@ -171,7 +173,9 @@ fn main() {
 - On generated contracts with every kind of clause, against a day-by-day model:
   - A valid contract is answered, with the right windows, days of receipt and horizon.
   - The list of exits goes no further than was asked, and a contract's due exits are in order and have the right costs.
+  - `due` prints the right amount for what's used up of the fees paid in advance.
+  - While an exit's window is open, a bill is only taken as paid if that same bill would have been due without the exit.
   - A notice is flagged for each exit that it's too late for and the first that it's too early for, even if it names none or there's a settled end.
   - A notice that misses is offered the right exits to send again for. The soonest way out is never hidden, nor, if it was too early, the soonest with no fee.
-- On generated contracts: the times that `exits` prints hold when they're read back. No holiday could change an answer unless its year counts as entered or is warned of.
+- On generated contracts: the times that `exits` prints hold when they're read back. Every command says to name the exit if a notice that's sent from now on could take an earlier one's fee. "0 business days" is answered as "0 days" with `received_on_business_days` is. No holiday could change an answer unless its year counts as entered or is warned of.
 - By examples alone: cutoffs during a clock change, where the searches give up, the times shown for sending again, ties in the list of what's due and between recorded notices sent at one moment, each contract's notes, reading the file, which entries are refused, the command's options, and the rest of what it prints.
