@@ -133,6 +133,8 @@ internal proof fn receipts_keep_order(
   calendar = recipient.calendar
   first = recipient.day_at(method.cutoff, recipient.hours_later(method, earlier))
   second = recipient.day_at(method.cutoff, recipient.hours_later(method, later))
+
+  // Counting business days keeps two days in order, whether or not they first move to an open one.
   if method.received_after.unit is :business_days {
     if method.sent_on_business_days {
       calendars.counting_keeps_order(

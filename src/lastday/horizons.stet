@@ -133,6 +133,7 @@ internal fn survey(
     }
   } by {
     if has_deadline(contract, exit, contract.methods[at], now, horizon) {
+      // A last safe time inside the horizon puts the closing between those two days of receipt.
       due_is_near(contract, exit, contract.methods[at], now, horizon)
     }
   }
