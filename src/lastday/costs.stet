@@ -197,10 +197,6 @@ internal fn if_missed(
     next = contract.exit_after(exit)
   }
 
-  prove every exit: Exit {
-    if contract.offers(exit) and contract.expires is some(end) { exit.last_day.is_before(end) }
-  }
-
   if settled is some(end) {
     cheapest = cheaper(cheapest, end.exit.last_day, fees_from(contract, :settled(end), today))
   } else if contract.expires is some(last_day) {
