@@ -1,9 +1,5 @@
 # Notes
 
-## Open questions
-- **Should `notice` say "Name this exit" too?** Here it does, under its times for sending again. The owner asked for that line in `exits` and `due`, but rule 12 is about any safe time, and those can cost the same fee.
-- **Do other recorded notices decide when a bill would have been due without an exit?** Here they don't: it goes by the contract's own terms. That only matters if one has already ended the contract between that exit's last day and its window's closing, and then the bill is shown as still to pay.
-
 ## Rules that must always hold
 1. Notice sent at a last moment that any command reports achieves that exit, and notice sent a minute later doesn't.
 2. Every minute from the reported first moment to the last is safe, and no other is.
@@ -15,8 +11,8 @@
 8. The soonest exit that's still in reach, from the one that a notice asks for on, is either achieved or shown with its safe times, as far as the search below goes, unless a recorded notice ends the contract by then.
 9. No deadline inside the horizon is left off `due`, however far off its exit is, unless a recorded notice really ends the contract by that exit's day.
 10. No way out that's left is cheaper than "If missed" says, as far as its search goes.
-11. `closes_on_business_days` never makes a last safe time earlier, and changes no answer for a contract that doesn't use it.
-12. If a notice that names no exit, sent from now on at one of an exit's safe times, would take an earlier exit with a fee, the command says to name the exit.
+11. `closes_on_business_days` never makes a last safe time earlier.
+12. If a notice that names no exit, sent from now on at one of an exit's safe times, would take an earlier exit with a fee, the command says to name the exit. `notice` does so too, under its times for sending again.
 13. A delay in business days never ends on a closed day.
 14. No bill is taken as paid before it could have been due.
 
@@ -46,7 +42,7 @@
 - "Every method is too late" also waits for a method that can never hit the window, until its "If sent now" says "too late". A way out that closes in between isn't counted as left.
 - `due` refuses a `--now` that isn't a time at all. One that a contract's clocks skip or show twice only leaves that contract unchecked.
 - Committed fees are those due on or after the day of sending. Earlier ones are taken as paid, and no refund is worked out.
-- If an exit cuts short a period that's paid in arrears, that bill is due on its last day, but isn't taken as paid until its window has closed. It's only taken as paid sooner if it would have been due before the day counted from anyway, because its period, its fee or the contract would have ended.
+- If an exit cuts short a period that's paid in arrears, that bill is due on its last day, but isn't taken as paid until its window has closed. It's only taken as paid sooner if it would have been due before the day counted from anyway, because its period, its fee or the contract would have ended. That goes by the contract's own terms, and not by other recorded notices.
 - Billing dates run on through renewals, and start again at a renewal that has its own fee. An early exit's fee is due on its last day, but isn't taken as paid until its window has closed.
 - Amounts have two decimal places and no currency. A prorated amount rounds half up.
 - The holiday warning allows for any number of missing holidays, and errs toward naming a year: it covers all from an exit's first safe time to its last day or any later closing, and those that a search for a way out passed over. It covers the window of an earlier exit with a fee too, if a holiday could add or remove "Name this exit". For a recorded notice, it names the years that `notice` would. There's none unless a clause counts business days, or a window closes on them.
