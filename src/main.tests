@@ -1,8 +1,9 @@
 // These tests run the real main on a simulated machine.
 import server/scenarios { CommandResult, run_command }
 import ./lastday/delivery { Method }
+import ./lastday/drafts { Draft, lease, monthly_fee, recording, usual }
 import ./lastday/entries { Entry }
-import ./lastday/helpers { date, days_after, json_with, moment, recording, span }
+import ./lastday/helpers { date, days_after, moment, span }
 import ./lastday/model
 import ./lastday/sending
 import ./lastday/sketches { Billing, Days, Letters, LongNotice, Sketch, with_letters }
@@ -35,10 +36,9 @@ fn with_tool(scene: fn()) {
   )
 }
 
-const monthly_fee = `"fee": {"amount": 100, "per": "1 month"}`
 const list_one = "exits lease --now 2027-01-07T09:00 -n 1"
 
-fn write_lease(fields: [Str]) { scenarios.write_file("lease", json_with(fields)) }
+fn write_lease(draft: Draft) { scenarios.write_file("lease", draft.json()) }
 
 fn refusal(message: Str) -> CommandResult {
   CommandResult { exit_code: 2, stderr: "lastday: {message}\n" }
@@ -94,11 +94,11 @@ test "a zone that only looks like a place's is refused" with scenarios {
   name = each("EST", "MST", "GMT")
   command = each(list_one, "notice lease --by email --sent 2027-06-30T17:30-04:00")
   with_tool(() => {
-    write_lease([
+    write_lease(usual.but([
       "\"zone\": \"{name}\"",
       `"notice": {"closes": "6 months"}`,
       `"methods": [{"name": "email", "received_after": "0 days", "cutoff": "17:00"}]`,
-    ])
+    ]))
     expect run_command(command) == refusal(
       "lease: \"{name}\" has no summer time, so name a place, such as America/New_York, or UTC"
     )
@@ -167,11 +167,11 @@ test "a letter a minute later costs another year, unless an email follows it" wi
 
 test "a Saturday letter's hours run from Monday" with scenarios {
   with_tool(() => {
-    write_lease([
+    write_lease(usual.but([
       monthly_fee,
       `"notice": {"closes": "32 days"}`,
       `"methods": [{"name": "mail", "received_after": "48 hours", "sent_on_business_days": true}]`,
-    ])
+    ]))
     expect run_command(list_one).stdout.contains("any time         Fri 2027-11-26 23:59-05:00")
     expect run_command("notice lease --by mail --sent 2027-11-27T10:00").stdout.contains("""
       It counts as received on Wed 2027-12-01.
@@ -236,7 +236,7 @@ const hand_in_early = "notice lease --by hand --sent 2027-02-01T09:00"
 
 test "a notice that's too early for an exit with a fee is shown a free one too" with scenarios {
   with_tool(() => {
-    write_lease([monthly_fee, by_hand, costly_exit])
+    write_lease(usual.but([monthly_fee, by_hand, costly_exit]))
     expect run_command(hand_in_early).stdout.ends_with("""
       TOO EARLY for Tue 2027-11-30, which needs it from Wed 2027-09-01 to Fri 2027-10-01.
 
@@ -260,9 +260,9 @@ test "a notice that's too early for an exit with a fee is shown a free one too" 
 test "but not if the contract ends by then anyway, or the first is free" with scenarios {
   with_tool(() => {
     if each(true, false) {
-      write_lease([monthly_fee, by_hand, costly_exit, `"renewals": []`])
+      write_lease(usual.but([monthly_fee, by_hand, costly_exit, `"renewals": []`]))
     } else {
-      write_lease([monthly_fee, by_hand, costly_exit.replace(`"fee": 5000, `, "")])
+      write_lease(usual.but([monthly_fee, by_hand, costly_exit.replace(`"fee": 5000, `, "")]))
     }
 
     expect run_command(hand_in_early).stdout.lines().filter(line => line.starts_with("To end it"))
@@ -293,13 +293,13 @@ test "an exit that no method can hit is listed, but isn't counted" with scenario
 
 test "a list that finds nothing in reach says how far it looked" with scenarios {
   with_tool(() => {
-    write_lease([
+    write_lease(usual.but([
       `"starts": "2027-01-04"`,
       `"first_term": "1 week"`,
       `"renewals": [{"length": "1 week"}]`,
       `"notice": {"opens": "1 day", "closes": "1 day"}`,
       `"methods": [{"name": "mail", "received_after": "2 business days"}]`,
-    ])
+    ]))
     listed = run_command(list_one)
     expect listed.exit_code == 0
     expect listed.stdout.count("never            never") == 201
@@ -332,42 +332,28 @@ test "a recorded notice that `notice` would refuse is a mistake in the entry" wi
     ("mail", "9999-12-31T12:00", "2027-12-31"),
   )
   with_tool(() => {
-    write_lease([])
+    write_lease(usual)
     refused = run_command("notice lease --by {method} --sent {sent} --for {wanted}")
     expect refused.exit_code == 2
     reason = refused.stderr.trim_prefix("lastday: ").trim_end()
 
     // Neither has been sent yet, on the day of the list.
-    write_lease([recording(["email 2027-09-10T10:00", "{method} {sent} {wanted}"])])
+    write_lease(usual.but([recording(["email 2027-09-10T10:00", "{method} {sent} {wanted}"])]))
     expect run_command(list_one) == refusal("lease: \"notices_sent[1]\": {reason}")
   })
 }
 
-const hand_or_mail = `"methods": [{"name": "hand", "received_after": "0 days"}, {"name": "mail", "received_after": "3 days"}]`
 const no_opening = `"notice": {"closes": "90 days"}`
 
 const mail_ends_it =
   "Notice sent by mail on Fri 2027-09-10 10:00-04:00 ends it on Fri 2027-12-31 (end of term).\n"
-
-// A lease at 100.00 a month, whose clauses count no business days, but for the fields that are
-// given.
-fn plain_lease(fields: [Str]) -> Text {
-  var all = copy fields
-  for usual in [`"name": "Lease"`, monthly_fee, hand_or_mail] {
-    if not fields.any(field => field.starts_with(usual.cut(':').0)) { all.push(usual) }
-  }
-
-  json_with(all)
-}
-
-fn write_plain_lease(fields: [Str]) { scenarios.write_file("lease", plain_lease(fields)) }
 
 test "exits gives the settled end, in place of the day that it would run out" with scenarios {
   renewals =
     each(`"renewals": [{"length": "1 year"}]`, `"renewals": [{"length": "1 year", "times": 2}]`)
   now = each("2027-09-15T09:00", "2028-06-01T09:00")
   with_tool(() => {
-    write_plain_lease([renewals, recording(["mail 2027-09-10T10:00"])])
+    write_lease(lease.but([renewals, recording(["mail 2027-09-10T10:00"])]))
     expect run_command("exits lease --now {now}")
       == CommandResult { stdout: "Lease (times in America/New_York)\n\n{mail_ends_it}" }
   })
@@ -387,16 +373,16 @@ test "exits still lists those before the settled end" with scenarios {
 
     """
   with_tool(() => {
-    write_plain_lease([no_opening, recording(["mail 2027-09-30T10:00"])])
+    write_lease(lease.but([no_opening, recording(["mail 2027-09-30T10:00"])]))
     expect run_command("exits lease --now 2027-09-30T11:00") == CommandResult { stdout: expected }
   })
 }
 
 test "a recorded notice that's not yet sent, or has no effect, leaves a list alone" with scenarios {
   with_tool(() => {
-    write_plain_lease([])
+    write_lease(lease)
     before = run_command("exits lease --now 2027-09-01T09:00")
-    write_plain_lease([recording(["mail 2027-09-10T10:00", "hand 2027-08-16T10:00"])])
+    write_lease(lease.but([recording(["mail 2027-09-10T10:00", "hand 2027-08-16T10:00"])]))
     expect run_command("exits lease --now 2027-09-01T09:00") == before
   })
 }
@@ -412,7 +398,7 @@ test "a notice that comes too late is told that an earlier one ends it" with sce
 
     """
   with_tool(() => {
-    write_plain_lease([recording(["mail 2027-09-10T10:00"])])
+    write_lease(lease.but([recording(["mail 2027-09-10T10:00"])]))
     expect run_command("notice lease --by hand --sent 2027-10-05T09:00")
       == CommandResult { stdout: expected }
   })
@@ -443,7 +429,7 @@ fn outline(command: Str) -> List<Text> {
 
 test "due lists a deadline from its horizon to its last minute" with scenarios {
   with_tool(() => {
-    write_plain_lease([])
+    write_lease(lease)
     expect run_command(due_in_september) == CommandResult { stdout: one_due }
     expect run_command("{due_in_september} --within 28").stdout == one_due
     expect run_command("{due_in_september} --within 27") == CommandResult { stdout: nothing_due }
@@ -458,7 +444,7 @@ test "due lists a deadline from its horizon to its last minute" with scenarios {
 
 test "due looks 60 days ahead unless it's told, and 3650 at most" with scenarios {
   with_tool(() => {
-    write_plain_lease([])
+    write_lease(lease)
     expect run_command("due lease --now 2027-07-30T09:00").stdout == nothing_due
     expect outline("due lease --now 2027-07-31T09:00")[0] == "Exits due: 1."
     expect outline("due lease --within 3650")[0] == "Exits due: 10."
@@ -471,13 +457,16 @@ test "due looks 60 days ahead unless it's told, and 3650 at most" with scenarios
 
 test "due names the files that it can't check, and answers the others" with scenarios {
   with_tool(() => {
-    write_plain_lease([])
-    scenarios.write_file("faxed", plain_lease([recording(["fax 2027-08-16T10:00"])]))
-    scenarios.write_file("tokyo", plain_lease([
-      `"name": "Tokyo"`,
-      `"zone": "Asia/Tokyo"`,
-      `"methods": [{"name": "mail", "received_after": "2 days", "cutoff": "10:00"}]`,
-    ]))
+    write_lease(lease)
+    scenarios.write_file("faxed", lease.but([recording(["fax 2027-08-16T10:00"])]).json())
+    scenarios.write_file(
+      "tokyo",
+      lease.but([
+        `"name": "Tokyo"`,
+        `"zone": "Asia/Tokyo"`,
+        `"methods": [{"name": "mail", "received_after": "2 days", "cutoff": "10:00"}]`,
+      ]).json(),
+    )
     answer = run_command("due lease missing faxed tokyo --now 2027-09-01T09:00-04:00")
     expect answer.exit_code == 2 and answer.stdout.ends_with("\n\n{lease_due}")
     expect answer.stdout.starts_with("""
@@ -497,9 +486,9 @@ test "due names the files that it can't check, and answers the others" with scen
 
 test "a far-off exit is due if its window closes soon" with scenarios {
   with_tool(() => {
-    write_plain_lease([
+    write_lease(lease.but([
       `"early_exits": [{"last_day": "2030-06-30", "notice": {"closes": "2027-09-10"}}]`,
-    ])
+    ]))
     expect outline(due_in_september)[..3] == [
       "Exits due: 2.",
       "Tue 2027-09-07 23:59-04:00  Lease: Sun 2030-06-30 (early exit)",
@@ -517,7 +506,7 @@ test "an early exit's fee decides whether it's the way out that's left" with sce
   )
   early = `"early_exits": [{"last_day": "2027-11-30", "fee": FEE, "notice": {"closes": "30 days"}}]`
   with_tool(() => {
-    write_plain_lease([early.replace("FEE", fee.replace(",", ""))])
+    write_lease(lease.but([early.replace("FEE", fee.replace(",", ""))]))
     expect run_command("{due_in_september} --within 30").stdout
       == one_due
         .replace("1,600.00, up to Sun 2028-12-31", if_missed)
@@ -527,10 +516,10 @@ test "an early exit's fee decides whether it's the way out that's left" with sce
 
 test "due says so if it finds no other way out" with scenarios {
   with_tool(() => {
-    write_plain_lease([
+    write_lease(lease.but([
       `"renewals": [{"length": "1 week", "notice": {"opens": "6 days", "closes": "6 days"}}]`,
       `"methods": [{"name": "mail", "received_after": "2 business days"}]`,
-    ])
+    ]))
     expect outline(due_in_september)[2]
       == "Fees from today: 400.00. If missed: no way out was found."
   })
@@ -538,7 +527,7 @@ test "due says so if it finds no other way out" with scenarios {
 
 test "nothing is due once a notice has been sent in time" with scenarios {
   with_tool(() => {
-    write_plain_lease([recording(["mail 2027-09-10T10:00"])])
+    write_lease(lease.but([recording(["mail 2027-09-10T10:00"])]))
     expect run_command(due_in_september).stdout == one_due
     expect run_command("due lease --now 2027-09-15T09:00")
       == CommandResult { stdout: "{nothing_due}\nLease: {mail_ends_it}" }
@@ -547,7 +536,7 @@ test "nothing is due once a notice has been sent in time" with scenarios {
 
 test "a notice that was too early leaves its exit due" with scenarios {
   with_tool(() => {
-    write_plain_lease([recording(["hand 2027-08-16T10:00"])])
+    write_lease(lease.but([recording(["hand 2027-08-16T10:00"])]))
     expect run_command(due_in_september).stdout
       == "{one_due}\nLease: Notice sent by hand on Mon 2027-08-16 10:00-04:00 DOES NOT END it.\n"
   })
@@ -555,7 +544,7 @@ test "a notice that was too early leaves its exit due" with scenarios {
 
 test "so does one that only ends it a year later" with scenarios {
   with_tool(() => {
-    write_plain_lease([no_opening, recording(["mail 2027-09-30T10:00"])])
+    write_lease(lease.but([no_opening, recording(["mail 2027-09-30T10:00"])]))
     expect outline("due lease --now 2027-09-30T11:00") == [
       "Exits due: 1.",
       "Sat 2027-10-02 23:59-04:00  Lease: Fri 2027-12-31 (end of term)",
@@ -567,8 +556,11 @@ test "so does one that only ends it a year later" with scenarios {
 
 test "a name can't add lines of its own to what's due" with scenarios {
   with_tool(() => {
-    write_plain_lease([`"name": "A\nB"`, recording(["hand 2027-08-16T10:00"])])
-    scenarios.write_file("faxed", plain_lease([`"notices_sent": [{"by": "a\nb", "sent": ""}]`]))
+    write_lease(lease.but([`"name": "A\nB"`, recording(["hand 2027-08-16T10:00"])]))
+    scenarios.write_file(
+      "faxed",
+      lease.but([`"notices_sent": [{"by": "a\nb", "sent": ""}]`]).json(),
+    )
     expect outline("{due_in_september} faxed").size == 5
   })
 }
@@ -576,13 +568,13 @@ test "a name can't add lines of its own to what's due" with scenarios {
 test "due warns of a holiday that would bring a deadline inside the horizon" with scenarios {
   mail = `"methods": [{"name": "mail", "received_after": "3 business days"}]`
   with_tool(() => {
-    write_plain_lease([mail])
+    write_lease(lease.but([mail]))
     expect outline("{due_in_september} --within 26") == [
       "Exits due: 0.",
       "Lease: Warning: holidays may be missing for 2027, and one could move these dates.",
     ]
 
-    write_plain_lease([mail, `"holidays": ["2027-09-30", "2027-12-24"]`])
+    write_lease(lease.but([mail, `"holidays": ["2027-09-30", "2027-12-24"]`]))
     expect outline("{due_in_september} --within 26") == [
       "Exits due: 1.",
       "Mon 2027-09-27 23:59-04:00  Lease: Fri 2027-12-31 (end of term)",
@@ -594,8 +586,8 @@ test "due warns of a holiday that would bring a deadline inside the horizon" wit
 
 test "the notes go by file, and each contract's warning is its last" with scenarios {
   with_tool(() => {
-    write_lease([recording(["mail 2027-08-17T10:00", "email 2027-08-16T10:00"])])
-    scenarios.write_file("ended", plain_lease([recording(["mail 2027-09-10T10:00"])]))
+    write_lease(usual.but([recording(["mail 2027-08-17T10:00", "email 2027-08-16T10:00"])]))
+    scenarios.write_file("ended", lease.but([recording(["mail 2027-09-10T10:00"])]).json())
     expect run_command("due lease ended --now 2027-09-15T09:00 --within 0").stdout == """
       Exits due: 0.
 
@@ -613,15 +605,8 @@ const moving =
 const two_years_entered = `"holidays": ["2027-12-24", "2028-12-25"]`
 const list_two = "exits lease --now 2027-09-01T09:00 -n 2"
 
-// The plain lease with a window that closes on business days, but for the fields that are given.
-fn write_moving_lease(fields: [Str]) {
-  var all = copy fields
-  for usual in [moving, two_years_entered] {
-    if not fields.any(field => field.starts_with(usual.cut(':').0)) { all.push(usual) }
-  }
-
-  write_plain_lease(all)
-}
+// The lease, with a window that closes on business days.
+const moving_lease = lease.but([moving, two_years_entered])
 
 // The days of each window that the command prints.
 fn windows_in(command: Str) -> List<Text> {
@@ -649,16 +634,16 @@ test "a window that would close on a Saturday may close on the Monday" with scen
 
     """
   with_tool(() => {
-    write_moving_lease([])
+    write_lease(moving_lease)
     expect run_command(list_two) == CommandResult { stdout: expected }
-    write_moving_lease([moving.replace("true", "false")])
+    write_lease(moving_lease.but([moving.replace("true", "false")]))
     expect windows_in(list_two)[0] == "from Thu 2027-09-02 to Sat 2027-10-02."
   })
 }
 
 test "a notice is judged by the moved day" with scenarios {
   with_tool(() => {
-    write_moving_lease([])
+    write_lease(moving_lease)
     expect run_command("notice lease --by hand --sent 2027-10-04T23:59").stdout.ends_with("""
       The last day is Fri 2027-12-31 (end of term).
       Fees due from Mon 2027-10-04 until then: 200.00 in 2 payments.
@@ -679,7 +664,7 @@ test "a window moves by the contract's own holidays and weekend" with scenarios 
     (`"weekend": ["friday", "saturday"]`, "Sun 2027-10-03"),
   )
   with_tool(() => {
-    write_moving_lease([field])
+    write_lease(moving_lease.but([field]))
     expect windows_in(list_two)[0] == "from Thu 2027-09-02 to {closes}."
   })
 }
@@ -687,12 +672,12 @@ test "a window moves by the contract's own holidays and weekend" with scenarios 
 test "the move carries on with its window, and not to one that replaces it" with scenarios {
   notice = `"notice": {"closes": "92 days", "closes_on_business_days": true}`
   with_tool(() => {
-    write_moving_lease([notice])
+    write_lease(moving_lease.but([notice]))
     expect windows_in(list_two) == ["by Thu 2027-09-30.", "by Mon 2028-10-02."]
-    write_moving_lease([
+    write_lease(moving_lease.but([
       notice,
       `"renewals": [{"length": "1 year", "notice": {"closes": "92 days"}}]`,
-    ])
+    ]))
     expect windows_in(list_two) == ["by Thu 2027-09-30.", "by Sat 2028-09-30."]
   })
 }
@@ -707,7 +692,7 @@ test "an early exit's dated window moves only if it says so itself" with scenari
     (`{"closes": "2027-09-11"}`, "by Sat 2027-09-11."),
   )
   with_tool(() => {
-    write_moving_lease([early_exit_with(window)])
+    write_lease(moving_lease.but([early_exit_with(window)]))
     expect windows_in(list_two)[0] == days
   })
 }
@@ -715,14 +700,14 @@ test "an early exit's dated window moves only if it says so itself" with scenari
 test "what's due, and a recorded notice, go by the moved day" with scenarios {
   command = "due lease --now 2027-10-03T09:00 --within 1"
   with_tool(() => {
-    write_moving_lease([])
+    write_lease(moving_lease)
     expect outline(command) == [
       "Exits due: 1.",
       "Mon 2027-10-04 23:59-04:00  Lease: Fri 2027-12-31 (end of term)",
       "Fees from today: 200.00. If missed: 1,400.00, up to Sun 2028-12-31.",
     ]
 
-    write_moving_lease([recording(["mail 2027-10-01T10:00"])])
+    write_lease(moving_lease.but([recording(["mail 2027-10-01T10:00"])]))
     expect outline(command) == [
       "Exits due: 0.",
       "Lease: Notice sent by mail on Fri 2027-10-01 10:00-04:00 ends it on Fri 2027-12-31 (end of term).",
@@ -738,7 +723,7 @@ test "closes_on_business_days has to be true or false" with scenarios {
     ("null", "is null"),
   )
   with_tool(() => {
-    write_moving_lease([moving.replace("true", value)])
+    write_lease(moving_lease.but([moving.replace("true", value)]))
     expect run_command(list_two) == refusal("lease: \"notice.closes_on_business_days\": {reason}")
   })
 }
@@ -749,26 +734,22 @@ test "a window that's refused is refused even if it moves" with scenarios {
     (`{"closes": "2027-12-01", MOVES}`, "closes after that day"),
   )
   with_tool(() => {
-    write_moving_lease([
+    write_lease(moving_lease.but([
       early_exit_with(window.replace("MOVES", `"closes_on_business_days": true`)),
-    ])
+    ]))
     expect run_command(list_two) == refusal("lease: the window for 2027-11-30 {reason}")
   })
 }
 
 // The first term ends on Sat 2027-07-31, and its window closes on the Monday after.
-fn write_overrunning_lease(fields: [Str]) {
-  write_moving_lease(
-    fields + [
-      `"first_term": "7 months"`,
-      `"notice": {"closes": "0 days", "closes_on_business_days": true}`,
-    ]
-  )
-}
+const overrunning_lease = moving_lease.but([
+  `"first_term": "7 months"`,
+  `"notice": {"closes": "0 days", "closes_on_business_days": true}`,
+])
 
 test "a window that moves past its exit keeps it listed until it closes" with scenarios {
   with_tool(() => {
-    write_overrunning_lease([])
+    write_lease(overrunning_lease)
     for now in ["2027-07-01T09:00", "2027-08-01T09:00", "2027-08-02T23:59"] {
       expect windows_in("exits lease --now {now} -n 1") == ["by Mon 2027-08-02."]
       expect outline("due lease --now {now}")[0] == "Exits due: 1."
@@ -787,20 +768,22 @@ test "a window that moves past its exit keeps it listed until it closes" with sc
 test "a notice in such a window achieves that exit, whether or not it names it" with scenarios {
   wanted = each("", " --for 2027-07-31")
   with_tool(() => {
-    write_overrunning_lease([])
+    write_lease(overrunning_lease)
     expect run_command("notice lease --by hand --sent 2027-08-02T23:59{wanted}").stdout
       .contains("The last day is Sat 2027-07-31 (end of term).")
     expect run_command("notice lease --by hand --sent 2027-08-03T00:00{wanted}").stdout
       .contains("The last day is Mon 2028-07-31 (end of term).")
 
-    write_overrunning_lease([recording(["hand 2027-08-02T10:00{wanted.replace("--for ", "")}"])])
+    write_lease(overrunning_lease.but([
+      recording(["hand 2027-08-02T10:00{wanted.replace("--for ", "")}"]),
+    ]))
     expect run_command(list_two).stdout.ends_with("ends it on Sat 2027-07-31 (end of term).\n")
   })
 }
 
 test "a letter that's too slow for such a window is shown the quicker way" with scenarios {
   with_tool(() => {
-    write_overrunning_lease([])
+    write_lease(overrunning_lease)
     verdict = run_command("notice lease --by mail --sent 2027-08-01T09:00").stdout
     expect verdict.contains("TOO LATE for Sat 2027-07-31, which needs it by Mon 2027-08-02.")
     expect verdict.contains("To end it on Sat 2027-07-31, send notice again")
@@ -810,11 +793,11 @@ test "a letter that's too slow for such a window is shown the quicker way" with 
 test "an exit whose day has passed is a way out that's left, and still has its fee" with scenarios {
   early = `"early_exits": [{"last_day": "2027-10-02", "fee": 500, "notice": {"closes": "0 days", "closes_on_business_days": true}}]`
   with_tool(() => {
-    write_moving_lease([
+    write_lease(moving_lease.but([
       early,
       `"notice": {"closes": "2027-10-03"}`,
       `"renewals": [{"length": "1 year", "notice": {"closes": "90 days"}}]`,
-    ])
+    ]))
     expect outline("due lease --now 2027-10-03T09:00 --within 1") == [
       "Exits due: 2.",
       "Sun 2027-10-03 23:59-04:00  Lease: Fri 2027-12-31 (end of term)",
@@ -851,7 +834,7 @@ test "an exit has to be named if its safe times would take an earlier one with a
 
     """
   with_tool(() => {
-    write_plain_lease([two_years_entered, paid_exit_with(`{"closes": "30 days"}`)])
+    write_lease(lease.but([two_years_entered, paid_exit_with(`{"closes": "30 days"}`)]))
     expect run_command("notice lease --by hand --sent 2027-10-02T23:59").stdout.ends_with("""
       The last day is Tue 2027-11-30 (early exit, for a fee of 5,000.00).
       Fees due from Sat 2027-10-02 until then: 5,100.00 in 2 payments.
@@ -877,7 +860,7 @@ test "that's only if it has a fee, and the windows share a day from today on" wi
   )
   command = each("exits lease", "due lease --within 20")
   with_tool(() => {
-    write_plain_lease([two_years_entered, early])
+    write_lease(lease.but([two_years_entered, early]))
     for (now, is_told) in [("2027-09-20T09:00", on_20th), ("2027-09-21T09:00", on_21st)] {
       lines = run_command("{command} --now {now}").stdout.lines()
       expect lines.any(line => line.contains("Fri 2027-12-31"))
@@ -889,11 +872,11 @@ test "that's only if it has a fee, and the windows share a day from today on" wi
 
 test "due says why nothing is due for a contract that it takes to have ended" with scenarios {
   with_tool(() => {
-    write_plain_lease([
+    write_lease(lease.but([
       two_years_entered,
       `"early_exits": [{"last_day": "2027-06-30", "notice": {"closes": "3 months"}, "fee": 1000}]`,
       recording(["hand 2027-03-15T10:00"]),
-    ])
+    ]))
     expect run_command("due lease --now 2027-09-20T09:00").stdout == """
       Exits due: 0.
 
@@ -904,21 +887,17 @@ test "due says why nothing is due for a contract that it takes to have ended" wi
 }
 
 // Monthly terms, of which July's ends on a Saturday and takes notice until the Monday after.
-fn write_monthly_lease(fields: [Str]) {
-  write_moving_lease(
-    fields + [
-      `"first_term": "1 month"`,
-      `"renewals": [{"length": "1 month"}]`,
-      `"notice": {"closes": "0 days", "closes_on_business_days": true}`,
-    ]
-  )
-}
+const monthly_lease = moving_lease.but([
+  `"first_term": "1 month"`,
+  `"renewals": [{"length": "1 month"}]`,
+  `"notice": {"closes": "0 days", "closes_on_business_days": true}`,
+])
 
 const yearly_in_arrears = `"fee": {"amount": 1200, "per": "1 year", "paid": "in_arrears"}`
 
 test "due confirms a notice that's sent after its exit's last day" with scenarios {
   with_tool(() => {
-    write_monthly_lease([yearly_in_arrears, recording(["hand 2027-08-02T10:00"])])
+    write_lease(monthly_lease.but([yearly_in_arrears, recording(["hand 2027-08-02T10:00"])]))
     expect outline("due lease --now 2027-08-02T11:00") == [
       "Exits due: 0.",
       "Lease: Notice sent by hand on Mon 2027-08-02 10:00-04:00 ends it on Sat 2027-07-31 (end of term).",
@@ -932,21 +911,21 @@ const same_business_day =
 test "an email that counts on the same business day isn't received on a Saturday" with scenarios {
   list = "exits lease --now 2027-09-20T09:00 -n 1"
   with_tool(() => {
-    write_plain_lease([same_business_day, two_years_entered])
+    write_lease(lease.but([same_business_day, two_years_entered]))
     expect run_command(list).stdout.ends_with("  Fri 2027-10-01 16:59-04:00  in time\n")
 
     verdict = run_command("notice lease --by email --sent 2027-10-01T17:00").stdout
     expect verdict.contains("received on Mon 2027-10-04.\nTOO LATE for Fri 2027-12-31,")
     expect verdict.contains(": 1,500.00 in 15 payments.")
 
-    write_plain_lease([same_business_day])
+    write_lease(lease.but([same_business_day]))
     expect run_command(list).stdout.contains("holidays may be missing for 2027, and")
   })
 }
 
 test "a window of 0 business days still closes on the last day, whatever that is" with scenarios {
   with_tool(() => {
-    write_plain_lease([`"first_term": "7 months"`, `"notice": {"closes": "0 business days"}`])
+    write_lease(lease.but([`"first_term": "7 months"`, `"notice": {"closes": "0 business days"}`]))
     expect windows_in(list_one) == ["by Sat 2027-07-31."]
   })
 }
@@ -955,7 +934,7 @@ const hand_in_on_monday = "notice lease --by hand --sent 2027-08-02T10:00"
 
 test "a bill that only falls due because of a notice isn't taken as paid before it" with scenarios {
   with_tool(() => {
-    write_monthly_lease([yearly_in_arrears])
+    write_lease(monthly_lease.but([yearly_in_arrears]))
     expect run_command(hand_in_on_monday).stdout.ends_with("""
       The last day is Sat 2027-07-31 (end of term).
       Fees due from Mon 2027-08-02 until then: 1,200.00 in 1 payment.
@@ -966,7 +945,9 @@ test "a bill that only falls due because of a notice isn't taken as paid before 
     expect outline("due lease --now 2027-08-02T09:00 --within 0")[2..]
       == ["Fees from today: 1,200.00. If missed: 1,200.00, up to Tue 2027-08-31."]
 
-    write_monthly_lease([`"fee": {"amount": 100, "per": "1 month", "paid": "in_arrears"}`])
+    write_lease(monthly_lease.but([
+      `"fee": {"amount": 100, "per": "1 month", "paid": "in_arrears"}`,
+    ]))
     expect run_command(hand_in_on_monday).stdout.ends_with(": 0.00 in 0 payments.\n")
   })
 }
@@ -974,11 +955,11 @@ test "a bill that only falls due because of a notice isn't taken as paid before 
 test "such a bill is prorated, and comes with the exit's own fee" with scenarios {
   sent = each("2027-07-30T10:00", "2027-08-02T10:00")
   with_tool(() => {
-    write_plain_lease([
+    write_lease(lease.but([
       two_years_entered,
       `"fee": {"amount": 3650, "per": "1 year", "paid": "in_arrears", "prorated": true}`,
       `"early_exits": [{"last_day": "2027-07-31", "fee": 50, "notice": {"closes": "0 days", "closes_on_business_days": true}}]`,
-    ])
+    ]))
     expect run_command("notice lease --by hand --sent {sent}").stdout
       .ends_with(": 2,170.00 in 2 payments.\n")
   })
@@ -1002,20 +983,20 @@ test "due says how much of a prorated fee that's been paid is used up by missing
     ),
   )
   with_tool(() => {
-    write_plain_lease([
+    write_lease(lease.but([
       two_years_entered,
       fee,
       `"first_term": "1 month"`,
       `"renewals": [{"length": "1 month"}]`,
       `"notice": {"closes": "10 days"}`,
-    ])
+    ]))
     expect run_command("due lease --now {options}").stdout.ends_with(ending)
   })
 }
 
 test "and of a fee that fell due after the exit's last day" with scenarios {
   with_tool(() => {
-    write_monthly_lease([])
+    write_lease(monthly_lease)
     expect run_command("due lease --now 2027-08-02T09:00 --within 0").stdout.ends_with("""
         Fees from today: 0.00. If missed: 0.00, up to Tue 2027-08-31.
         Missing it also uses up 100.00 paid in advance.
@@ -1036,21 +1017,22 @@ test "both commands warn of a year with no holidays" with scenarios {
 }
 
 test "the warning covers the years between a safe time and its exit" with scenarios {
-  lease = """
-    \{"name": "Lease", "zone": "America/New_York", "starts": "2027-02-01",
-    "first_term": "2029-01-31", "notice": \{"closes": "2028-01-04"},
-    "renewals": [\{"length": "1 year", "notice": \{"closes": "90 days"}}],
-    "methods": [\{"name": "mail", "received_after": "3 business days"}],
-    "holidays": ["2027-07-05", "2029-12-25"]}
-    """
+  dated = usual.but([
+    `"name": "Lease"`,
+    `"starts": "2027-02-01"`,
+    `"first_term": "2029-01-31"`,
+    `"notice": {"closes": "2028-01-04"}`,
+    `"renewals": [{"length": "1 year", "notice": {"closes": "90 days"}}]`,
+    `"methods": [{"name": "mail", "received_after": "3 business days"}]`,
+  ])
   with_tool(() => {
     command = "exits lease --now 2027-06-01T09:00 -n 1"
-    scenarios.write_file("lease", lease)
+    write_lease(dated.but([`"holidays": ["2027-07-05", "2029-12-25"]`]))
     unsure = run_command(command).stdout
     expect unsure.contains("Thu 2027-12-30 23:59")
     expect unsure.contains("holidays may be missing for 2028, and")
 
-    scenarios.write_file("lease", lease.replace(`"2029-12-25"`, `"2028-01-03", "2029-12-25"`))
+    write_lease(dated.but([`"holidays": ["2027-07-05", "2028-01-03", "2029-12-25"]`]))
     sure = run_command(command).stdout
     expect sure.contains("Wed 2027-12-29 23:59") and not sure.contains("Warning")
   })
@@ -1065,11 +1047,11 @@ test "New Year's Day doesn't hide a year of missing holidays" with scenarios {
   )
   warning = "\nWarning: holidays may be missing for 2027, and one could move these dates.\n"
   with_tool(() => {
-    write_lease([
+    write_lease(usual.but([
       `"notice": {"closes": "115 days"}`,
       `"methods": [{"name": "mail", "received_after": "2 business days"}]`,
       `"holidays": ["2026-12-25", "2027-01-01"` + more + "]",
-    ])
+    ]))
     expect run_command(list_one).stdout
       .ends_with("{last_safe} 23:59-04:00  in time\n" + if is_warned { warning } else { "" })
   })

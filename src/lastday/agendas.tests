@@ -1,13 +1,11 @@
-import ./helpers { contract_with, moment, recording }
+import ./drafts { hand_or_mail, recording, usual }
+import ./helpers { moment }
 import ./times
 
-const hand_or_mail = `"methods": [{"name": "hand", "received_after": "0 days"}, {"name": "mail", "received_after": "3 days"}]`
 const september = "2027-09-01 09:00-04:00"
 
 fn agenda_of(fields: [Str], now: Str, within: Within) -> Agenda {
-  var all = copy fields
-  if not fields.any(field => field.starts_with(`"methods"`)) { all.push(hand_or_mail) }
-  agenda(contract_with(all), moment(now), within)
+  agenda(usual.but([hand_or_mail]).but(fields).contract(), moment(now), within)
 }
 
 // Each due exit's day and deadline.

@@ -1,4 +1,5 @@
-import ./helpers { contract_with, date, moment }
+import ./drafts { contract_with }
+import ./helpers { date, moment }
 
 const monthly = `"renewals": [{"length": "1 month"}]`
 const month_end = `"renews_at_month_end": true`

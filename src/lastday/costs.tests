@@ -1,12 +1,12 @@
 import json
-import ./helpers { contract_with, date, moment, recording }
+import ./drafts { monthly_fee, recording, usual }
+import ./helpers { date, moment }
 
-const monthly_fee = `"fee": {"amount": 100, "per": "1 month"}`
 const saturday = `"notice": {"opens": "90 days", "closes": "90 days"}`
 
 // What's left on 1 September 2027, if the exit on `last_day` is missed.
 fn left(fields: [Str], last_day: Str = "2027-12-31") -> Text {
-  contract = contract_with([monthly_fee[..]] + fields)
+  contract = usual.but([monthly_fee]).but(fields).contract()
   now = moment("2027-09-01 09:00-04:00")
   exit = contract.exit_from(date(last_day)) else panic("no such exit")
   found = if_missed(contract, records.settled_end(contract, now), exit, contract.date_at(now))

@@ -1,4 +1,5 @@
-import ./helpers { contract_with, date }
+import ./drafts { contract_with }
+import ./helpers { date }
 
 fn due(fields: [Str], from: Str, last_day: Str) -> Text {
   payments = contract_with(fields).payments(date(from), date(last_day))

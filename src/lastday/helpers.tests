@@ -1,12 +1,9 @@
 // Short ways to write the tests' values.
-import json
 import time { Date }
 import tzdata
 import zone
 import ./calendars { Calendar }
-import ./contracts { Contract }
 import ./delivery { Recipient }
-import ./entries { SentNotice }
 import ./spans { Span }
 import ./windows { Bound }
 
@@ -30,40 +27,4 @@ pub fn office_in(zone_name: Str) -> Recipient {
     zone: tzdata.load(zone_name) else panic("not a zone"),
     calendar: Calendar([:saturday, :sunday], [date("2027-07-05")]),
   }
-}
-
-const usual_fields: List<(Text, Text)> = [
-  ("name", `"Copier"`),
-  ("zone", `"America/New_York"`),
-  ("starts", `"2027-01-01"`),
-  ("first_term", `"1 year"`),
-  ("notice", `{"opens": "120 days", "closes": "90 days"}`),
-  ("renewals", `[{"length": "1 year"}]`),
-  (
-    "methods",
-    `[{"name": "email", "received_after": "0 days"}, {"name": "mail", "received_after": "3 business days"}]`,
-  ),
-]
-
-// The JSON of a contract for 2027 that renews every year, but for the fields that are given.
-pub fn json_with(fields: [Str]) -> Text {
-  var all: List<Text> = fields.map(field => "{field}")
-  for (name, value) in usual_fields {
-    key = json.quote(name)
-    if not fields.any(field => field.starts_with(key)) { all.push("{key}: {value}") }
-  }
-
-  "\{" + all.join(", ") + "}"
-}
-
-pub fn contract_with(fields: [Str]) -> Contract { Contract.from_json(json_with(fields)) }
-
-// The field that records these notices, each written as "METHOD TIME" or "METHOD TIME DATE".
-pub fn recording(notices: [Str]) -> Text {
-  entered = notices.map(notice => {
-    words = notice.words().list()
-    SentNotice { by: words[0], sent: words[1], wanted: words.get(2).map(date) }
-  })
-
-  "\"notices_sent\": {json.encode(entered)}"
 }

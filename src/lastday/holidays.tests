@@ -1,4 +1,5 @@
-import ./helpers { contract_with, date, moment, recording }
+import ./drafts { contract_with, recording }
+import ./helpers { date, moment }
 
 fn for_listing(fields: [Str], now: Str) -> List<Int> {
   contract = contract_with(fields)

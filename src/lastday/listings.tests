@@ -1,5 +1,6 @@
 import json
-import ./helpers { contract_with, date, moment }
+import ./drafts { contract_with, usual }
+import ./helpers { date, moment }
 
 fn listed(fields: [Str], now: Str) -> List<Text> {
   coming_exits(contract_with(fields), moment(now), 2).exits.map(coming => {
@@ -22,13 +23,12 @@ expect listed([`"renewals": []`], "2027-01-01 12:00Z").is_empty()
 
 // The size of the list, and how far it says it looked, if each weekly term's window is a Saturday.
 fn weekly(more: [Str], now: Str, count: Count = 1) -> (Int, Date?) {
-  var fields: List<Str> = [
+  draft = usual.but([
     `"starts": "2027-01-04"`,
     `"first_term": "1 week"`,
     `"notice": {"opens": "1 day", "closes": "1 day"}`,
-  ]
-  fields.extend(more)
-  listing = coming_exits(contract_with(fields), moment(now), count)
+  ])
+  listing = coming_exits(draft.but(more).contract(), moment(now), count)
   (listing.exits.size, listing.searched_to)
 }
 

@@ -1,6 +1,7 @@
 import json
+import ./drafts { contract_with, monthly_fee, recording }
 import ./fees { Money }
-import ./helpers { contract_with, date, moment, recording }
+import ./helpers { date, moment }
 
 const break_clause = `"early_exits": [{"last_day": "2027-11-30", "fee": 500, "notice": {"opens": "2 months", "closes": "1 month"}}]`
 
@@ -98,7 +99,7 @@ test "a contract with only so many renewals runs out anyway" {
 }
 
 test "the committed fees run to the true end, and include an exit's own" {
-  contract = contract_with([break_clause, `"fee": {"amount": 100, "per": "1 month"}`])
+  contract = contract_with([break_clause, monthly_fee])
   (sent, from, total) = each(
     ("2027-09-10", "2027-09-10", "300.00"),
     ("2027-10-10", "2027-10-10", "600.00"),
@@ -202,7 +203,7 @@ test "only the exits before the settled end are offered" {
 }
 
 test "the fees run to the settled end, with its exit fee" {
-  fields = settled_by_sea("2027-11-15", [`"fee": {"amount": 100, "per": "1 month"}`])
+  fields = settled_by_sea("2027-11-15", [monthly_fee])
   contract = contract_with(fields.map(field => field[..]))
   ending = email(contract, "2027-10-10 12:00Z", none).ending
   expect fees.total(committed(contract, ending, date("2027-10-10"))) == 170

@@ -1,5 +1,6 @@
 import json
-import ./helpers { contract_with, date, moment, recording }
+import ./drafts { contract_with, recording }
+import ./helpers { date, moment }
 
 test "a recorded notice is on the contract's clock, unless it has an offset" {
   contract =
