@@ -11,29 +11,23 @@ import ./lastday/sketches { Billing, Days, Letters, LongNotice, Sketch, with_let
 const copier: Str = embed "../examples/copier.json"
 
 // Its first window is a Saturday, when no mail arrives.
-const saturday = """
-  \{"name": "Lease", "zone": "America/New_York", "starts": "2027-01-01", "first_term": "1 year",
-  "notice": \{"opens": "90 days", "closes": "90 days"}, "renewals": [\{"length": "1 year"}],
-  "fee": \{"amount": 100, "per": "1 month"}, "holidays": ["2027-01-01", "2028-12-25"],
-  "methods": [\{"name": "mail", "received_after": "2 business days"}]}
-  """
+const saturday_lease = lease.but([
+  `"notice": {"opens": "90 days", "closes": "90 days"}`,
+  `"methods": [{"name": "mail", "received_after": "2 business days"}]`,
+  `"holidays": ["2027-01-01", "2028-12-25"]`,
+])
 
-fn with_tool(scene: fn()) {
-  typo = copier.replace("90 days", "90 dys")
+fn with_tool(scene: fn()) { scenarios.run(main, autostart: false, scene) }
+
+// The same, with the example contract in the file "copier".
+fn with_copier(scene: fn()) {
+  scenarios.run(main, autostart: false, files: [("copier", copier)], scene)
+}
+
+// Writes the example contract to the file "once", with a single renewal.
+fn write_copier_renewing_once() {
   once = copier.replace(`"length": "1 year"`, `"length": "1 year", "times": 1`)
-  weekly = saturday.replace(`"length": "1 year"`, `"length": "1 week"`)
-  scenarios.run(
-    main,
-    autostart: false,
-    files: [
-      ("copier", copier),
-      ("typo", typo),
-      ("once", once),
-      ("saturday", saturday),
-      ("weekly", weekly),
-    ],
-    scene,
-  )
+  scenarios.write_file("once", once)
 }
 
 const list_one = "exits lease --now 2027-01-07T09:00 -n 1"
@@ -61,16 +55,17 @@ test "exits lists each method's safe times" with scenarios {
       mail    Fri 2027-08-27 16:00-04:00  Tue 2027-09-28 15:59-04:00  too early
 
     """
-  with_tool(() => {
+  with_copier(() => {
     expect run_command("exits copier --now 2027-04-01T09:00 -n 1")
       == CommandResult { stdout: expected }
+    write_copier_renewing_once()
     expect run_command("exits copier once").stdout
       .contains("With no notice, its last day is Sun 2028-12-31.")
   })
 }
 
 test "a time that could mean two things, or nothing, is refused" with scenarios {
-  with_tool(() => {
+  with_copier(() => {
     expect run_command("exits copier --now 2027-10-01")
       == refusal(`"2027-10-01" isn't a date and time, such as 2027-10-01T16:59`)
     expect run_command("exits copier --now 2027-03-14T02:30")
@@ -82,8 +77,9 @@ test "a time that could mean two things, or nothing, is refused" with scenarios 
 }
 
 test "a mistake in a file is named" with scenarios {
-  with_tool(() => {
+  with_copier(() => {
     expect run_command("exits missing") == refusal(`"missing": no such file or folder`)
+    scenarios.write_file("typo", copier.replace("90 days", "90 dys"))
     expect run_command("exits copier typo") == refusal(
       `typo: "notice.closes": must be a date, or a number of days, business days, weeks, months or years`
     )
@@ -116,7 +112,7 @@ test "a letter at the last moment ends the contract" with scenarios {
     Fees due from Tue 2027-09-28 until then: 1,350.00 in 3 payments.
 
     """
-  with_tool(() => {
+  with_copier(() => {
     command = "notice copier --by mail --sent 2027-09-28T15:59"
     expect run_command(command) == CommandResult { stdout: expected }
     expect run_command("{command} --fees-from 2027-11-02").stdout.contains(": 450.00 in 1 payment.")
@@ -124,7 +120,7 @@ test "a letter at the last moment ends the contract" with scenarios {
 }
 
 test "a notice gets the exit that it names, and that exit's fee" with scenarios {
-  with_tool(() => {
+  with_copier(() => {
     command = "notice copier --by email --sent 2027-03-01T09:00 --fees-from 2027-05-01"
     expect run_command(command).stdout.ends_with("""
       The last day is Wed 2027-06-30 (early exit, for a fee of 1,000.00).
@@ -158,8 +154,9 @@ test "a letter a minute later costs another year, unless an email follows it" wi
       email   Fri 2028-09-01 17:00-04:00  Mon 2028-10-02 16:59-04:00
       mail    Tue 2028-08-29 16:00-04:00  Wed 2028-09-27 15:59-04:00
     """
-  with_tool(() => {
+  with_copier(() => {
     expect run_command("notice copier --by mail --sent 2027-09-28T16:00").stdout.contains(expected)
+    write_copier_renewing_once()
     expect run_command("notice once --by mail --sent 2027-09-28T16:00").stdout
       .contains("runs out on Sun 2028-12-31")
   })
@@ -204,23 +201,23 @@ test "nobody is told to send again for a window that can't be hit" with scenario
 
     """
   with_tool(() => {
-    options = "--by mail --sent 2027-08-02T09:00"
-    expect run_command("notice saturday {options}").stdout.ends_with(skips_a_year)
-    expect run_command("notice weekly {options}").stdout.ends_with(never_ends)
+    command = "notice lease --by mail --sent 2027-08-02T09:00"
+    write_lease(saturday_lease)
+    expect run_command(command).stdout.ends_with(skips_a_year)
+    write_lease(saturday_lease.but([`"renewals": [{"length": "1 week"}]`]))
+    expect run_command(command).stdout.ends_with(never_ends)
   })
 }
 
 test "a window that can't be hit doesn't hide the next, however the contract ends" with scenarios {
-  forever = `"renewals": [{"length": "1 year"}]`
   runs_out = `"renewals": [{"length": "1 year", "times": 5}]`
-  far_exit =
-    forever + `, "early_exits": [{"last_day": "2032-06-30", "notice": {"closes": "1 year"}}]`
-  (clauses, warning) = each(
+  far_exit = `"early_exits": [{"last_day": "2032-06-30", "notice": {"closes": "1 year"}}]`
+  (clause, warning) = each(
     (runs_out, ""),
     (far_exit, "\nWarning: holidays may be missing for 2031, and one could move these dates.\n"),
   )
   with_tool(() => {
-    scenarios.write_file("lease", saturday.replace(forever, clauses))
+    write_lease(saturday_lease.but([clause]))
     expect run_command("notice lease --by mail --sent 2027-08-02T09:00").stdout.ends_with("""
       To end it on Sun 2028-12-31, send notice again within these times:
         Method  First safe time             Last safe time
@@ -286,7 +283,7 @@ test "an exit that no method can hit is listed, but isn't counted" with scenario
 
     """
   with_tool(() => {
-    scenarios.write_file("lease", saturday)
+    write_lease(saturday_lease)
     expect run_command(list_one) == CommandResult { stdout: expected }
   })
 }
@@ -314,7 +311,7 @@ test "a list that finds nothing in reach says how far it looked" with scenarios 
 }
 
 test "a notice needs one of the contract's methods and exits" with scenarios {
-  with_tool(() => {
+  with_copier(() => {
     expect run_command("notice copier --by fax --sent 2027-09-28T12:00")
       == refusal(`the contract has no method "fax", only email, mail`)
     expect run_command("notice copier --by mail --sent 2027-09-28T12:00 --for 2027-12-01")
@@ -1006,7 +1003,7 @@ test "and of a fee that fell due after the exit's last day" with scenarios {
 }
 
 test "both commands warn of a year with no holidays" with scenarios {
-  with_tool(() => {
+  with_copier(() => {
     for command in [
       "exits copier --now 2027-07-01T09:00 -n 2",
       "notice copier --by mail --sent 2028-09-20T12:00",
