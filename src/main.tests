@@ -1,7 +1,9 @@
 // These tests run the real main on a simulated machine.
 import server/scenarios { CommandResult, run_command }
 import ./lastday/delivery { Method }
-import ./lastday/drafts { Draft, lease, monthly_fee, recording, usual }
+import ./lastday/drafts {
+  Draft, early_exit, lease, monthly_fee, moving, recording, term_window, usual,
+}
 import ./lastday/entries { Entry }
 import ./lastday/helpers { date, days_after, moment, span }
 import ./lastday/model
@@ -211,7 +213,7 @@ test "nobody is told to send again for a window that can't be hit" with scenario
 
 test "a window that can't be hit doesn't hide the next, however the contract ends" with scenarios {
   runs_out = `"renewals": [{"length": "1 year", "times": 5}]`
-  far_exit = `"early_exits": [{"last_day": "2032-06-30", "notice": {"closes": "1 year"}}]`
+  far_exit = early_exit("2032-06-30", `{"closes": "1 year"}`)
   (clause, warning) = each(
     (runs_out, ""),
     (far_exit, "\nWarning: holidays may be missing for 2031, and one could move these dates.\n"),
@@ -228,7 +230,8 @@ test "a window that can't be hit doesn't hide the next, however the contract end
 }
 
 const by_hand = `"methods": [{"name": "hand", "received_after": "0 days"}]`
-const costly_exit = `"early_exits": [{"last_day": "2027-11-30", "fee": 5000, "notice": {"opens": "90 days", "closes": "60 days"}}]`
+const autumn_window = `{"opens": "90 days", "closes": "60 days"}`
+const costly_exit = early_exit("2027-11-30", autumn_window, fee: 5000)
 const hand_in_early = "notice lease --by hand --sent 2027-02-01T09:00"
 
 test "a notice that's too early for an exit with a fee is shown a free one too" with scenarios {
@@ -259,7 +262,7 @@ test "but not if the contract ends by then anyway, or the first is free" with sc
     if each(true, false) {
       write_lease(usual.but([monthly_fee, by_hand, costly_exit, `"renewals": []`]))
     } else {
-      write_lease(usual.but([monthly_fee, by_hand, costly_exit.replace(`"fee": 5000, `, "")]))
+      write_lease(usual.but([monthly_fee, by_hand, early_exit("2027-11-30", autumn_window)]))
     }
 
     expect run_command(hand_in_early).stdout.lines().filter(line => line.starts_with("To end it"))
@@ -483,9 +486,7 @@ test "due names the files that it can't check, and answers the others" with scen
 
 test "a far-off exit is due if its window closes soon" with scenarios {
   with_tool(() => {
-    write_lease(lease.but([
-      `"early_exits": [{"last_day": "2030-06-30", "notice": {"closes": "2027-09-10"}}]`,
-    ]))
+    write_lease(lease.but([early_exit("2030-06-30", `{"closes": "2027-09-10"}`)]))
     expect outline(due_in_september)[..3] == [
       "Exits due: 2.",
       "Tue 2027-09-07 23:59-04:00  Lease: Sun 2030-06-30 (early exit)",
@@ -496,18 +497,17 @@ test "a far-off exit is due if its window closes soon" with scenarios {
 }
 
 test "an early exit's fee decides whether it's the way out that's left" with scenarios {
-  (fee, if_missed) = each(
-    ("500.00", "800.00, up to Tue 2027-11-30"),
-    ("1,300.00", "1,600.00, up to Tue 2027-11-30"),
-    ("5,000.00", "1,600.00, up to Sun 2028-12-31"),
+  (fee, printed, if_missed) = each(
+    (500, "500.00", "800.00, up to Tue 2027-11-30"),
+    (1300, "1,300.00", "1,600.00, up to Tue 2027-11-30"),
+    (5000, "5,000.00", "1,600.00, up to Sun 2028-12-31"),
   )
-  early = `"early_exits": [{"last_day": "2027-11-30", "fee": FEE, "notice": {"closes": "30 days"}}]`
   with_tool(() => {
-    write_lease(lease.but([early.replace("FEE", fee.replace(",", ""))]))
+    write_lease(lease.but([early_exit("2027-11-30", `{"closes": "30 days"}`, fee)]))
     expect run_command("{due_in_september} --within 30").stdout
       == one_due
         .replace("1,600.00, up to Sun 2028-12-31", if_missed)
-        .replace("  Fees", "{name_this_exit.replace("5,000.00", fee)}\n  Fees")
+        .replace("  Fees", "{name_this_exit.replace("5,000.00", printed)}\n  Fees")
   })
 }
 
@@ -596,14 +596,14 @@ test "the notes go by file, and each contract's warning is its last" with scenar
   })
 }
 
-const moving =
+const moving_window =
   `"notice": {"opens": "120 days", "closes": "90 days", "closes_on_business_days": true}`
 
 const two_years_entered = `"holidays": ["2027-12-24", "2028-12-25"]`
 const list_two = "exits lease --now 2027-09-01T09:00 -n 2"
 
 // The lease, with a window that closes on business days.
-const moving_lease = lease.but([moving, two_years_entered])
+const moving_lease = lease.but([moving_window, two_years_entered])
 
 // The days of each window that the command prints.
 fn windows_in(command: Str) -> List<Text> {
@@ -633,7 +633,7 @@ test "a window that would close on a Saturday may close on the Monday" with scen
   with_tool(() => {
     write_lease(moving_lease)
     expect run_command(list_two) == CommandResult { stdout: expected }
-    write_lease(moving_lease.but([moving.replace("true", "false")]))
+    write_lease(moving_lease.but([moving_window.replace("true", "false")]))
     expect windows_in(list_two)[0] == "from Thu 2027-09-02 to Sat 2027-10-02."
   })
 }
@@ -667,7 +667,7 @@ test "a window moves by the contract's own holidays and weekend" with scenarios 
 }
 
 test "the move carries on with its window, and not to one that replaces it" with scenarios {
-  notice = `"notice": {"closes": "92 days", "closes_on_business_days": true}`
+  notice = term_window(moving("92 days"))
   with_tool(() => {
     write_lease(moving_lease.but([notice]))
     expect windows_in(list_two) == ["by Thu 2027-09-30.", "by Mon 2028-10-02."]
@@ -679,17 +679,13 @@ test "the move carries on with its window, and not to one that replaces it" with
   })
 }
 
-fn early_exit_with(window: Str) -> Text {
-  `"early_exits": [{"last_day": "2027-11-30", "notice": WINDOW}]`.replace("WINDOW", window)
-}
-
 test "an early exit's dated window moves only if it says so itself" with scenarios {
   (window, days) = each(
     (`{"closes": "2027-09-11", "closes_on_business_days": true}`, "by Mon 2027-09-13."),
     (`{"closes": "2027-09-11"}`, "by Sat 2027-09-11."),
   )
   with_tool(() => {
-    write_lease(moving_lease.but([early_exit_with(window)]))
+    write_lease(moving_lease.but([early_exit("2027-11-30", window)]))
     expect windows_in(list_two)[0] == days
   })
 }
@@ -720,29 +716,28 @@ test "closes_on_business_days has to be true or false" with scenarios {
     ("null", "is null"),
   )
   with_tool(() => {
-    write_lease(moving_lease.but([moving.replace("true", value)]))
+    write_lease(moving_lease.but([moving_window.replace("true", value)]))
     expect run_command(list_two) == refusal("lease: \"notice.closes_on_business_days\": {reason}")
   })
 }
 
 test "a window that's refused is refused even if it moves" with scenarios {
   (window, reason) = each(
-    (`{"opens": "2027-09-12", "closes": "2027-09-11", MOVES}`, "opens after it closes"),
-    (`{"closes": "2027-12-01", MOVES}`, "closes after that day"),
+    (
+      `{"opens": "2027-09-12", "closes": "2027-09-11", "closes_on_business_days": true}`,
+      "opens after it closes",
+    ),
+    (`{"closes": "2027-12-01", "closes_on_business_days": true}`, "closes after that day"),
   )
   with_tool(() => {
-    write_lease(moving_lease.but([
-      early_exit_with(window.replace("MOVES", `"closes_on_business_days": true`)),
-    ]))
+    write_lease(moving_lease.but([early_exit("2027-11-30", window)]))
     expect run_command(list_two) == refusal("lease: the window for 2027-11-30 {reason}")
   })
 }
 
 // The first term ends on Sat 2027-07-31, and its window closes on the Monday after.
-const overrunning_lease = moving_lease.but([
-  `"first_term": "7 months"`,
-  `"notice": {"closes": "0 days", "closes_on_business_days": true}`,
-])
+const overrunning_lease =
+  moving_lease.but([`"first_term": "7 months"`, term_window(moving("0 days"))])
 
 test "a window that moves past its exit keeps it listed until it closes" with scenarios {
   with_tool(() => {
@@ -788,7 +783,7 @@ test "a letter that's too slow for such a window is shown the quicker way" with 
 }
 
 test "an exit whose day has passed is a way out that's left, and still has its fee" with scenarios {
-  early = `"early_exits": [{"last_day": "2027-10-02", "fee": 500, "notice": {"closes": "0 days", "closes_on_business_days": true}}]`
+  early = early_exit("2027-10-02", moving("0 days"), fee: 500)
   with_tool(() => {
     write_lease(moving_lease.but([
       early,
@@ -812,10 +807,6 @@ test "an exit whose day has passed is a way out that's left, and still has its f
 
 const name_this_exit = "  Name this exit in the notice, or it may count for Tue 2027-11-30 (early exit, for a fee of 5,000.00)."
 
-fn paid_exit_with(window: Str) -> Text {
-  early_exit_with(window).replace(`"notice"`, `"fee": 5000, "notice"`)
-}
-
 test "an exit has to be named if its safe times would take an earlier one with a fee"
     with scenarios {
   expected = """
@@ -831,7 +822,10 @@ test "an exit has to be named if its safe times would take an earlier one with a
 
     """
   with_tool(() => {
-    write_lease(lease.but([two_years_entered, paid_exit_with(`{"closes": "30 days"}`)]))
+    write_lease(lease.but([
+      two_years_entered,
+      early_exit("2027-11-30", `{"closes": "30 days"}`, fee: 5000),
+    ]))
     expect run_command("notice lease --by hand --sent 2027-10-02T23:59").stdout.ends_with("""
       The last day is Tue 2027-11-30 (early exit, for a fee of 5,000.00).
       Fees due from Sat 2027-10-02 until then: 5,100.00 in 2 payments.
@@ -847,13 +841,15 @@ test "an exit has to be named if its safe times would take an earlier one with a
 }
 
 test "that's only if it has a fee, and the windows share a day from today on" with scenarios {
-  closing = paid_exit_with(`{"closes": "2027-09-20"}`)
-  opening = paid_exit_with(`{"opens": "2027-10-02", "closes": "30 days"}`)
+  closing = early_exit("2027-11-30", `{"closes": "2027-09-20"}`, fee: 5000)
+  opening = early_exit("2027-11-30", `{"opens": "2027-10-02", "closes": "30 days"}`, fee: 5000)
+  opening_later =
+    early_exit("2027-11-30", `{"opens": "2027-10-03", "closes": "30 days"}`, fee: 5000)
   (early, on_20th, on_21st) = each(
     (closing, true, false),
     (opening, true, true),
-    (opening.replace("10-02", "10-03"), false, false),
-    (early_exit_with(`{"closes": "30 days"}`), false, false),
+    (opening_later, false, false),
+    (early_exit("2027-11-30", `{"closes": "30 days"}`), false, false),
   )
   command = each("exits lease", "due lease --within 20")
   with_tool(() => {
@@ -871,7 +867,7 @@ test "due says why nothing is due for a contract that it takes to have ended" wi
   with_tool(() => {
     write_lease(lease.but([
       two_years_entered,
-      `"early_exits": [{"last_day": "2027-06-30", "notice": {"closes": "3 months"}, "fee": 1000}]`,
+      early_exit("2027-06-30", `{"closes": "3 months"}`, fee: 1000),
       recording(["hand 2027-03-15T10:00"]),
     ]))
     expect run_command("due lease --now 2027-09-20T09:00").stdout == """
@@ -887,7 +883,7 @@ test "due says why nothing is due for a contract that it takes to have ended" wi
 const monthly_lease = moving_lease.but([
   `"first_term": "1 month"`,
   `"renewals": [{"length": "1 month"}]`,
-  `"notice": {"closes": "0 days", "closes_on_business_days": true}`,
+  term_window(moving("0 days")),
 ])
 
 const yearly_in_arrears = `"fee": {"amount": 1200, "per": "1 year", "paid": "in_arrears"}`
@@ -955,7 +951,7 @@ test "such a bill is prorated, and comes with the exit's own fee" with scenarios
     write_lease(lease.but([
       two_years_entered,
       `"fee": {"amount": 3650, "per": "1 year", "paid": "in_arrears", "prorated": true}`,
-      `"early_exits": [{"last_day": "2027-07-31", "fee": 50, "notice": {"closes": "0 days", "closes_on_business_days": true}}]`,
+      early_exit("2027-07-31", moving("0 days"), fee: 50),
     ]))
     expect run_command("notice lease --by hand --sent {sent}").stdout
       .ends_with(": 2,170.00 in 2 payments.\n")

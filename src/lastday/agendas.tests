@@ -1,4 +1,4 @@
-import ./drafts { hand_or_mail, recording, usual }
+import ./drafts { early_exit, hand_or_mail, recording, usual }
 import ./helpers { moment }
 import ./times
 
@@ -34,7 +34,7 @@ test "the deadline is the earliest that's left, through the whole of its minute"
 }
 
 test "a deadline is found however far off its exit is" {
-  early = `"early_exits": [{"last_day": "9000-06-30", "notice": {"closes": "2027-09-10"}}]`
+  early = early_exit("9000-06-30", `{"closes": "2027-09-10"}`)
   expect due([early], september, 10) == ["9000-06-30 by Tue 2027-09-07 23:59-04:00"]
 
   // Here it isn't the first term of its clause, either.
@@ -68,7 +68,7 @@ test "a settled end is noted even after its day, and a notice with no effect onl
 }
 
 test "the one list goes by true moments, then by contract, then by the exit's day" {
-  early = `"early_exits": [{"last_day": "2030-06-30", "notice": {"closes": "2027-10-02"}}]`
+  early = early_exit("2030-06-30", `{"closes": "2027-10-02"}`)
   tokyo = [
     `"zone": "Asia/Tokyo"`,
     `"methods": [{"name": "mail", "received_after": "2 days", "cutoff": "10:00"}]`,
@@ -87,7 +87,7 @@ test "only a later way out uses up more of what was paid in advance" {
     (`"renewals": [{"length": "1 month"}]`, "310.00"),
     (`"renewals": [{"length": "2 years"}]`, "3650.00"),
     (`"renewals": [{"length": "1 month", "fee": {"amount": 9, "per": "1 day"}}]`, "0.00"),
-    (`"early_exits": [{"last_day": "2027-11-30", "notice": {"closes": "30 days"}}]`, "0.00"),
+    (early_exit("2027-11-30", `{"closes": "30 days"}`), "0.00"),
     // Each of these windows is a Saturday, so no way out is found.
     (
       `"renewals": [{"length": "1 week", "notice": {"opens": "6 days", "closes": "6 days"}}]`,

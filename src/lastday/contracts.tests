@@ -1,4 +1,6 @@
-import ./drafts { contract_with }
+import ./drafts {
+  contract_with, early_exit, early_exits, exit_on, moving, renewing, term_window, year_with,
+}
 import ./helpers { date, moment }
 
 const monthly = `"renewals": [{"length": "1 month"}]`
@@ -96,24 +98,20 @@ test "only three of the database's zones are refused" {
 
 test "a window with a date at either end serves one term" {
   window = each(`{"closes": "2028-10-01"}`, `{"opens": "2028-09-01", "closes": "30 days"}`)
-  clause =
-    `"renewals": [{"length": "1 year", "notice": WINDOW, "times": 1}]`.replace("WINDOW", window)
-  expect last_days([clause]) == "2027-12-31"
-  expect last_days([clause.replace(`"times": 1`, `"times": 2`)]) fails Mistake.dated_notice_reused
+  expect last_days([renewing([year_with(window, times: 1)])]) == "2027-12-31"
+  expect last_days([renewing([year_with(window, times: 2)])]) fails Mistake.dated_notice_reused
   expect last_days([
-    clause.replace("]", `, {"length": "1 year"}]`),
+    renewing([year_with(window, times: 1), `{"length": "1 year"}`]),
   ]) fails Mistake.dated_notice_reused
 }
 
 test "a renewal's window and an early exit's are checked too" {
-  field = each(
-    `"renewals": [{"length": "1 year", "notice": WINDOW}]`,
-    `"early_exits": [{"last_day": "2027-06-30", "notice": WINDOW}]`,
-  )
-  backward = field.replace("WINDOW", `{"opens": "1 month", "closes": "90 days"}`)
-  afterward = field.replace("WINDOW", `{"closes": "0 days", "before": "renewal"}`)
-  expect last_days([backward]) fails Mistake.opens_after_closing(_)
-  expect last_days([afterward]) fails Mistake.closes_after_exit(_)
+  backward = `{"opens": "1 month", "closes": "90 days"}`
+  afterward = `{"closes": "0 days", "before": "renewal"}`
+  expect last_days([renewing([year_with(backward)])]) fails Mistake.opens_after_closing(_)
+  expect last_days([renewing([year_with(afterward)])]) fails Mistake.closes_after_exit(_)
+  expect last_days([early_exit("2027-06-30", backward)]) fails Mistake.opens_after_closing(_)
+  expect last_days([early_exit("2027-06-30", afterward)]) fails Mistake.closes_after_exit(_)
 }
 
 test "a field that's misspelled or out of range is refused" {
@@ -128,22 +126,22 @@ test "a field that's misspelled or out of range is refused" {
   expect last_days([field]) fails json.Error { .. }
 }
 
-fn early_exits(days: [Str]) -> Text {
-  exits = days.map(day => `{"notice": {"closes": "30 days"}, "last_day": ` + json.quote(day) + "}")
-  "\"early_exits\": [{exits.join(", ")}]"
+fn exits_on(days: [Str]) -> Text {
+  exits = days.map(day => exit_on(day, `{"closes": "30 days"}`))
+  early_exits(exits)
 }
 
 test "early exits are listed in order among the ends of terms" {
-  expect last_days([early_exits(["2028-03-31", "2027-06-30"])])
+  expect last_days([exits_on(["2028-03-31", "2027-06-30"])])
     == "2027-06-30 2027-12-31 2028-03-31 2028-12-31"
-  expect last_days([early_exits(["2027-06-30"]), `"renewals": []`]) == "2027-06-30"
+  expect last_days([exits_on(["2027-06-30"]), `"renewals": []`]) == "2027-06-30"
 }
 
 test "an early exit needs a day of its own inside the contract" {
-  expect last_days([early_exits(["2027-12-31"])]) fails Mistake.repeated_exit(_)
-  expect last_days([early_exits(["2027-06-30", "2027-06-30"])]) fails Mistake.repeated_exit(_)
+  expect last_days([exits_on(["2027-12-31"])]) fails Mistake.repeated_exit(_)
+  expect last_days([exits_on(["2027-06-30", "2027-06-30"])]) fails Mistake.repeated_exit(_)
   expect last_days([
-    early_exits([each("2026-12-31", "2027-12-31", "2028-01-01")]),
+    exits_on([each("2026-12-31", "2027-12-31", "2028-01-01")]),
     `"renewals": []`,
   ]) fails Mistake.exit_outside_contract(_)
 }
@@ -180,7 +178,7 @@ test "it looks from the first exit whose window is still open" {
   contract = contract_with([
     `"first_term": "1 day"`,
     `"renewals": [{"length": "1 day"}]`,
-    `"notice": {"closes": "0 days", "closes_on_business_days": true}`,
+    term_window(moving("0 days")),
     `"holidays": ["2027-07-05"]`,
   ])
   expect contract.looks_from(moment("{now} 12:00Z")) == date(from)

@@ -1,5 +1,5 @@
 import json
-import ./drafts { monthly_fee, recording, usual }
+import ./drafts { early_exit, monthly_fee, recording, usual }
 import ./helpers { date, moment }
 
 const saturday = `"notice": {"opens": "90 days", "closes": "90 days"}`
@@ -14,65 +14,70 @@ fn left(fields: [Str], last_day: Str = "2027-12-31") -> Text {
   "{way.fees} to {way.last_day}"
 }
 
-fn early_exit(last_day: Str, closes: Str, fee: Int) -> Text {
-  `"early_exits": [{"last_day": "DAY", "fee": FEE, "notice": {"closes": "CLOSES"}}]`
-    .replace("DAY", last_day)
-    .replace("CLOSES", closes)
-    .replace("FEE", "{fee}")
-}
-
 test "the cheapest way out may be earlier or later, and the soonest wins a tie" {
   expect left([]) == "1600.00 to 2028-12-31"
-  expect left([early_exit("2027-11-30", "30 days", 500)]) == "800.00 to 2027-11-30"
-  expect left([early_exit("2027-11-30", "30 days", 1300)]) == "1600.00 to 2027-11-30"
-  expect left([early_exit("2027-11-30", "30 days", 1301)]) == "1600.00 to 2028-12-31"
-  expect left([early_exit("2030-06-30", "2027-09-10", 0)], "2030-06-30") == "400.00 to 2027-12-31"
+  expect left([early_exit("2027-11-30", `{"closes": "30 days"}`, fee: 500)])
+    == "800.00 to 2027-11-30"
+  expect left([early_exit("2027-11-30", `{"closes": "30 days"}`, fee: 1300)])
+    == "1600.00 to 2027-11-30"
+  expect left([early_exit("2027-11-30", `{"closes": "30 days"}`, fee: 1301)])
+    == "1600.00 to 2028-12-31"
+  expect left([early_exit("2030-06-30", `{"closes": "2027-09-10"}`, fee: 0)], "2030-06-30")
+    == "400.00 to 2027-12-31"
 }
 
 test "an exit that closes with the missed one isn't left" {
-  expect left([early_exit("2027-11-30", "2027-10-02", 0)]) == "1600.00 to 2028-12-31"
-  expect left([early_exit("2027-11-30", "2027-10-03", 0)]) == "300.00 to 2027-11-30"
+  expect left([early_exit("2027-11-30", `{"closes": "2027-10-02"}`, fee: 0)])
+    == "1600.00 to 2028-12-31"
+  expect left([early_exit("2027-11-30", `{"closes": "2027-10-03"}`, fee: 0)])
+    == "300.00 to 2027-11-30"
 }
 
 test "an exit isn't missed until a method that can't hit it is too late as well" {
   // Mail hits Saturday's window if it's sent on Monday. Email is too early until Saturday.
   methods = `"methods": [{"name": "mail", "received_after": "5 days"}, {"name": "email", "received_after": "0 days", "received_on_business_days": true}]`
-  expect left([saturday, methods, early_exit("2027-11-30", "2027-10-03", 0)])
+  expect left([saturday, methods, early_exit("2027-11-30", `{"closes": "2027-10-03"}`, fee: 0)])
     == "1600.00 to 2028-12-31"
-  expect left([saturday, methods, early_exit("2027-11-30", "2027-10-04", 0)])
+  expect left([saturday, methods, early_exit("2027-11-30", `{"closes": "2027-10-04"}`, fee: 0)])
     == "300.00 to 2027-11-30"
 }
 
 test "the contract may run out, or a recorded notice end it" {
   once = `"renewals": [{"length": "6 months", "times": 1}]`
   expect left([once]) == "1000.00 to 2028-06-30"
-  expect left([once, early_exit("2028-01-31", "30 days", 500)]) == "1000.00 to 2028-01-31"
+  expect left([once, early_exit("2028-01-31", `{"closes": "30 days"}`, fee: 500)])
+    == "1000.00 to 2028-01-31"
 
   // The settled end has its fee, and the cheaper days after it are no way out.
   settled = recording(["email 2027-08-02T10:00 2028-01-31"])
-  expect left([once, early_exit("2028-01-31", "30 days", 900), settled]) == "1400.00 to 2028-01-31"
+  expect left([once, early_exit("2028-01-31", `{"closes": "30 days"}`, fee: 900), settled])
+    == "1400.00 to 2028-01-31"
 }
 
 // After 2027 each weekly term's window is a Saturday, and only a Thursday's letter arrives on one.
 // All Thursdays from October on are holidays, but for this one.
-fn weekly_but_for(open_day: Str, more: Str) -> Text {
+fn weekly_but_for(open_day: Str, more: [Str]) -> Text {
   post = `"methods": [{"name": "mail", "received_after": "2 days", "sent_on_business_days": true}]`
   closed = date("2027-10-01")
     .through(date("2033-01-01"))
     .filter(day => day.weekday() == 4 and day != date(open_day))
-  left([saturday, post, more, "\"holidays\": {json.encode(closed)}"])
+  holidays = "\"holidays\": {json.encode(closed)}"
+  left([saturday[..], post, holidays] + more)
 }
 
 test "the search tries 200 renewals, unless the contract runs out" {
   forever = `"renewals": [{"length": "1 week"}]`
-  expect weekly_but_for("2031-07-31", forever) == "5000.00 to 2031-10-31"
-  expect weekly_but_for("2031-08-07", forever) == "none to 2031-10-31"
-  expect weekly_but_for("2031-08-07", forever.replace("}", `, "times": 300}`))
+  expect weekly_but_for("2031-07-31", [forever]) == "5000.00 to 2031-10-31"
+  expect weekly_but_for("2031-08-07", [forever]) == "none to 2031-10-31"
+  expect weekly_but_for("2031-08-07", [`"renewals": [{"length": "1 week", "times": 300}]`])
     == "5100.00 to 2031-11-07"
 }
 
 test "a search that gives up keeps what it found" {
-  more = `"renewals": [{"length": "1 week"}], ` + early_exit("2027-11-30", "30 days", 9000)
+  more: List<Text> = [
+    `"renewals": [{"length": "1 week"}]`,
+    early_exit("2027-11-30", `{"closes": "30 days"}`, fee: 9000),
+  ]
   expect weekly_but_for("2031-07-31", more) == "5000.00 to 2031-10-31"
   expect weekly_but_for("2031-08-07", more) == "9300.00 to 2027-11-30"
 }

@@ -37,6 +37,35 @@ pub const lease = usual.but([`"name": "Lease"`, monthly_fee, hand_or_mail])
 pub const monthly_fee = `"fee": {"amount": 100, "per": "1 month"}`
 pub const hand_or_mail = `"methods": [{"name": "hand", "received_after": "0 days"}, {"name": "mail", "received_after": "3 days"}]`
 
+// A window that closes on business days.
+pub fn moving(closes: Str) -> Text {
+  "\{\"closes\": \"{closes}\", \"closes_on_business_days\": true}"
+}
+
+// The field that gives the first term this window.
+pub fn term_window(window: Str) -> Text { "\"notice\": {window}" }
+
+// One item for `renewing`: a year that has its own window.
+pub fn year_with(window: Str, times: Int? = none) -> Text {
+  limit = times.map(count => ", \"times\": {count}") else ""
+  "\{\"length\": \"1 year\", \"notice\": {window}{limit}}"
+}
+
+pub fn renewing(renewals: [Str]) -> Text { "\"renewals\": [{renewals.join(", ")}]" }
+
+// One item for `early_exits`.
+pub fn exit_on(last_day: Str, window: Str, fee: Int? = none) -> Text {
+  priced = fee.map(amount => ", \"fee\": {amount}") else ""
+  "\{\"last_day\": \"{last_day}\", \"notice\": {window}{priced}}"
+}
+
+pub fn early_exits(exits: [Str]) -> Text { "\"early_exits\": [{exits.join(", ")}]" }
+
+// The field for a contract that has just this early exit.
+pub fn early_exit(last_day: Str, window: Str, fee: Int? = none) -> Text {
+  early_exits([exit_on(last_day, window, fee)])
+}
+
 // The field that records these notices, each written as "METHOD TIME" or "METHOD TIME DATE".
 pub fn recording(notices: [Str]) -> Text {
   entered = notices.map(notice => {

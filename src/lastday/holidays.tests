@@ -1,4 +1,4 @@
-import ./drafts { contract_with, recording }
+import ./drafts { contract_with, early_exit, moving, recording, renewing, term_window, year_with }
 import ./helpers { date, moment }
 
 fn for_listing(fields: [Str], now: Str) -> List<Int> {
@@ -49,7 +49,7 @@ test "a notice depends on a later window that a holiday could open for it" {
 }
 
 test "a notice that was too late depends on the year of the window that it's shown" {
-  early = `"early_exits": [{"last_day": "2027-01-01", "notice": {"closes": "1 business day"}}]`
+  early = early_exit("2027-01-01", `{"closes": "1 business day"}`)
   expect for_email([early], "2027-01-01 12:00Z") == [2026, 2027]
 }
 
@@ -68,7 +68,7 @@ test "a notice depends on the years of the exits that are out of its reach" {
 }
 
 test "a notice depends on the years that are searched for an exit with no fee" {
-  costly = `"early_exits": [{"last_day": "2027-06-30", "fee": 500, "notice": {"opens": "2 months", "closes": "1 month"}}]`
+  costly = early_exit("2027-06-30", `{"opens": "2 months", "closes": "1 month"}`, fee: 500)
   saturday = `"notice": {"opens": "90 days", "closes": "90 days"}`
   (renewals, lacks) = each(
     (`[]`, "[2027]"),
@@ -115,7 +115,7 @@ test "and on those that a later window is counted back over, if it could come th
   fields = [
     all_of_2027,
     `"methods": [{"name": "hand", "received_after": "0 days"}]`,
-    `"early_exits": [{"last_day": "2029-01-31", "notice": {"closes": "100 business days"}}]`,
+    early_exit("2029-01-31", `{"closes": "100 business days"}`),
   ]
   expect for_due(fields, "2027-02-01 12:00Z", 60).is_empty()
   expect for_due(fields, "2027-09-01 12:00Z", 0) == [2028, 2029]
@@ -128,24 +128,18 @@ test "once no exit is left, it depends on the recorded notices alone" {
 
 const by_hand = `"methods": [{"name": "email", "received_after": "0 days"}]`
 
-fn moving(closes: Str) -> Text {
-  `"notice": {"closes": "LEAD", "closes_on_business_days": true}`.replace("LEAD", closes)
-}
-
 test "a window that closes on business days depends on holidays, though no method does" {
-  expect for_listing([by_hand, moving("90 days")], "2027-06-01 12:00Z") == [2027]
-  expect for_listing([by_hand, moving("90 days"), all_of_2027], "2027-06-01 12:00Z").is_empty()
+  expect for_listing([by_hand, term_window(moving("90 days"))], "2027-06-01 12:00Z") == [2027]
+  expect for_listing([by_hand, term_window(moving("90 days")), all_of_2027], "2027-06-01 12:00Z")
+    .is_empty()
 
-  field = each(
-    `"renewals": [{"length": "1 year", NOTICE}]`,
-    `"early_exits": [{"last_day": "2027-06-30", NOTICE}]`,
-  )
-  expect contract_with([by_hand, field.replace("NOTICE", moving("9 days"))]).lacks_holidays(2027)
+  field = each(renewing([year_with(moving("9 days"))]), early_exit("2027-06-30", moving("9 days")))
+  expect contract_with([by_hand, field]).lacks_holidays(2027)
 }
 
 test "one that moves into the new year depends on that year" {
   // Sun 2028-12-31 moves to New Year's Day.
-  fields = [by_hand, moving("0 days"), `"holidays": ["2027-12-24", "2028-12-25"]`]
+  fields = [by_hand, term_window(moving("0 days")), `"holidays": ["2027-12-24", "2028-12-25"]`]
   expect for_listing(fields, "2028-06-01 12:00Z") == [2029]
   expect for_due(fields, "2027-12-01 12:00Z", 60) == [2029]
   expect for_due(fields, "2028-06-01 12:00Z", 60).is_empty()
@@ -153,7 +147,7 @@ test "one that moves into the new year depends on that year" {
 
 test "a notice that was too late depends on the year in which the window closed" {
   // It closed on Thu 2026-12-31, and the Friday is a holiday.
-  fields = [by_hand, moving("1 year"), `"holidays": ["2027-01-01", "2028-12-25"]`]
+  fields = [by_hand, term_window(moving("1 year")), `"holidays": ["2027-01-01", "2028-12-25"]`]
   expect for_email(fields, "2027-01-04 12:00Z") == [2026]
   expect for_due(fields, "2027-01-04 12:00Z", 0) == [2026]
 
@@ -163,7 +157,7 @@ test "a notice that was too late depends on the year in which the window closed"
 
 test "every answer depends on a holiday that would keep last year's exit open" {
   // If Fri 2027-12-31 is a holiday, the window for that day is open until Monday.
-  fields = [by_hand, moving("0 days"), `"holidays": ["2028-12-25", "2029-12-25"]`]
+  fields = [by_hand, term_window(moving("0 days")), `"holidays": ["2028-12-25", "2029-12-25"]`]
   (now, lacks) = each(("2028-01-03 12:00Z", "[2027]"), ("2028-01-04 12:00Z", "[]"))
   expect "{for_listing(fields, now)}" == lacks
   expect "{for_email(fields, now)}" == lacks
@@ -171,8 +165,10 @@ test "every answer depends on a holiday that would keep last year's exit open" {
 }
 
 test "a window that closed in an entered year stays closed" {
-  expect for_due([by_hand, moving("90 days"), all_of_2027], "2028-03-01 12:00Z", 60).is_empty()
-  expect for_due([by_hand, moving("90 days"), all_of_2027], "2028-10-03 12:00Z", 60) == [2028]
+  expect for_due([by_hand, term_window(moving("90 days")), all_of_2027], "2028-03-01 12:00Z", 60)
+    .is_empty()
+  expect for_due([by_hand, term_window(moving("90 days")), all_of_2027], "2028-10-03 12:00Z", 60)
+    == [2028]
 }
 
 test "what a missed deadline costs depends on a window that a holiday would leave open" {
@@ -181,7 +177,7 @@ test "what a missed deadline costs depends on a window that a holiday would leav
     by_hand,
     `"first_term": "2028-06-30"`,
     `"notice": {"closes": "181 days"}`,
-    `"early_exits": [{"last_day": "2028-01-31", NOTICE}]`.replace("NOTICE", moving("2027-12-31")),
+    early_exit("2028-01-31", moving("2027-12-31")),
     `"holidays": ["2028-12-25", "2029-12-25"]`,
   ]
   expect for_due(fields, "2028-01-01 12:00Z", 0) == [2027]
@@ -192,16 +188,15 @@ test "whether an exit has to be named depends on the windows of earlier ones wit
   // closed by the Thursday. Either way it's too late for a notice, so it isn't due.
   (window, now) = each(
     (moving("2027-12-31"), "2028-01-03 12:00Z"),
-    (`"notice": {"closes": "22 business days"}`, "2027-12-30 12:00Z"),
+    (`{"closes": "22 business days"}`, "2027-12-30 12:00Z"),
   )
-  (fee, lacks) = each(("500", "[2027]"), ("0", "[]"))
-  early = `"early_exits": [{"last_day": "2028-01-31", "fee": FEE, WINDOW}]`
+  (fee, lacks) = each((500, "[2027]"), (0, "[]"))
   fields = [
     `"methods": [{"name": "email", "received_after": "2 days"}]`,
     `"first_term": "2028-06-30"`,
     `"notice": {"closes": "5 months"}`,
     `"renewals": [{"length": "6 months"}]`,
-    early.replace("FEE", fee).replace("WINDOW", window),
+    early_exit("2028-01-31", window, fee),
     `"holidays": ["2028-12-25"]`,
   ]
   expect "{for_due(fields, now, 30)}" == lacks
@@ -210,13 +205,12 @@ test "whether an exit has to be named depends on the windows of earlier ones wit
 test "so does whether a notice that's sent again has to name it" {
   // It's too early for the window that opens on Tue 2029-01-02. The early exit's closes on the
   // Friday before, unless that's a holiday like New Year's Day.
-  (fee, lacks) = each(("500", "[2028, 2029]"), ("0", "[2029]"))
-  early = `"early_exits": [{"last_day": "2029-01-31", "fee": FEE, WINDOW}]`
+  (fee, lacks) = each((500, "[2028, 2029]"), (0, "[2029]"))
   fields = [
     by_hand,
     `"first_term": "2029-06-30"`,
     `"notice": {"opens": "179 days", "closes": "90 days"}`,
-    early.replace("FEE", fee).replace("WINDOW", moving("2028-12-29")),
+    early_exit("2029-01-31", moving("2028-12-29"), fee),
     `"holidays": ["2027-12-24", "2029-01-01"]`,
   ]
   expect "{for_email(fields, "2027-06-01 12:00Z", "2029-06-30")}" == lacks

@@ -1,5 +1,5 @@
 import json
-import ./drafts { contract_with, usual }
+import ./drafts { contract_with, early_exit, early_exits, exit_on, usual }
 import ./helpers { date, moment }
 
 fn listed(fields: [Str], now: Str) -> List<Text> {
@@ -54,7 +54,7 @@ test "the 200 start again after each exit that's in reach" {
 }
 
 test "a list doesn't give up before an early exit, or on a contract that runs out" {
-  early = `"early_exits": [{"last_day": "2032-06-30", "notice": {"closes": "1 month"}}]`
+  early = early_exit("2032-06-30", `{"closes": "1 month"}`)
   expect weekly([mail, forever, early], "2027-01-04 12:00Z") == (287, none)
   expect weekly([mail, forever, early], "2027-01-04 12:00Z", 2) == (487, date("2036-04-27"))
 
@@ -64,13 +64,13 @@ test "a list doesn't give up before an early exit, or on a contract that runs ou
 
 test "of the earlier exits that a notice may count for, the soonest with a fee is named" {
   early = [
-    `{"last_day": "2028-01-31", "fee": 1, "notice": {"closes": "2027-09-30"}}`,
-    `{"last_day": "2027-11-30", "fee": 2, "notice": {"closes": "2027-09-30"}}`,
-    `{"last_day": "2027-10-31", "fee": 3, "notice": {"closes": "2027-09-20"}}`,
-    `{"last_day": "2027-10-15", "notice": {"closes": "2027-09-30"}}`,
-    `{"last_day": "2027-09-30", "fee": 4, "notice": {"closes": "2027-09-01"}}`,
+    exit_on("2028-01-31", `{"closes": "2027-09-30"}`, fee: 1),
+    exit_on("2027-11-30", `{"closes": "2027-09-30"}`, fee: 2),
+    exit_on("2027-10-31", `{"closes": "2027-09-20"}`, fee: 3),
+    exit_on("2027-10-15", `{"closes": "2027-09-30"}`),
+    exit_on("2027-09-30", `{"closes": "2027-09-01"}`, fee: 4),
   ]
-  contract = contract_with(["\"early_exits\": [{early.join(", ")}]"])
+  contract = contract_with([early_exits(early)])
   exit = contract.exit_from(date("2027-12-31")) else panic("the term ends then")
   (now, named) = each(
     ("2027-08-01 00:00-04:00", some(date("2027-10-31"))),

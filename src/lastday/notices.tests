@@ -1,9 +1,14 @@
 import json
-import ./drafts { contract_with, monthly_fee, recording }
+import ./drafts {
+  contract_with, early_exit, early_exits, exit_on, monthly_fee, moving, recording, renewing,
+  term_window,
+}
 import ./fees { Money }
 import ./helpers { date, moment }
 
-const break_clause = `"early_exits": [{"last_day": "2027-11-30", "fee": 500, "notice": {"opens": "2 months", "closes": "1 month"}}]`
+const month_long_window = `{"opens": "2 months", "closes": "1 month"}`
+const november_exit = exit_on("2027-11-30", month_long_window, fee: 500)
+const break_clause = early_exits([november_exit])
 
 fn email(contract: Contract, sent: Str, wanted: Str?) -> Outcome {
   method = contract.method("email")
@@ -45,7 +50,7 @@ test "where two windows are open, a notice gets the exit that it asks for" {
 }
 
 test "being too early for one exit doesn't hide a later one" {
-  far_off = `"early_exits": [{"last_day": "2031-06-30", "notice": {"closes": "1 year"}}]`
+  far_off = early_exit("2031-06-30", `{"closes": "1 year"}`)
   expect verdict([break_clause], "2027-09-10 12:00Z") == "early 2027-11-30, ends 2027-12-31"
   expect verdict([far_off], "2027-02-01 12:00Z") == "early 2027-12-31, ends 2031-06-30"
 }
@@ -119,23 +124,19 @@ fn chances(fields: [Str], sent: Str, by: Str = "email") -> Text {
     .join(" ")
 }
 
-fn with_another(early_exit: Str) -> Text { break_clause.replace("]", ", {early_exit}]") }
-
 test "the free exit that follows one with a fee is the soonest in reach" {
-  (fee, free) = each(("0", "2027-12-15"), ("1", "2027-12-31"))
-  another =
-    `{"last_day": "2027-12-15", "fee": FEE, "notice": {"opens": "2 months", "closes": "1 month"}}`
-  expect chances([with_another(another.replace("FEE", fee))], "2027-02-01 12:00Z")
+  (fee, free) = each((0, "2027-12-15"), (1, "2027-12-31"))
+  another = exit_on("2027-12-15", month_long_window, fee)
+  expect chances([early_exits([november_exit, another])], "2027-02-01 12:00Z")
     == "2027-11-30 {free}"
   expect chances([break_clause, one_day_window, office_hours], "2027-02-01 12:00Z")
     == "2027-11-30 2028-12-31"
 }
 
 test "no free exit is offered on or after the end that the notice achieves" {
-  far_off = `{"last_day": "2028-06-30", "notice": {"closes": "1 month"}}`
-  expect chances([with_another(far_off)], "2027-02-01 12:00Z") == "2027-11-30 2027-12-31"
-  expect chances([with_another(far_off.replace("2028-06-30", "2027-12-15"))], "2027-02-01 12:00Z")
-    == "2027-11-30"
+  (last_day, offered) = each(("2028-06-30", "2027-11-30 2027-12-31"), ("2027-12-15", "2027-11-30"))
+  achieved = exit_on(last_day, `{"closes": "1 month"}`)
+  expect chances([early_exits([november_exit, achieved])], "2027-02-01 12:00Z") == offered
 }
 
 test "a free exit that a quicker method can reach is shown once, after the one with the fee" {
@@ -177,9 +178,9 @@ test "a notice that was recorded as sent later doesn't change an answer" {
 
 // Only mail by sea, sent in January, is received in the window for this day.
 fn settled_by_sea(last_day: Str, more: [Str]) -> List<Text> {
-  far = `{"last_day": "DAY", "fee": 70, "notice": {"opens": "2027-03-01", "closes": "2027-03-31"}}`
+  far = exit_on(last_day, `{"opens": "2027-03-01", "closes": "2027-03-31"}`, fee: 70)
   [
-    with_another(far.replace("DAY", last_day)),
+    early_exits([november_exit, far]),
     office_hours.replace(
       "]",
       `, {"name": "sea", "received_after": "70 days", "received_on_business_days": true}]`,
@@ -227,9 +228,9 @@ test "a bill that an exit cuts short is paid if it would have been due by now an
   )
   contract = contract_with([
     `"first_term": "7 months"`,
-    `"notice": {"closes": "0 days", "closes_on_business_days": true}`,
+    term_window(moving("0 days")),
     `"fee": {"amount": 1200, "per": "1 year", "paid": "in_arrears"}`,
-    "\"renewals\": [{renewals}]",
+    renewing([renewals]),
   ])
   ending = email(contract, "2027-08-02 12:00Z", none).ending
   expect fees.total(committed(contract, ending, date("2027-08-02"))) == Money.units(total * 100)
