@@ -2,7 +2,8 @@
 import server/scenarios { CommandResult, run_command }
 import ./lastday/delivery { Method }
 import ./lastday/drafts {
-  Draft, early_exit, lease, monthly_fee, moving, recording, term_window, usual,
+  Draft, business_day_mail, by_hand, early_exit, lease, monthly_fee, moving, no_opening, recording,
+  saturday_window, term_window, two_years_entered, usual, weekly_renewals,
 }
 import ./lastday/entries { Entry }
 import ./lastday/helpers { date, days_after, moment, span }
@@ -13,11 +14,8 @@ import ./lastday/sketches { Billing, Days, Letters, LongNotice, Sketch, with_let
 const copier: Str = embed "../examples/copier.json"
 
 // Its first window is a Saturday, when no mail arrives.
-const saturday_lease = lease.but([
-  `"notice": {"opens": "90 days", "closes": "90 days"}`,
-  `"methods": [{"name": "mail", "received_after": "2 business days"}]`,
-  `"holidays": ["2027-01-01", "2028-12-25"]`,
-])
+const saturday_lease =
+  lease.but([saturday_window, business_day_mail, `"holidays": ["2027-01-01", "2028-12-25"]`])
 
 fn with_tool(scene: fn()) { scenarios.run(main, autostart: false, scene) }
 
@@ -206,7 +204,7 @@ test "nobody is told to send again for a window that can't be hit" with scenario
     command = "notice lease --by mail --sent 2027-08-02T09:00"
     write_lease(saturday_lease)
     expect run_command(command).stdout.ends_with(skips_a_year)
-    write_lease(saturday_lease.but([`"renewals": [{"length": "1 week"}]`]))
+    write_lease(saturday_lease.but([weekly_renewals]))
     expect run_command(command).stdout.ends_with(never_ends)
   })
 }
@@ -229,7 +227,6 @@ test "a window that can't be hit doesn't hide the next, however the contract end
   })
 }
 
-const by_hand = `"methods": [{"name": "hand", "received_after": "0 days"}]`
 const autumn_window = `{"opens": "90 days", "closes": "60 days"}`
 const costly_exit = early_exit("2027-11-30", autumn_window, fee: 5000)
 const hand_in_early = "notice lease --by hand --sent 2027-02-01T09:00"
@@ -296,9 +293,9 @@ test "a list that finds nothing in reach says how far it looked" with scenarios 
     write_lease(usual.but([
       `"starts": "2027-01-04"`,
       `"first_term": "1 week"`,
-      `"renewals": [{"length": "1 week"}]`,
+      weekly_renewals,
       `"notice": {"opens": "1 day", "closes": "1 day"}`,
-      `"methods": [{"name": "mail", "received_after": "2 business days"}]`,
+      business_day_mail,
     ]))
     listed = run_command(list_one)
     expect listed.exit_code == 0
@@ -342,8 +339,6 @@ test "a recorded notice that `notice` would refuse is a mistake in the entry" wi
     expect run_command(list_one) == refusal("lease: \"notices_sent[1]\": {reason}")
   })
 }
-
-const no_opening = `"notice": {"closes": "90 days"}`
 
 const mail_ends_it =
   "Notice sent by mail on Fri 2027-09-10 10:00-04:00 ends it on Fri 2027-12-31 (end of term).\n"
@@ -515,7 +510,7 @@ test "due says so if it finds no other way out" with scenarios {
   with_tool(() => {
     write_lease(lease.but([
       `"renewals": [{"length": "1 week", "notice": {"opens": "6 days", "closes": "6 days"}}]`,
-      `"methods": [{"name": "mail", "received_after": "2 business days"}]`,
+      business_day_mail,
     ]))
     expect outline(due_in_september)[2]
       == "Fees from today: 400.00. If missed: no way out was found."
@@ -599,7 +594,6 @@ test "the notes go by file, and each contract's warning is its last" with scenar
 const moving_window =
   `"notice": {"opens": "120 days", "closes": "90 days", "closes_on_business_days": true}`
 
-const two_years_entered = `"holidays": ["2027-12-24", "2028-12-25"]`
 const list_two = "exits lease --now 2027-09-01T09:00 -n 2"
 
 // The lease, with a window that closes on business days.
@@ -1042,7 +1036,7 @@ test "New Year's Day doesn't hide a year of missing holidays" with scenarios {
   with_tool(() => {
     write_lease(usual.but([
       `"notice": {"closes": "115 days"}`,
-      `"methods": [{"name": "mail", "received_after": "2 business days"}]`,
+      business_day_mail,
       `"holidays": ["2026-12-25", "2027-01-01"` + more + "]",
     ]))
     expect run_command(list_one).stdout

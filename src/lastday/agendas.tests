@@ -1,4 +1,6 @@
-import ./drafts { early_exit, hand_or_mail, recording, usual }
+import ./drafts {
+  business_day_mail, early_exit, hand_or_mail, no_opening, recording, saturday_window, usual,
+}
 import ./helpers { moment }
 import ./times
 
@@ -44,15 +46,12 @@ test "a deadline is found however far off its exit is" {
 }
 
 test "an exit that no method can hit isn't due, and doesn't hide the next" {
-  fields = [
-    `"notice": {"opens": "90 days", "closes": "90 days"}`,
-    `"methods": [{"name": "mail", "received_after": "2 business days"}]`,
-  ]
+  fields = [saturday_window, business_day_mail]
   expect due(fields, september, 400) == ["2028-12-31 by Thu 2028-09-28 23:59-04:00"]
 }
 
 test "only the exits before the settled end are due" {
-  fields = [`"notice": {"closes": "90 days"}`, recording(["hand 2027-08-01T10:00 2029-12-31"])]
+  fields = [no_opening, recording(["hand 2027-08-01T10:00 2029-12-31"])]
   expect due(fields, september, 3650).map(line => line.first_bytes(4)).join(" ") == "2027 2028"
 }
 
@@ -97,7 +96,7 @@ test "only a later way out uses up more of what was paid in advance" {
   fields = [
     clause,
     `"fee": {"amount": 7300, "per": "730 days", "prorated": true}`,
-    `"methods": [{"name": "mail", "received_after": "2 business days"}]`,
+    business_day_mail,
   ]
   expect agenda_of(fields, september, 30).due.map(exit => "{exit.prepaid_used_up}") == [used_up]
 }

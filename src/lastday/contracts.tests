@@ -1,5 +1,6 @@
 import ./drafts {
-  contract_with, early_exit, early_exits, exit_on, moving, renewing, term_window, year_with,
+  by_hand, contract_with, early_exit, early_exits, exit_on, moving, renewing, term_window,
+  year_with,
 }
 import ./helpers { date, moment }
 
@@ -147,7 +148,6 @@ test "an early exit needs a day of its own inside the contract" {
 }
 
 test "holidays are only missed if a clause counts business days" {
-  by_hand = `"methods": [{"name": "hand", "received_after": "0 days"}]`
   expect contract_with([]).lacks_holidays(2027)
   expect contract_with([by_hand, `"notice": {"closes": "9 business days"}`]).lacks_holidays(2027)
   renewals = `"renewals": [{"length": "1 year", "notice": {"opens": "90 business days", "closes": "9 days"}}]`

@@ -1,8 +1,8 @@
-import json
-import ./drafts { early_exit, monthly_fee, recording, usual }
+import ./drafts {
+  early_exit, monthly_fee, recording, saturday_window, thursdays_closed, usual, weekday_post,
+  weekly_renewals,
+}
 import ./helpers { date, moment }
-
-const saturday = `"notice": {"opens": "90 days", "closes": "90 days"}`
 
 // What's left on 1 September 2027, if the exit on `last_day` is missed.
 fn left(fields: [Str], last_day: Str = "2027-12-31") -> Text {
@@ -36,10 +36,16 @@ test "an exit that closes with the missed one isn't left" {
 test "an exit isn't missed until a method that can't hit it is too late as well" {
   // Mail hits Saturday's window if it's sent on Monday. Email is too early until Saturday.
   methods = `"methods": [{"name": "mail", "received_after": "5 days"}, {"name": "email", "received_after": "0 days", "received_on_business_days": true}]`
-  expect left([saturday, methods, early_exit("2027-11-30", `{"closes": "2027-10-03"}`, fee: 0)])
-    == "1600.00 to 2028-12-31"
-  expect left([saturday, methods, early_exit("2027-11-30", `{"closes": "2027-10-04"}`, fee: 0)])
-    == "300.00 to 2027-11-30"
+  expect left([
+    saturday_window,
+    methods,
+    early_exit("2027-11-30", `{"closes": "2027-10-03"}`, fee: 0),
+  ]) == "1600.00 to 2028-12-31"
+  expect left([
+    saturday_window,
+    methods,
+    early_exit("2027-11-30", `{"closes": "2027-10-04"}`, fee: 0),
+  ]) == "300.00 to 2027-11-30"
 }
 
 test "the contract may run out, or a recorded notice end it" {
@@ -54,30 +60,22 @@ test "the contract may run out, or a recorded notice end it" {
     == "1400.00 to 2028-01-31"
 }
 
-// After 2027 each weekly term's window is a Saturday, and only a Thursday's letter arrives on one.
-// All Thursdays from October on are holidays, but for this one.
-fn weekly_but_for(open_day: Str, more: [Str]) -> Text {
-  post = `"methods": [{"name": "mail", "received_after": "2 days", "sent_on_business_days": true}]`
-  closed = date("2027-10-01")
-    .through(date("2033-01-01"))
-    .filter(day => day.weekday() == 4 and day != date(open_day))
-  holidays = "\"holidays\": {json.encode(closed)}"
-  left([saturday[..], post, holidays] + more)
+// After 2027 each weekly term's window is a Saturday, and from October on only this day's letter
+// arrives on one.
+fn weekly_but_for(open_day: Str, more: [Str] = []) -> Text {
+  holidays = thursdays_closed("2027-10-01", "2033-01-01", but_for: [open_day])
+  left([saturday_window[..], weekday_post, weekly_renewals, holidays] + more)
 }
 
 test "the search tries 200 renewals, unless the contract runs out" {
-  forever = `"renewals": [{"length": "1 week"}]`
-  expect weekly_but_for("2031-07-31", [forever]) == "5000.00 to 2031-10-31"
-  expect weekly_but_for("2031-08-07", [forever]) == "none to 2031-10-31"
+  expect weekly_but_for("2031-07-31") == "5000.00 to 2031-10-31"
+  expect weekly_but_for("2031-08-07") == "none to 2031-10-31"
   expect weekly_but_for("2031-08-07", [`"renewals": [{"length": "1 week", "times": 300}]`])
     == "5100.00 to 2031-11-07"
 }
 
 test "a search that gives up keeps what it found" {
-  more: List<Text> = [
-    `"renewals": [{"length": "1 week"}]`,
-    early_exit("2027-11-30", `{"closes": "30 days"}`, fee: 9000),
-  ]
-  expect weekly_but_for("2031-07-31", more) == "5000.00 to 2031-10-31"
-  expect weekly_but_for("2031-08-07", more) == "9300.00 to 2027-11-30"
+  costly = early_exit("2027-11-30", `{"closes": "30 days"}`, fee: 9000)
+  expect weekly_but_for("2031-07-31", [costly]) == "5000.00 to 2031-10-31"
+  expect weekly_but_for("2031-08-07", [costly]) == "9300.00 to 2027-11-30"
 }

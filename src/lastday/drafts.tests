@@ -7,10 +7,15 @@ import ./helpers { date }
 // Each field is written as it is in a file, such as `"first_term": "1 year"`.
 pub data Draft { fields: List<Text> }
 
-// The same, with these fields in place of any that have their names.
+// The same, with each of these fields in place of any before it that has its name.
 pub fn Draft.but(self, fields: [Str]) -> Draft {
-  kept = @fields.filter(own => not fields.any(field => field.cut(':').0 == own.cut(':').0))
-  Draft { fields: kept + fields.map(field => "{field}") }
+  var all = copy @fields
+  for field in fields {
+    all.retain(earlier => earlier.cut(':').0 != field.cut(':').0)
+    all.push(field)
+  }
+
+  Draft { fields: all }
 }
 
 pub fn Draft.json(self) -> Text { "\{" + @fields.join(", ") + "}" }
@@ -36,6 +41,25 @@ pub const lease = usual.but([`"name": "Lease"`, monthly_fee, hand_or_mail])
 
 pub const monthly_fee = `"fee": {"amount": 100, "per": "1 month"}`
 pub const hand_or_mail = `"methods": [{"name": "hand", "received_after": "0 days"}, {"name": "mail", "received_after": "3 days"}]`
+pub const by_hand = `"methods": [{"name": "hand", "received_after": "0 days"}]`
+pub const business_day_mail = `"methods": [{"name": "mail", "received_after": "2 business days"}]`
+pub const no_opening = `"notice": {"closes": "90 days"}`
+pub const weekly_renewals = `"renewals": [{"length": "1 week"}]`
+pub const two_years_entered = `"holidays": ["2027-12-24", "2028-12-25"]`
+
+// A window of one day. It's a Saturday for 2027-12-31, and for each weekly term after that.
+pub const saturday_window = `"notice": {"opens": "90 days", "closes": "90 days"}`
+
+// Only a Thursday's letter arrives on a Saturday, so `thursdays_closed` decides which can be hit.
+pub const weekday_post =
+  `"methods": [{"name": "mail", "received_after": "2 days", "sent_on_business_days": true}]`
+
+// The field that makes a holiday of each Thursday from `first` to `last`, but for these.
+pub fn thursdays_closed(first: Str, last: Str, but_for: [Str]) -> Text {
+  closed =
+    date(first).through(date(last)).filter(day => day.weekday() == 4 and not but_for.has("{day}"))
+  "\"holidays\": {json.encode(closed)}"
+}
 
 // A window that closes on business days.
 pub fn moving(closes: Str) -> Text {

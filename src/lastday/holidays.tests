@@ -1,4 +1,7 @@
-import ./drafts { contract_with, early_exit, moving, recording, renewing, term_window, year_with }
+import ./drafts {
+  by_hand, contract_with, early_exit, moving, no_opening, recording, renewing, saturday_window,
+  term_window, two_years_entered, year_with,
+}
 import ./helpers { date, moment }
 
 fn for_listing(fields: [Str], now: Str) -> List<Int> {
@@ -55,7 +58,7 @@ test "a notice that was too late depends on the year of the window that it's sho
 
 test "a notice depends on the years of the exits that are out of its reach" {
   // The window is a Saturday in 2027 and 2032, a Sunday in 2033, and a Monday in 2034.
-  fields = [next_business_day, `"notice": {"opens": "90 days", "closes": "90 days"}`]
+  fields = [next_business_day, saturday_window]
   expect for_email(fields, "2032-08-02 12:00Z") == [2032, 2033, 2034]
 
   once = `"renewals": [{"length": "1 year", "times": 1}]`
@@ -69,20 +72,19 @@ test "a notice depends on the years of the exits that are out of its reach" {
 
 test "a notice depends on the years that are searched for an exit with no fee" {
   costly = early_exit("2027-06-30", `{"opens": "2 months", "closes": "1 month"}`, fee: 500)
-  saturday = `"notice": {"opens": "90 days", "closes": "90 days"}`
   (renewals, lacks) = each(
     (`[]`, "[2027]"),
     (`[{"length": "1 year"}]`, "[2027, 2028]"),
     (`[{"length": "1 week"}]`, "[2027, 2028, 2029, 2030, 2031]"),
     (`[{"length": "1 week", "times": 60}]`, "[2027, 2028, 2029]"),
   )
-  fields = [next_business_day, costly, saturday, `"renewals": ` + renewals]
+  fields = [next_business_day, costly, saturday_window, `"renewals": ` + renewals]
   expect "{for_email(fields, "2027-02-01 12:00Z")}" == lacks
 }
 
 test "an answer depends on the years of the recorded notices that count" {
   fields = [
-    `"notice": {"closes": "90 days"}`,
+    no_opening,
     `"holidays": ["2027-12-24"]`,
     recording(["mail 2026-12-30T10:00", "mail 2030-01-02T10:00"]),
   ]
@@ -112,11 +114,7 @@ test "it depends on the years in which a notice sent at the horizon is on its wa
 }
 
 test "and on those that a later window is counted back over, if it could come that far" {
-  fields = [
-    all_of_2027,
-    `"methods": [{"name": "hand", "received_after": "0 days"}]`,
-    early_exit("2029-01-31", `{"closes": "100 business days"}`),
-  ]
+  fields = [all_of_2027, by_hand, early_exit("2029-01-31", `{"closes": "100 business days"}`)]
   expect for_due(fields, "2027-02-01 12:00Z", 60).is_empty()
   expect for_due(fields, "2027-09-01 12:00Z", 0) == [2028, 2029]
 }
@@ -126,20 +124,20 @@ test "once no exit is left, it depends on the recorded notices alone" {
   expect for_due([recording(["mail 2027-09-10T10:00"])], "2028-09-01 12:00Z", 60) == [2027]
 }
 
-const by_hand = `"methods": [{"name": "email", "received_after": "0 days"}]`
+const instant_email = `"methods": [{"name": "email", "received_after": "0 days"}]`
 
 test "a window that closes on business days depends on holidays, though no method does" {
-  expect for_listing([by_hand, term_window(moving("90 days"))], "2027-06-01 12:00Z") == [2027]
-  expect for_listing([by_hand, term_window(moving("90 days")), all_of_2027], "2027-06-01 12:00Z")
-    .is_empty()
+  window = term_window(moving("90 days"))
+  expect for_listing([instant_email, window], "2027-06-01 12:00Z") == [2027]
+  expect for_listing([instant_email, window, all_of_2027], "2027-06-01 12:00Z").is_empty()
 
   field = each(renewing([year_with(moving("9 days"))]), early_exit("2027-06-30", moving("9 days")))
-  expect contract_with([by_hand, field]).lacks_holidays(2027)
+  expect contract_with([instant_email, field]).lacks_holidays(2027)
 }
 
 test "one that moves into the new year depends on that year" {
   // Sun 2028-12-31 moves to New Year's Day.
-  fields = [by_hand, term_window(moving("0 days")), `"holidays": ["2027-12-24", "2028-12-25"]`]
+  fields = [instant_email, term_window(moving("0 days")), two_years_entered]
   expect for_listing(fields, "2028-06-01 12:00Z") == [2029]
   expect for_due(fields, "2027-12-01 12:00Z", 60) == [2029]
   expect for_due(fields, "2028-06-01 12:00Z", 60).is_empty()
@@ -147,7 +145,11 @@ test "one that moves into the new year depends on that year" {
 
 test "a notice that was too late depends on the year in which the window closed" {
   // It closed on Thu 2026-12-31, and the Friday is a holiday.
-  fields = [by_hand, term_window(moving("1 year")), `"holidays": ["2027-01-01", "2028-12-25"]`]
+  fields = [
+    instant_email,
+    term_window(moving("1 year")),
+    `"holidays": ["2027-01-01", "2028-12-25"]`,
+  ]
   expect for_email(fields, "2027-01-04 12:00Z") == [2026]
   expect for_due(fields, "2027-01-04 12:00Z", 0) == [2026]
 
@@ -157,7 +159,11 @@ test "a notice that was too late depends on the year in which the window closed"
 
 test "every answer depends on a holiday that would keep last year's exit open" {
   // If Fri 2027-12-31 is a holiday, the window for that day is open until Monday.
-  fields = [by_hand, term_window(moving("0 days")), `"holidays": ["2028-12-25", "2029-12-25"]`]
+  fields = [
+    instant_email,
+    term_window(moving("0 days")),
+    `"holidays": ["2028-12-25", "2029-12-25"]`,
+  ]
   (now, lacks) = each(("2028-01-03 12:00Z", "[2027]"), ("2028-01-04 12:00Z", "[]"))
   expect "{for_listing(fields, now)}" == lacks
   expect "{for_email(fields, now)}" == lacks
@@ -165,16 +171,15 @@ test "every answer depends on a holiday that would keep last year's exit open" {
 }
 
 test "a window that closed in an entered year stays closed" {
-  expect for_due([by_hand, term_window(moving("90 days")), all_of_2027], "2028-03-01 12:00Z", 60)
-    .is_empty()
-  expect for_due([by_hand, term_window(moving("90 days")), all_of_2027], "2028-10-03 12:00Z", 60)
-    == [2028]
+  fields = [instant_email, term_window(moving("90 days")), all_of_2027]
+  expect for_due(fields, "2028-03-01 12:00Z", 60).is_empty()
+  expect for_due(fields, "2028-10-03 12:00Z", 60) == [2028]
 }
 
 test "what a missed deadline costs depends on a window that a holiday would leave open" {
   // The early exit's window closes on Fri 2027-12-31, or if that's a holiday, on the Monday.
   fields = [
-    by_hand,
+    instant_email,
     `"first_term": "2028-06-30"`,
     `"notice": {"closes": "181 days"}`,
     early_exit("2028-01-31", moving("2027-12-31")),
@@ -207,7 +212,7 @@ test "so does whether a notice that's sent again has to name it" {
   // Friday before, unless that's a holiday like New Year's Day.
   (fee, lacks) = each((500, "[2028, 2029]"), (0, "[2029]"))
   fields = [
-    by_hand,
+    instant_email,
     `"first_term": "2029-06-30"`,
     `"notice": {"opens": "179 days", "closes": "90 days"}`,
     early_exit("2029-01-31", moving("2028-12-29"), fee),

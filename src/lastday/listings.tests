@@ -1,5 +1,7 @@
-import json
-import ./drafts { contract_with, early_exit, early_exits, exit_on, usual }
+import ./drafts {
+  business_day_mail, contract_with, early_exit, early_exits, exit_on, thursdays_closed, usual,
+  weekday_post, weekly_renewals,
+}
 import ./helpers { date, moment }
 
 fn listed(fields: [Str], now: Str) -> List<Text> {
@@ -27,39 +29,32 @@ fn weekly(more: [Str], now: Str, count: Count = 1) -> (Int, Date?) {
     `"starts": "2027-01-04"`,
     `"first_term": "1 week"`,
     `"notice": {"opens": "1 day", "closes": "1 day"}`,
+    weekly_renewals,
+    business_day_mail,
   ])
   listing = coming_exits(draft.but(more).contract(), moment(now), count)
   (listing.exits.size, listing.searched_to)
 }
 
-const mail = `"methods": [{"name": "mail", "received_after": "2 business days"}]`
-const forever = `"renewals": [{"length": "1 week"}]`
-
 test "neither the first term nor a missed exit is among the 200 that are tried" {
-  expect weekly([mail, forever], "2027-01-04 12:00Z") == (201, date("2030-11-10"))
-  expect weekly([mail, forever], "2027-01-11 12:00Z") == (200, date("2030-11-10"))
-  expect weekly([mail, forever], "2027-01-14 12:00Z") == (201, date("2030-11-17"))
+  expect weekly([], "2027-01-04 12:00Z") == (201, date("2030-11-10"))
+  expect weekly([], "2027-01-11 12:00Z") == (200, date("2030-11-10"))
+  expect weekly([], "2027-01-14 12:00Z") == (201, date("2030-11-17"))
 }
 
 test "the 200 start again after each exit that's in reach" {
-  // Only mail that leaves on a Thursday arrives on Saturday, and all but two Thursdays are
-  // holidays.
-  post = `"methods": [{"name": "mail", "received_after": "2 days", "sent_on_business_days": true}]`
-  closed = date("2027-01-01")
-    .through(date("2040-01-01"))
-    .filter(day => day.weekday() == 4 and "{day}" is not "2030-01-03" | "2033-11-03")
-  holidays = "\"holidays\": {json.encode(closed)}"
-  expect weekly([post, holidays, forever], "2027-01-04 12:00Z", 2) == (357, none)
-  expect weekly([post, holidays, forever], "2027-01-04 12:00Z", 3) == (557, date("2037-09-06"))
+  holidays = thursdays_closed("2027-01-01", "2040-01-01", but_for: ["2030-01-03", "2033-11-03"])
+  expect weekly([weekday_post, holidays], "2027-01-04 12:00Z", 2) == (357, none)
+  expect weekly([weekday_post, holidays], "2027-01-04 12:00Z", 3) == (557, date("2037-09-06"))
 }
 
 test "a list doesn't give up before an early exit, or on a contract that runs out" {
   early = early_exit("2032-06-30", `{"closes": "1 month"}`)
-  expect weekly([mail, forever, early], "2027-01-04 12:00Z") == (287, none)
-  expect weekly([mail, forever, early], "2027-01-04 12:00Z", 2) == (487, date("2036-04-27"))
+  expect weekly([early], "2027-01-04 12:00Z") == (287, none)
+  expect weekly([early], "2027-01-04 12:00Z", 2) == (487, date("2036-04-27"))
 
   limited = `"renewals": [{"length": "1 week", "times": 300}]`
-  expect weekly([mail, limited], "2027-01-04 12:00Z") == (300, none)
+  expect weekly([limited], "2027-01-04 12:00Z") == (300, none)
 }
 
 test "of the earlier exits that a notice may count for, the soonest with a fee is named" {

@@ -1,7 +1,7 @@
-import json
 import ./drafts {
-  contract_with, early_exit, early_exits, exit_on, monthly_fee, moving, recording, renewing,
-  term_window,
+  Draft, contract_with, early_exit, early_exits, exit_on, monthly_fee, moving, no_opening,
+  recording, renewing, saturday_window, term_window, thursdays_closed, usual, weekday_post,
+  weekly_renewals,
 }
 import ./fees { Money }
 import ./helpers { date, moment }
@@ -39,8 +39,7 @@ test "a minute decides, at each end of the window" {
 }
 
 test "a late notice ends the next term if that window is already open" {
-  expect verdict([`"notice": {"closes": "90 days"}`], "2027-10-03 00:00-04:00")
-    == "late 2027-12-31, ends 2028-12-31"
+  expect verdict([no_opening], "2027-10-03 00:00-04:00") == "late 2027-12-31, ends 2028-12-31"
 }
 
 test "where two windows are open, a notice gets the exit that it asks for" {
@@ -55,24 +54,26 @@ test "being too early for one exit doesn't hide a later one" {
   expect verdict([far_off], "2027-02-01 12:00Z") == "early 2027-12-31, ends 2031-06-30"
 }
 
-const one_day_window = `"notice": {"opens": "90 days", "closes": "90 days"}`
-const office_hours = `"methods": [{"name": "email", "received_after": "2 business days"}]`
+const office_email = `{"name": "email", "received_after": "2 business days"}`
+const office_hours = methods([office_email])
+
+fn methods(each_method: [Str]) -> Text { "\"methods\": [{each_method.join(", ")}]" }
 
 test "a new notice is only promised an exit that some method can hit" {
   // The window is a Saturday in 2027, and a Monday in 2028.
-  expect verdict([one_day_window, office_hours], "2027-08-02 12:00Z")
+  expect verdict([saturday_window, office_hours], "2027-08-02 12:00Z")
     == "early 2027-12-31, resend 2028-12-31"
 
-  with_courier = office_hours.replace("]", `, {"name": "courier", "received_after": "1 day"}]`)
-  expect verdict([one_day_window, with_courier], "2027-08-02 12:00Z")
+  with_courier = methods([office_email, `{"name": "courier", "received_after": "1 day"}`])
+  expect verdict([saturday_window, with_courier], "2027-08-02 12:00Z")
     == "early 2027-12-31, resend 2027-12-31"
 }
 
 test "nor one whose only safe times have passed" {
-  by_sea = office_hours.replace("]", `, {"name": "sea", "received_after": "70 days"}]`)
-  expect verdict([one_day_window, by_sea], "2027-07-24 23:59:59-04:00")
+  by_sea = methods([office_email, `{"name": "sea", "received_after": "70 days"}`])
+  expect verdict([saturday_window, by_sea], "2027-07-24 23:59:59-04:00")
     == "early 2027-12-31, resend 2027-12-31"
-  expect verdict([one_day_window, by_sea], "2027-07-25 00:00-04:00")
+  expect verdict([saturday_window, by_sea], "2027-07-25 00:00-04:00")
     == "early 2027-12-31, resend 2028-12-31"
 }
 
@@ -87,7 +88,7 @@ test "nor one whose window opens after it closes" {
 }
 
 test "if no window can be hit, there's no end date and no total" {
-  fields = [one_day_window, office_hours, `"renewals": [{"length": "1 week"}]`]
+  fields = [saturday_window, office_hours, weekly_renewals]
   expect verdict(fields, "2027-08-02 12:00Z") == "early 2027-12-31, no way out to 2031-10-31"
 
   contract = contract_with(fields)
@@ -129,7 +130,7 @@ test "the free exit that follows one with a fee is the soonest in reach" {
   another = exit_on("2027-12-15", month_long_window, fee)
   expect chances([early_exits([november_exit, another])], "2027-02-01 12:00Z")
     == "2027-11-30 {free}"
-  expect chances([break_clause, one_day_window, office_hours], "2027-02-01 12:00Z")
+  expect chances([break_clause, saturday_window, office_hours], "2027-02-01 12:00Z")
     == "2027-11-30 2028-12-31"
 }
 
@@ -145,14 +146,9 @@ test "a free exit that a quicker method can reach is shown once, after the one w
 }
 
 test "the search for a free exit tries 200 renewals" {
-  // The window is a Saturday, and only a Thursday's letter arrives on one.
-  post = `"methods": [{"name": "mail", "received_after": "2 days", "sent_on_business_days": true}]`
   (open_day, expected) = each(("2031-07-31", "2027-11-30 2031-10-31"), ("2031-08-07", "2027-11-30"))
-  closed = date("2027-01-01")
-    .through(date("2032-01-01"))
-    .filter(day => day.weekday() == 4 and day != date(open_day))
-  weekly = `"renewals": [{"length": "1 week"}]`
-  fields = [break_clause, one_day_window, post, weekly, "\"holidays\": {json.encode(closed)}"]
+  holidays = thursdays_closed("2027-01-01", "2032-01-01", but_for: [open_day])
+  fields = [break_clause, saturday_window, weekday_post, weekly_renewals, holidays]
   expect chances(fields, "2027-02-01 12:00Z", "mail") == expected
 }
 
@@ -177,35 +173,31 @@ test "a notice that was recorded as sent later doesn't change an answer" {
 }
 
 // Only mail by sea, sent in January, is received in the window for this day.
-fn settled_by_sea(last_day: Str, more: [Str]) -> List<Text> {
+fn settled_by_sea(last_day: Str) -> Draft {
+  sea = `{"name": "sea", "received_after": "70 days", "received_on_business_days": true}`
   far = exit_on(last_day, `{"opens": "2027-03-01", "closes": "2027-03-31"}`, fee: 70)
-  [
+  usual.but([
     early_exits([november_exit, far]),
-    office_hours.replace(
-      "]",
-      `, {"name": "sea", "received_after": "70 days", "received_on_business_days": true}]`,
-    ),
+    methods([office_email, sea]),
     recording(["sea 2027-01-04T10:00 {last_day}"]),
-  ] + more.map(field => "{field}")
+  ])
 }
 
 test "only the exits before the settled end are offered" {
-  (last_day, window, offered) = each(
+  (last_day, opens, offered) = each(
     ("2027-11-15", "120 days", ""),
     ("2027-12-15", "120 days", "2027-11-30"),
     ("2028-06-30", "120 days", "2027-11-30 2027-12-31"),
     ("2028-06-30", "90 days", "2027-11-30"),
     ("2029-06-30", "90 days", "2027-11-30 2028-12-31"),
   )
-  fields = settled_by_sea(last_day, [
-    one_day_window.replace(`"opens": "90 days"`, "\"opens\": \"{window}\""),
-  ])
-  expect chances(fields.map(field => field[..]), "2027-05-03 12:00Z") == offered
+  window = term_window("\{\"opens\": \"{opens}\", \"closes\": \"90 days\"}")
+  draft = settled_by_sea(last_day).but([window])
+  expect chances(draft.fields, "2027-05-03 12:00Z") == offered
 }
 
 test "the fees run to the settled end, with its exit fee" {
-  fields = settled_by_sea("2027-11-15", [monthly_fee])
-  contract = contract_with(fields.map(field => field[..]))
+  contract = settled_by_sea("2027-11-15").but([monthly_fee]).contract()
   ending = email(contract, "2027-10-10 12:00Z", none).ending
   expect fees.total(committed(contract, ending, date("2027-10-10"))) == 170
 }

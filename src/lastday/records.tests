@@ -1,5 +1,5 @@
 import json
-import ./drafts { contract_with, recording }
+import ./drafts { contract_with, no_opening, recording }
 import ./helpers { date, moment }
 
 test "a recorded notice is on the contract's clock, unless it has an offset" {
@@ -33,7 +33,7 @@ test "a recorded notice whose fees can't be added up is a mistake" {
 }
 
 fn settled(notices: [Str], now: Str = "2027-12-01 12:00Z") -> Text {
-  contract = contract_with([`"notice": {"closes": "90 days"}`, recording(notices)])
+  contract = contract_with([no_opening, recording(notices)])
   end = settled_end(contract, moment(now)) else return "none"
   "{end.exit.last_day} by {end.notice.method.name}"
 }
