@@ -9,7 +9,9 @@ import ./lastday/entries { Entry }
 import ./lastday/helpers { date, days_after, moment, span }
 import ./lastday/model
 import ./lastday/sending
-import ./lastday/sketches { Billing, Days, Letters, LongNotice, Sketch, with_letters }
+import ./lastday/sketches {
+  Billing, Days, Letters, LongNotice, OftenNarrow, Sketch, wanted_day, with_letters,
+}
 
 const copier: Str = embed "../examples/copier.json"
 
@@ -1070,17 +1072,15 @@ test "the times that are printed hold when they're typed back in" (sketch: Sketc
 }
 
 test "a listing shows the soonest ways out, as many as were asked for" (
-  sketch: Sketch,
-  has_short_window: Bool,
+  drawn: OftenNarrow,
   days: Days,
 ) {
-  entry = if has_short_window { sketch.with_short_window().entry() } else { sketch.entry() }
+  sketch = drawn.sketch()
+  entry = sketch.entry()
   contract = Contract(entry)
   clock = contract.recipient.zone
   now = clock.start_of_day(sketch.day(days * 2 - 200))
-  ways_out = model.exits(entry).filter(exit => {
-    entry.methods.any(method => model.can_reach(entry, clock, method, exit, now))
-  })
+  ways_out = model.exits(entry).filter(exit => { model.is_in_reach(entry, clock, exit, now) })
 
   for count in 1..=4 {
     report = reports.listing(contract, listings.coming_exits(contract, now, count))
@@ -1088,22 +1088,18 @@ test "a listing shows the soonest ways out, as many as were asked for" (
   }
 }
 
-test "a verdict never hides the soonest way out" (
-  sketch: Sketch,
-  has_short_window: Bool,
-  days: Days,
-  asks_for: u8?,
-) {
-  entry = if has_short_window { sketch.with_short_window().entry() } else { sketch.entry() }
+test "a verdict never hides the soonest way out" (drawn: OftenNarrow, days: Days, asks_for: u8?) {
+  sketch = drawn.sketch()
+  entry = sketch.entry()
   contract = Contract(entry)
   clock = contract.recipient.zone
   from = sketch.day(days * 2 - 200)
   sent = clock.start_of_day(from)
   exits = model.exits(entry)
-  wanted = if asks_for is some(at) { exits.get(Int(at) % 6)?.last_day } else { none }
+  wanted = wanted_day(exits, asks_for)
   soonest = exits.first_where(exit => {
     not (wanted is some(day) and exit.last_day < day)
-      and entry.methods.any(method => model.can_reach(entry, clock, method, exit, sent))
+      and model.is_in_reach(entry, clock, exit, sent)
   }) else return
 
   verdict = reports.verdict(contract, Notice { method: entry.methods[0], sent, wanted }, from)
@@ -1114,18 +1110,18 @@ test "a verdict never hides the soonest way out" (
 }
 
 test "a verdict of too early never hides the soonest way out that has no fee" (
-  sketch: Sketch,
-  has_short_window: Bool,
+  drawn: OftenNarrow,
   days: Days,
 ) {
-  entry = if has_short_window { sketch.with_short_window().entry() } else { sketch.entry() }
+  sketch = drawn.sketch()
+  entry = sketch.entry()
   contract = Contract(entry)
   clock = contract.recipient.zone
   from = sketch.day(days - 200)
   sent = clock.start_of_day(from)
   exits = model.exits(entry)
   free = exits.filter(exit => {
-    exit.fee == 0 and entry.methods.any(method => model.can_reach(entry, clock, method, exit, sent))
+    exit.fee == 0 and model.is_in_reach(entry, clock, exit, sent)
   })
 
   for wanted in exits.first_items(6).map(exit => exit.last_day) {
@@ -1305,15 +1301,14 @@ fn due_without_warning(contract: Contract, now: Moment, within: Days) -> Text {
 }
 
 test "nor could one change what's due" (
-  sketch: Sketch,
+  drawn: OftenNarrow,
   long: LongNotice?,
-  has_short_window: Bool,
   letters: Letters,
   days: Days,
   within: Days,
 ) {
-  drawn = if has_short_window { sketch.with_short_window() } else { sketch }
-  entry = with_letters(drawn.entry_with(long), letters)
+  sketch = drawn.sketch()
+  entry = with_letters(sketch.entry_with(long), letters)
   now = sketch.day(days * 3 - 100).start_of_day()
   contract = Contract(entry)
   closed =

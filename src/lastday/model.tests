@@ -198,6 +198,10 @@ pub fn can_reach(entry: Entry, clock: Zone, method: Method, exit: Exit, from: Mo
   }
 }
 
+pub fn is_in_reach(entry: Entry, clock: Zone, exit: Exit, from: Moment) -> Bool {
+  entry.methods.any(method => can_reach(entry, clock, method, exit, from))
+}
+
 // Every regular payment of a contract that ends on `end`.
 pub fn payments(entry: Entry, end: Date) -> List<Payment> {
   changes = terms(entry).filter(term => term.new_fee is not none)

@@ -6,7 +6,7 @@ import ./entries { Entry, SentNotice }
 import ./fees { Fee, Payment }
 import ./helpers { days_after, moment }
 import ./model
-import ./sketches { Billing, Days, Letters, Sketch, with_letters }
+import ./sketches { Billing, Days, Letters, OftenNarrow, Sketch, wanted_day, with_letters }
 import ./windows { Window }
 import ./records
 import ./agendas
@@ -79,7 +79,7 @@ test "the listing has the model's exits, and its times are exact to the minute" 
       }
     }
 
-    if is_in_reach(entry, clock, exit, now) { chances += 1 }
+    if model.is_in_reach(entry, clock, exit, now) { chances += 1 }
   }
 
   // It goes beyond the years that the model follows only if those have too few in reach.
@@ -100,7 +100,7 @@ test "a sent notice has the model's receipt, end and fees" (
   from = sketch.day(days)
   sent = from.start_of_day() + 1m * minutes
   exits = model.exits(entry)
-  wanted = if asks_for is some(at) { exits.get(Int(at) % 6)?.last_day } else { none }
+  wanted = wanted_day(exits, asks_for)
   notice = Notice { method, sent, wanted }
   outcome = notices.assess(contract, notice)
   received = model.received(entry, clock, method, sent)
@@ -122,12 +122,13 @@ test "a sent notice has the model's receipt, end and fees" (
   expect outcome.too_late_for == late.map(exit => as_exit(entry, exit))
   expect outcome.too_early_for == early.first().map(exit => as_exit(entry, exit))
 
-  var chances = (late + early.first_items(1)).filter(exit => is_in_reach(entry, clock, exit, sent))
+  var chances =
+    (late + early.first_items(1)).filter(exit => model.is_in_reach(entry, clock, exit, sent))
   next_chance = exits.first_where(exit => {
     early.first() is some(first)
       and exit.last_day >= first.last_day
       and not (taken is some(own) and exit.last_day >= own.last_day)
-      and is_in_reach(entry, clock, exit, sent)
+      and model.is_in_reach(entry, clock, exit, sent)
   })
 
   if next_chance is some(shown) {
@@ -137,7 +138,7 @@ test "a sent notice has the model's receipt, end and fees" (
         and exit.fee == 0
         and exit.last_day > shown.last_day
         and not (taken is some(own) and exit.last_day >= own.last_day)
-        and is_in_reach(entry, clock, exit, sent)
+        and model.is_in_reach(entry, clock, exit, sent)
     })
 
     if free is some(exit) and not chances[(chances.find(shown) else 0)..].has(exit) {
@@ -186,10 +187,6 @@ test "a notice that can't leave on a closed day gains nothing by being sent on o
   }
 }
 
-fn is_in_reach(entry: Entry, clock: Zone, exit: model.Exit, from: Moment) -> Bool {
-  entry.methods.any(method => model.can_reach(entry, clock, method, exit, from))
-}
-
 fn owed_from(entry: Entry, from: Date, end: Date) -> List<Payment> {
   model.payments(entry, end).filter(payment => payment.due >= from)
 }
@@ -210,20 +207,20 @@ test "the payments between any two days are the model's" (sketch: Sketch, from: 
 }
 
 test "a listing and a notice both stop at the model's settled end" (
-  sketch: Sketch,
-  has_short_window: Bool,
+  drawn: OftenNarrow,
   letters: Letters,
   days: Days,
   asks_for: u8?,
 ) {
-  bare = if has_short_window { sketch.with_short_window().entry() } else { sketch.entry() }
+  sketch = drawn.sketch()
+  bare = sketch.entry()
   entry = with_letters(bare, letters)
   (contract, unsettled) = (Contract(entry), Contract(bare))
   clock = contract.recipient.zone
   today = sketch.day(days * 2 - 100)
   now = clock.start_of_day(today)
   exits = model.exits(entry)
-  wanted = if asks_for is some(at) { exits.get(Int(at) % 6)?.last_day } else { none }
+  wanted = wanted_day(exits, asks_for)
   notice = Notice { method: entry.methods[0], sent: now, wanted }
   (outcome, alone) = (notices.assess(contract, notice), notices.assess(unsettled, notice))
   listing = listings.coming_exits(contract, now, 3)
@@ -267,14 +264,14 @@ fn way_out(last_day: Date, owed: [Payment]) -> WayOut {
 }
 
 test "what's due has the model's deadlines and costs" (
-  sketch: Sketch,
-  has_short_window: Bool,
+  drawn: OftenNarrow,
   letters: Letters,
   days: Days,
   within: Days,
 ) {
   set_time_limit(120s)
-  bare = if has_short_window { sketch.with_short_window().entry() } else { sketch.entry() }
+  sketch = drawn.sketch()
+  bare = sketch.entry()
   expect_models_due(with_letters(bare, letters), sketch.day(days * 2 - 200), days % 23, within)
 }
 

@@ -189,9 +189,16 @@ fn Sketch.date_windows(self, edit entry: Entry, terms: [model.Term]) {
   }
 }
 
-// Makes the first window a single day, which a method often can't hit. It may carry on to renewals.
-pub fn Sketch.with_short_window(self) -> Sketch {
-  Sketch { ..self, lead: Lead { ..@lead, open_for: 0 } }
+// A Sketch whose first window is often a single day, which a method may not be able to hit. That
+// window may carry on to renewals.
+pub data OftenNarrow { drawn: Sketch, has_short_window: Bool }
+
+pub fn OftenNarrow.sketch(self) -> Sketch {
+  if @has_short_window {
+    Sketch { ..@drawn, lead: Lead { ..@drawn.lead, open_for: 0 } }
+  } else {
+    @drawn
+  }
 }
 
 // Makes the first window close on its exit's last day, or on the next business day.
@@ -240,4 +247,9 @@ pub fn with_letters(take entry: Entry, letters: [Letter]) -> Entry {
   })
 
   Entry { ..entry, notices_sent }
+}
+
+// The last day that a notice asks for, which is that of one of the first exits, or none.
+pub fn wanted_day(exits: [model.Exit], asks_for: u8?) -> Date? {
+  exits.get(Int(try asks_for) % 6)?.last_day
 }
