@@ -256,7 +256,8 @@ test "a notice that's too early for an exit with a fee is shown a free one too" 
   })
 }
 
-test "but not if the contract ends by then anyway, or the first is free" with scenarios {
+test "no free exit is added if the contract ends by then anyway, or the first is free"
+    with scenarios {
   with_tool(() => {
     if each(true, false) {
       write_lease(usual.but([monthly_fee, by_hand, costly_exit, `"renewals": []`]))
@@ -356,7 +357,7 @@ test "exits gives the settled end, in place of the day that it would run out" wi
   })
 }
 
-test "exits still lists those before the settled end" with scenarios {
+test "exits still lists the exits before the settled end" with scenarios {
   expected = """
     Lease (times in America/New_York)
 
@@ -536,7 +537,8 @@ test "a notice that was too early leaves its exit due" with scenarios {
   })
 }
 
-test "so does one that only ends it a year later" with scenarios {
+test "a notice that only ends the contract a year later leaves this year's exit due"
+    with scenarios {
   with_tool(() => {
     write_lease(lease.but([no_opening, recording(["mail 2027-09-30T10:00"])]))
     expect outline("due lease --now 2027-09-30T11:00") == [
@@ -578,7 +580,7 @@ test "due warns of a holiday that would bring a deadline inside the horizon" wit
   })
 }
 
-test "the notes go by file, and each contract's warning is its last" with scenarios {
+test "due's notes go by file, and each contract's warning is its last" with scenarios {
   with_tool(() => {
     write_lease(usual.but([recording(["mail 2027-08-17T10:00", "email 2027-08-16T10:00"])]))
     scenarios.write_file("ended", lease.but([recording(["mail 2027-09-10T10:00"])]).json())
@@ -634,7 +636,7 @@ test "a window that would close on a Saturday may close on the Monday" with scen
   })
 }
 
-test "a notice is judged by the moved day" with scenarios {
+test "a notice is judged by the day that its window has moved to" with scenarios {
   with_tool(() => {
     write_lease(moving_lease)
     expect run_command("notice lease --by hand --sent 2027-10-04T23:59").stdout.ends_with("""
@@ -662,7 +664,7 @@ test "a window moves by the contract's own holidays and weekend" with scenarios 
   })
 }
 
-test "the move carries on with its window, and not to one that replaces it" with scenarios {
+test "closing on business days carries on with its window, and not to a new one" with scenarios {
   notice = term_window(moving("92 days"))
   with_tool(() => {
     write_lease(moving_lease.but([notice]))
@@ -686,7 +688,7 @@ test "an early exit's dated window moves only if it says so itself" with scenari
   })
 }
 
-test "what's due, and a recorded notice, go by the moved day" with scenarios {
+test "due and a recorded notice go by the day that a window has moved to" with scenarios {
   command = "due lease --now 2027-10-03T09:00 --within 1"
   with_tool(() => {
     write_lease(moving_lease)
@@ -753,7 +755,7 @@ test "a window that moves past its exit keeps it listed until it closes" with sc
   })
 }
 
-test "a notice in such a window achieves that exit, whether or not it names it" with scenarios {
+test "a notice in a window that's moved past its exit achieves it, named or not" with scenarios {
   wanted = each("", " --for 2027-07-31")
   with_tool(() => {
     write_lease(overrunning_lease)
@@ -769,7 +771,8 @@ test "a notice in such a window achieves that exit, whether or not it names it" 
   })
 }
 
-test "a letter that's too slow for such a window is shown the quicker way" with scenarios {
+test "a letter too slow for a window that's moved past its exit is shown a quicker way"
+    with scenarios {
   with_tool(() => {
     write_lease(overrunning_lease)
     verdict = run_command("notice lease --by mail --sent 2027-08-01T09:00").stdout
@@ -836,7 +839,8 @@ test "an exit has to be named if its safe times would take an earlier one with a
   })
 }
 
-test "that's only if it has a fee, and the windows share a day from today on" with scenarios {
+test "an exit only has to be named if a paid one's window shares a day from today on"
+    with scenarios {
   closing = early_exit("2027-11-30", `{"closes": "2027-09-20"}`, fee: 5000)
   opening = early_exit("2027-11-30", `{"opens": "2027-10-02", "closes": "30 days"}`, fee: 5000)
   opening_later =
@@ -941,7 +945,8 @@ test "a bill that only falls due because of a notice isn't taken as paid before 
   })
 }
 
-test "such a bill is prorated, and comes with the exit's own fee" with scenarios {
+test "a bill that an exit brings forward is prorated, and comes with the exit's fee"
+    with scenarios {
   sent = each("2027-07-30T10:00", "2027-08-02T10:00")
   with_tool(() => {
     write_lease(lease.but([
@@ -983,7 +988,7 @@ test "due says how much of a prorated fee that's been paid is used up by missing
   })
 }
 
-test "and of a fee that fell due after the exit's last day" with scenarios {
+test "due says that missing an exit uses up a fee that fell due after its last day" with scenarios {
   with_tool(() => {
     write_lease(monthly_lease)
     expect run_command("due lease --now 2027-08-02T09:00 --within 0").stdout.ends_with("""
@@ -994,7 +999,7 @@ test "and of a fee that fell due after the exit's last day" with scenarios {
   })
 }
 
-test "both commands warn of a year with no holidays" with scenarios {
+test "exits and notice both warn of a year with no holidays" with scenarios {
   with_copier(() => {
     for command in [
       "exits copier --now 2027-07-01T09:00 -n 2",
@@ -1005,7 +1010,7 @@ test "both commands warn of a year with no holidays" with scenarios {
   })
 }
 
-test "the warning covers the years between a safe time and its exit" with scenarios {
+test "the holiday warning covers the years between a safe time and its exit" with scenarios {
   dated = usual.but([
     `"name": "Lease"`,
     `"starts": "2027-02-01"`,
@@ -1281,7 +1286,7 @@ test "no holiday in a year that isn't warned of could change a listing" (
     == without_warning(report)
 }
 
-test "nor could one change a verdict" (
+test "no holiday in a year that isn't warned of could change a verdict" (
   sketch: Sketch,
   long: LongNotice?,
   letters: Letters,
@@ -1300,7 +1305,7 @@ fn due_without_warning(contract: Contract, now: Moment, within: Days) -> Text {
   reports.due([], [Agenda { ..agendas.agenda(contract, now, within), lacking_holidays: [] }])
 }
 
-test "nor could one change what's due" (
+test "no holiday in a year that isn't warned of could change what's due" (
   drawn: OftenNarrow,
   long: LongNotice?,
   letters: Letters,
@@ -1318,7 +1323,7 @@ test "nor could one change what's due" (
 
 type FromNewYear = Int where -5 <= it <= 5
 
-test "nor could one change an answer around New Year, when a window may move into it" (
+test "no holiday that isn't warned of could change an answer when a window moves into New Year" (
   sketch: Sketch,
   is_entered: [Bool; 4],
   first_ends: FromNewYear,

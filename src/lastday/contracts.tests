@@ -167,7 +167,7 @@ test "a year is entered if the list has a date in it, and goes on to its Decembe
   expect "{[2026, 2027, 2028, 2029].filter(year => not contract.lacks_holidays(year))}" == entered
 }
 
-test "it looks from the first exit whose window is still open" {
+test "a contract looks from the first exit whose window is still open" {
   (now, from) = each(
     ("2027-07-02", "2027-07-02"),
     ("2027-07-04", "2027-07-03"),

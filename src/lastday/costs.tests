@@ -67,7 +67,7 @@ fn weekly_but_for(open_day: Str, more: [Str] = []) -> Text {
   left([saturday_window[..], weekday_post, weekly_renewals, holidays] + more)
 }
 
-test "the search tries 200 renewals, unless the contract runs out" {
+test "the search for a way out tries 200 renewals, unless the contract runs out" {
   expect weekly_but_for("2031-07-31") == "5000.00 to 2031-10-31"
   expect weekly_but_for("2031-08-07") == "none to 2031-10-31"
   expect weekly_but_for("2031-08-07", [`"renewals": [{"length": "1 week", "times": 300}]`])

@@ -108,18 +108,18 @@ test "what's due depends on the years that its costs do" {
   expect for_due([all_of_2027], "2027-09-01 12:00Z", 60) == [2028]
 }
 
-test "it depends on the years in which a notice sent at the horizon is on its way" {
+test "what's due depends on the years in which a notice sent at the horizon is on its way" {
   expect for_due([all_of_2027], "2027-12-20 12:00Z", 7).is_empty()
   expect for_due([all_of_2027], "2027-12-20 12:00Z", 8) == [2028]
 }
 
-test "and on those that a later window is counted back over, if it could come that far" {
+test "what's due depends on the years that a later window is counted back over, if it may close" {
   fields = [all_of_2027, by_hand, early_exit("2029-01-31", `{"closes": "100 business days"}`)]
   expect for_due(fields, "2027-02-01 12:00Z", 60).is_empty()
   expect for_due(fields, "2027-09-01 12:00Z", 0) == [2028, 2029]
 }
 
-test "once no exit is left, it depends on the recorded notices alone" {
+test "once no exit is left, what's due depends on the recorded notices alone" {
   expect for_due([`"renewals": []`], "2027-09-01 12:00Z", 60).is_empty()
   expect for_due([recording(["mail 2027-09-10T10:00"])], "2028-09-01 12:00Z", 60) == [2027]
 }
@@ -135,7 +135,7 @@ test "a window that closes on business days depends on holidays, though no metho
   expect contract_with([instant_email, field]).lacks_holidays(2027)
 }
 
-test "one that moves into the new year depends on that year" {
+test "a window that moves into the new year depends on that year" {
   // Sun 2028-12-31 moves to New Year's Day.
   fields = [instant_email, term_window(moving("0 days")), two_years_entered]
   expect for_listing(fields, "2028-06-01 12:00Z") == [2029]
@@ -207,7 +207,7 @@ test "whether an exit has to be named depends on the windows of earlier ones wit
   expect "{for_due(fields, now, 30)}" == lacks
 }
 
-test "so does whether a notice that's sent again has to name it" {
+test "whether a notice that's sent again has to name its exit depends on earlier ones' windows" {
   // It's too early for the window that opens on Tue 2029-01-02. The early exit's closes on the
   // Friday before, unless that's a holiday like New Year's Day.
   (fee, lacks) = each((500, "[2028, 2029]"), (0, "[2029]"))

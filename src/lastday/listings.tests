@@ -42,7 +42,7 @@ test "neither the first term nor a missed exit is among the 200 that are tried" 
   expect weekly([], "2027-01-14 12:00Z") == (201, date("2030-11-17"))
 }
 
-test "the 200 start again after each exit that's in reach" {
+test "a list's count of 200 starts again after each exit that's in reach" {
   holidays = thursdays_closed("2027-01-01", "2040-01-01", but_for: ["2030-01-03", "2033-11-03"])
   expect weekly([weekday_post, holidays], "2027-01-04 12:00Z", 2) == (357, none)
   expect weekly([weekday_post, holidays], "2027-01-04 12:00Z", 3) == (557, date("2037-09-06"))

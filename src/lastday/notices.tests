@@ -69,7 +69,7 @@ test "a new notice is only promised an exit that some method can hit" {
     == "early 2027-12-31, resend 2027-12-31"
 }
 
-test "nor one whose only safe times have passed" {
+test "a new notice isn't promised an exit whose only safe times have passed" {
   by_sea = methods([office_email, `{"name": "sea", "received_after": "70 days"}`])
   expect verdict([saturday_window, by_sea], "2027-07-24 23:59:59-04:00")
     == "early 2027-12-31, resend 2027-12-31"
@@ -77,7 +77,7 @@ test "nor one whose only safe times have passed" {
     == "early 2027-12-31, resend 2028-12-31"
 }
 
-test "nor one whose window opens after it closes" {
+test "a new notice isn't promised an exit whose window opens after it closes" {
   fields = [
     `"first_term": "2 months"`,
     `"notice": {"closes": "40 days"}`,
@@ -158,7 +158,7 @@ test "a notice that achieves an exit by the settled end is answered as if it wer
   expect verdict(fields, "2027-10-10 12:00Z") == "ends 2027-11-30"
 }
 
-test "any other ends at the settled end, and is only flagged for the exits before it" {
+test "a notice that achieves no exit by the settled end gets it, and is only flagged before it" {
   fields = [break_clause, recording(["email 2027-09-10T10:00"])]
   expect verdict(fields, "2027-11-10 12:00Z") == "late 2027-11-30, settled 2027-12-31"
   expect verdict(fields, "2027-09-20 12:00Z", "2028-12-31") == "settled 2027-12-31"

@@ -51,7 +51,7 @@ test "the earliest exit is settled, whichever notice was sent or listed first" {
   expect settled(["email 2027-01-04T10:00 2029-12-31", late]) == "2028-12-31 by mail"
 }
 
-test "it's credited to the first sent, and then to the first listed" {
+test "the settled end is credited to the first sent, and then to the first listed" {
   expect settled(["email 2027-09-10T10:01", "mail 2027-09-10T10:00"]) == "2027-12-31 by mail"
   expect settled(["email 2027-09-10T10:00", "mail 2027-09-10T10:00"]) == "2027-12-31 by email"
   expect settled(["mail 2027-09-10T10:00", "email 2027-09-10T14:00Z"]) == "2027-12-31 by mail"
