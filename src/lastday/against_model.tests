@@ -1,15 +1,18 @@
 // Generated contracts, compared with a model that goes through the calendar a day at a time.
 import time { Date }
-import zone { Zone }
+import ./agendas
+import ./contracts { Contract, Exit }
 import ./costs { WayOut }
+import ./delivery { Method }
 import ./entries { Entry, SentNotice }
 import ./fees { Fee, Payment }
 import ./helpers { days_after, moment }
+import ./listings
 import ./model
+import ./notices { Notice }
+import ./records
 import ./sketches { Billing, Days, Letters, OftenNarrow, Sketch, wanted_day, with_letters }
 import ./windows { Window }
-import ./records
-import ./agendas
 
 // The exit as the library should give it.
 fn as_exit(entry: Entry, exit: model.Exit) -> Exit {
@@ -74,7 +77,8 @@ test "the listing has the model's exits, and its times are exact to the minute" 
       for (sent, is_safe) in tries {
         received = model.received(entry, clock, method, sent)
         expect (model.timing(entry, exit, received) is :in_time) == is_safe
-        ending = send(contract, coming.exit, method, sent).ending
+        notice = Notice { method, sent, wanted: coming.exit.last_day }
+        ending = notices.assess_alone(contract, notice).ending
         expect (ending == :achieved(coming.exit)) == is_safe
       }
     }
