@@ -1,9 +1,11 @@
 // Examples of the rules on which several commands have to agree.
 import server/scenarios { CommandResult, run_command }
-import ./lastday/drafts { early_exit, lease, monthly_fee, moving, two_years_entered, usual }
+import ./lastday/drafts {
+  business_day_mail, early_exit, lease, monthly_fee, moving, saturday_window, usual,
+}
 import ./main {
-  list_one, monthly_lease, moving_lease, name_this_exit, nothing_due, outline, overrunning_lease,
-  windows_in, with_copier, with_tool, write_lease, yearly_in_arrears,
+  entered_lease, list_one, monthly_lease, moving_lease, name_this_exit, nothing_due, outline,
+  overrunning_lease, windows_in, with_copier, with_tool, write_lease, yearly_in_arrears,
 }
 
 test "a Saturday letter's hours run from Monday" with scenarios {
@@ -30,7 +32,7 @@ const same_business_day =
 test "an email that counts on the same business day isn't received on a Saturday" with scenarios {
   list = "exits lease --now 2027-09-20T09:00 -n 1"
   with_tool(() => {
-    write_lease(lease.but([same_business_day, two_years_entered]))
+    write_lease(entered_lease.but([same_business_day]))
     expect run_command(list).stdout.ends_with("  Fri 2027-10-01 16:59-04:00  in time\n")
 
     verdict = run_command("notice lease --by email --sent 2027-10-01T17:00").stdout
@@ -120,10 +122,7 @@ test "an exit has to be named if its safe times would take an earlier one with a
 
     """
   with_tool(() => {
-    write_lease(lease.but([
-      two_years_entered,
-      early_exit("2027-11-30", `{"closes": "30 days"}`, fee: 5000),
-    ]))
+    write_lease(entered_lease.but([early_exit("2027-11-30", `{"closes": "30 days"}`, fee: 5000)]))
     expect run_command("notice lease --by hand --sent 2027-10-02T23:59").stdout.ends_with("""
       The last day is Tue 2027-11-30 (early exit, for a fee of 5,000.00).
       Fees due from Sat 2027-10-02 until then: 5,100.00 in 2 payments.
@@ -152,13 +151,32 @@ test "an exit only has to be named if a paid one's window shares a day from toda
   )
   command = each("exits lease", "due lease --within 20")
   with_tool(() => {
-    write_lease(lease.but([two_years_entered, early]))
+    write_lease(entered_lease.but([early]))
     for (now, is_told) in [("2027-09-20T09:00", on_20th), ("2027-09-21T09:00", on_21st)] {
       lines = run_command("{command} --now {now}").stdout.lines()
       expect lines.any(line => line.contains("Fri 2027-12-31"))
       expect lines.filter(line => line.contains("Name this exit"))
         == if is_told { [name_this_exit] } else { [] }
     }
+  })
+}
+
+test "notice counts missed exits among the 200 that it tries, and exits doesn't" with scenarios {
+  gave_up = "No method can hit a later window, for any exit up to"
+  with_tool(() => {
+    // Every window is a Saturday, and those of the first 30 renewals are already missed.
+    write_lease(entered_lease.but([
+      saturday_window,
+      business_day_mail,
+      `"renewals": [{"length": "1 week", "notice": {"opens": "363 days", "closes": "363 days"}}]`,
+    ]))
+    verdict = run_command("notice lease --by mail --sent 2027-08-02T09:00").stdout
+    expect verdict.count("TOO LATE") == 30
+    expect verdict.contains("{gave_up} Fri 2031-10-31.\n")
+
+    listed = run_command("exits lease --now 2027-08-02T09:00 -n 1").stdout
+    expect (listed.count(": end of term"), listed.count("(missed)")) == (231, 30)
+    expect listed.contains("{gave_up} Fri 2032-05-28.\n")
   })
 }
 

@@ -1,11 +1,9 @@
 // Examples of `due`.
 import server/scenarios { CommandResult, run_command }
-import ./lastday/drafts {
-  business_day_mail, early_exit, lease, no_opening, recording, two_years_entered, usual,
-}
+import ./lastday/drafts { business_day_mail, early_exit, lease, no_opening, recording, usual }
 import ./main {
-  mail_ends_it, monthly_lease, moving_lease, name_this_exit, nothing_due, outline, with_tool,
-  write_lease, yearly_in_arrears,
+  entered_lease, mail_ends_it, monthly_lease, moving_lease, name_this_exit, nothing_due, outline,
+  with_tool, write_lease, yearly_in_arrears,
 }
 
 const due_in_september = "due lease --now 2027-09-01T09:00-04:00"
@@ -47,6 +45,13 @@ test "due looks 60 days ahead unless it's told, and 3650 at most" with scenarios
       refused = run_command("due lease {option}")
       expect refused.exit_code == 2 and refused.stdout == ""
     }
+  })
+}
+
+test "due says nothing of a contract that has run out" with scenarios {
+  with_tool(() => {
+    write_lease(entered_lease.but([`"renewals": []`]))
+    expect run_command("due lease --now 2028-02-01T09:00") == CommandResult { stdout: nothing_due }
   })
 }
 
@@ -146,8 +151,7 @@ test "due says how much of a prorated fee that's been paid is used up by missing
     ),
   )
   with_tool(() => {
-    write_lease(lease.but([
-      two_years_entered,
+    write_lease(entered_lease.but([
       fee,
       `"first_term": "1 month"`,
       `"renewals": [{"length": "1 month"}]`,
@@ -164,6 +168,32 @@ test "due says that missing an exit uses up a fee that fell due after its last d
         Fees from today: 0.00. If missed: 0.00, up to Tue 2027-08-31.
         Missing it also uses up 100.00 paid in advance.
 
+      """)
+  })
+}
+
+test "each exit that's due has its own costs, and what missing it uses up" with scenarios {
+  with_tool(() => {
+    write_lease(entered_lease.but([
+      `"fee": {"amount": 7300, "per": "730 days", "prorated": true}`,
+      early_exit("2027-11-30", `{"closes": "2027-09-30"}`, fee: 5000),
+    ]))
+    [count, early, term_end] = run_command("due lease --now 2027-09-20T09:00 --within 10").stdout
+        .trim_end()
+        .split_text("\n\n")
+        .map(block => "{block}")
+      else panic("two exits are due")
+    expect count == "Exits due: 2."
+    expect early.ends_with("""
+      in time
+        Fees from today: 5,000.00. If missed: 0.00, up to Fri 2027-12-31.
+        Missing it also uses up 310.00 paid in advance.
+      """)
+    expect term_end.ends_with("""
+      in time
+      {name_this_exit}
+        Fees from today: 0.00. If missed: 10.00, up to Sun 2028-12-31.
+        Missing it also uses up 3,650.00 paid in advance.
       """)
   })
 }
@@ -218,8 +248,7 @@ test "due and a recorded notice go by the day that a window has moved to" with s
 
 test "due says why nothing is due for a contract that it takes to have ended" with scenarios {
   with_tool(() => {
-    write_lease(lease.but([
-      two_years_entered,
+    write_lease(entered_lease.but([
       early_exit("2027-06-30", `{"closes": "3 months"}`, fee: 1000),
       recording(["hand 2027-03-15T10:00"]),
     ]))

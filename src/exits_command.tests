@@ -5,8 +5,8 @@ import ./lastday/drafts {
   weekly_renewals,
 }
 import ./main {
-  list_one, list_two, mail_ends_it, moving_lease, moving_window, saturday_lease, windows_in,
-  with_copier, with_tool, write_copier_renewing_once, write_lease,
+  entered_lease, list_one, list_two, mail_ends_it, moving_lease, moving_window, saturday_lease,
+  windows_in, with_copier, with_tool, write_copier_renewing_once, write_lease,
 }
 
 test "exits lists each method's safe times" with scenarios {
@@ -32,6 +32,29 @@ test "exits lists each method's safe times" with scenarios {
     write_copier_renewing_once()
     expect run_command("exits copier once").stdout
       .contains("With no notice, its last day is Sun 2028-12-31.")
+  })
+}
+
+test "exits answers each file in turn, on its own clock" with scenarios {
+  expected = """
+    Lease (times in America/New_York)
+
+    With no notice, its last day is Fri 2027-12-31.
+
+    Phones (times in Europe/London)
+
+    With no notice, its last day is Fri 2027-12-31.
+
+    """
+  one_term = entered_lease.but([`"renewals": []`])
+  with_tool(() => {
+    write_lease(one_term)
+    scenarios.write_file(
+      "phones",
+      one_term.but([`"name": "Phones"`, `"zone": "Europe/London"`]).json(),
+    )
+    expect run_command("exits lease phones --now 2027-09-20T09:00")
+      == CommandResult { stdout: expected }
   })
 }
 

@@ -21,6 +21,9 @@ pub fn write_copier_renewing_once() {
 
 pub fn write_lease(draft: Draft) { scenarios.write_file("lease", draft.json()) }
 
+// The lease, with the holidays entered for its first two years.
+pub const entered_lease = lease.but([two_years_entered])
+
 // Its first window is a Saturday, when no mail arrives.
 pub const saturday_lease =
   lease.but([saturday_window, business_day_mail, `"holidays": ["2027-01-01", "2028-12-25"]`])
@@ -29,7 +32,7 @@ pub const moving_window =
   `"notice": {"opens": "120 days", "closes": "90 days", "closes_on_business_days": true}`
 
 // The lease, with a window that closes on business days.
-pub const moving_lease = lease.but([moving_window, two_years_entered])
+pub const moving_lease = entered_lease.but([moving_window])
 
 // The first term ends on Sat 2027-07-31, and its window closes on the Monday after.
 pub const overrunning_lease =

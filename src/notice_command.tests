@@ -1,12 +1,12 @@
 // Examples of `notice`.
 import server/scenarios { CommandResult, run_command }
 import ./lastday/drafts {
-  by_hand, early_exit, lease, monthly_fee, moving, recording, two_years_entered, usual,
-  weekly_renewals,
+  by_hand, early_exit, lease, monthly_fee, moving, recording, usual, weekly_renewals,
 }
 import ./main {
-  list_two, mail_ends_it, moving_lease, name_this_exit, overrunning_lease, saturday_lease,
-  with_copier, with_tool, write_copier_renewing_once, write_lease,
+  entered_lease, list_two, mail_ends_it, moving_lease, name_this_exit, overrunning_lease,
+  saturday_lease, with_copier, with_tool, write_copier_renewing_once, write_lease,
+  yearly_in_arrears,
 }
 
 test "a letter at the last moment ends the contract" with scenarios {
@@ -67,6 +67,20 @@ test "a letter a minute later costs another year, unless an email follows it" wi
     write_copier_renewing_once()
     expect run_command("notice once --by mail --sent 2027-09-28T16:00").stdout
       .contains("runs out on Sun 2028-12-31")
+  })
+}
+
+test "a notice may ask for the day that a contract runs out, but has no effect" with scenarios {
+  command = "notice lease --by hand --sent 2027-09-20T09:00"
+  with_tool(() => {
+    write_lease(entered_lease.but([`"renewals": []`]))
+    expect run_command("{command} --for 2027-12-31").stdout.ends_with("""
+      The notice has no effect, but the contract runs out on Fri 2027-12-31.
+      Fees due from Mon 2027-09-20 until then: 300.00 in 3 payments.
+
+      """)
+    expect run_command("{command} --for 2027-11-30")
+      == CommandResult { exit_code: 2, stderr: "lastday: there's no exit on 2027-11-30\n" }
   })
 }
 
@@ -222,12 +236,35 @@ test "a bill that an exit brings forward is prorated, and comes with the exit's 
     with scenarios {
   sent = each("2027-07-30T10:00", "2027-08-02T10:00")
   with_tool(() => {
-    write_lease(lease.but([
-      two_years_entered,
+    write_lease(entered_lease.but([
       `"fee": {"amount": 3650, "per": "1 year", "paid": "in_arrears", "prorated": true}`,
       early_exit("2027-07-31", moving("0 days"), fee: 50),
     ]))
     expect run_command("notice lease --by hand --sent {sent}").stdout
       .ends_with(": 2,170.00 in 2 payments.\n")
+  })
+}
+
+test "other recorded notices don't decide when a bill would have been due" with scenarios {
+  with_tool(() => {
+    write_lease(overrunning_lease.but([
+      yearly_in_arrears,
+      early_exit("2027-08-01", `{"closes": "30 days"}`),
+      recording(["hand 2027-06-01T10:00 2027-08-01"]),
+    ]))
+    expect run_command("notice lease --by hand --sent 2027-08-02T10:00").stdout.ends_with("""
+      The last day is Sat 2027-07-31 (end of term).
+      Fees due from Mon 2027-08-02 until then: 1,200.00 in 1 payment.
+
+      """)
+  })
+}
+
+test "half a cent of a prorated fee rounds up" with scenarios {
+  with_tool(() => {
+    write_lease(entered_lease.but([`"fee": {"amount": 100.01, "per": "2 days", "prorated": true}`]))
+    expect run_command(
+      "notice lease --by hand --sent 2027-09-20T09:00 --fees-from 2027-12-31"
+    ).stdout.ends_with(": 50.01 in 1 payment.\n")
   })
 }

@@ -2,7 +2,8 @@
 import server/scenarios { CommandResult, run_command }
 import ./lastday/drafts { early_exit, recording, usual }
 import ./main {
-  copier, list_one, list_two, moving_lease, moving_window, with_copier, with_tool, write_lease,
+  copier, entered_lease, list_one, list_two, moving_lease, moving_window, with_copier, with_tool,
+  write_lease,
 }
 
 fn refusal(message: Str) -> CommandResult {
@@ -37,6 +38,54 @@ test "a mistake in a file is named" with scenarios {
     expect run_command("exits copier typo") == refusal(
       `typo: "notice.closes": must be a date, or a number of days, business days, weeks, months or years`
     )
+  })
+}
+
+test "each way in which an entry's parts don't fit has its own words" with scenarios {
+  hand = `{"name": "hand", "received_after": "0 days"}`
+  (field, words) = each(
+    (`"zone": "Mars"`, `"Mars" isn't a time zone, such as America/New_York`),
+    (`"first_term": "2026-12-31"`, "the first term ends before it starts"),
+    (
+      `"renewals": [{"length": "1 year"}, {"length": "1 month"}]`,
+      `every renewal but the last needs "times"`,
+    ),
+    (`"renews_at_month_end": true`, "it's meant to renew at month end, but renews on 2028-01-01"),
+    (
+      `"notice": {"closes": "2027-10-01"}`,
+      "a notice window with a fixed date can only be for one term",
+    ),
+    (
+      early_exit("2027-12-31", `{"closes": "30 days"}`),
+      "the early exit on 2027-12-31 falls on another exit",
+    ),
+    (
+      early_exit("2026-12-31", `{"closes": "30 days"}`),
+      "the early exit on 2026-12-31 is outside the contract",
+    ),
+    ("\"methods\": [{hand}, {hand}]", `two methods are named "hand"`),
+  )
+  with_tool(() => {
+    write_lease(entered_lease.but([field]))
+    expect run_command(list_one) == refusal("lease: {words}")
+  })
+}
+
+test "a window that carries on is only checked for a renewal clause's first term" with scenarios {
+  narrow = entered_lease.but([`"notice": {"opens": "1 month", "closes": "30 days"}`])
+  command = "exits lease --now 2028-01-01T09:00 -n 2"
+  with_tool(() => {
+    write_lease(narrow.but([`"renewals": [{"length": "2 months"}]`]))
+    expect run_command(command) == refusal("lease: the window for 2028-02-29 opens after it closes")
+
+    write_lease(narrow.but([`"renewals": [{"length": "1 month"}]`]))
+    expect run_command(command).stdout.contains("""
+      Tue 2028-02-29: end of term
+        Notice must be received from Mon 2028-01-31 to Sun 2028-01-30.
+        Method  First safe time  Last safe time  If sent now
+        hand    never            never           too early
+        mail    never            never           too early
+      """)
   })
 }
 
