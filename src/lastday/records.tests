@@ -32,6 +32,12 @@ test "a recorded notice whose fees can't be added up is a mistake" {
   )
 }
 
+test "the first recorded notice that's a mistake is named, whatever is wrong with it" {
+  (no_exit, no_method) = ("mail 2027-09-10T10:00 2027-12-01", "fax 2027-09-10T10:00")
+  expect contract_with([recording([no_exit, no_method])]) fails Mistake.bad_notice(0, _)
+  expect contract_with([recording([no_method, no_exit])]) fails Mistake.bad_notice(0, _)
+}
+
 fn settled(notices: [Str], now: Str = "2027-12-01 12:00Z") -> Text {
   contract = contract_with([no_opening, recording(notices)])
   end = settled_end(contract, moment(now)) else return "none"
