@@ -4,7 +4,8 @@ import time { Date }
 import unicode
 import zone { Zone }
 import ./lastday/agendas { Agenda, DueExit }
-import ./lastday/contracts { Contract, Exit }
+import ./lastday/contracts { Contract }
+import ./lastday/exits { Exit }
 import ./lastday/fees { Money }
 import ./lastday/holidays
 import ./lastday/listings { ComingExit, Deadline, Listing }

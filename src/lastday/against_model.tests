@@ -1,10 +1,11 @@
 // Generated contracts, compared with a model that goes through the calendar a day at a time.
 import time { Date }
 import ./agendas
-import ./contracts { Contract, Exit }
+import ./contracts { Contract }
 import ./costs { WayOut }
 import ./delivery { Method }
 import ./entries { Entry, SentNotice }
+import ./exits { Exit }
 import ./fees { Fee, Payment }
 import ./helpers { days_after, moment }
 import ./listings

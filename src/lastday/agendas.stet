@@ -4,8 +4,9 @@ pub module
 
 import time { Date }
 import zone { Zone }
-import ./contracts { Contract, Exit }
+import ./contracts { Contract }
 import ./costs { IfMissed }
+import ./exits { Exit }
 import ./fees { Money }
 import ./holidays
 import ./horizons { Within }

@@ -10,11 +10,12 @@ import ./cycles { Cycle }
 import ./dates
 import ./delivery { Recipient }
 import ./entries { Entry, Methods, Mistake }
+import ./exits { Exit }
 import ./fees { Fee, Payment }
 import ./notices { Notice }
 import ./records
 import ./terms { Run }
-import ./windows { Clause, Window }
+import ./windows { Clause }
 
 pub type Contract {
   pub readonly name: Text,
@@ -59,17 +60,6 @@ spec fn Contract.offers_at_term_end(self, exit: Exit) -> Bool {
   @expires != exit.last_day and any run in @runs { exit.ends_term_of(run, @recipient.calendar) }
 }
 
-spec fn Exit.ends_term_of(self, run: Run, calendar: Calendar) -> Bool {
-  run.ends_term_on(@last_day)
-    and @kind is :term_end
-    and @fee == 0
-    and run.notice.window(@last_day, calendar) returns _
-    and (run.notice.window(@last_day, calendar) returns window and window == @window)
-    and run.notice.counts_business_days() returns _
-    and @counts_business_days == run.notice.counts_business_days()
-    and @closes_on_business_days == run.notice.closes_on_business_days
-}
-
 // Whether its terms are those of this entry, and it has an early exit for each of the entry's and
 // no more.
 internal spec fn Contract.is_made_from(self, entry: Entry) -> Bool {
@@ -81,42 +71,6 @@ internal spec fn Contract.is_made_from(self, entry: Entry) -> Bool {
       any early in entry.early_exits { exit.is_made_from(early) }
     })
 }
-
-spec fn Exit.is_made_from(self, early: entries.EarlyExit) -> Bool {
-  @last_day == early.last_day and @fee == early.fee
-}
-
-// A chance to end the contract by notice. `last_day` is the last on which it's still in force.
-pub data Exit {
-  last_day: Date,
-  kind: ExitKind,
-  window: Window,
-  counts_business_days: Bool,  // Whether a holiday could bring the window forward.
-  // Whether one could put its closing off. It may then close after `last_day`.
-  closes_on_business_days: Bool = false,
-  fee: fees.Price = 0,
-}
-
-// Whether its window closes by its last day, or has only moved on from there over closed days.
-spec fn Exit.closes_in_time(self, calendar: Calendar) -> Bool {
-  @window.closes_in_time(@last_day, calendar)
-    and (@closes_on_business_days or not @last_day.is_before(@window.closes))
-}
-
-// Whether its last day, and the day on which its window closes, both come before this one.
-internal fn Exit.is_over(self, today: Date) -> Bool {
-  @last_day.is_before(today) and @window.closes.is_before(today)
-}
-
-// Whether it has a fee, and comes before the other.
-fn Exit.is_paid_before(self, other: Exit) -> Bool { @fee > 0 and @last_day < other.last_day }
-
-// Whether a notice is too late on each of these days of receipt.
-internal fn Exit.is_missed(self, received: [Int]) -> Bool {
-  received.all(day => @window.timing(day) is :too_late)
-}
-
-pub type ExitKind = term_end | early
 
 pub data UnknownMethod { name: Text, known: List<Text> }
 
@@ -268,10 +222,6 @@ pub fn Contract.looks_from(self, now: Moment) -> Date {
 internal fn Contract.has_moving_window(self) -> Bool {
   @runs.any(run => run.notice.closes_on_business_days)
     or @early_exits.any(exit => exit.closes_on_business_days)
-}
-
-spec fn Exit.overruns(self, day: Int) -> Bool {
-  @last_day.day_number() < day <= @window.closes.day_number()
 }
 
 // The first exit that comes before the day with this number, but whose window hasn't closed by it.

@@ -3,7 +3,8 @@
 pub module
 
 import time { Date }
-import ./contracts { Contract, Exit }
+import ./contracts { Contract }
+import ./exits { Exit }
 import ./fees { Money }
 import ./horizons
 import ./listings

@@ -8,8 +8,9 @@ pub module
 
 import time { Date }
 import ./agendas { DueExit }
-import ./contracts { Contract, Exit }
+import ./contracts { Contract }
 import ./dates
+import ./exits { Exit }
 import ./horizons { Survey }
 import ./listings { ComingExit, Deadline, Listing }
 import ./notices { Notice, Outcome }

@@ -2,8 +2,9 @@
 
 pub module
 
-import ./contracts { Contract, Exit }
+import ./contracts { Contract }
 import ./delivery { Method }
+import ./exits { Exit }
 import ./listings { ComingExit }
 import ./records { SettledEnd }
 import ./sending

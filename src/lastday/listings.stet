@@ -3,8 +3,9 @@
 pub module
 
 import time { Date }
-import ./contracts { Contract, Exit }
+import ./contracts { Contract }
 import ./delivery { Method }
+import ./exits { Exit }
 import ./records { SettledEnd }
 import ./sending { SafeTimes }
 import ./windows { Timing }

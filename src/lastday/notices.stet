@@ -3,9 +3,10 @@
 pub module
 
 import time { Date }
-import ./contracts { Contract, Exit }
+import ./contracts { Contract }
 import ./dates
 import ./delivery { Method }
+import ./exits { Exit }
 import ./fees { Payment }
 import ./listings { ComingExit }
 import ./records { SettledEnd }

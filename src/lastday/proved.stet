@@ -2,11 +2,12 @@
 
 import time { Date }
 import ./agendas { DueExit }
-import ./contracts { Contract, Exit }
+import ./contracts { Contract }
 import ./cycles
 import ./dates
 import ./delivery { Method, Recipient }
 import ./entries { Entry }
+import ./exits { Exit }
 import ./horizons
 import ./listings { ComingExit }
 import ./notices { Notice, Outcome }

@@ -3,8 +3,9 @@
 pub module
 
 import time { Date }
-import ./contracts { Contract, Exit }
+import ./contracts { Contract }
 import ./entries { Mistake, SentNotice }
+import ./exits { Exit }
 import ./fees
 import ./notices { Notice }
 import ./times
