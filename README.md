@@ -120,6 +120,7 @@ Copy src/lastday/ into your project's src/, and add the line `folder src/lastday
 ```stet
 import io
 import ./lastday/agendas
+import ./lastday/bills
 import ./lastday/contracts { Contract }
 import ./lastday/fees
 import ./lastday/listings
@@ -133,7 +134,7 @@ fn main() {
   }
 
   outcome = notices.assess(contract, Notice { method: contract.method("mail"), sent: now })
-  owed = fees.total(notices.committed(contract, outcome.ending, contract.date_at(now)))
+  owed = fees.total(bills.committed(contract, outcome.ending, contract.date_at(now)))
   Console.print("{outcome.ending}, with {owed} still to pay")
 
   all = [contract].map(each => agendas.agenda(each, now, within: 60))

@@ -4,6 +4,7 @@ import time { Date }
 import unicode
 import zone { Zone }
 import ./lastday/agendas { Agenda, DueExit }
+import ./lastday/bills
 import ./lastday/contracts { Contract }
 import ./lastday/exits { Exit }
 import ./lastday/fees { Money }
@@ -136,7 +137,7 @@ fn end_and_fees(contract: Contract, outcome: Outcome, from: Date) -> Text {
     :no_way_out(last_day) => return "{goes_on}\n{none_in_reach(last_day)}"
   }
 
-  payments = notices.committed(contract, outcome.ending, from)
+  payments = bills.committed(contract, outcome.ending, from)
   owed = "{money(fees.total(payments))} in {payments.size.with_noun("payment", "payments")}"
   "{words}\nFees due from {day(from)} until then: {owed}.\n"
 }

@@ -1,6 +1,7 @@
 // Generated contracts, compared with a model that goes through the calendar a day at a time.
 import time { Date }
 import ./agendas
+import ./bills
 import ./contracts { Contract }
 import ./costs { WayOut }
 import ./delivery { Method }
@@ -151,7 +152,7 @@ test "a sent notice has the model's receipt, end and fees" (
     }
   }
 
-  owed = notices.committed(contract, outcome.ending, from) catch notices.NoEndInSight {} { [] }
+  owed = bills.committed(contract, outcome.ending, from) catch bills.NoEndInSight {} { [] }
   if taken is some(exit) {
     expect outcome.ending == :achieved(exit)
     expect owed == owed_by(entry, from, exit)
@@ -208,7 +209,7 @@ fn owed_by(entry: Entry, from: Date, exit: Exit) -> List<Payment> {
 test "the payments between any two days are the model's" (sketch: Sketch, from: Days, end: Days) {
   entry = sketch.entry()
   (first, last) = (sketch.day(from * 2 - 20), sketch.day(end * 5))
-  expect Contract(entry).payments(first, last) == owed_from(entry, first, last)
+  expect bills.regular_payments(Contract(entry), first, last) == owed_from(entry, first, last)
 }
 
 test "a listing and a notice both stop at the model's settled end" (
@@ -258,7 +259,7 @@ test "a listing and a notice both stop at the model's settled end" (
   }
 
   expect outcome.ending == :settled(settled)
-  expect notices.committed(contract, outcome.ending, today) == owed_by(entry, today, settled.exit)
+  expect bills.committed(contract, outcome.ending, today) == owed_by(entry, today, settled.exit)
   expect outcome.too_late_for == alone.too_late_for.filter(exit => exit.last_day < end.last_day)
   expect (outcome.too_early_for is some(exit) and exit == alone.too_early_for)
     == (alone.too_early_for is some(early) and early.last_day < end.last_day)
@@ -364,7 +365,7 @@ test "no bill is taken as paid before it could have been due, however an exit is
     for from in exit.last_day.through(days_after(max(exit.last_day, exit.window.closes), 1)) {
       owed = owed_by(entry, from, exit)
       for ending in [notices.Ending.achieved(exit), :must_resend(exit), :settled(settled)] {
-        expect notices.committed(contract, ending, from) == owed
+        expect bills.committed(contract, ending, from) == owed
       }
     }
   }

@@ -4,6 +4,7 @@ pub module
 
 import time { Date }
 import zone { Zone }
+import ./bills
 import ./contracts { Contract }
 import ./costs { IfMissed }
 import ./exits { Exit }
@@ -59,8 +60,8 @@ spec fn DueExit.has_true_costs(
   settled: SettledEnd?,
   today: Date,
 ) -> Bool {
-  costs.fees_from(contract, :achieved(@coming.exit), today) returns _
-    and (costs.fees_from(contract, :achieved(@coming.exit), today) returns cost and cost == @fees)
+  bills.fees_from(contract, :achieved(@coming.exit), today) returns _
+    and (bills.fees_from(contract, :achieved(@coming.exit), today) returns cost and cost == @fees)
     and costs.missed_from(contract, @coming.exit) returns _
     and (costs.missed_from(contract, @coming.exit) returns then
       and @if_missed.is_true(contract, settled, then, today))
@@ -118,10 +119,10 @@ pub fn agenda(contract: Contract, now: Moment, within: Within) -> Agenda {
     due.push(DueExit {
       deadline,
       coming,
-      fees: costs.fees_from(contract, :achieved(coming.exit), today),
+      fees: bills.fees_from(contract, :achieved(coming.exit), today),
       if_missed,
       prepaid_used_up: if if_missed.cheapest is some(way) {
-        costs.prepaid_used_up(contract, coming.exit, way, today)
+        bills.prepaid_used_up(contract, coming.exit, way.last_day, today)
       } else {
         0
       },

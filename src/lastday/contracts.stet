@@ -6,12 +6,11 @@ import json
 import time { Date }
 import tzdata
 import ./calendars { Calendar }
-import ./cycles { Cycle }
+import ./cycles
 import ./dates
 import ./delivery { Recipient }
 import ./entries { Entry, Methods, Mistake }
 import ./exits { Exit }
-import ./fees { Fee, Payment }
 import ./notices { Notice }
 import ./records
 import ./terms { Run }
@@ -25,7 +24,7 @@ pub type Contract {
   pub readonly expires: Date?,
   pub readonly notices_sent: List<Notice>,
   holiday_years: Set<Int>?,  // This is none if no clause depends on holidays.
-  runs: List<Run>,
+  internal readonly runs: List<Run>,
   early_exits: List<Exit>,
 }
   claim terms.are_end_to_end(@runs) and @expires == @runs[@runs.size - 1].last_day
@@ -398,174 +397,6 @@ fn Contract.term_exit(self, run: Run, day: Date) -> Exit {
     window: run.notice.window(last_day, @recipient.calendar),
     counts_business_days: run.notice.counts_business_days(),
     closes_on_business_days: run.notice.closes_on_business_days,
-  }
-}
-
-// The regular payments that fall due on or after `from`, in order, if it ends on `last_day`.
-pub fn Contract.payments(self, from: Date, last_day: Date) -> List<Payment> {
-  claim if succeeds { @has_payments(result, from, last_day) }
-
-  proof terms.runs_keep_order(@runs)
-  var payments = List<Payment>()
-  for at, run in @runs {
-    invariant fees.are_in_order(payments) and fees.are_due_between(payments, from, last_day)
-    invariant every payment in payments { @owes(payment, last_day) }
-    invariant every earlier in 0..at {
-      every payment: Payment {
-        if @run_bills(earlier, last_day, payment) and not payment.due.is_before(from) {
-          payments.has(payment)
-        }
-      }
-    }
-
-    invariant every later in at..@runs.size {
-      every payment in payments {
-        @runs[later].new_fee is none or payment.due.is_before(@runs[later].cycle.start.date)
-      }
-    }
-
-    fee = run.new_fee else continue
-    var until = last_day
-    if @runs[at + 1..].first_where(later => later.new_fee is not none) is some(next) {
-      replaced = next.cycle.start.date
-      if replaced <= last_day { until = dates.plus_days(replaced, -1) }
-    }
-
-    prove until.day_number() == @fee_ends(at, last_day)
-    payments.append(fee.payments(run.cycle.start, until, from))
-  }
-
-  payments
-}
-
-// The payments in advance that fell due from `from` until before `today`, if it ends on `last_day`.
-internal fn Contract.prepaid(self, from: Date, today: Date, last_day: Date) -> List<Payment> {
-  @payments(from, last_day).filter(payment => {
-    payment.due < today and @billing_on(payment.due)?.0.paid == :in_advance
-  })
-}
-
-// The first day of the billing period that this day is in, if there's a fee by then.
-internal fn Contract.billing_period_start(self, day: Date) -> Date? {
-  (_, cycle) = try @billing_on(day)
-  cycle.start_of(cycle.period_on(day)).date
-}
-
-// The fee that's in force on this day, and its periods.
-fn Contract.billing_on(self, day: Date) -> (Fee, Cycle)? {
-  run = try @runs.last_where(each => each.new_fee is not none and each.cycle.start.date <= day)
-  fee = try run.new_fee
-  (fee, Cycle { start: run.cycle.start, length: fee.per })
-}
-
-// The day from which the regular payments are still to pay, if it ends by this exit. That's `from`,
-// unless the exit's window is still open and it brought a bill forward to a day that has passed.
-internal fn Contract.unpaid_from(self, exit: Exit, from: Date) -> Date {
-  claim if succeeds {
-    result == if @holds_bill_over(exit, from) { exit.last_day } else { from }
-  }
-
-  last_day = exit.last_day
-  if not last_day.is_before(from) or exit.is_over(from) { return from }
-  if @payments(last_day, last_day).is_empty() { return from }
-
-  // Without the exit, that bill would have been the next to fall due.
-  without_exit = @payments(last_day, @lasts_to(from))
-  if without_exit.any(payment => payment.due.is_before(from)) { from } else { last_day }
-}
-
-// This day, unless the contract runs out before it.
-fn Contract.lasts_to(self, day: Date) -> Date {
-  if @expires is some(end) and end.is_before(day) { end } else { day }
-}
-
-// Whether the exit's day has passed with its window still open, and a bill falls due on that day,
-// though without the exit none would have from then until `from`.
-internal spec fn Contract.holds_bill_over(self, exit: Exit, from: Date) -> Bool {
-  exit.last_day.is_before(from)
-    and not exit.is_over(from)
-    and (any bill: Payment { @owes(bill, exit.last_day) and bill.due == exit.last_day })
-    and every bill: Payment {
-      if @owes(bill, @lasts_to(from)) {
-        bill.due.is_before(exit.last_day) or not bill.due.is_before(from)
-      }
-    }
-}
-
-// Whether these are all the regular payments that are owed from `from` on, once each, and no
-// others.
-internal spec fn Contract.has_payments(
-  self,
-  payments: [Payment],
-  from: Date,
-  last_day: Date,
-) -> Bool {
-  fees.are_in_order(payments)
-    and fees.are_due_between(payments, from, last_day)
-    and (every payment in payments { @owes(payment, last_day) })
-    and every payment: Payment {
-      if @owes(payment, last_day) and not payment.due.is_before(from) { payments.has(payment) }
-    }
-}
-
-spec fn Contract.owes(self, payment: Payment, last_day: Date) -> Bool {
-  any at in 0..@runs.size { @run_bills(at, last_day, payment) }
-}
-
-spec fn Contract.run_bills(self, at: Int, last_day: Date, payment: Payment) -> Bool {
-  0 <= at < @runs.size
-    and @runs[at].new_fee is some(fee)
-    and fee.bills(@runs[at].cycle.start, @fee_ends(at, last_day), payment)
-}
-
-// The number of the last day on which a run's fee is in force: until a later run has its own.
-spec fn Contract.fee_ends(self, at: Int, last_day: Date) -> Int {
-  require 0 <= at < @runs.size
-
-  later = @runs[at + 1..]
-  next = later.find_where(run => run.new_fee is not none) else return last_day.day_number()
-  min(later[next].cycle.start.date.day_number() - 1, last_day.day_number())
-}
-
-// Staying longer never lowers the regular fees.
-internal proof fn fees_only_grow(
-  contract: Contract,
-  from: Date,
-  later_from: Date,
-  last_day: Date,
-  later_day: Date,
-  payments: [Payment],
-  later_payments: [Payment],
-) {
-  require contract.has_payments(payments, from, last_day)
-  require contract.has_payments(later_payments, later_from, later_day)
-  require not later_day.is_before(last_day) and not from.is_before(later_from)
-
-  claim payments.sum(payment => payment.amount) <= later_payments.sum(payment => payment.amount)
-
-  prove every payment in payments {
-    any other in later_payments { payment.grows_into(other, last_day.day_number()) }
-  } by {
-    debt_grows(contract, last_day, later_day, payment)
-  }
-
-  fees.total_grows(payments, later_payments, last_day.day_number())
-}
-
-proof fn debt_grows(contract: Contract, last_day: Date, later_day: Date, payment: Payment) {
-  require contract.owes(payment, last_day) and not later_day.is_before(last_day)
-
-  claim payment.amount >= 0
-  claim any other: Payment {
-    contract.owes(other, later_day) and payment.grows_into(other, last_day.day_number())
-  }
-
-  if range_list(0, contract.runs.size)
-          .find_where(each => contract.run_bills(each, last_day, payment))
-        is some(at)
-      and contract.runs[at].new_fee is some(fee) {
-    (last, later) = (contract.fee_ends(at, last_day), contract.fee_ends(at, later_day))
-    fees.bill_grows(fee, contract.runs[at].cycle.start, last, later, payment)
   }
 }
 

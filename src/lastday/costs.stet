@@ -1,8 +1,9 @@
-// What it costs to leave by an exit, and what it costs to miss that one.
+// What it costs to miss an exit, which is the cheapest way out that's left.
 
 pub module
 
 import time { Date }
+import ./bills
 import ./contracts { Contract }
 import ./exits { Exit }
 import ./fees { Money }
@@ -19,20 +20,6 @@ pub data IfMissed {
   cheapest: WayOut?,      // This is none if the search gave up and had found nothing.
   searched_to: Date,      // The day of the last exit that was looked at.
   gave_up: Bool = false,  // Whether it stopped at its limit, so that a later exit could be cheaper.
-}
-
-internal fn fees_from(contract: Contract, ending: Ending, today: Date) -> Money {
-  fees.total(notices.committed(contract, ending, today))
-}
-
-// How much more of the fees in advance that fell due before today goes to this way out than to the
-// missed exit. It's 0 if that's no more.
-internal fn prepaid_used_up(contract: Contract, missed: Exit, way: WayOut, today: Date) -> Money {
-  // Earlier periods cost the same either way.
-  from = contract.billing_period_start(missed.last_day) else missed.last_day
-  if way.last_day <= missed.last_day or today <= from { return 0 }
-  fees.total(contract.prepaid(from, today, way.last_day))
-    - fees.total(contract.prepaid(from, today, missed.last_day))
 }
 
 // The first moment at which every method is too late for this exit.
@@ -87,7 +74,7 @@ internal spec fn day_of(ending: Ending) -> Date {
 
 // Whether there's a way that costs less than this ending, or as much and is no later.
 internal spec fn beats(way: WayOut?, contract: Contract, ending: Ending, today: Date) -> Bool {
-  if fees_from(contract, ending, today) returns cost {
+  if bills.fees_from(contract, ending, today) returns cost {
     way is some(own)
       and (own.fees < cost or (own.fees == cost and not day_of(ending).is_before(own.last_day)))
   }
@@ -95,8 +82,8 @@ internal spec fn beats(way: WayOut?, contract: Contract, ending: Ending, today: 
 
 internal spec fn WayOut.is_by(self, contract: Contract, ending: Ending, today: Date) -> Bool {
   @last_day == day_of(ending)
-    and fees_from(contract, ending, today) returns _
-    and (fees_from(contract, ending, today) returns cost and cost == @fees)
+    and bills.fees_from(contract, ending, today) returns _
+    and (bills.fees_from(contract, ending, today) returns cost and cost == @fees)
 }
 
 // Whether the way is a real one, and none that's left at `then` beats it, as far as the search
@@ -170,11 +157,11 @@ internal fn if_missed(
     if exit.is_missed(received) {
       // This is much quicker to tell than whether it's in reach.
     } else if listings.is_in_reach(contract, exit, then) {
-      cheapest = cheaper(cheapest, exit.last_day, fees_from(contract, :achieved(exit), today))
+      cheapest = cheaper(cheapest, exit.last_day, bills.fees_from(contract, :achieved(exit), today))
 
       // The regular fees only grow with time, so nothing after a free exit costs less. That's
       // unless it holds over a bill, which a later end may take as paid.
-      if exit.fee == 0 and contract.unpaid_from(exit, today) == today {
+      if exit.fee == 0 and bills.unpaid_from(contract, exit, today) == today {
         proof contracts.exits_come_before_expiry(contract, exit)
         prove every ending: Ending {
           if not day_of(ending).is_before(exit.last_day) {
@@ -199,9 +186,9 @@ internal fn if_missed(
   }
 
   if settled is some(end) {
-    cheapest = cheaper(cheapest, end.exit.last_day, fees_from(contract, :settled(end), today))
+    cheapest = cheaper(cheapest, end.exit.last_day, bills.fees_from(contract, :settled(end), today))
   } else if contract.expires is some(last_day) {
-    cheapest = cheaper(cheapest, last_day, fees_from(contract, :expires(last_day), today))
+    cheapest = cheaper(cheapest, last_day, bills.fees_from(contract, :expires(last_day), today))
   }
 
   IfMissed { cheapest, searched_to }
@@ -213,25 +200,29 @@ fn cheaper(sooner: WayOut?, last_day: Date, fees: Money) -> WayOut {
 
 proof fn free_exit_is_cheapest(contract: Contract, free: Exit, later: Ending, today: Date) {
   require free.fee == 0 and not day_of(later).is_before(free.last_day)
-  require not contract.holds_bill_over(free, today)
+  require not bills.holds_bill_over(contract, free, today)
 
-  claim if fees_from(contract, :achieved(free), today) returns cost
-      and fees_from(contract, later, today) returns later_cost {
+  claim if bills.fees_from(contract, :achieved(free), today) returns cost
+      and bills.fees_from(contract, later, today) returns later_cost {
     cost <= later_cost
   }
 
-  if notices.committed(contract, :achieved(free), today) returns payments
-      and notices.committed(contract, later, today) returns all {
+  if bills.committed(contract, :achieved(free), today) returns payments
+      and bills.committed(contract, later, today) returns all {
     last_day = day_of(later)
     from = if later is :achieved(exit) | :must_resend(exit) | :settled(SettledEnd { exit, .. })
-        and contract.holds_bill_over(exit, today) {
+        and bills.holds_bill_over(contract, exit, today) {
       last_day
     } else {
       today
     }
 
-    regular = if contract.has_payments(all, from, last_day) { all[..] } else { all[..all.size - 1] }
+    regular = if bills.has_payments(contract, all, from, last_day) {
+      all[..]
+    } else {
+      all[..all.size - 1]
+    }
 
-    contracts.fees_only_grow(contract, today, from, free.last_day, last_day, payments, regular)
+    bills.fees_only_grow(contract, today, from, free.last_day, last_day, payments, regular)
   }
 }

@@ -1,4 +1,4 @@
-// What a notice that's been sent really does: when the contract ends, and what's still to pay.
+// What a notice that's been sent really does: which exits it misses, and when the contract ends.
 
 pub module
 
@@ -7,7 +7,6 @@ import ./contracts { Contract }
 import ./dates
 import ./delivery { Method }
 import ./exits { Exit }
-import ./fees { Payment }
 import ./listings { ComingExit }
 import ./records { SettledEnd }
 import ./sending
@@ -44,14 +43,6 @@ pub data Outcome {
   too_late_for: List<Exit>,
   too_early_for: Exit?,  // The first exit that it misses by being early.
   weighed: List<Exit>,   // Every exit whose window the day of receipt was compared with.
-}
-
-pub data NoEndInSight {}
-
-pub NoEndInSight is Shown {
-  fn text(self) -> Text {
-    "the fees have no total, since no way to end the contract was found"
-  }
 }
 
 pub data NoSuchExit { last_day: Date, next: Date? }
@@ -384,43 +375,4 @@ internal fn open_exits(contract: Contract, notice: Notice, outcome: Outcome) -> 
   }))
 
   missed.map(exit => listings.with_deadlines(contract, exit, notice.sent))
-}
-
-// The payments that fall due on or after `from`, with any exit fee last. That one can't be taken as
-// paid while its window is open, and nor can a bill that's only due sooner because of the exit. If
-// the notice has to be sent again, these are what's owed if the new one achieves that exit.
-pub fn committed(contract: Contract, ending: Ending, from: Date) -> List<Payment> {
-  claim if succeeds {
-    match ending {
-      :expires(last_day) => contract.has_payments(result, from, last_day)
-      :achieved(exit) | :must_resend(exit) | :settled(SettledEnd { exit, .. }) => if exit.fee == 0
-          or exit.is_over(from) {
-        has_unpaid(contract, result, exit, from)
-      } else {
-        result.last() == Payment { due: exit.last_day, amount: exit.fee }
-          and has_unpaid(contract, result[..result.size - 1], exit, from)
-      }
-      :no_way_out(_) => false
-    }
-  }
-
-  exit = match ending {
-    :expires(last_day) => return contract.payments(from, last_day)
-    :achieved(taken) | :must_resend(taken) => taken
-    :settled(end) => end.exit
-    :no_way_out(_) => fail NoEndInSight {}
-  }
-
-  var payments = contract.payments(contract.unpaid_from(exit, from), exit.last_day)
-  if exit.fee > 0 and not exit.is_over(from) {
-    payments.push(Payment { due: exit.last_day, amount: exit.fee })
-  }
-
-  payments
-}
-
-// Whether these are the regular payments up to the exit that are still to pay on `from`.
-spec fn has_unpaid(contract: Contract, payments: [Payment], exit: Exit, from: Date) -> Bool {
-  first = if contract.holds_bill_over(exit, from) { exit.last_day } else { from }
-  contract.has_payments(payments, first, exit.last_day)
 }

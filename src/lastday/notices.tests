@@ -1,9 +1,9 @@
+import ./bills
 import ./drafts {
-  Draft, contract_with, early_exit, early_exits, exit_on, monthly_fee, moving, no_opening,
-  recording, renewing, saturday_window, term_window, thursdays_closed, usual, weekday_post,
-  weekly_renewals,
+  Draft, contract_with, early_exit, early_exits, exit_on, monthly_fee, no_opening, recording,
+  saturday_window, term_window, thursdays_closed, usual, weekday_post, weekly_renewals,
 }
-import ./fees { Money }
+import ./fees
 import ./helpers { date, moment }
 
 const month_long_window = `{"opens": "2 months", "closes": "1 month"}`
@@ -93,7 +93,7 @@ test "if no window can be hit, there's no end date and no total" {
 
   contract = contract_with(fields)
   ending = email(contract, "2027-08-02 12:00Z", none).ending
-  expect committed(contract, ending, date("2027-08-02")) fails NoEndInSight {}
+  expect bills.committed(contract, ending, date("2027-08-02")) fails bills.NoEndInSight {}
 }
 
 test "a contract with only so many renewals runs out anyway" {
@@ -102,19 +102,6 @@ test "a contract with only so many renewals runs out anyway" {
   expect verdict([once], "2027-11-01 12:00Z") == "late 2027-12-31, expires 2028-12-31"
   expect verdict([once], "2027-10-01 12:00Z", "2028-12-31") == "expires 2028-12-31"
   expect verdict([once], "2035-01-01 12:00Z") == "expires 2028-12-31"
-}
-
-test "the committed fees run to the true end, and include an exit's own" {
-  contract = contract_with([break_clause, monthly_fee])
-  (sent, from, total) = each(
-    ("2027-09-10", "2027-09-10", "300.00"),
-    ("2027-10-10", "2027-10-10", "600.00"),
-    ("2027-10-10", "2027-11-30", "500.00"),
-    ("2027-10-10", "2027-12-01", "0.00"),
-    ("2027-11-10", "2027-11-10", "1300.00"),
-  )
-  ending = email(contract, "{sent} 12:00Z", none).ending
-  expect "{fees.total(committed(contract, ending, date(from)))}" == total
 }
 
 fn chances(fields: [Str], sent: Str, by: Str = "email") -> Text {
@@ -199,31 +186,5 @@ test "only the exits before the settled end are offered" {
 test "the fees run to the settled end, with its exit fee" {
   contract = settled_by_sea("2027-11-15").but([monthly_fee]).contract()
   ending = email(contract, "2027-10-10 12:00Z", none).ending
-  expect fees.total(committed(contract, ending, date("2027-10-10"))) == 170
-}
-
-test "a bill that an exit cuts short is paid if it would have been due by now anyway" {
-  // The first term ends on Sat 2027-07-31, and takes notice until Mon 2027-08-02.
-  (renewals, total) = each(
-    (`{"length": "1 month"}`, 1200),
-    (`{"length": "1 month", "fee": {"amount": 5, "per": "1 year"}}`, 0),
-    (`{"length": "1 day", "times": 1}`, 0),
-    (`{"length": "2 days", "times": 1}`, 1200),
-    (
-      `{"length": "1 day", "times": 1}, {"length": "1 year", "fee": {"amount": 5, "per": "1 year"}}`,
-      0,
-    ),
-    (
-      `{"length": "2 days", "times": 1}, {"length": "1 year", "fee": {"amount": 5, "per": "1 year"}}`,
-      1200,
-    ),
-  )
-  contract = contract_with([
-    `"first_term": "7 months"`,
-    term_window(moving("0 days")),
-    `"fee": {"amount": 1200, "per": "1 year", "paid": "in_arrears"}`,
-    renewing([renewals]),
-  ])
-  ending = email(contract, "2027-08-02 12:00Z", none).ending
-  expect fees.total(committed(contract, ending, date("2027-08-02"))) == Money.units(total * 100)
+  expect fees.total(bills.committed(contract, ending, date("2027-10-10"))) == 170
 }

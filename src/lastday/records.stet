@@ -3,6 +3,7 @@
 pub module
 
 import time { Date }
+import ./bills
 import ./contracts { Contract }
 import ./entries { Mistake, SentNotice }
 import ./exits { Exit }
@@ -89,7 +90,7 @@ fn read_one(contract: Contract, entered: SentNotice) -> Notice {
   outcome = notices.assess_alone(contract, notice)
   _ = notices.second_chances(contract, notice, outcome)
   if outcome.ending is not :no_way_out(_) {
-    _ = fees.total(notices.committed(contract, outcome.ending, contract.date_at(notice.sent)))
+    _ = fees.total(bills.committed(contract, outcome.ending, contract.date_at(notice.sent)))
   }
 
   notice
