@@ -6,13 +6,13 @@ part bill_proofs
 
 import time { Date }
 import ./contracts { Contract }
-import ./cycles { Cycle }
+import ./cycles { Anchor, Cycle }
 import ./dates
 import ./exits { Exit }
 import ./fees { Fee, Money, Payment }
 import ./notices { Ending }
 import ./terms
-import ./records
+import ./records { SettledEnd }
 
 pub data NoEndInSight {}
 
@@ -29,14 +29,13 @@ pub fn committed(contract: Contract, ending: Ending, from: Date) -> List<Payment
   claim if succeeds {
     match ending {
       :expires(last_day) => has_payments(contract, result, from, last_day)
-      :achieved(exit)
-        | :must_resend(exit)
-        | :settled(records.SettledEnd { exit, .. }) => if exit.fee == 0 or exit.is_over(from) {
-          has_unpaid(contract, result, exit, from)
-        } else {
-          result.last() == Payment { due: exit.last_day, amount: exit.fee }
-            and has_unpaid(contract, result[..result.size - 1], exit, from)
-        }
+      :achieved(exit) | :must_resend(exit) | :settled(SettledEnd { exit, .. }) => if exit.fee == 0
+          or exit.is_over(from) {
+        has_unpaid(contract, result, exit, from)
+      } else {
+        result.last() == Payment { due: exit.last_day, amount: exit.fee }
+          and has_unpaid(contract, result[..result.size - 1], exit, from)
+      }
       :no_way_out(_) => false
     }
   }
@@ -147,7 +146,7 @@ pub fn regular_payments(contract: Contract, from: Date, last_day: Date) -> List<
   proof terms.runs_keep_order(contract.runs)
   var payments = List<Payment>()
   for at, run in contract.runs {
-    invariant fees.are_in_order(payments) and fees.are_due_between(payments, from, last_day)
+    invariant are_in_order(payments) and are_due_between(payments, from, last_day)
     invariant every payment in payments { owes(contract, payment, last_day) }
     invariant every earlier in 0..at {
       every payment: Payment {
@@ -172,7 +171,7 @@ pub fn regular_payments(contract: Contract, from: Date, last_day: Date) -> List<
     }
 
     prove until.day_number() == fee_ends(contract, at, last_day)
-    payments.append(fee.payments(run.cycle.start, until, from))
+    payments.append(payments_of(fee, run.cycle.start, until, from))
   }
 
   payments
@@ -186,8 +185,8 @@ internal spec fn has_payments(
   from: Date,
   last_day: Date,
 ) -> Bool {
-  fees.are_in_order(payments)
-    and fees.are_due_between(payments, from, last_day)
+  are_in_order(payments)
+    and are_due_between(payments, from, last_day)
     and (every payment in payments { owes(contract, payment, last_day) })
     and every payment: Payment {
       if owes(contract, payment, last_day) and not payment.due.is_before(from) {
@@ -203,7 +202,7 @@ spec fn owes(contract: Contract, payment: Payment, last_day: Date) -> Bool {
 spec fn run_bills(contract: Contract, at: Int, last_day: Date, payment: Payment) -> Bool {
   0 <= at < contract.runs.size
     and contract.runs[at].new_fee is some(fee)
-    and fee.bills(contract.runs[at].cycle.start, fee_ends(contract, at, last_day), payment)
+    and is_bill_of(fee, contract.runs[at].cycle.start, fee_ends(contract, at, last_day), payment)
 }
 
 // The number of the last day on which a run's fee is in force: until a later run has its own.
@@ -213,4 +212,123 @@ spec fn fee_ends(contract: Contract, at: Int, last_day: Date) -> Int {
   later = contract.runs[at + 1..]
   next = later.find_where(run => run.new_fee is not none) else return last_day.day_number()
   min(later[next].cycle.start.date.day_number() - 1, last_day.day_number())
+}
+
+// The payments due on or after `from`, for a fee that's in force from `start` to `last_day`.
+fn payments_of(fee: Fee, start: Anchor, last_day: Date, from: Date) -> List<Payment> {
+  // Nothing is owed from before `from`, or after the end.
+  claim if succeeds { are_due_between(result, from, last_day) }
+
+  // They're exactly the fee's bills from that day on, and none is there twice.
+  claim if succeeds {
+    every payment in result { is_bill_of(fee, start, last_day.day_number(), payment) }
+  }
+
+  claim every payment: Payment {
+    if succeeds
+        and is_bill_of(fee, start, last_day.day_number(), payment)
+        and not payment.due.is_before(from) {
+      result.has(payment)
+    }
+  }
+
+  claim if succeeds {
+    are_in_order(result) and are_due_between(result, start.date, last_day)
+  }
+
+  cycle = Cycle { start, length: fee.per }
+  var payments = List<Payment>()
+  first = max(cycle.period_on(from), 0)
+  for period in first..cycle.period_on(last_day) + 1 {
+    // Each payment is due inside its own period, which keeps them in order.
+    invariant are_due_between(payments, from, last_day) and are_in_order(payments)
+    invariant every listed in payments { cycle.period_on(listed.due) < period }
+    invariant every earlier in 0..period {
+      every payment: Payment {
+        if is_bill_for(fee, cycle, earlier, last_day.day_number(), payment)
+            and not payment.due.is_before(from) {
+          payments.has(payment)
+        }
+      }
+    }
+
+    payment =
+      payment_for(fee, cycle.start_of(period).date, cycle.start_of(period + 1).date, last_day)
+    prove every other: Payment {
+      if is_bill_for(fee, cycle, period, last_day.day_number(), other) { other == payment }
+    } by {
+      one_bill_a_period(fee, cycle, period, last_day.day_number(), other, payment)
+    }
+
+    if not payment.due.is_before(from) { payments.push(payment) }
+  }
+
+  payments
+}
+
+// The payment for the period from `begins` to the day before `next`, which `last_day` may cut
+// short.
+fn payment_for(fee: Fee, begins: Date, next: Date, last_day: Date) -> Payment {
+  proved require begins.is_before(next) and not last_day.is_before(begins)
+
+  claim if succeeds {
+    charges(fee, begins.day_number(), next.day_number(), last_day.day_number(), result)
+  }
+
+  days = time.days_between(begins, next)
+  days_used = min(days, time.days_between(begins, last_day) + 1)
+  days_charged = if fee.prorated { days_used } else { days }
+  amount =
+    Money(fee.amount).mul_div(days_charged, days, :half_up) else panic("a share of a fee fits")
+  match fee.paid {
+    :in_advance => Payment { due: begins, amount }
+    :in_arrears => Payment { due: dates.plus_days(begins, days_used - 1), amount }
+  }
+}
+
+// Whether this is the payment for one of the periods of a fee that's in force from `start` to the
+// day numbered `last`.
+spec fn is_bill_of(fee: Fee, start: Anchor, last: Int, payment: Payment) -> Bool {
+  any period: Int {
+    period >= 0 and is_bill_for(fee, Cycle { start, length: fee.per }, period, last, payment)
+  }
+}
+
+spec fn is_bill_for(fee: Fee, cycle: Cycle, period: Int, last: Int, payment: Payment) -> Bool {
+  any begins: Date {
+    any next: Date {
+      cycle.begins(period, begins)
+        and cycle.begins(period + 1, next)
+        and charges(fee, begins.day_number(), next.day_number(), last, payment)
+    }
+  }
+}
+
+// Whether this is the payment for the days from `begins` to just before `next`, which are numbers.
+spec fn charges(fee: Fee, begins: Int, next: Int, last: Int, payment: Payment) -> Bool {
+  ends = min(next - 1, last)
+  whole = Money(fee.amount).units
+  begins <= ends
+    and payment.due.day_number() == (if fee.paid is :in_advance { begins } else { ends })
+    and if fee.prorated {
+      is_share(payment.amount.units, whole, ends - begins + 1, next - begins)
+    } else {
+      payment.amount.units == whole
+    }
+}
+
+// Whether it's `used` days' worth of `whole`, to the nearest cent, with a half rounded up.
+spec fn is_share(cents: Int, whole: Int, used: Int, days: Int) -> Bool {
+  -days < 2 * (cents * days - whole * used) <= days
+}
+
+// Each is due after the one before, so none is repeated.
+spec fn are_in_order(payments: [Payment]) -> Bool {
+  every at in 1..payments.size { payments[at - 1].due.is_before(payments[at].due) }
+}
+
+spec fn are_due_between(payments: [Payment], from: Date, to: Date) -> Bool {
+  every payment in payments {
+    not payment.due.is_before(from) and not to.is_before(payment.due)
+  }
 }
