@@ -11,6 +11,7 @@ import ./dates
 import ./delivery { Recipient }
 import ./entries { Entry, Methods, Mistake }
 import ./exits { Exit }
+import ./holidays
 import ./notices { Notice }
 import ./records
 import ./terms { Run }
@@ -23,9 +24,9 @@ pub type Contract {
   // The day on which it ends with no notice, if it only renews so many times.
   pub readonly expires: Date?,
   pub readonly notices_sent: List<Notice>,
-  holiday_years: Set<Int>?,  // This is none if no clause depends on holidays.
+  internal readonly holiday_years: Set<Int>?,  // This is none if no clause depends on holidays.
   internal readonly runs: List<Run>,
-  early_exits: List<Exit>,
+  internal readonly early_exits: List<Exit>,
 }
   claim terms.are_end_to_end(@runs) and @expires == @runs[@runs.size - 1].last_day
   claim every exit in @early_exits { exit.kind is :early and not @renews_after(exit.last_day) }
@@ -107,7 +108,7 @@ pub fn Contract.new(entry: Entry) -> Contract {
     methods: entry.methods,
     expires: runs[runs.size - 1].last_day,
     notices_sent: [],
-    holiday_years: if entry.depends_on_holidays() { years_entered(entry.holidays) } else { none },
+    holiday_years: holidays.years_entered(entry),
     runs,
     early_exits: [],
   }
@@ -123,14 +124,6 @@ pub fn Contract.new(entry: Entry) -> Contract {
 
   contract.notices_sent = records.read(contract, entry.notices_sent)
   contract
-}
-
-// The years that a list has a date in, apart from one that it stops before December of. Many lists
-// end with next New Year's Day.
-fn years_entered(holidays: [Date]) -> Set<Int> {
-  latest = holidays.max_by(holiday => holiday) else return Set()
-  last_year = if latest.month == 12 { Int(latest.year) } else { latest.year - 1 }
-  Set.of(holidays.map(holiday => Int(holiday.year)).filter(year => year <= last_year))
 }
 
 // A notice names its exit by the date, so no two exits may share one.
@@ -171,21 +164,6 @@ fn check_window(notice: Clause, last_day: Date, calendar: Calendar) {
 pub fn Contract.method(self, name: Str) -> delivery.Method {
   @methods.first_where(method => method.name == name)
     else fail UnknownMethod { name, known: @methods.map(method => method.name) }
-}
-
-// Whether business days matter but this year's holidays may be missing. A deadline in it may then
-// really be earlier or later than the one that's worked out.
-pub fn Contract.lacks_holidays(self, year: Int) -> Bool {
-  @holiday_years is some(years) and not years.has(year)
-}
-
-// The last business day before `day` that's in an entered year, and so can't be a missing holiday.
-internal fn Contract.last_sure_business_day(self, day: Int) -> Date? {
-  years = try @holiday_years
-  found = dates.numbered_or_first(@recipient.calendar.count_back(day, 1))
-  if years.has(found.year) { return found }
-  earlier = try years.keys().filter(year => year < found.year).max()
-  @last_sure_business_day((try Date.of(earlier + 1, 1, 1)).day_number())
 }
 
 // The date in the contract's own zone.
@@ -373,13 +351,6 @@ internal spec fn Contract.is_costly_overlap(self, other: Exit, exit: Exit, today
     and other.fee > 0
     and other.last_day.is_before(exit.last_day)
     and other.window.is_open_with(exit.window, today)
-}
-
-// Whether an exit before this one has a fee, and a window that moves but has closed before `day`.
-internal fn Contract.has_costly_moving_closing(self, exit: Exit, day: Date) -> Bool {
-  @early_exits.any(early => {
-    early.is_paid_before(exit) and early.closes_on_business_days and early.window.closes < day
-  })
 }
 
 // Whether this exit and all that follow it are ends of the term that repeats forever.

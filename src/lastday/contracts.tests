@@ -1,6 +1,5 @@
 import ./drafts {
-  by_hand, contract_with, early_exit, early_exits, exit_on, moving, renewing, term_window,
-  year_with,
+  contract_with, early_exit, early_exits, exit_on, moving, renewing, term_window, year_with,
 }
 import ./helpers { date, moment }
 
@@ -145,26 +144,6 @@ test "an early exit needs a day of its own inside the contract" {
     exits_on([each("2026-12-31", "2027-12-31", "2028-01-01")]),
     `"renewals": []`,
   ]) fails Mistake.exit_outside_contract(_)
-}
-
-test "holidays are only missed if a clause counts business days" {
-  expect contract_with([]).lacks_holidays(2027)
-  expect contract_with([by_hand, `"notice": {"closes": "9 business days"}`]).lacks_holidays(2027)
-  renewals = `"renewals": [{"length": "1 year", "notice": {"opens": "90 business days", "closes": "9 days"}}]`
-  expect contract_with([by_hand, renewals]).lacks_holidays(2027)
-  expect not contract_with([by_hand]).lacks_holidays(2027)
-}
-
-test "a year is entered if the list has a date in it, and goes on to its December" {
-  (days, entered) = each(
-    (`["2027-01-01"]`, "[]"),
-    (`["2027-11-30"]`, "[]"),
-    (`["2027-12-01"]`, "[2027]"),
-    (`["2028-01-01", "2027-01-01"]`, "[2027]"),
-    (`["2029-12-25", "2026-07-03"]`, "[2026, 2029]"),
-  )
-  contract = contract_with([`"holidays": ` + days])
-  expect "{[2026, 2027, 2028, 2029].filter(year => not contract.lacks_holidays(year))}" == entered
 }
 
 test "a contract looks from the first exit whose window is still open" {

@@ -10,6 +10,7 @@ import time { Date }
 import ./agendas { DueExit }
 import ./contracts { Contract }
 import ./dates
+import ./entries { Entry }
 import ./exits { Exit }
 import ./horizons { Survey }
 import ./listings { ComingExit, Deadline, Listing }
@@ -17,6 +18,21 @@ import ./notices { Notice, Outcome }
 import ./records { SettledEnd }
 import ./sending
 import ./windows { Window }
+
+// The years that a list has a date in, apart from one that it stops before December of. Many lists
+// end with next New Year's Day. It's none if no clause depends on holidays.
+internal fn years_entered(entry: Entry) -> Set<Int>? {
+  if not entry.depends_on_holidays() { return none }
+  latest = entry.holidays.max_by(holiday => holiday) else return Set<Int>()
+  last_year = if latest.month == 12 { Int(latest.year) } else { latest.year - 1 }
+  Set.of(entry.holidays.map(holiday => Int(holiday.year)).filter(year => year <= last_year))
+}
+
+// Whether business days matter but this year's holidays may be missing. A deadline in it may then
+// really be earlier or later than the one that's worked out.
+pub fn may_be_missing(contract: Contract, year: Int) -> Bool {
+  contract.holiday_years is some(years) and not years.has(year)
+}
 
 // Each of these covers the recorded notices that count too, and returns the years in order.
 pub fn lacking_for_listing(contract: Contract, listing: Listing) -> List<Int> {
@@ -82,7 +98,7 @@ fn may_close_before(contract: Contract, exit: Exit, day: Date) -> Bool {
   needed =
     exit.window.closes.through(exit.last_day).count(each => calendar.is_open(each.day_number()))
   certain = day.through(exit.last_day).count(each => {
-    not contract.lacks_holidays(each.year) and calendar.is_open(each.day_number())
+    not may_be_missing(contract, each.year) and calendar.is_open(each.day_number())
   })
 
   certain < needed
@@ -95,7 +111,7 @@ fn years_holding_open(contract: Contract, settled: SettledEnd?, day: Int) -> Lis
   if not contract.has_moving_window() { return [] }
 
   last = dates.numbered_or_first(contract.recipient.calendar.count_back(day, 1))
-  sure = contract.last_sure_business_day(day) else dates.numbered_or_first(Int.min_value())
+  sure = last_sure_business_day(contract, day) else dates.numbered_or_first(Int.min_value())
   if sure == last { return [] }
 
   var next = contract.exit_from(sure)
@@ -112,16 +128,32 @@ fn years_holding_open(contract: Contract, settled: SettledEnd?, day: Int) -> Lis
   []
 }
 
+// The last business day before `day` that's in an entered year, and so can't be a missing holiday.
+fn last_sure_business_day(contract: Contract, day: Int) -> Date? {
+  years = try contract.holiday_years
+  found = dates.numbered_or_first(contract.recipient.calendar.count_back(day, 1))
+  if years.has(found.year) { return found }
+  earlier = try years.keys().filter(year => year < found.year).max()
+  last_sure_business_day(contract, (try Date.of(earlier + 1, 1, 1)).day_number())
+}
+
 // A holiday could close the window that a notice may count for before this exit's is open, or hold
 // another open until it is. One that could open it sooner is in a year that's behind this exit.
 fn years_of_naming(contract: Contract, coming: ComingExit, today: Date) -> List<Int> {
   var years = coming.may_count_for.map(years_counted_back) else []
   first = max(coming.exit.window.opens else today, today)
-  if contract.has_costly_moving_closing(coming.exit, first) {
+  if has_costly_moving_closing(contract, coming.exit, first) {
     years += years_holding_open(contract, none, first.day_number())
   }
 
   years
+}
+
+// Whether an exit before this one has a fee, and a window that moves but has closed before `day`.
+fn has_costly_moving_closing(contract: Contract, exit: Exit, day: Date) -> Bool {
+  contract.early_exits.any(early => {
+    early.is_paid_before(exit) and early.closes_on_business_days and early.window.closes < day
+  })
 }
 
 fn years_of_records(contract: Contract, now: Moment) -> List<Int> {
@@ -178,7 +210,7 @@ fn years_searched(contract: Contract, first: Date, last_day: Date) -> List<Int> 
 }
 
 fn lacking(contract: Contract, years: [Int]) -> List<Int> {
-  Set.of(years).keys().filter(year => contract.lacks_holidays(year)).sorted()
+  Set.of(years).keys().filter(year => may_be_missing(contract, year)).sorted()
 }
 
 // From the first notice that an exit's times depend on, to its last day or a later closing.

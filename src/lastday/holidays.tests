@@ -18,6 +18,26 @@ fn for_email(fields: [Str], sent: Str, wanted: Str? = none) -> List<Int> {
 const next_business_day =
   `"methods": [{"name": "email", "received_after": "0 days", "received_on_business_days": true}]`
 
+test "holidays are only missed if a clause counts business days" {
+  expect may_be_missing(contract_with([]), 2027)
+  expect may_be_missing(contract_with([by_hand, `"notice": {"closes": "9 business days"}`]), 2027)
+  renewals = `"renewals": [{"length": "1 year", "notice": {"opens": "90 business days", "closes": "9 days"}}]`
+  expect may_be_missing(contract_with([by_hand, renewals]), 2027)
+  expect not may_be_missing(contract_with([by_hand]), 2027)
+}
+
+test "a year is entered if the list has a date in it, and goes on to its December" {
+  (days, entered) = each(
+    (`["2027-01-01"]`, "[]"),
+    (`["2027-11-30"]`, "[]"),
+    (`["2027-12-01"]`, "[2027]"),
+    (`["2028-01-01", "2027-01-01"]`, "[2027]"),
+    (`["2029-12-25", "2026-07-03"]`, "[2026, 2029]"),
+  )
+  contract = contract_with([`"holidays": ` + days])
+  expect "{[2026, 2027, 2028, 2029].filter(year => not may_be_missing(contract, year))}" == entered
+}
+
 test "years that an answer doesn't depend on aren't named" {
   expect for_listing([], "2027-06-01 12:00Z") == [2027]
   expect for_email([], "2027-06-01 12:00Z") == [2027]
@@ -132,7 +152,7 @@ test "a window that closes on business days depends on holidays, though no metho
   expect for_listing([instant_email, window, all_of_2027], "2027-06-01 12:00Z").is_empty()
 
   field = each(renewing([year_with(moving("9 days"))]), early_exit("2027-06-30", moving("9 days")))
-  expect contract_with([instant_email, field]).lacks_holidays(2027)
+  expect may_be_missing(contract_with([instant_email, field]), 2027)
 }
 
 test "a window that moves into the new year depends on that year" {
