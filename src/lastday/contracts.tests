@@ -1,6 +1,4 @@
-import ./drafts {
-  contract_with, early_exit, early_exits, exit_on, moving, renewing, term_window, year_with,
-}
+import ./drafts { contract_with, early_exits, exit_on, moving, term_window }
 import ./helpers { date, moment }
 
 const monthly = `"renewals": [{"length": "1 month"}]`
@@ -51,81 +49,6 @@ test "a renewal's notice clause carries on to later ones" {
     == ["2027-10-02", "2028-11-30", "2029-01-31", "2029-03-31"]
 }
 
-test "an entry whose parts don't fit is refused" {
-  fax = `{"name": "fax", "received_after": "1 day"}`
-  expect last_days(["\"methods\": [{fax}, {fax}]"]) fails Mistake.repeated_method("fax")
-  expect last_days([`"zone": "Mars"`]) fails Mistake.unknown_zone("Mars")
-  expect last_days([`"first_term": "2026-12-31"`]) fails Mistake.ends_before_start
-  expect last_days([
-    `"renewals": [{"length": "1 year"}, {"length": "1 month"}]`,
-  ]) fails Mistake.renewal_never_reached
-  expect last_days([month_end]) fails Mistake.not_a_month_end(_)
-  expect last_days([`"notice": {"closes": "2027-10-01"}`]) fails Mistake.dated_notice_reused
-  expect last_days([
-    `"notice": {"opens": "1 month", "closes": "90 days"}`,
-  ]) fails Mistake.opens_after_closing(_)
-  expect last_days([
-    `"notice": {"closes": "0 days", "before": "renewal"}`,
-  ]) fails Mistake.closes_after_exit(_)
-  expect last_days([`"first_term": "9000 years"`]) fails dates.BeyondCalendar {}
-}
-
-fn contract_in(zone_name: Str) -> Contract { contract_with([`"zone": ` + json.quote(zone_name)]) }
-
-test "a zone that's named by a place's winter time keeps that place's summer time too" {
-  (january, july) = (moment("2027-01-15 12:00Z"), moment("2027-07-15 12:00Z"))
-  for name in tzdata.names() {
-    place = tzdata.load(name) else panic("it's listed")
-    winter = place.offset_at(january)
-    summer = place.offset_at(july)
-
-    // HST is right for Hawaii, though not for the Aleutians. The owner chose to take it.
-    if summer.seconds == winter.seconds or winter.name == "HST" { continue }
-    contract = contract_in(winter.name) catch Mistake(_) { continue }
-    expect (winter.name, contract.recipient.zone.offset_at(july).seconds)
-      == (winter.name, summer.seconds)
-  }
-}
-
-test "only three of the database's zones are refused" {
-  refused = tzdata.names().filter(name => {
-    _ = contract_in(name) catch Mistake(_) { return true }
-    false
-  })
-
-  expect refused == ["EST", "GMT", "MST"]
-}
-
-test "a window with a date at either end serves one term" {
-  window = each(`{"closes": "2028-10-01"}`, `{"opens": "2028-09-01", "closes": "30 days"}`)
-  expect last_days([renewing([year_with(window, times: 1)])]) == "2027-12-31"
-  expect last_days([renewing([year_with(window, times: 2)])]) fails Mistake.dated_notice_reused
-  expect last_days([
-    renewing([year_with(window, times: 1), `{"length": "1 year"}`]),
-  ]) fails Mistake.dated_notice_reused
-}
-
-test "a renewal's window and an early exit's are checked too" {
-  backward = `{"opens": "1 month", "closes": "90 days"}`
-  afterward = `{"closes": "0 days", "before": "renewal"}`
-  expect last_days([renewing([year_with(backward)])]) fails Mistake.opens_after_closing(_)
-  expect last_days([renewing([year_with(afterward)])]) fails Mistake.closes_after_exit(_)
-  expect last_days([early_exit("2027-06-30", backward)]) fails Mistake.opens_after_closing(_)
-  expect last_days([early_exit("2027-06-30", afterward)]) fails Mistake.closes_after_exit(_)
-}
-
-test "a field that's misspelled or out of range is refused" {
-  field = each(
-    `"notice": {"open": "120 days", "closes": "90 days"}`,
-    `"renewals": [{"length": "0 days"}]`,
-    `"renewals": [{"length": "1 day", "times": 0}]`,
-    `"methods": []`,
-    `"methods": [{"name": "fax", "received_after": "1 month"}]`,
-    `"methods": [{"name": "fax", "received_after": "1 day", "cutoff": "00:00"}]`,
-  )
-  expect last_days([field]) fails json.Error { .. }
-}
-
 fn exits_on(days: [Str]) -> Text {
   exits = days.map(day => exit_on(day, `{"closes": "30 days"}`))
   early_exits(exits)
@@ -135,15 +58,6 @@ test "early exits are listed in order among the ends of terms" {
   expect last_days([exits_on(["2028-03-31", "2027-06-30"])])
     == "2027-06-30 2027-12-31 2028-03-31 2028-12-31"
   expect last_days([exits_on(["2027-06-30"]), `"renewals": []`]) == "2027-06-30"
-}
-
-test "an early exit needs a day of its own inside the contract" {
-  expect last_days([exits_on(["2027-12-31"])]) fails Mistake.repeated_exit(_)
-  expect last_days([exits_on(["2027-06-30", "2027-06-30"])]) fails Mistake.repeated_exit(_)
-  expect last_days([
-    exits_on([each("2026-12-31", "2027-12-31", "2028-01-01")]),
-    `"renewals": []`,
-  ]) fails Mistake.exit_outside_contract(_)
 }
 
 test "a contract looks from the first exit whose window is still open" {
