@@ -5,6 +5,7 @@ import unicode
 import zone { Zone }
 import ./lastday/agendas { Agenda, DueExit }
 import ./lastday/bills
+import ./lastday/chances
 import ./lastday/contracts { Contract }
 import ./lastday/exits { Exit }
 import ./lastday/fees { Money }
@@ -45,12 +46,13 @@ pub fn verdict(contract: Contract, notice: Notice, fees_from: Date) -> Text {
   if outcome.too_early_for is some(exit) { text += miss("TOO EARLY", exit) }
 
   text += "\n" + end_and_fees(contract, outcome, fees_from)
-  for chance in notices.second_chances(contract, notice, outcome) {
+  second = chances.second_chances(contract, notice, outcome)
+  for chance in second.offered {
     text += "\nTo end it on {day(chance.exit.last_day)}, send notice again within these times:\n"
     text += deadline_table(chance, clock, shows_now: false)
   }
 
-  text + holiday_warning(holidays.lacking_for_notice(contract, notice, outcome))
+  text + holiday_warning(holidays.lacking_for_notice(contract, notice, outcome, second))
 }
 
 pub fn due(unchecked: [BadContract], checked: [Agenda]) -> Text {

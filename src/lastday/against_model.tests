@@ -2,6 +2,7 @@
 import time { Date }
 import ./agendas
 import ./bills
+import ./chances
 import ./contracts { Contract }
 import ./costs { WayOut }
 import ./delivery { Method }
@@ -54,10 +55,10 @@ test "the listing has the model's exits, and its times are exact to the minute" 
   clock = contract.recipient.zone
   now = clock.start_of_day(sketch.day(days))
   listing = listings.coming_exits(contract, now, 3).exits
-  var listed = 0, chances = 0
+  var listed = 0, in_reach = 0
   from = model.looks_from(entry, sketch.day(days))
   for exit in model.exits(entry).filter(each => each.last_day >= from) {
-    if chances == 3 { break }
+    if in_reach == 3 { break }
     coming = listing[listed]
     listed += 1
     expect coming.exit == as_exit(entry, exit)
@@ -85,11 +86,11 @@ test "the listing has the model's exits, and its times are exact to the minute" 
       }
     }
 
-    if model.is_in_reach(entry, clock, exit, now) { chances += 1 }
+    if model.is_in_reach(entry, clock, exit, now) { in_reach += 1 }
   }
 
   // It goes beyond the years that the model follows only if those have too few in reach.
-  expect (listing.size == listed) == (chances == 3 or model.expiry(entry) is not none)
+  expect (listing.size == listed) == (in_reach == 3 or model.expiry(entry) is not none)
 }
 
 test "a sent notice has the model's receipt, end and fees" (
@@ -128,7 +129,7 @@ test "a sent notice has the model's receipt, end and fees" (
   expect outcome.too_late_for == late.map(exit => as_exit(entry, exit))
   expect outcome.too_early_for == early.first().map(exit => as_exit(entry, exit))
 
-  var chances =
+  var offered =
     (late + early.first_items(1)).filter(exit => model.is_in_reach(entry, clock, exit, sent))
   next_chance = exits.first_where(exit => {
     early.first() is some(first)
@@ -138,7 +139,7 @@ test "a sent notice has the model's receipt, end and fees" (
   })
 
   if next_chance is some(shown) {
-    chances.push_unique(shown)
+    offered.push_unique(shown)
     free = exits.first_where(exit => {
       shown.fee > 0
         and exit.fee == 0
@@ -147,8 +148,8 @@ test "a sent notice has the model's receipt, end and fees" (
         and model.is_in_reach(entry, clock, exit, sent)
     })
 
-    if free is some(exit) and not chances[(chances.find(shown) else 0)..].has(exit) {
-      chances = chances.filter(each => each != exit) + [exit]
+    if free is some(exit) and not offered[(offered.find(shown) else 0)..].has(exit) {
+      offered = offered.filter(each => each != exit) + [exit]
     }
   }
 
@@ -170,8 +171,8 @@ test "a sent notice has the model's receipt, end and fees" (
     return
   }
 
-  expect notices.second_chances(contract, notice, outcome).map(chance => chance.exit)
-    == chances.map(exit => as_exit(entry, exit))
+  expect chances.second_chances(contract, notice, outcome).offered.map(chance => chance.exit)
+    == offered.map(exit => as_exit(entry, exit))
 }
 
 test "a notice that can't leave on a closed day gains nothing by being sent on one" (
@@ -248,8 +249,8 @@ test "a listing and a notice both stop at the model's settled end" (
   expect listing.exits == listings.coming_exits(unsettled, now, 3).exits
     .filter(each => each.exit.last_day < end.last_day)
 
-  chances = notices.second_chances(contract, notice, outcome)
-  expect chances == notices.second_chances(unsettled, notice, alone)
+  offered = chances.second_chances(contract, notice, outcome).offered
+  expect offered == chances.second_chances(unsettled, notice, alone).offered
     .filter(chance => chance.exit.last_day < end.last_day)
 
   own = model.achieved(entry, clock, SentNotice { by: notice.method.name, sent: "{now}", wanted })

@@ -8,6 +8,7 @@ pub module
 
 import time { Date }
 import ./agendas { DueExit }
+import ./chances { SecondChances }
 import ./contracts { Contract }
 import ./dates
 import ./entries { Entry }
@@ -42,8 +43,13 @@ pub fn lacking_for_listing(contract: Contract, listing: Listing) -> List<Int> {
   lacking(contract, years + years_of_records(contract, listing.now))
 }
 
-pub fn lacking_for_notice(contract: Contract, notice: Notice, outcome: Outcome) -> List<Int> {
-  years = years_of_notice(contract, notice, outcome)
+pub fn lacking_for_notice(
+  contract: Contract,
+  notice: Notice,
+  outcome: Outcome,
+  second: SecondChances,
+) -> List<Int> {
+  years = years_of_notice(contract, notice, outcome, second)
   lacking(contract, years + years_of_records(contract, notice.sent))
 }
 
@@ -158,12 +164,17 @@ fn has_costly_moving_closing(contract: Contract, exit: Exit, day: Date) -> Bool 
 
 fn years_of_records(contract: Contract, now: Moment) -> List<Int> {
   records.counted(contract, now).flat_map(notice => {
-    years_of_notice(contract, notice, notices.assess_alone(contract, notice))
+    outcome = notices.assess_alone(contract, notice)
+    years_of_notice(contract, notice, outcome, chances.second_chances(contract, notice, outcome))
   })
 }
 
-// Covers the outcome and its second chances.
-fn years_of_notice(contract: Contract, notice: Notice, outcome: Outcome) -> List<Int> {
+fn years_of_notice(
+  contract: Contract,
+  notice: Notice,
+  outcome: Outcome,
+  second: SecondChances,
+) -> List<Int> {
   sent = contract.date_at(notice.sent)
   var years = years_between(sent, outcome.received) + outcome.weighed.flat_map(years_counted_back)
 
@@ -176,31 +187,15 @@ fn years_of_notice(contract: Contract, notice: Notice, outcome: Outcome) -> List
   }
 
   // One that's out of reach counts too, since a holiday could delay a notice into its window.
-  for coming in notices.open_exits(contract, notice, outcome) {
+  for coming in second.offered + second.out_of_reach {
     years += years_behind(contract, coming) + years_of_naming(contract, coming, sent)
   }
 
-  // So do those that the search for a new notice's exit passed over.
-  found = notices.next_in_reach(contract, notice, outcome)
-  if found != outcome.too_early_for {
-    years += years_searched(contract, sent, found?.last_day else last_searched(outcome))
-  }
-
-  // And those that the search for one with no fee did.
-  if found is some(shown)
-      and notices.free_exit_after(contract, notice, outcome, shown).passed_over is some(last_day) {
-    years += years_searched(contract, sent, last_day)
-  }
+  // So do those that a search passed over.
+  for last_day in second.searched_to { years += years_searched(contract, sent, last_day) }
 
   if outcome.ending is :achieved(exit) { years.push(exit.window.closes.year) }
   years
-}
-
-// How far the search for a new notice's exit went, if it found none.
-fn last_searched(outcome: Outcome) -> Date {
-  if outcome.ending is :no_way_out(searched_to) { return searched_to }
-  if outcome.ending is :settled(end) { return end.exit.last_day }
-  outcome.weighed[outcome.weighed.size - 1].last_day
 }
 
 // From `first` to the last exit that a search looked at, or to any later closing of their windows.

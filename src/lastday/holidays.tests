@@ -12,7 +12,8 @@ fn for_listing(fields: [Str], now: Str) -> List<Int> {
 fn for_email(fields: [Str], sent: Str, wanted: Str? = none) -> List<Int> {
   contract = contract_with(fields)
   notice = Notice { method: contract.method("email"), sent: moment(sent), wanted: wanted.map(date) }
-  lacking_for_notice(contract, notice, notices.assess(contract, notice))
+  outcome = notices.assess(contract, notice)
+  lacking_for_notice(contract, notice, outcome, chances.second_chances(contract, notice, outcome))
 }
 
 const next_business_day =

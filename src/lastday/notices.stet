@@ -3,11 +3,11 @@
 pub module
 
 import time { Date }
+import ./chances
 import ./contracts { Contract }
 import ./dates
 import ./delivery { Method }
 import ./exits { Exit }
-import ./listings { ComingExit }
 import ./records { SettledEnd }
 import ./sending
 
@@ -29,7 +29,7 @@ pub type Ending =
   | settled(SettledEnd)  // A recorded notice ends the contract sooner than this one could.
 
 // The exit that the contract ends by, with no more notice.
-fn Ending.exit_taken(self) -> Exit? {
+internal fn Ending.exit_taken(self) -> Exit? {
   match self {
     :achieved(exit) => exit
     :settled(end) => end.exit
@@ -126,7 +126,7 @@ pub fn assess_alone(contract: Contract, notice: Notice) -> Outcome {
   try_exits(contract, first_candidate(contract, notice), notice.sent, dates.numbered(received))
 }
 
-spec fn is_true_ending(ending: Ending, contract: Contract, sent: Moment) -> Bool {
+internal spec fn is_true_ending(ending: Ending, contract: Contract, sent: Moment) -> Bool {
   match ending {
     :achieved(exit) => contract.offers(exit)
     :expires(last_day) => contract.expires == last_day
@@ -244,7 +244,7 @@ fn try_exits(contract: Contract, first: Exit?, sent: Moment, received: Date) -> 
             contracts.too_early_for_the_rest(contract, exit, later, day)
           }
 
-          ending = next_chance(contract, chance, sent)
+          ending = chances.next_chance(contract, chance, sent)
           return Outcome { received, ending, too_late_for, too_early_for, weighed }
         }
       }
@@ -253,30 +253,8 @@ fn try_exits(contract: Contract, first: Exit?, sent: Moment, received: Date) -> 
     next = contract.exit_after(exit)
   }
 
-  last_day = contract.expires else panic(always_another_exit)
+  last_day = contract.expires else panic("a contract that renews forever always has another exit")
   Outcome { received, ending: :expires(last_day), too_late_for, too_early_for, weighed }
-}
-
-const always_another_exit = "a contract that renews forever always has another exit"
-
-// Finds the first exit, from `first` on, that a new notice can reach at `now` or later.
-fn next_chance(contract: Contract, first: Exit, now: Moment) -> Ending {
-  proved require contract.offers(first) and contract.expires is none
-
-  claim if succeeds {
-    result is :must_resend(_) | :no_way_out(_) and is_true_ending(result, contract, now)
-  }
-
-  var exit = first, repeats_tried = 0
-  while not listings.is_in_reach(contract, exit, now) {
-    invariant contract.offers(exit)
-
-    if contract.only_repeats_from(exit) { repeats_tried += 1 }
-    if repeats_tried == listings.max_repeats_tried { return :no_way_out(exit.last_day) }
-    exit = contract.exit_after(exit) else panic(always_another_exit)
-  }
-
-  :must_resend(exit)
 }
 
 spec fn is_due_by(exit: Exit?, other: Exit) -> Bool {
@@ -285,94 +263,4 @@ spec fn is_due_by(exit: Exit?, other: Exit) -> Bool {
 
 spec fn is_or_follows(exit: Exit, first: Exit?) -> Bool {
   first is some(asked) and (exit == asked or asked.last_day.is_before(exit.last_day))
-}
-
-// The exits that the notice missed, but that another could still reach when it was sent: by a
-// quicker method, or by waiting for the window. If the one to wait for has a fee, the soonest that
-// has none comes after it.
-pub fn second_chances(contract: Contract, notice: Notice, outcome: Outcome) -> List<ComingExit> {
-  claim if succeeds {
-    every coming in result { coming.has_true_times(contract, notice.sent) }
-  }
-
-  open_exits(contract, notice, outcome).filter(coming => coming.is_in_reach(notice.sent))
-}
-
-// The first exit, from the one that the notice was too early for on, that a new notice can reach.
-// There's none unless it comes before the end that the contract would have anyway.
-internal fn next_in_reach(contract: Contract, notice: Notice, outcome: Outcome) -> Exit? {
-  early = try outcome.too_early_for
-  match outcome.ending {
-    :must_resend(exit) => exit
-    :no_way_out(_) => none
-    :achieved(_) | :expires(_) => outcome.weighed.first_where(exit => {
-      exit.last_day >= early.last_day
-        and outcome.ending != :achieved(exit)
-        and listings.is_in_reach(contract, exit, notice.sent)
-    })
-    :settled(end) => in_reach_before(contract, early, end.exit, notice.sent)
-  }
-}
-
-// The first exit, from `first` on and before `end`, that's in reach.
-fn in_reach_before(contract: Contract, first: Exit, end: Exit, now: Moment) -> Exit? {
-  var next: Exit? = first
-  while next is some(exit) and exit.last_day < end.last_day {
-    if listings.is_in_reach(contract, exit, now) { return exit }
-    next = contract.exit_after(exit)
-  }
-
-  none
-}
-
-internal data FreeSearch {
-  found: Exit? = none,
-  passed_over: Date? = none,  // The day of the last exit that had no fee but was out of reach.
-}
-
-// If `shown` has a fee, looks for the soonest later exit in reach that has none. That too has to
-// come before the end that the contract would have anyway.
-internal fn free_exit_after(
-  contract: Contract,
-  notice: Notice,
-  outcome: Outcome,
-  shown: Exit,
-) -> FreeSearch {
-  if shown.fee == 0 { return FreeSearch {} }
-
-  var next = contract.exit_after(shown), passed_over: Date? = none, repeats_tried = 0
-  while next is some(exit) and outcome.ending.exit_taken() != exit {
-    if exit.fee == 0 {
-      coming = listings.with_deadlines(contract, exit, notice.sent)
-      if coming.is_in_reach(notice.sent) { return FreeSearch { found: exit, passed_over } }
-      passed_over = exit.last_day
-      if contract.only_repeats_from(exit) and not coming.is_missed() { repeats_tried += 1 }
-      if repeats_tried == listings.max_repeats_tried { break }
-    }
-
-    next = contract.exit_after(exit)
-  }
-
-  FreeSearch { passed_over }
-}
-
-// The exits that a notice is flagged as missing, the next in reach and any free one after that,
-// apart from those that every method was too late for.
-internal fn open_exits(contract: Contract, notice: Notice, outcome: Outcome) -> List<ComingExit> {
-  var missed = copy outcome.too_late_for
-  if outcome.too_early_for is some(exit) { missed.push(exit) }
-  if next_in_reach(contract, notice, outcome) is some(shown) {
-    missed.push_unique(shown)
-    if free_exit_after(contract, notice, outcome, shown).found is some(free) {
-      // If the notice was too late for just the free one, that has to move behind the other.
-      if not outcome.too_late_for.has(shown) { missed.retain(exit => exit != free) }
-      missed.push_unique(free)
-    }
-  }
-
-  missed.retain(exit => contract.methods.any(method => {
-    sending.timing(contract.recipient, method, exit.window, notice.sent) is not :too_late
-  }))
-
-  missed.map(exit => listings.with_deadlines(contract, exit, notice.sent))
 }

@@ -1,14 +1,14 @@
 import ./bills
 import ./drafts {
   Draft, contract_with, early_exit, early_exits, exit_on, monthly_fee, no_opening, recording,
-  saturday_window, term_window, thursdays_closed, usual, weekday_post, weekly_renewals,
+  saturday_window, usual, weekly_renewals,
 }
 import ./fees
 import ./helpers { date, moment }
 
-const month_long_window = `{"opens": "2 months", "closes": "1 month"}`
-const november_exit = exit_on("2027-11-30", month_long_window, fee: 500)
-const break_clause = early_exits([november_exit])
+pub const month_long_window = `{"opens": "2 months", "closes": "1 month"}`
+pub const november_exit = exit_on("2027-11-30", month_long_window, fee: 500)
+pub const break_clause = early_exits([november_exit])
 
 fn email(contract: Contract, sent: Str, wanted: Str?) -> Outcome {
   method = contract.method("email")
@@ -55,7 +55,7 @@ test "being too early for one exit doesn't hide a later one" {
 }
 
 const office_email = `{"name": "email", "received_after": "2 business days"}`
-const office_hours = methods([office_email])
+pub const office_hours = methods([office_email])
 
 fn methods(each_method: [Str]) -> Text { "\"methods\": [{each_method.join(", ")}]" }
 
@@ -104,41 +104,6 @@ test "a contract with only so many renewals runs out anyway" {
   expect verdict([once], "2035-01-01 12:00Z") == "expires 2028-12-31"
 }
 
-fn chances(fields: [Str], sent: Str, by: Str = "email") -> Text {
-  contract = contract_with(fields)
-  notice = Notice { method: contract.method(by), sent: moment(sent) }
-  second_chances(contract, notice, assess(contract, notice))
-    .map(chance => "{chance.exit.last_day}")
-    .join(" ")
-}
-
-test "the free exit that follows one with a fee is the soonest in reach" {
-  (fee, free) = each((0, "2027-12-15"), (1, "2027-12-31"))
-  another = exit_on("2027-12-15", month_long_window, fee)
-  expect chances([early_exits([november_exit, another])], "2027-02-01 12:00Z")
-    == "2027-11-30 {free}"
-  expect chances([break_clause, saturday_window, office_hours], "2027-02-01 12:00Z")
-    == "2027-11-30 2028-12-31"
-}
-
-test "no free exit is offered on or after the end that the notice achieves" {
-  (last_day, offered) = each(("2028-06-30", "2027-11-30 2027-12-31"), ("2027-12-15", "2027-11-30"))
-  achieved = exit_on(last_day, `{"closes": "1 month"}`)
-  expect chances([early_exits([november_exit, achieved])], "2027-02-01 12:00Z") == offered
-}
-
-test "a free exit that a quicker method can reach is shown once, after the one with the fee" {
-  closing = `"notice": {"opens": "120 days", "closes": "100 days"}`
-  expect chances([break_clause, closing], "2027-09-21 12:00Z", "mail") == "2027-11-30 2027-12-31"
-}
-
-test "the search for a free exit tries 200 renewals" {
-  (open_day, expected) = each(("2031-07-31", "2027-11-30 2031-10-31"), ("2031-08-07", "2027-11-30"))
-  holidays = thursdays_closed("2027-01-01", "2032-01-01", but_for: [open_day])
-  fields = [break_clause, saturday_window, weekday_post, weekly_renewals, holidays]
-  expect chances(fields, "2027-02-01 12:00Z", "mail") == expected
-}
-
 test "a notice that achieves an exit by the settled end is answered as if it were alone" {
   fields = [break_clause, recording(["email 2027-09-10T10:00"])]
   expect verdict(fields, "2027-09-20 12:00Z") == "early 2027-11-30, ends 2027-12-31"
@@ -160,7 +125,7 @@ test "a notice that was recorded as sent later doesn't change an answer" {
 }
 
 // Only mail by sea, sent in January, is received in the window for this day.
-fn settled_by_sea(last_day: Str) -> Draft {
+pub fn settled_by_sea(last_day: Str) -> Draft {
   sea = `{"name": "sea", "received_after": "70 days", "received_on_business_days": true}`
   far = exit_on(last_day, `{"opens": "2027-03-01", "closes": "2027-03-31"}`, fee: 70)
   usual.but([
@@ -168,19 +133,6 @@ fn settled_by_sea(last_day: Str) -> Draft {
     methods([office_email, sea]),
     recording(["sea 2027-01-04T10:00 {last_day}"]),
   ])
-}
-
-test "only the exits before the settled end are offered" {
-  (last_day, opens, offered) = each(
-    ("2027-11-15", "120 days", ""),
-    ("2027-12-15", "120 days", "2027-11-30"),
-    ("2028-06-30", "120 days", "2027-11-30 2027-12-31"),
-    ("2028-06-30", "90 days", "2027-11-30"),
-    ("2029-06-30", "90 days", "2027-11-30 2028-12-31"),
-  )
-  window = term_window("\{\"opens\": \"{opens}\", \"closes\": \"90 days\"}")
-  draft = settled_by_sea(last_day).but([window])
-  expect chances(draft.fields, "2027-05-03 12:00Z") == offered
 }
 
 test "the fees run to the settled end, with its exit fee" {

@@ -4,6 +4,7 @@ pub module
 
 import time { Date }
 import ./bills
+import ./chances
 import ./contracts { Contract }
 import ./entries { Mistake, SentNotice }
 import ./exits { Exit }
@@ -88,7 +89,7 @@ fn read_one(contract: Contract, entered: SentNotice) -> Notice {
   }
 
   outcome = notices.assess_alone(contract, notice)
-  _ = notices.second_chances(contract, notice, outcome)
+  _ = chances.second_chances(contract, notice, outcome)
   if outcome.ending is not :no_way_out(_) {
     _ = fees.total(bills.committed(contract, outcome.ending, contract.date_at(notice.sent)))
   }

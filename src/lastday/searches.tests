@@ -1,6 +1,7 @@
 // Which of the searches for an exit give up before a settled end. Each one's own tests have its
 // limit.
 import ./agendas
+import ./chances
 import ./drafts { early_exit, recording, saturday_window, thursdays_closed, usual, weekly_renewals }
 import ./helpers { date, moment }
 import ./listings
@@ -23,7 +24,7 @@ const now = moment("2027-02-01 12:00Z")
 fn shown_to_letter(wanted: Str) -> List<Text> {
   contract = settled_far_off.contract()
   notice = Notice { method: contract.method("mail"), sent: now, wanted: date(wanted) }
-  notices.second_chances(contract, notice, notices.assess(contract, notice))
+  chances.second_chances(contract, notice, notices.assess(contract, notice)).offered
     .map(chance => "{chance.exit.last_day}")
 }
 
