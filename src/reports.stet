@@ -151,7 +151,7 @@ fn heading(contract: Contract) -> Text {
 
 fn coming_exit(coming: ComingExit, clock: Zone) -> Text {
   exit = coming.exit
-  "{day(exit.last_day)}: {kind(exit)}{if coming.is_missed() { " (missed)" } else { "" }}\n"
+  "{day(exit.last_day)}: {kind(exit)}{if coming.is_missed { " (missed)" } else { "" }}\n"
     + window_and_table(coming, clock)
 }
 

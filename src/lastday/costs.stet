@@ -154,9 +154,9 @@ internal fn if_missed(
     }
 
     searched_to = exit.last_day
-    if exit.is_missed(received) {
-      // This is much quicker to tell than whether it's in reach.
-    } else if listings.is_in_reach(contract, exit, then) {
+    is_missed = exit.is_missed(received)  // This is much quicker to tell, so it's asked first.
+    is_in_reach = not is_missed and listings.is_in_reach(contract, exit, then)
+    if is_in_reach {
       cheapest = cheaper(cheapest, exit.last_day, bills.fees_from(contract, :achieved(exit), today))
 
       // The regular fees only grow with time, so nothing after a free exit costs less. That's
@@ -175,7 +175,7 @@ internal fn if_missed(
 
         return IfMissed { cheapest, searched_to }
       }
-    } else if settled is none and contract.only_repeats_from(exit) {
+    } else if not is_missed and settled is none and contract.only_repeats_from(exit) {
       repeats_tried += 1
       if repeats_tried == listings.max_repeats_tried {
         return IfMissed { cheapest, searched_to, gave_up: true }

@@ -22,7 +22,8 @@ pub data Exit {
 
 pub type ExitKind = term_end | early
 
-// Whether a notice is too late on each of these days of receipt.
+// Whether every method is too late for it. `received` has each one's day of receipt, as
+// `Contract.receipt_days` gives them.
 internal fn Exit.is_missed(self, received: [Int]) -> Bool {
   received.all(day => @window.timing(day) is :too_late)
 }

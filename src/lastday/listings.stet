@@ -27,15 +27,12 @@ pub data Listing {
 pub data ComingExit {
   exit: Exit,
   deadlines: List<Deadline>,
+  is_missed: Bool,  // Whether every method is too late.
   // The soonest earlier exit with a fee that a notice may count for, unless it names this one.
   may_count_for: Exit?,
 }
 
 pub data Deadline { method: Text, times: SafeTimes?, if_sent_now: Timing }
-
-pub fn ComingExit.is_missed(self) -> Bool {
-  @deadlines.all(deadline => deadline.if_sent_now is :too_late)
-}
 
 // Whether some method still has a safe time. One that can never hit the window has none, though it
 // may not be too late yet.
@@ -61,9 +58,14 @@ internal spec fn ComingExit.has_true_times(self, contract: Contract, now: Moment
     and (every at in 0..@deadlines.size {
       @deadlines[at].is_for(contract, contract.methods[at], @exit, now)
     })
+    and @is_missed == @is_too_late_by_all()
     and contract.date_at(now) returns _
     and (contract.date_at(now) returns today
       and @may_count_for == contract.costly_overlap(@exit, today))
+}
+
+spec fn ComingExit.is_too_late_by_all(self) -> Bool {
+  every deadline in @deadlines { deadline.if_sent_now is :too_late }
 }
 
 internal spec fn Deadline.is_for(
@@ -154,7 +156,7 @@ pub fn coming_exits(contract: Contract, now: Moment, count: Count) -> Listing {
     coming = with_deadlines(contract, exit, now)
     is_in_reach = coming.is_in_reach(now)
     if is_in_reach { chances += 1 }
-    is_in_vain = contract.only_repeats_from(exit) and not is_in_reach and not coming.is_missed()
+    is_in_vain = contract.only_repeats_from(exit) and not is_in_reach and not coming.is_missed
     repeats_tried = if is_in_vain { repeats_tried + 1 } else { 0 }
     listing.push(coming)
     if chances == count { break }
@@ -171,7 +173,7 @@ pub fn coming_exits(contract: Contract, now: Moment, count: Count) -> Listing {
 // Whether none of the last `count` is missed, and none is in reach.
 spec fn ends_in_vain(listing: [ComingExit], count: Int, now: Moment) -> Bool {
   0 <= count <= listing.size and every at in listing.size - count..listing.size {
-    not listing[at].is_missed() and not listing[at].is_in_reach(now)
+    not listing[at].is_too_late_by_all() and not listing[at].is_in_reach(now)
   }
 }
 
@@ -192,15 +194,25 @@ internal spec fn are_in_order(listing: [ComingExit]) -> Bool {
 pub fn with_deadlines(contract: Contract, exit: Exit, now: Moment) -> ComingExit {
   claim if succeeds { result.exit == exit and result.has_true_times(contract, now) }
 
-  deadlines = contract.methods.map(method => Deadline {
-    method: method.name,
-    times: sending.safe_times(contract.recipient, method, exit.window),
-    if_sent_now: sending.timing(contract.recipient, method, exit.window, now),
-  })
+  received = contract.receipt_days(now)
+  var deadlines = List<Deadline>()
+  for at, method in contract.methods {
+    invariant deadlines.size == at
+    invariant every done in 0..at {
+      deadlines[done].is_for(contract, contract.methods[done], exit, now)
+    }
+
+    deadlines.push(Deadline {
+      method: method.name,
+      times: sending.safe_times(contract.recipient, method, exit.window),
+      if_sent_now: exit.window.timing(received[at]),
+    })
+  }
 
   ComingExit {
     exit,
     deadlines,
+    is_missed: exit.is_missed(received),
     may_count_for: contract.costly_overlap(exit, contract.date_at(now)),
   }
 }
