@@ -7,6 +7,7 @@ import ./contracts { Contract }
 import ./exits { Exit }
 import ./listings { ComingExit }
 import ./notices { Ending, Notice, Outcome }
+import ./searches { Search }
 
 // All of this goes by the time when the first notice was sent.
 pub data SecondChances {
@@ -102,13 +103,14 @@ type Finding = found(Exit) | none_up_to(Date)
 
 // The first exit, from `first` on and before any `end`, that a notice can reach at `now` or later.
 fn first_in_reach(contract: Contract, first: Exit, end: Exit?, now: Moment) -> Finding {
-  var exit = first, repeats_tried = 0
+  received = contract.receipt_days(now)
+  var search = Search { purpose: :new_notice, has_end: end is not none }, exit = first
   while is_before(exit, end) {
     invariant if contract.offers(first) { contract.offers(exit) }
 
     if listings.is_in_reach(contract, exit, now) { return :found(exit) }
-    if end is none and contract.only_repeats_from(exit) { repeats_tried += 1 }
-    if repeats_tried == listings.max_repeats_tried { break }
+    is_missed = exit.is_missed(received)
+    if search.gives_up_at(contract, exit, is_in_reach: false, is_missed) { break }
     exit = contract.exit_after(exit) else break
   }
 
@@ -119,13 +121,14 @@ fn first_in_reach(contract: Contract, first: Exit, end: Exit?, now: Moment) -> F
 // day of the last such exit that it passed over for being out of reach.
 fn free_exit_after(contract: Contract, paid: Exit, end: Exit?, now: Moment) -> (Exit?, Date?) {
   received = contract.receipt_days(now)
-  var next = contract.exit_after(paid), passed_over: Date? = none, repeats_tried = 0
+  var search = Search { purpose: :free_exit, has_end: end is not none }
+  var next = contract.exit_after(paid), passed_over: Date? = none
   while next is some(exit) and is_before(exit, end) {
     if exit.fee == 0 {
       if listings.is_in_reach(contract, exit, now) { return (exit, passed_over) }
       passed_over = exit.last_day
-      if contract.only_repeats_from(exit) and not exit.is_missed(received) { repeats_tried += 1 }
-      if repeats_tried == listings.max_repeats_tried { break }
+      is_missed = exit.is_missed(received)
+      if search.gives_up_at(contract, exit, is_in_reach: false, is_missed) { break }
     }
 
     next = contract.exit_after(exit)

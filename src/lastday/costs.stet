@@ -11,6 +11,7 @@ import ./horizons
 import ./listings
 import ./notices { Ending }
 import ./records { SettledEnd }
+import ./searches { Search }
 import ./sending
 
 // A day on which the contract can end, and the fees from today until then, with any exit fee.
@@ -124,7 +125,8 @@ internal fn if_missed(
 
   then = missed_from(contract, missed)
   received = contract.receipt_days(then)
-  var cheapest: WayOut? = none, searched_to = missed.last_day, repeats_tried = 0
+  var cheapest: WayOut? = none, searched_to = missed.last_day
+  var search = Search { purpose: :way_out, has_end: settled is not none }
   var next = contract.exit_from(contract.looks_from(then))
   while next is some(exit) and not records.ends_by(settled, exit.last_day) {
     invariant if next is some(ahead) {
@@ -175,11 +177,10 @@ internal fn if_missed(
 
         return IfMissed { cheapest, searched_to }
       }
-    } else if not is_missed and settled is none and contract.only_repeats_from(exit) {
-      repeats_tried += 1
-      if repeats_tried == listings.max_repeats_tried {
-        return IfMissed { cheapest, searched_to, gave_up: true }
-      }
+    }
+
+    if search.gives_up_at(contract, exit, is_in_reach, is_missed) {
+      return IfMissed { cheapest, searched_to, gave_up: true }
     }
 
     next = contract.exit_after(exit)

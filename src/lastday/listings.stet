@@ -7,14 +7,11 @@ import ./contracts { Contract }
 import ./delivery { Method }
 import ./exits { Exit }
 import ./records { SettledEnd }
+import ./searches { Search }
 import ./sending { SafeTimes }
 import ./windows { Timing }
 
 pub type Count = Int where it >= 1
-
-// How many exits a search tries in vain, once the last renewal clause repeats. A weekly term whose
-// window is a Saturday may never be in reach, and trying all up to 9999 would take minutes.
-internal const max_repeats_tried = 200
 
 pub data Listing {
   now: Moment,
@@ -125,13 +122,14 @@ pub fn coming_exits(contract: Contract, now: Moment, count: Count) -> Listing {
       and result.exits.last()?.exit.last_day == last
   }
 
-  var listing = List<ComingExit>(), chances = 0, repeats_tried = 0
+  var listing = List<ComingExit>(), in_reach = 0
   from = contract.looks_from(now)
   settled = records.settled_end(contract, now)
+  var search = Search { purpose: :listing, has_end: settled is not none }
   var next = contract.exit_from(from)
   while next is some(exit) and not records.ends_by(settled, exit.last_day) {
-    invariant chances == listing.count(coming => coming.is_in_reach(now)) and are_in_order(listing)
-    invariant chances < count and ends_in_vain(listing, repeats_tried, now)
+    invariant in_reach == listing.count(coming => coming.is_in_reach(now)) and are_in_order(listing)
+    invariant in_reach < count and ends_in_vain(listing, search.tries, now)
     invariant every coming in listing {
       contract.has_exit_on(coming.exit.last_day)
         and contract.offers(coming.exit)
@@ -155,12 +153,10 @@ pub fn coming_exits(contract: Contract, now: Moment, count: Count) -> Listing {
 
     coming = with_deadlines(contract, exit, now)
     is_in_reach = coming.is_in_reach(now)
-    if is_in_reach { chances += 1 }
-    is_in_vain = contract.only_repeats_from(exit) and not is_in_reach and not coming.is_missed
-    repeats_tried = if is_in_vain { repeats_tried + 1 } else { 0 }
+    if is_in_reach { in_reach += 1 }
     listing.push(coming)
-    if chances == count { break }
-    if repeats_tried == max_repeats_tried {
+    if in_reach == count { break }
+    if search.gives_up_at(contract, exit, is_in_reach, coming.is_missed) {
       return Listing { now, exits: listing, searched_to: exit.last_day, settled }
     }
 
