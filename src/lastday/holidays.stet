@@ -121,7 +121,7 @@ fn years_holding_open(contract: Contract, settled: SettledEnd?, day: Int) -> Lis
   if sure == last { return [] }
 
   var next = contract.exit_from(sure)
-  while next is some(exit) and not records.ends_by(settled, exit.last_day) {
+  while next is some(exit) and not records.is_settled_by(settled, exit.last_day) {
     if not exit.closes_on_business_days or exit.window.closes > last {
       next = contract.exit_after_alike(exit)
     } else if exit.window.closes > sure {

@@ -78,7 +78,7 @@ internal spec fn is_ahead(
   contract.offers(exit)
     and contract.looks_from(now) returns _
     and (contract.looks_from(now) returns from and not exit.last_day.is_before(from))
-    and not records.ends_by(settled, exit.last_day)
+    and not records.is_settled_by(settled, exit.last_day)
 }
 
 // An exit with a deadline isn't missed, and its window is closed to that method by the horizon.
@@ -141,7 +141,7 @@ internal fn survey(
 
   var near = List<ComingExit>(), later = List<Exit>()
   var next = contract.exit_from(contract.looks_from(now))
-  while next is some(exit) and not records.ends_by(settled, exit.last_day) {
+  while next is some(exit) and not records.is_settled_by(settled, exit.last_day) {
     invariant if next is some(ahead) {
       contract.offers(ahead)
         and not ahead.last_day.is_before(contract.looks_from(now))

@@ -91,7 +91,7 @@ pub fn coming_exits(contract: Contract, now: Moment, count: Count) -> Listing {
       contract.has_exit_on(coming.exit.last_day)
         and contract.offers(coming.exit)
         and not coming.exit.last_day.is_before(contract.looks_from(now))
-        and not records.ends_by(result.settled, coming.exit.last_day)
+        and not records.is_settled_by(result.settled, coming.exit.last_day)
         and coming.has_true_times(contract, now)
     }
   }
@@ -109,7 +109,7 @@ pub fn coming_exits(contract: Contract, now: Moment, count: Count) -> Listing {
           or (result.exits.count(coming => coming.is_in_reach(now)) == count
             and all_before(result.exits, day))
           or (result.searched_to is some(last) and last.is_before(day))
-          or records.ends_by(result.settled, day)
+          or records.is_settled_by(result.settled, day)
       }
     }
   }
@@ -127,14 +127,14 @@ pub fn coming_exits(contract: Contract, now: Moment, count: Count) -> Listing {
   settled = records.settled_end(contract, now)
   var search = Search { purpose: :listing, has_end: settled is not none }
   var next = contract.exit_from(from)
-  while next is some(exit) and not records.ends_by(settled, exit.last_day) {
+  while next is some(exit) and not records.is_settled_by(settled, exit.last_day) {
     invariant in_reach == listing.count(coming => coming.is_in_reach(now)) and are_in_order(listing)
     invariant in_reach < count and ends_in_vain(listing, search.tries, now)
     invariant every coming in listing {
       contract.has_exit_on(coming.exit.last_day)
         and contract.offers(coming.exit)
         and not coming.exit.last_day.is_before(from)
-        and not records.ends_by(settled, coming.exit.last_day)
+        and not records.is_settled_by(settled, coming.exit.last_day)
         and coming.has_true_times(contract, now)
     }
 

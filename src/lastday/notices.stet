@@ -65,7 +65,7 @@ pub fn assess(contract: Contract, notice: Notice) -> Outcome {
   claim if succeeds
       and assess_alone(contract, notice) returns own
       and records.settled_end(contract, notice.sent) returns settled {
-    if settled is some(end) and not ends_by(own.ending, end.exit) {
+    if settled is some(end) and not achieves_exit_by(own.ending, end.exit) {
       result.ending == :settled(end)
     } else {
       result == own
@@ -118,7 +118,7 @@ pub fn assess_alone(contract: Contract, notice: Notice) -> Outcome {
         and contract.offers(other)
         and not other.last_day.is_before(notice.wanted else contract.looks_from(notice.sent))
         and other.window.timing(result.received.day_number()) is :in_time {
-      ends_by(result.ending, other)
+      achieves_exit_by(result.ending, other)
     }
   }
 
@@ -151,7 +151,8 @@ internal spec fn has_time_left(
     and (times.includes(now) or now < times.last)
 }
 
-spec fn ends_by(ending: Ending, latest: Exit) -> Bool {
+// Whether the notice itself achieves this exit or an earlier one.
+spec fn achieves_exit_by(ending: Ending, latest: Exit) -> Bool {
   ending is :achieved(exit) and not latest.last_day.is_before(exit.last_day)
 }
 
@@ -174,9 +175,9 @@ fn try_exits(contract: Contract, first: Exit?, sent: Moment, received: Date) -> 
   claim every other: Exit {
     if succeeds
         and contract.offers(other)
-        and is_due_by(first, other)
+        and is_no_later(first, other)
         and other.window.timing(day) is :in_time {
-      ends_by(result.ending, other)
+      achieves_exit_by(result.ending, other)
     }
   }
 
@@ -200,9 +201,9 @@ fn try_exits(contract: Contract, first: Exit?, sent: Moment, received: Date) -> 
     invariant if too_early_for is some(early) { contract.offers(early) }
     invariant every other: Exit {
       if contract.offers(other)
-          and is_due_by(first, other)
+          and is_no_later(first, other)
           and other.window.timing(day) is :in_time {
-        is_due_by(next, other)
+        is_no_later(next, other)
       }
     }
 
@@ -257,7 +258,8 @@ fn try_exits(contract: Contract, first: Exit?, sent: Moment, received: Date) -> 
   Outcome { received, ending: :expires(last_day), too_late_for, too_early_for, weighed }
 }
 
-spec fn is_due_by(exit: Exit?, other: Exit) -> Bool {
+// Whether there's an exit, and it comes no later than the other.
+spec fn is_no_later(exit: Exit?, other: Exit) -> Bool {
   exit is some(own) and not other.last_day.is_before(own.last_day)
 }
 

@@ -1,4 +1,5 @@
-// SPEC.md's promises, which each span several modules.
+// The claims that span several modules. They're SPEC.md's three promises, and those of NOTES.md's
+// rules that no one function can claim. The rest are beside the code that keeps them.
 
 import time { Date }
 import ./agendas { DueExit }
@@ -23,6 +24,7 @@ spec fn ends_on_day_of(outcome: Outcome, exit: Exit) -> Bool {
   outcome.ending is :achieved(taken) and taken.last_day == exit.last_day
 }
 
+// A notice that names an exit achieves it if it's sent at a safe time, and at no other.
 pub proof fn only_safe_times_achieve_the_exit(
   contract: Contract,
   exit: Exit,
@@ -39,6 +41,7 @@ pub proof fn only_safe_times_achieve_the_exit(
   contracts.date_names_the_exit(contract, exit)
 }
 
+// A notice that's sent at the last safe time achieves the exit, and one a minute later doesn't.
 pub proof fn a_minute_later_misses(
   contract: Contract,
   exit: Exit,
@@ -61,6 +64,7 @@ pub proof fn a_minute_later_misses(
   only_safe_times_achieve_the_exit(contract, exit, method, times.last + 1m)
 }
 
+// A notice that's received before the window opens is flagged, and doesn't achieve the exit.
 pub proof fn early_notice_is_flagged(contract: Contract, exit: Exit, method: Method, sent: Moment) {
   require contract.offers(exit)
 
@@ -73,7 +77,8 @@ pub proof fn early_notice_is_flagged(contract: Contract, exit: Exit, method: Met
   contracts.date_names_the_exit(contract, exit)
 }
 
-// Rules 1 to 3, for every row of a listing: each exit, by each of the contract's methods.
+// In every row of a listing, just the safe times achieve the exit, a minute after the last doesn't,
+// and a notice that's too early is flagged. There's a row for each exit and method.
 pub proof fn listed_times_hold(
   contract: Contract,
   now: Moment,
@@ -119,7 +124,8 @@ pub proof fn listed_times_hold(
   }
 }
 
-// Rule 1, for every row of what's due. The deadline is one of those rows' last safe times.
+// In every row of what's due, the last safe time achieves the exit, and a minute later doesn't. The
+// deadline is one of those times.
 pub proof fn due_times_hold(
   contract: Contract,
   now: Moment,
@@ -147,8 +153,10 @@ pub proof fn due_times_hold(
   if rows[row].times is some(times) { a_minute_later_misses(contract, exit, method, times) }
 }
 
-// Rule 12, for the exits in a listing, in what's due and in a notice's second chances, which all
-// have true times. That a notice sent from now on is received today or later is only tested.
+// If a notice that names no exit, sent at one of an exit's safe times, would take an earlier exit
+// with a fee, there's a warning to name it. This covers a listing, what's due and a notice's second
+// chances, which all have true times. That a notice sent from now on is received today or later is
+// only tested.
 pub proof fn costly_notice_is_warned_of(
   contract: Contract,
   now: Moment,

@@ -67,7 +67,7 @@ fn SettledEnd.outranks(self, other: SettledEnd) -> Bool {
 }
 
 // Whether there's a settled end on or before this day, so that an exit on it no longer matters.
-internal fn ends_by(settled: SettledEnd?, day: Date) -> Bool {
+internal fn is_settled_by(settled: SettledEnd?, day: Date) -> Bool {
   settled is some(end) and not day.is_before(end.exit.last_day)
 }
 
