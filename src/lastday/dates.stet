@@ -4,6 +4,12 @@ pub module
 
 import time { Date }
 
+// The numbers of the calendar's first and last days, 0000-01-01 and 9999-12-31.
+internal const first_day_number = -719_528
+internal const last_day_number = 2_932_896
+
+internal const first_day = numbered(first_day_number)
+
 pub data BeyondCalendar {}
 
 pub BeyondCalendar is Shown {
@@ -12,14 +18,14 @@ pub BeyondCalendar is Shown {
 
 // The date that is `number` days after 1970-01-01.
 internal fn numbered(number: Int) -> Date {
-  claim succeeds == (-719_528 <= number <= 2_932_896)
+  claim succeeds == (first_day_number <= number <= last_day_number)
   claim if succeeds { result.day_number() == number }
 
   Date.from_day_number(time.DayNumber.of(number) else fail BeyondCalendar {})
 }
 
 // The same, but the calendar's first day for an earlier number. No exit comes before that.
-internal fn numbered_or_first(number: Int) -> Date { numbered(max(number, -719_528)) }
+internal fn numbered_or_first(number: Int) -> Date { numbered(max(number, first_day_number)) }
 
 internal fn plus_days(date: Date, days: Int) -> Date { numbered(date.day_number() + days) }
 

@@ -10,7 +10,8 @@ import zone { LocalTime, Zone }
 import ./calendars { Calendar }
 import ./spans { Span }
 
-const minutes_per_day = 1440
+internal const micros_per_minute = 1m.micros()
+internal const minutes_per_day = 1440
 
 // A day ends within this many days of its start in UTC, whatever offset a Zone may have.
 const max_days_from_utc = 9
@@ -43,7 +44,7 @@ internal fn Method.counts_business_days(self) -> Bool {
 // The clock and the calendar that a contract's clauses go by.
 pub data Recipient { zone: Zone, calendar: Calendar }
 
-internal fn minute_of(moment: Moment) -> Int { moment.micros().floor_div(60_000_000) }
+internal fn minute_of(moment: Moment) -> Int { moment.micros().floor_div(micros_per_minute) }
 
 // The day on which a notice that's sent in this minute counts as received.
 internal fn Recipient.receipt_day(self, method: Method, sent: Int) -> Int {

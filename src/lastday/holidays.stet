@@ -117,7 +117,7 @@ fn years_holding_open(contract: Contract, settled: SettledEnd?, day: Int) -> Lis
   if not contract.has_moving_window() { return [] }
 
   last = dates.numbered_or_first(contract.recipient.calendar.count_back(day, 1))
-  sure = last_sure_business_day(contract, day) else dates.numbered_or_first(Int.min_value())
+  sure = last_sure_business_day(contract, day) else dates.first_day
   if sure == last { return [] }
 
   var next = contract.exit_from(sure)

@@ -3,7 +3,7 @@
 pub module
 
 import ./contracts { Contract }
-import ./delivery { Method }
+import ./delivery { Method, micros_per_minute }
 import ./exits { Exit }
 import ./listings { ComingExit }
 import ./records { SettledEnd }
@@ -14,10 +14,12 @@ pub type Within = Int where 0 <= it <= 3650
 
 // The first moment that's beyond the horizon, which is the end of a day on the contract's clock.
 pub fn horizon(contract: Contract, now: Moment, within: Within) -> Moment {
-  claim if succeeds { result.micros() % 60_000_000 == 0 }
+  claim if succeeds { starts_a_minute(result) }
 
   sending.start_of(contract.recipient.end_of(contract.date_at(now).day_number() + within, none))
 }
+
+spec fn starts_a_minute(moment: Moment) -> Bool { moment.micros() % micros_per_minute == 0 }
 
 // The earliest last safe time from this minute to the horizon. The exit is due if it has one.
 pub fn deadline(coming: ComingExit, now: Moment, horizon: Moment) -> Moment? {
@@ -39,7 +41,7 @@ pub fn deadline(coming: ComingExit, now: Moment, horizon: Moment) -> Moment? {
 }
 
 internal spec fn is_inside(last: Moment, now: Moment, horizon: Moment) -> Bool {
-  now.micros() < last.micros() + 60_000_000 and last < horizon
+  now.micros() < last.micros() + micros_per_minute and last < horizon
 }
 
 // Whether a notice by this method has a last safe time for the exit from this minute to the
@@ -84,7 +86,7 @@ internal spec fn is_ahead(
 // An exit with a deadline isn't missed, and its window is closed to that method by the horizon.
 proof fn due_is_near(contract: Contract, exit: Exit, method: Method, now: Moment, horizon: Moment) {
   require has_deadline(contract, exit, method, now, horizon)
-  require horizon.micros() % 60_000_000 == 0
+  require starts_a_minute(horizon)
 
   claim if contract.recipient.receipt_day(method, delivery.minute_of(now)) returns day {
     day <= exit.window.closes.day_number()
@@ -109,7 +111,7 @@ internal fn survey(
   now: Moment,
   horizon: Moment,
 ) -> Survey {
-  proved require horizon.micros() % 60_000_000 == 0
+  proved require starts_a_minute(horizon)
 
   claim if succeeds {
     every coming in result.near {

@@ -6,19 +6,20 @@
 pub module
 
 import ./dates { BeyondCalendar }
-import ./delivery { Method, Recipient, minute_of }
+import ./delivery { Method, Recipient, micros_per_minute, minute_of, minutes_per_day }
 import ./windows { Timing, Window }
 
 // The first and last minutes of the years 0 to 9999.
-const min_minute = -719_528 * 1440
-const max_minute = 2_932_897 * 1440 - 1
+const min_minute = dates.first_day_number * minutes_per_day
+const max_minute = (dates.last_day_number + 1) * minutes_per_day - 1
 
 // Each is the start of a minute, and the whole of that minute is safe. There's no `first` if the
 // window has always been open.
 pub data SafeTimes { first: Moment?, last: Moment }
 
 pub spec fn SafeTimes.includes(self, sent: Moment) -> Bool {
-  sent.micros() < @last.micros() + 60_000_000 and not (@first is some(first) and sent < first)
+  sent.micros() < @last.micros() + micros_per_minute
+    and not (@first is some(first) and sent < first)
 }
 
 // Judges a notice that's sent at this moment.
