@@ -8,6 +8,16 @@ pub fn Contract.from_json(source: [u8]) -> Contract { Contract(json.decode_stric
 pub fn Contract.new(entry: Entry) -> Contract {
   claim if succeeds { result.is_made_from(entry) }
 
+  // Each recorded notice is judged as if there were no others, so that's how it's checked too.
+  bare = without_records(entry)
+  notices_sent = records.read(bare, entry.notices_sent)
+  Contract { ..bare, notices_sent }
+}
+
+// The contract as it was before any notice was sent.
+fn without_records(entry: Entry) -> Contract {
+  claim if succeeds { result.is_made_from(entry) }
+
   // People write these for New York, Denver and London, and would be an hour out all summer.
   if entry.zone is "EST" | "MST" | "GMT" { fail Mistake.no_summer_time(entry.zone) }
   zone = tzdata.load(entry.zone) else fail Mistake.unknown_zone(entry.zone)
@@ -47,7 +57,6 @@ pub fn Contract.new(entry: Entry) -> Contract {
     contract.add_early_exit(early)
   }
 
-  contract.notices_sent = records.read(contract, entry.notices_sent)
   contract
 }
 

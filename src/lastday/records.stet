@@ -8,7 +8,6 @@ import ./chances
 import ./contracts { Contract }
 import ./entries { Mistake, SentNotice }
 import ./exits { Exit }
-import ./fees
 import ./notices { Notice }
 import ./times
 
@@ -71,28 +70,33 @@ internal fn is_settled_by(settled: SettledEnd?, day: Date) -> Bool {
   settled is some(end) and not day.is_before(end.exit.last_day)
 }
 
-// Fails for one that couldn't be answered if it were asked about, whenever it was sent.
+// Reads an entry's recorded notices, and fails for the first that's a mistake.
 internal fn read(contract: Contract, entered: [SentNotice]) -> List<Notice> {
   var recorded = List<Notice>()
   for at, each in entered {
-    recorded.push(read_one(contract, each) catch e { fail Mistake.bad_notice(at, "{e}") })
+    notice = read_one(contract, each) catch e { fail Mistake.bad_notice(at, "{e}") }
+    check_answerable(contract, notice) catch e { fail Mistake.bad_notice(at, "{e}") }
+    recorded.push(notice)
   }
 
   recorded
 }
 
 fn read_one(contract: Contract, entered: SentNotice) -> Notice {
-  notice = Notice {
+  Notice {
     method: contract.method(entered.by),
     sent: times.read(entered.sent, contract.recipient.zone),
     wanted: entered.wanted,
   }
+}
 
+// Fails if the `notice` command would refuse it, as for an exit that doesn't exist, a date beyond
+// the calendar or fees that are too large. Only working out the answer shows that, so the answer
+// itself isn't used. Without this check, such a mistake would stay hidden until the notice counted.
+fn check_answerable(contract: Contract, notice: Notice) {
   outcome = notices.assess_alone(contract, notice)
   _ = chances.second_chances(contract, notice, outcome)
   if outcome.ending is not :no_way_out(_) {
-    _ = fees.total(bills.committed(contract, outcome.ending, contract.date_at(notice.sent)))
+    _ = bills.fees_from(contract, outcome.ending, contract.date_at(notice.sent))
   }
-
-  notice
 }
