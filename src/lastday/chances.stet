@@ -11,10 +11,10 @@ import ./searches { Search }
 
 // All of this goes by the time when the first notice was sent.
 pub data SecondChances {
-  offered: List<ComingExit>,
+  offered: List<ComingExit> = [],
   // Those that would have been offered, but that no method can hit, though they aren't missed.
-  out_of_reach: List<ComingExit>,
-  searched_to: List<Date>,  // How far each search went, if it had to pass over an exit.
+  out_of_reach: List<ComingExit> = [],
+  searched_to: List<Date> = [],  // How far each search went, if it had to pass over an exit.
 }
 
 // Offers the exits that the notice missed, but that another could still reach: by a quicker method,
@@ -24,6 +24,9 @@ pub fn second_chances(contract: Contract, notice: Notice, outcome: Outcome) -> S
   claim if succeeds {
     every coming in result.offered { coming.has_true_times(contract, notice.sent) }
   }
+
+  // Most recorded notices miss nothing, and this spares them the work below.
+  if outcome.too_late_for.is_empty() and outcome.too_early_for is none { return SecondChances {} }
 
   now = notice.sent
   wait = exits_to_wait_for(contract, outcome, now)
