@@ -11,8 +11,8 @@ import ./dates
 import ./exits { Exit }
 import ./fees { Fee, Money, Payment }
 import ./notices { Ending }
-import ./terms
 import ./records { SettledEnd }
+import ./terms
 
 pub data NoEndInSight {}
 

@@ -7,10 +7,6 @@ internal proof fn date_names_the_exit(contract: Contract, exit: Exit) {
   require contract.offers(exit)
 
   claim if contract.exit_from(exit.last_day) returns found { found == exit }
-
-  if contract.exit_from(exit.last_day) returns found and found is some(other) {
-    one_exit_a_day(contract, exit, other)
-  }
 }
 
 internal proof fn exits_come_before_expiry(contract: Contract, exit: Exit) {
@@ -30,14 +26,6 @@ proof fn windows_close_in_time(contract: Contract, exit: Exit) {
   if contract.runs.find_where(run => exit.ends_term_of(run, calendar)) is some(at) {
     windows.closes_by_its_exit(contract.runs[at].notice, calendar, exit.last_day)
   }
-}
-
-internal proof fn one_exit_a_day(contract: Contract, one: Exit, other: Exit) {
-  require contract.offers(one) and contract.offers(other) and one.last_day == other.last_day
-
-  claim one == other
-
-  terms.runs_keep_order(contract.runs)
 }
 
 // Once only one term repeats, a notice that's too early for an exit is too early for all later

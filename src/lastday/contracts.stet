@@ -55,6 +55,17 @@ internal spec fn Contract.has_exit_on(self, day: Date) -> Bool {
 
 // Whether this is one of the contract's exits, with its own window and fee.
 internal spec fn Contract.offers(self, exit: Exit) -> Bool {
+  // No two exits share a day, so a walk that goes from day to day passes over none.
+  claim every other: Exit {
+    if result
+        and other.last_day == exit.last_day
+        and (@early_exits.has(other) or @offers_at_term_end(other)) {
+      other == exit
+    }
+  }
+
+  proof terms.runs_keep_order(@runs)
+
   @early_exits.has(exit) or @offers_at_term_end(exit)
 }
 

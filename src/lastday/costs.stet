@@ -129,6 +129,7 @@ internal fn if_missed(
   var search = Search { purpose: :way_out, has_end: settled is not none }
   var next = contract.exit_from(contract.looks_from(then))
   while next is some(exit) and not records.is_settled_by(settled, exit.last_day) {
+    invariant search.purpose is :way_out and search.has_end == (settled is not none)
     invariant if next is some(ahead) {
       contract.offers(ahead)
         and not ahead.last_day.is_before(contract.looks_from(then))
@@ -147,12 +148,6 @@ internal fn if_missed(
         beats(cheapest, contract, :achieved(other), today)
           or (next is some(ahead) and not other.last_day.is_before(ahead.last_day))
       }
-    }
-
-    prove every other: Exit {
-      if contract.offers(other) and other.last_day == exit.last_day { other == exit }
-    } by {
-      contracts.one_exit_a_day(contract, other, exit)
     }
 
     searched_to = exit.last_day
@@ -179,6 +174,13 @@ internal fn if_missed(
       }
     }
 
+    prove every other: Exit {
+      if is_left(contract, :achieved(other), settled, then) {
+        beats(cheapest, contract, :achieved(other), today)
+          or exit.last_day.is_before(other.last_day)
+      }
+    }
+
     if search.gives_up_at(contract, exit, is_in_reach, is_missed) {
       return IfMissed { cheapest, searched_to, gave_up: true }
     }
@@ -186,10 +188,20 @@ internal fn if_missed(
     next = contract.exit_after(exit)
   }
 
+  prove every other: Exit {
+    if is_left(contract, :achieved(other), settled, then) {
+      beats(cheapest, contract, :achieved(other), today)
+    }
+  }
+
   if settled is some(end) {
     cheapest = cheaper(cheapest, end.exit.last_day, bills.fees_from(contract, :settled(end), today))
   } else if contract.expires is some(last_day) {
     cheapest = cheaper(cheapest, last_day, bills.fees_from(contract, :expires(last_day), today))
+  }
+
+  prove every ending: Ending {
+    if is_left(contract, ending, settled, then) { beats(cheapest, contract, ending, today) }
   }
 
   IfMissed { cheapest, searched_to }

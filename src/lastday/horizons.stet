@@ -157,12 +157,6 @@ internal fn survey(
       }
     }
 
-    prove every other: Exit {
-      if contract.offers(other) and other.last_day == exit.last_day { other == exit }
-    } by {
-      contracts.one_exit_a_day(contract, other, exit)
-    }
-
     // A later clause may ask for much more notice, so one exit that can wait doesn't end the
     // search.
     if if_sent_later.all(day => day <= exit.window.closes.day_number()) {

@@ -215,12 +215,6 @@ fn try_exits(contract: Contract, first: Exit?, sent: Moment, received: Date) -> 
       }
     }
 
-    prove every other: Exit {
-      if contract.offers(other) and other.last_day == exit.last_day { other == exit }
-    } by {
-      contracts.one_exit_a_day(contract, other, exit)
-    }
-
     weighed.push(exit)
     match exit.window.timing(received.day_number()) {
       :in_time => return Outcome {

@@ -35,11 +35,16 @@ pub fn Search.gives_up_at(
   is_in_reach: Bool,
   is_missed: Bool,
 ) -> Bool {
+  claim @purpose == old @purpose and @has_end == old @has_end
+  claim if result {
+    contract.expires is none and not is_in_reach and not (@has_end and @purpose.reaches_end)
+  }
+
   if @has_end and @purpose.reaches_end { return false }
 
   is_in_vain = not is_in_reach
     and (@purpose.counts_missed or not is_missed)
     and contract.only_repeats_from(exit)
   if is_in_vain { @tries += 1 } else if @purpose.in_a_row { @tries = 0 }
-  @tries == max_tries
+  is_in_vain and @tries == max_tries
 }

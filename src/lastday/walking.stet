@@ -70,12 +70,6 @@ internal fn Contract.exit_after_alike(self, exit: Exit) -> Exit? {
     }
   }
 
-  prove every other: Exit {
-    if @offers(other) and other.last_day == exit.last_day { other == exit }
-  } by {
-    one_exit_a_day(self, other, exit)
-  }
-
   if exit.kind is :early { return @exit_after(exit) }
 
   proof terms.runs_keep_order(@runs)
@@ -155,12 +149,6 @@ internal fn Contract.overrunning_exit(self, day: Int) -> Exit? {
       if @offers(other) and other.overruns(day) {
         next is some(ahead) and not other.last_day.is_before(ahead.last_day)
       }
-    }
-
-    prove every other: Exit {
-      if @offers(other) and other.last_day == exit.last_day { other == exit }
-    } by {
-      one_exit_a_day(self, other, exit)
     }
 
     if exit.window.closes.day_number() >= day { return exit }
