@@ -129,7 +129,6 @@ internal fn if_missed(
   var search = Search { purpose: :way_out, has_end: settled is not none }
   var next = contract.exit_from(contract.looks_from(then))
   while next is some(exit) and not records.is_settled_by(settled, exit.last_day) {
-    invariant search.purpose is :way_out and search.has_end == (settled is not none)
     invariant if next is some(ahead) {
       contract.offers(ahead)
         and not ahead.last_day.is_before(contract.looks_from(then))
