@@ -1,7 +1,7 @@
 # Notes
 
 ## Rules that must always hold
-1. Every minute from the first safe time that any command reports through the last achieves that exit, and no other does, not even the next. Here and in rule 2, a notice is judged as if none were recorded.
+1. Notice sent in any minute from a first safe time that a command reports through the last achieves that exit. Notice sent a minute later, or at any other time, doesn't. Here and in rule 2, a notice is judged as if none were recorded.
 2. Notice received before its window opens is flagged as too early, and never achieves that exit.
 3. Renewals anchored to the end of a month never drift after February.
 4. Nobody is told that a contract ends on a day when it doesn't, and no exit before the settled end is left off the list. The list has as many in reach as were asked for, unless the contract ends first or it says how far it looked.
@@ -32,7 +32,7 @@
 - An answer that needs a date outside the years 0 to 9999 is refused. Time zone rules are those built into the program.
 
 ### Exits and notices
-- An exit that isn't in reach stays on the list at least through its last day.
+- An exit that's missed or otherwise out of reach stays on the list through its last day, or until its window closes if that's later.
 - The exits that a notice is shown to send again for go by the time when it was sent. `exits` says what can be reached now.
 - A recorded notice is checked even if it doesn't count yet. `due` gives the "DOES NOT END" lines in the order that the notices are listed.
 - For "If missed", every method being too late includes one that can never hit the window, until its "If sent now" says "too late". A way out that closes in between isn't counted as left.
