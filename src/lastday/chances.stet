@@ -106,14 +106,12 @@ type Finding = found(Exit) | none_up_to(Date)
 
 // The first exit, from `first` on and before any `end`, that a notice can reach at `now` or later.
 fn first_in_reach(contract: Contract, first: Exit, end: Exit?, now: Moment) -> Finding {
-  received = contract.receipt_days(now)
   var search = Search { purpose: :new_notice, has_end: end is not none }, exit = first
   while is_before(exit, end) {
     invariant if contract.offers(first) { contract.offers(exit) }
 
     if listings.is_in_reach(contract, exit, now) { return :found(exit) }
-    is_missed = exit.is_missed(received)
-    if search.gives_up_at(contract, exit, is_in_reach: false, is_missed) { break }
+    if search.gives_up_at(contract, exit, is_in_reach: false) { break }
     exit = contract.exit_after(exit) else break
   }
 

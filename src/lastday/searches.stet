@@ -27,13 +27,14 @@ pub data Search {
   tries: Int = 0,
 }
 
-// Takes note of the next exit that the search has looked at, and returns whether to stop there.
+// Takes note of the next exit that the search has looked at, and returns whether to stop there. One
+// that counts missed exits needn't work out `is_missed`.
 pub fn Search.gives_up_at(
   edit self,
   contract: Contract,
   exit: Exit,
   is_in_reach: Bool,
-  is_missed: Bool,
+  is_missed: Bool? = none,
 ) -> Bool {
   claim @purpose == old @purpose and @has_end == old @has_end
   claim if result {
@@ -43,7 +44,7 @@ pub fn Search.gives_up_at(
   if @has_end and @purpose.reaches_end { return false }
 
   is_in_vain = not is_in_reach
-    and (@purpose.counts_missed or not is_missed)
+    and (@purpose.counts_missed or is_missed == false)
     and contract.only_repeats_from(exit)
   if is_in_vain { @tries += 1 } else if @purpose.in_a_row { @tries = 0 }
   is_in_vain and @tries == max_tries
